@@ -1,0 +1,78 @@
+// Follows a sight line from the eye to the mirror, and from there to the table.
+//
+// Lengths are in millimetres. The origin is on the table, under the middle of the mirror. x runs to
+// the viewer's right, y away from the viewer, and z up.
+import vectors { Vec2, Vec3, vec2, vec3 }
+
+// A cylinder, a cone or a tapered cup, standing on the table. Only its side reflects.
+pub data Mirror { base_radius: F64, top_radius: F64, height: F64 }
+
+// `distance` is measured along the table from the mirror's axis, and `height` up from the table.
+pub data Eye { distance: F64, height: F64 }
+
+// How much the radius grows for each millimetre of height.
+fn Mirror.flare(self) -> F64 { (@top_radius - @base_radius) / @height }
+
+pub fn Mirror.encloses(self, eye: Eye) -> Bool {
+  eye.height <= @height and eye.distance <= @base_radius + @flare() * eye.height
+}
+
+// The mirror and the eye, in the form that tracing needs.
+//
+// A sight line is named by the point (u, v) where it crosses the picture plane. That plane goes
+// through the middle of the mirror and faces the eye squarely, so what's drawn on it is seen
+// undistorted. u runs to the viewer's right, and v runs up.
+pub type Scene { base_radius: F32, flare: F32, height: F32, eye: Vec3<F32>, up: Vec3<F32> }
+
+pub fn Scene.new(mirror: Mirror, eye: Eye) -> Scene {
+  require not mirror.encloses(eye)
+
+  rise = eye.height - mirror.height / 2.0
+  range = eye.distance.hypot(rise)
+  Scene {
+    base_radius: F32(mirror.base_radius),
+    flare: F32(mirror.flare()),
+    height: F32(mirror.height),
+    eye: vec3(0.0, -eye.distance, eye.height).to_f32(),
+    up: vec3(0.0, rise / range, eye.distance / range).to_f32(),
+  }
+}
+
+// The plain version. Returns where one sight line meets the table after it has bounced, or none if
+// it misses the mirror or doesn't come down.
+pub fn Scene.trace_one(self, u: F32, v: F32) -> Vec2<F32>? {
+  // The line is p + t d, with the eye at t = -1. Starting from the picture, which is close to the
+  // mirror, keeps more digits than starting from the eye.
+  p = vec3(u, v * @up.y, v * @up.z + @height * 0.5)
+  d = vec3(p.x, p.y - @eye.y, p.z - @eye.z)
+
+  // It's on the mirror's surface where a t² + 2 b t + c = 0.
+  radius = @base_radius + @flare * p.z
+  growth = @flare * d.z
+  a = d.x * d.x + d.y * d.y - growth * growth
+  b = p.x * d.x + p.y * d.y - radius * growth
+  c = p.x * p.x + p.y * p.y - radius * radius
+
+  // The discriminant is b² - a c, rearranged so that it keeps its digits near a cone's tip.
+  reach_x = radius * d.x - growth * p.x
+  reach_y = radius * d.y - growth * p.y
+  skew = p.x * d.y - p.y * d.x
+  discriminant = reach_x * reach_x + reach_y * reach_y - skew * skew
+  if not (discriminant > 0.0) { return none }
+
+  // This is the root at which the line goes in, in whichever form doesn't cancel.
+  root = discriminant.sqrt()
+  t = if b < 0.0 { c / (root - b) } else { -(root + b) / a }
+  hit = vec3(p.x + t * d.x, p.y + t * d.y, p.z + t * d.z)
+  if not (t > -1.0 and 0.0 <= hit.z <= @height) { return none }
+
+  across_squared = hit.x * hit.x + hit.y * hit.y
+  normal = vec3(hit.x, hit.y, -@flare * across_squared.sqrt())
+  along_normal = d.x * normal.x + d.y * normal.y + d.z * normal.z
+  push = 2.0 * along_normal / (across_squared + normal.z * normal.z)
+  bounced = vec3(d.x - push * normal.x, d.y - push * normal.y, d.z - push * normal.z)
+  if not (bounced.z < 0.0) { return none }
+
+  fall = hit.z / bounced.z
+  vec2(hit.x - fall * bounced.x, hit.y - fall * bounced.y)
+}

@@ -1,0 +1,64 @@
+import ./model { Example }
+
+const mug = Mirror { base_radius: 40.0, top_radius: 40.0, height: 100.0 }
+
+fn lands_near(scene: Scene, u: F32, v: F32, x: F32, y: F32) -> Bool {
+  scene.trace_one(u, v) is some(landing) and (landing - vec2(x, y)).length() < 0.01
+}
+
+test "a line that comes down at 45 degrees leaves a cylinder at 45 degrees" {
+  // It's aimed at the axis 50 up, so it hits the wall 90 up, and lands 90 in front of the wall.
+  scene = Scene(mug, Eye { distance: 300.0, height: 350.0 })
+  expect lands_near(scene, 0.0, 0.0, 0.0, -130.0)
+}
+
+test "a cone seen from far above turns the picture inside out" {
+  // Its side is 30 degrees from upright, so lines leave at 60 degrees, and fall 1 in √3.
+  cone = Mirror { base_radius: 30.0, top_radius: 0.0, height: 30.0 * F64(3).sqrt() }
+  scene = Scene(cone, Eye { distance: 0.0, height: 1e7 })
+  expect lands_near(scene, 10.0, 0.0, 70.0, 0.0)
+  expect lands_near(scene, 0.0, 20.0, 0.0, 50.0)
+}
+
+test "lines that miss the mirror don't land" {
+  scene = Scene(mug, Eye { distance: 300.0, height: 350.0 })
+  expect scene.trace_one(45.0, 0.0) is none   // beside it
+  expect scene.trace_one(0.0, 30.0) is none   // into its mouth
+  expect scene.trace_one(0.0, 90.0) is none   // over it
+  expect scene.trace_one(0.0, -80.0) is none  // onto the table in front of it
+  expect Scene(mug, Eye { distance: 0.0, height: 350.0 }).trace_one(5.0, 5.0) is none
+}
+
+test "lines that bounce level or upward don't land" {
+  scene = Scene(mug, Eye { distance: 300.0, height: 50.0 })
+  expect scene.trace_one(0.0, 0.0) is none
+  expect scene.trace_one(0.0, 10.0) is none
+  expect scene.trace_one(0.0, -10.0) is not none
+
+  squat_cone = Mirror { base_radius: 50.0, top_radius: 0.0, height: 30.0 }
+  expect Scene(squat_cone, Eye { distance: 0.0, height: 350.0 }).trace_one(10.0, 0.0) is none
+}
+
+test "lines land where the model sees, and never under the mirror" {
+  example = each(Example.all)
+  scene = Scene(example.mirror, example.eye)
+  var landed = 0
+  for row in -15..=15 {
+    for column in -10..=10 {
+      u = F32(column) * 4.3 + 0.1
+      v = F32(row) * 4.7 + 0.2
+      landing = scene.trace_one(u, v)
+      expected = model.seen_at(example.mirror, example.eye, F64(u), F64(v))
+      expect (landing is none) == (expected is none)
+      if landing is some(found) and expected is some(wanted) {
+        // A hundredth of a millimetre on any mat, and in proportion for a line that's nearly level.
+        expect (found.to_f64() - wanted).length()
+          <= 0.01 * max(1.0, wanted.length() / 500.0).powi(2)
+        expect F64(found.length()) >= example.mirror.base_radius
+        landed += 1
+      }
+    }
+  }
+
+  expect landed > 50
+}
