@@ -76,3 +76,61 @@ pub fn Scene.trace_one(self, u: F32, v: F32) -> Vec2<F32>? {
   fall = hit.z / bounced.z
   vec2(hit.x - fall * bounced.x, hit.y - fall * bounced.y)
 }
+
+// How many sight lines are traced side by side.
+pub const lanes = 16
+
+// Where each lane's line met the table. x and y mean nothing in a lane whose `landed` is 0.
+pub data Landings { x: [F32; lanes], y: [F32; lanes], landed: [u32; lanes] }
+
+pub fn Landings.none_landed() -> Landings {
+  Landings { x: [0.0; lanes], y: [0.0; lanes], landed: [0; lanes] }
+}
+
+pub fn Landings.get(self, lane: Int) -> Vec2<F32>? {
+  require 0 <= lane < lanes
+
+  if @landed[lane] == 0 { none } else { vec2(@x[lane], @y[lane]) }
+}
+
+// Traces a line in each lane. It does `trace_one`'s arithmetic in the same order, but works every
+// line through to the end, and only then asks which of them landed.
+pub simd fn Scene.trace(self, us: [F32; lanes], vs: [F32; lanes]) -> Landings {
+  claim every lane in 0..lanes { identical(result.get(lane), @trace_one(us[lane], vs[lane])) }
+
+  var landings = Landings.none_landed()
+  for lane in 0..lanes {
+    px = us[lane]
+    py = vs[lane] * @up.y
+    pz = vs[lane] * @up.z + @height * 0.5
+    (dx, dy, dz) = (px, py - @eye.y, pz - @eye.z)
+
+    radius = @base_radius + @flare * pz
+    growth = @flare * dz
+    a = dx * dx + dy * dy - growth * growth
+    b = px * dx + py * dy - radius * growth
+    c = px * px + py * py - radius * radius
+    reach_x = radius * dx - growth * px
+    reach_y = radius * dy - growth * py
+    skew = px * dy - py * dx
+    discriminant = reach_x * reach_x + reach_y * reach_y - skew * skew
+
+    root = discriminant.sqrt()
+    t = (if b < 0.0 { c } else { -(root + b) }) / (if b < 0.0 { root - b } else { a })
+    (hit_x, hit_y, hit_z) = (px + t * dx, py + t * dy, pz + t * dz)
+
+    across_squared = hit_x * hit_x + hit_y * hit_y
+    normal_z = -@flare * across_squared.sqrt()
+    along_normal = dx * hit_x + dy * hit_y + dz * normal_z
+    push = 2.0 * along_normal / (across_squared + normal_z * normal_z)
+    bounced_z = dz - push * normal_z
+    fall = hit_z / bounced_z
+
+    hits_mirror = (discriminant > 0.0) & (t > -1.0) & (0.0 <= hit_z) & (hit_z <= @height)
+    landings.x[lane] = hit_x - fall * (dx - push * hit_x)
+    landings.y[lane] = hit_y - fall * (dy - push * hit_y)
+    landings.landed[lane] = if hits_mirror & (bounced_z < 0.0) { 1 } else { 0 }
+  }
+
+  landings
+}

@@ -1,3 +1,4 @@
+import arrays
 import ./model { Example }
 
 const mug = Mirror { base_radius: 40.0, top_radius: 40.0, height: 100.0 }
@@ -61,4 +62,25 @@ test "lines land where the model sees, and never under the mirror" {
   }
 
   expect landed > 50
+}
+
+test "each lane lands exactly where the plain version does" (example: Example, u: i8, v: i8) {
+  scene = Scene(example.mirror, example.eye)
+  us: [F32; lanes] = arrays.filled_by(lane => F32(u % 40) + F32(lane) * 1.7 - 12.0)
+  vs: [F32; lanes] = arrays.filled_by(lane => F32(v % 50) - F32(lane) * 0.9)
+  landings = scene.trace(us, vs)
+  for lane in 0..lanes {
+    expect landings.get(lane) == scene.trace_one(us[lane], vs[lane])
+  }
+}
+
+test "a line through a cone's tip, or with no direction, doesn't land or disturb its neighbours" {
+  scene = Scene(Example.cone_from_above.mirror, Example.cone_from_above.eye)
+  var us = [F32(10); lanes]
+  (us[3], us[4], us[5]) = (0.0, F32.nan(), F32.infinity())
+  landings = scene.trace(us, [0.0; lanes])
+  expect scene.trace_one(10.0, 0.0) is not none
+  for lane in 0..lanes {
+    expect landings.get(lane) == if lane is 3..=5 { none } else { scene.trace_one(10.0, 0.0) }
+  }
 }
