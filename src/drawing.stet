@@ -1,0 +1,155 @@
+// Reads a line drawing. Each line of the text is a word and its numbers, as README.md describes.
+import math { tau }
+import vectors { Vec2, vec2 }
+
+type Point = Vec2<F64>
+
+// A straight stroke of a round pen: every point within `radius` of the line between its ends.
+pub data Stroke { from: Vec2<F64>, to: Vec2<F64>, radius: F64 }
+
+// At least one stroke, in the drawing's own units, with y running up.
+pub type Drawing = List<Stroke> where it.size > 0
+
+pub type Mistake = at_line(Int, Problem) | nothing_drawn
+
+pub type Problem = unknown_word | not_a_number | too_small | wrong_count(Word)
+
+pub table Word | takes: Str {
+  pen          | "a width"
+  line         | "two or more points, each an x and a y"
+  curve        | "two or more points, each an x and a y"
+  shape        | "three or more points, each an x and a y"
+  circle       | "an x, a y and a radius"
+  dot          | "an x, a y and a radius"
+}
+
+Mistake is Shown {
+  fn text(self) -> Text {
+    :at_line(number, problem) = self else return "nothing is drawn"
+    "line {number}: " + match problem {
+      :unknown_word => "expected one of {Word.all.map(word => word.name).join(", ")}"
+      :not_a_number => "expected numbers from -{max_number} to {max_number}, with spaces between"
+      :too_small => "a width or a radius has to be at least {min_size}"
+      :wrong_count(word) => "{word.name} takes {word.takes}"
+    }
+  }
+}
+
+// Between these, squaring and scaling a drawing's numbers can't overflow or lose a stroke.
+const max_number = 1_000_000_000
+const min_size = 0.000001
+
+const default_pen_width = 1.0
+
+// Curves are drawn as short straight strokes.
+const strokes_per_bend = 16
+const strokes_per_circle = 128
+
+pub fn parse(text: Str) -> Drawing {
+  var pen = Pen {}
+  for index, line in text.trim_prefix("\u{feff}").lines() {
+    (command, _) = line.cut('#')
+    pen.obey(command.words().list()) catch problem { fail Mistake.at_line(index + 1, problem) }
+  }
+
+  if pen.strokes.is_empty() { fail Mistake.nothing_drawn }
+  pen.strokes
+}
+
+type Pen { width: F64 = default_pen_width, strokes: List<Stroke> = [] }
+
+fn Pen.obey(edit self, words: [Str]) {
+  name = words.first() else return
+  word = Word.from_name(name) else fail Problem.unknown_word
+  numbers = words[1..].map(number => parse_number(number))
+  match word {
+    :pen => {
+      [width] = numbers else fail Problem.wrong_count(word)
+      @width = as_size(width)
+    }
+    :line => @join(as_points(word, numbers, 2))
+    :curve => @join(smooth(as_points(word, numbers, 2), is_closed: false))
+    :shape => @join(smooth(as_points(word, numbers, 3), is_closed: true))
+    :circle => {
+      [x, y, radius] = numbers else fail Problem.wrong_count(word)
+      @join(around(vec2(x, y), as_size(radius)))
+    }
+    :dot => {
+      [x, y, radius] = numbers else fail Problem.wrong_count(word)
+      @strokes.push(Stroke { from: vec2(x, y), to: vec2(x, y), radius: as_size(radius) })
+    }
+  }
+}
+
+fn Pen.join(edit self, points: [Point]) {
+  for i in 1..points.size {
+    @strokes.push(Stroke { from: points[i - 1], to: points[i], radius: @width / 2.0 })
+  }
+}
+
+fn parse_number(text: Str) -> F64 {
+  number = text.to_float() else fail Problem.not_a_number
+  if not (number.abs() <= F64(max_number)) { fail Problem.not_a_number }
+  number
+}
+
+fn as_size(number: F64) -> F64 {
+  if number < min_size { fail Problem.too_small }
+  number
+}
+
+fn as_points(word: Word, numbers: [F64], fewest: Int) -> List<Point> {
+  if numbers.size % 2 != 0 or numbers.size / 2 < fewest { fail Problem.wrong_count(word) }
+  List.filled_by(numbers.size / 2, i => vec2(numbers[2 * i], numbers[2 * i + 1]))
+}
+
+fn around(center: Point, radius: F64) -> List<Point> {
+  List.filled_by(strokes_per_circle + 1, i => {
+    angle = tau * F64(i % strokes_per_circle) / F64(strokes_per_circle)
+    center + vec2(angle.cos(), angle.sin()).scale(radius)
+  })
+}
+
+// Returns points along the Catmull-Rom spline that goes through `points`.
+fn smooth(points: [Point], is_closed: Bool) -> List<Point> {
+  require points.size >= 2
+
+  bends = if is_closed { points.size } else { points.size - 1 }
+  var path = List<Point>()
+  for bend in 0..bends {
+    before = neighbour(points, bend - 1, is_closed)
+    start = points[bend]
+    end = neighbour(points, bend + 1, is_closed)
+    after = neighbour(points, bend + 2, is_closed)
+    for step in 0..strokes_per_bend {
+      t = F64(step) / F64(strokes_per_bend)
+      leaving = (end - before).scale(t * (1.0 - t) * (1.0 - t) / 2.0)
+      arriving = (after - start).scale(t * t * (1.0 - t) / 2.0)
+      path.push(start.mix(end, t * t * (3.0 - 2.0 * t)) + leaving - arriving)
+    }
+  }
+
+  path.push(neighbour(points, bends, is_closed))
+  path
+}
+
+// Beyond its ends, a closed path starts again, and an open one stays where it is.
+fn neighbour(points: [Point], index: Int, is_closed: Bool) -> Point {
+  require points.size > 0
+
+  points[if is_closed { index.floor_mod(points.size) } else { index.clamp(0, points.size - 1) }]
+}
+
+pub table Sample | source: Str {
+  cat            | cat_source
+  fish           | fish_source
+  flower         | flower_source
+}
+
+const cat_source: Str = embed "../samples/cat.txt"
+const fish_source: Str = embed "../samples/fish.txt"
+const flower_source: Str = embed "../samples/flower.txt"
+
+pub fn Sample.drawing(self) -> Drawing {
+  parse(@source) catch _ { panic("the samples are valid drawings") }
+}

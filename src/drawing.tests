@@ -1,0 +1,71 @@
+fn passes_through(drawing: [Stroke], x: F64, y: F64) -> Bool {
+  drawing.any(stroke => stroke.from == vec2(x, y) or stroke.to == vec2(x, y))
+}
+
+fn is_unbroken(drawing: [Stroke]) -> Bool {
+  every i in 1..drawing.size { drawing[i - 1].to == drawing[i].from }
+}
+
+fn complaint(text: Str) -> Text {
+  _ = parse(text) catch mistake { return "{mistake}" }
+  ""
+}
+
+test "a line joins its points, with the latest pen" {
+  expect parse("line 0 0 1 0\r\n\n# a comment\n  pen 4 # thick\nline 1 2\t3 4 -5 6.5\ndot 7 8 9")
+    == [
+      Stroke { from: vec2(0.0, 0.0), to: vec2(1.0, 0.0), radius: 0.5 },
+      Stroke { from: vec2(1.0, 2.0), to: vec2(3.0, 4.0), radius: 2.0 },
+      Stroke { from: vec2(3.0, 4.0), to: vec2(-5.0, 6.5), radius: 2.0 },
+      Stroke { from: vec2(7.0, 8.0), to: vec2(7.0, 8.0), radius: 9.0 },
+    ]
+}
+
+test "a curve or a shape goes through its points without a break" (points: List<(i8, i8)>) {
+  if points.size < 3 { return }
+  word = each("curve", "shape")
+  drawing = parse("{word} {points.map(((x, y)) => "{x} {y}").join(" ")}")
+  expect is_unbroken(drawing)
+  expect points.all(((x, y)) => passes_through(drawing, F64(x), F64(y)))
+  if word == "shape" { expect drawing[drawing.size - 1].to == drawing[0].from }
+}
+
+test "a shape has no corners" {
+  drawing = parse("shape 10 0  0 10  -10 0  0 -10")
+  for i, stroke in drawing {
+    next = drawing[(i + 1) % drawing.size]
+    turn =
+      (stroke.to - stroke.from).normalize_or_zero().cross((next.to - next.from).normalize_or_zero())
+    expect 0.0 < turn < 0.3
+  }
+}
+
+test "a circle is round and closed" {
+  drawing = parse("circle 3 4 10")
+  expect is_unbroken(drawing) and drawing[drawing.size - 1].to == drawing[0].from
+  for stroke in drawing {
+    expect (stroke.from.mix(stroke.to, 0.5) - vec2(3.0, 4.0)).length().is_near(10.0, 0.01)
+  }
+}
+
+test "a mistake is reported with its line" {
+  expect complaint("") == "nothing is drawn"
+  expect complaint("pen 2\n# line 0 0 1 1") == "nothing is drawn"
+  expect complaint("\nsquare 1") == "line 2: expected one of pen, line, curve, shape, circle, dot"
+  expect complaint("line 0 0") == "line 1: line takes two or more points, each an x and a y"
+  expect parse("line 0 0 1 1 2") fails :at_line(1, :wrong_count(:line))
+  expect parse("shape 0 0 1 1") fails :at_line(1, :wrong_count(:shape))
+  expect parse("circle 0 0") fails :at_line(1, :wrong_count(:circle))
+  expect parse("pen") fails :at_line(1, :wrong_count(:pen))
+  expect parse(each("pen 0", "dot 0 0 -1", "circle 0 0 1e-9")) fails :at_line(1, :too_small)
+  expect parse("dot 0 {each("1,5", "nan", "inf", "2e9", "1e999")} 1") fails :at_line(
+    1,
+    :not_a_number,
+  )
+}
+
+test "a byte-order mark is ignored" { expect parse("\u{feff}dot 0 0 1").size == 1 }
+
+test "any text is read or refused" (text: Text) { _ = complaint(text) }
+
+test "every sample can be read" { expect each(Sample.all).drawing().size > 100 }
