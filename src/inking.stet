@@ -1,0 +1,215 @@
+// Inks the places where the sight lines through a picture's strokes land.
+//
+// The picture is traced in patches of 16 by 16 lines. Where neighbouring lines land far enough
+// apart to skip a pixel, the patch is cut into smaller ones, which are traced in its place. So gaps
+// are closed by more sight lines, and nothing is interpolated across a mirror's edge or tip.
+import arrays
+import parallel
+import vectors { Vec2, vec2 }
+import ./fit { Placement }
+import ./optics { Landings, Scene, lanes }
+import ./paper { Dot, Grid }
+import ./picture { Mark, Picture, cell_side, select_marks }
+import ./sheet { Sheet }
+
+// In pixels. A lattice whose steps are under 1/√2 has a point in every pixel, however it's turned.
+const longest_step: F32 = 0.7
+
+// The stretch is endless at a cone's tip and a mirror's edge, so cutting has to stop somewhere.
+// This side puts lines a millionth of the picture apart, which an F32 can still tell apart well.
+const smallest_side: F32 = 1.5e-5
+
+// Stretch varies within a patch, so it's measured again after a cut into this many.
+const most_pieces = 8
+
+// Patches are traced on all cores, a round at a time, which bounds the dots that wait to be inked.
+const patches_per_round = 4096
+const patches_per_job = 32
+
+// Areas are shares of the picture's square. `lost_area` is the ink that left no mark.
+pub data Tally { lines: Int = 0, ink_area: F64 = 0.0, lost_area: F64 = 0.0 }
+
+fn Tally.add(edit self, other: Tally) {
+  @lines += other.lines
+  @ink_area += other.ink_area
+  @lost_area += other.lost_area
+}
+
+// Returns the share of the ink that left no mark, or none if it all did. The few lines that are
+// too close to a cone's tip to have a direction add up to far less than one line of a whole cell.
+pub fn Tally.lost_share(self) -> F64? {
+  if @lost_area < area_of_line(vec2(cell_side, cell_side)) / 2.0 {
+    none
+  } else {
+    @lost_area / @ink_area
+  }
+}
+
+fn area_of_line(patch_size: Vec2<F32>) -> F64 {
+  F64(patch_size.x) * F64(patch_size.y) / F64(lanes * lanes)
+}
+
+pub fn ink(edit sheet: Sheet, picture: Picture, scene: Scene, placement: Placement) -> Tally {
+  view = View { scene, placement, grid: sheet.grid }
+  var tally = Tally {}
+  var pending = List.filled_by(picture.cells.size, cell => {
+    Patch { cell, corner: picture.cells[cell].corner, size: vec2(cell_side, cell_side) }
+  })
+
+  while not pending.is_empty() {
+    round = pending.split_off(max(pending.size - patches_per_round, 0))
+    jobs = round.chunks(patches_per_job).list()
+    for outcome in parallel.map(jobs, patches => trace_patches(patches, picture, view)) {
+      for dot in outcome.dots { sheet.ink(dot) }
+      pending.extend(outcome.pieces)
+      tally.add(outcome.tally)
+    }
+  }
+
+  tally
+}
+
+data View { scene: Scene, placement: Placement, grid: Grid }
+
+// A rectangle within one of the picture's cells. Its outer lines are on its edges, so it shares
+// them with its neighbours, and no step between two patches goes unmeasured.
+data Patch { cell: Int, corner: Vec2<F32>, size: Vec2<F32> }
+
+data Outcome { dots: List<Dot> = [], pieces: List<Patch> = [], tally: Tally = Tally {} }
+
+const shares: [F32; lanes] = arrays.filled_by(lane => F32(lane) / F32(lanes - 1))
+
+inline fn Patch.xs(self) -> [F32; lanes] {
+  var xs = shares
+  for lane in 0..lanes { xs[lane] = @corner.x + @size.x * shares[lane] }
+  xs
+}
+
+inline fn Patch.y(self, row: Int) -> F32 { @corner.y + @size.y * shares[row] }
+
+simd fn trace_patches(patches: [Patch], picture: Picture, view: View) -> Outcome {
+  var outcome = Outcome {}, near = List<Mark>(), rows = [Landings.none_landed(); lanes]
+  for patch in patches {
+    select_marks(picture.cells[patch.cell].marks, patch.corner, patch.size, edit near)
+    if near.is_empty() { continue }
+
+    xs = patch.xs()
+    for row in 0..lanes {
+      rows[row] = view.placement.trace(view.scene, xs, [patch.y(row); lanes])
+    }
+
+    outcome.tally.lines += lanes * lanes
+
+    steps = longest_steps(rows, view.grid)
+    across = count_pieces(steps.x, patch.size.x)
+    down = count_pieces(steps.y, patch.size.y)
+    if across * down > 1 {
+      patch.cut(across, down, edit outcome.pieces)
+    } else {
+      patch.mark(rows, near, view.grid, edit outcome)
+    }
+  }
+
+  outcome
+}
+
+// Returns the furthest apart, in pixels, that two neighbours land: in a row, and in a column.
+inline fn longest_steps(rows: [Landings; lanes], grid: Grid) -> Vec2<F32> {
+  var across = [F32(0); lanes], down = [F32(0); lanes]
+  for row in 0..lanes {
+    here = rows[row]
+    var beside = here
+    for lane in 0..lanes - 1 {
+      beside.x[lane] = here.x[lane + 1]
+      beside.y[lane] = here.y[lane + 1]
+      beside.landed[lane] = here.landed[lane + 1]
+    }
+
+    note_steps(here, beside, grid, edit across)
+    note_steps(here, rows[max(row - 1, 0)], grid, edit down)
+  }
+
+  var longest = vec2(F32(0), F32(0))
+  for lane in 0..lanes {
+    longest = vec2(max(longest.x, across[lane]), max(longest.y, down[lane]))
+  }
+
+  longest.map(squared => squared.sqrt() * grid.dots_per_mm())
+}
+
+// Keeps each lane's longest step, squared. One counts if both lines land, and either is on paper.
+inline fn note_steps(from: Landings, to: Landings, grid: Grid, edit longest: [F32; lanes]) {
+  for lane in 0..lanes {
+    (dx, dy) = (to.x[lane] - from.x[lane], to.y[lane] - from.y[lane])
+    squared = dx * dx + dy * dy
+    both_land = (from.landed[lane] & to.landed[lane]) != 0
+    on_paper = grid.holds(grid.locate(from.x[lane], from.y[lane]))
+      | grid.holds(grid.locate(to.x[lane], to.y[lane]))
+    longest[lane] = if both_land & on_paper & (squared > longest[lane]) {
+      squared
+    } else {
+      longest[lane]
+    }
+  }
+}
+
+// How many pieces to cut a side into. A little is added, so that they seldom need a second cut.
+fn count_pieces(step: F32, side: F32) -> Int {
+  if step <= longest_step { return 1 }
+  wanted = (step * 1.02 / longest_step).ceil()
+  min(wanted, side / smallest_side).to_int_clamped(1, most_pieces)
+}
+
+fn Patch.cut(self, across: Int, down: Int, edit pieces: List<Patch>) {
+  size = vec2(@size.x / F32(across), @size.y / F32(down))
+  for row in 0..down {
+    for column in 0..across {
+      pieces.push(Patch {
+        cell: @cell,
+        corner: @corner + size.times(vec2(F32(column), F32(row))),
+        size,
+      })
+    }
+  }
+}
+
+inline fn Patch.mark(
+  self,
+  rows: [Landings; lanes],
+  marks: [Mark],
+  grid: Grid,
+  edit outcome: Outcome,
+) {
+  xs = @xs()
+  var inked = 0, lost = 0
+  for row in 0..lanes {
+    y = @y(row)
+    var in_ink = [u32(0); lanes]
+    for mark in marks {
+      for lane in 0..lanes {
+        in_ink[lane] |= if mark.covers(xs[lane], y) { 1 } else { 0 }
+      }
+    }
+
+    before = outcome.dots.size
+    add_dots(rows[row], in_ink, grid, edit outcome.dots)
+    inked += in_ink.sum()
+    lost += in_ink.sum() - (outcome.dots.size - before)
+  }
+
+  outcome.tally.ink_area += F64(inked) * area_of_line(@size)
+  outcome.tally.lost_area += F64(lost) * area_of_line(@size)
+}
+
+// Adds a dot for each line that goes through ink and lands on the paper.
+inline fn add_dots(landings: Landings, in_ink: [u32; lanes], grid: Grid, edit dots: List<Dot>) {
+  for lane in 0..lanes {
+    place = grid.locate(landings.x[lane], landings.y[lane])
+    if in_ink[lane] != 0 and landings.landed[lane] != 0 and grid.holds(place) {
+      dots.push(Dot {
+        column: u16(place.x.to_int_clamped(0, 65_535)),
+        row: u16(place.y.to_int_clamped(0, 65_535)),
+      })
+    }
+  }
+}

@@ -1,0 +1,127 @@
+import ./drawing
+import ./fit
+import ./model { Example }
+
+// A4 at 3 dots to the millimetre, which is quick, and still fine enough that patches are cut.
+const grid = Grid { columns: 891, rows: 630, margin: 36, dots_per_metre: 3000 }
+
+fn inked(source: Str, example: Example, placement: Placement) -> (Sheet, Tally) {
+  var sheet = Sheet.blank(grid)
+  picture = Picture(drawing.parse(source))
+  tally = ink(edit sheet, picture, Scene(example.mirror, example.eye), placement)
+  (sheet, tally)
+}
+
+fn place_of(dot: Dot) -> Vec2<F64> {
+  vec2(F64(dot.column) + 0.5 - 445.5, 315.0 - F64(dot.row) - 0.5).scale(1.0 / 3.0)
+}
+
+fn dot_under(place: Vec2<F64>) -> Dot? {
+  Dot {
+    column: u16(try (445.5 + place.x * 3.0).floor().to_int(0, 890)),
+    row: u16(try (315.0 - place.y * 3.0).floor().to_int(0, 629)),
+  }
+}
+
+fn for_each_dot(visit: fn(Dot)) {
+  for row in 0..grid.rows {
+    for column in 0..grid.columns { visit(Dot { column: u16(column), row: u16(row) }) }
+  }
+}
+
+// A letter F, which looks different if it's turned or flipped. It fills a square of 100.
+const letter_f = "pen 14\nline 7 7  7 93  93 93\nline 7 50  57 50"
+
+// How far a point of that square is from the lines that the pen followed.
+fn distance_from_f(x: F64, y: F64) -> F64 {
+  stem = (x - 7.0).hypot(y - y.clamp(7.0, 93.0))
+  top = (x - x.clamp(7.0, 93.0)).hypot(y - 93.0)
+  bar = (x - x.clamp(7.0, 57.0)).hypot(y - 50.0)
+  min(stem, min(top, bar))
+}
+
+test "the model sees the drawing in the mirror, the right way round" {
+  example = each(Example.all)
+  scene = Scene(example.mirror, example.eye)
+  placement = fit.largest(Picture(drawing.parse(letter_f)), example.mirror, scene, grid)
+    else panic("it should fit")
+  (sheet, tally) = inked(letter_f, example, placement)
+  expect tally.lost_share() is none
+
+  for y in 1..100 by 4 {
+    for x in 1..100 by 4 {
+      u = F64(x - 50) / 100.0 * F64(placement.size)
+      v = F64(y - 50) / 100.0 * F64(placement.size) + F64(placement.lift)
+      sees_ink = model.seen_at(example.mirror, example.eye, u, v) is some(place)
+        and dot_under(place) is some(dot)
+        and sheet.is_inked(dot)
+
+      // A pixel on a stroke's edge may go either way.
+      distance = distance_from_f(F64(x), F64(y))
+      if (distance - 7.0).abs() > 2.0 { expect sees_ink == (distance < 7.0) }
+    }
+  }
+}
+
+test "a spot over a cone's tip becomes a solid ring, with nothing inside or outside it" {
+  set_time_limit(120s)
+  cone = Example.cone_from_above
+  (sheet, tally) = inked("dot 0 0 1", cone, Placement { size: 20.0, lift: 0.0 })
+  radius_for = [9.975, 0.001].map(u => model.seen_at(cone.mirror, cone.eye, u, 0.0)?.x else 0.0)
+  (inner, outer) = (radius_for[0], radius_for[1])
+  expect (outer - inner).is_near(19.45, 0.01) and tally.lost_share() is none
+  for_each_dot(dot => {
+    radius = place_of(dot).length()
+    if inner + 0.25 < radius < outer - 0.25 { expect sheet.is_inked(dot) }
+    if not (inner - 0.25 < radius < outer + 0.25) { expect not sheet.is_inked(dot) }
+  })
+}
+
+test "a hairline lands in one piece" {
+  source = "pen 0.001\nline 0 0  100 3  97 60"
+  example = each(Example.all)
+  scene = Scene(example.mirror, example.eye)
+  placement = fit.largest(Picture(drawing.parse(source)), example.mirror, scene, grid)
+    else panic("it should fit")
+  (sheet, _) = inked(source, example, placement)
+  var apart = List<Dot>()
+  for_each_dot(dot => if sheet.is_inked(dot) { apart.push(dot) })
+  expect apart.size > 100
+
+  var reached = apart.split_off(apart.size - 1)
+  while reached.pop() is some(dot) {
+    reached.extend(apart.filter(other => touch(dot, other)))
+    apart.retain(other => not touch(dot, other))
+  }
+
+  expect apart == []
+}
+
+fn touch(a: Dot, b: Dot) -> Bool {
+  (Int(a.column) - b.column).abs() <= 1 and (Int(a.row) - b.row).abs() <= 1
+}
+
+test "a picture that overflows the mirror stays out of the margins and from under the cup" {
+  set_time_limit(120s)
+  example = each(Example.all)
+  (sheet, tally) = inked("pen 3\nline -50 0  50 0\nline 2 -50  2 50", example, Placement {
+    size: 200.0,
+    lift: -15.0,
+  })
+
+  expect tally.lost_share() is some(share) and 0.5 < share < 1.0
+  for_each_dot(dot => if sheet.is_inked(dot) {
+    place = place_of(dot)
+    expect place.x.abs() < 136.5 and place.y.abs() < 93.0
+    expect place.length() > example.mirror.base_radius - 0.25
+  })
+}
+
+test "ink that's beside the mirror, in its mouth, or lands beyond the paper leaves no mark" {
+  (source, lift) =
+    each(("dot -45 0 1\ndot 45 0 1", -20.0), ("line -5 0 5 0", 35.0), ("line -5 0 5 0", 0.0))
+  size = if lift < 0.0 { 92.0 } else { 10.0 }
+  (sheet, tally) = inked(source, :mug, Placement { size: F32(size), lift: F32(lift) })
+  expect tally.lost_share() == 1.0
+  expect every row in 0..grid.rows { sheet.row(row).all(byte => byte == 0) }
+}
