@@ -18,11 +18,11 @@ table Standard | width: Side | height: Side {
 
 pub const a4 = Paper { width: Standard.a4.width, height: Standard.a4.height }
 
-Paper is Shown {
+pub Paper is Shown {
   fn text(self) -> Text { "{@width}x{@height}" }
 }
 
-Paper is FromText {
+pub Paper is FromText {
   misfit = "must be a4, a3, letter, tabloid or WIDTHxHEIGHT, each from 148 to 1000 mm"
 
   fn read(text: Str) -> Paper? {

@@ -1,0 +1,44 @@
+// Makes a whole mat from a drawing and the measurements.
+import ./drawing { Drawing }
+import ./fit
+import ./inking { Tally }
+import ./optics { Eye, Mirror, Scene }
+import ./paper { Dpi, Grid, Paper, margin_mm }
+import ./picture { Picture }
+import ./sheet { Sheet }
+
+// `size` is the picture's longer side in mm, or none for the largest that fits.
+pub data Design { mirror: Mirror, eye: Eye, paper: Paper, dpi: Dpi, size: F64? }
+
+// `width` and `height` are the picture's, in mm, as it appears at the middle of the mirror.
+pub data Mat { sheet: Sheet, width: F64, height: F64, tally: Tally }
+
+pub table Refusal | message: Str {
+  eye_in_mirror   | "the eye is inside the mirror"
+  mirror_too_wide | "the mirror's base doesn't fit inside the paper's margins"
+  no_fit          | "the mirror doesn't show enough of the paper from there. Try larger paper, another place for the eye, or a steeper cone"
+  nothing_lands   | "none of the drawing lands on the paper. Try another --size, or leave it out"
+}
+
+pub fn make(drawing: Drawing, design: Design) -> Mat {
+  Design { mirror, eye, paper, dpi, size } = design
+  if mirror.encloses(eye) { fail Refusal.eye_in_mirror }
+  if 2.0 * (mirror.base_radius + margin_mm) >= min(paper.width, paper.height) {
+    fail Refusal.mirror_too_wide
+  }
+
+  picture = Picture(drawing)
+  scene = Scene(mirror, eye)
+  grid = Grid(paper, dpi)
+  placement = match size {
+    some(side) => fit.at_size(F32(side), picture, mirror, scene, grid)
+    none => fit.largest(picture, mirror, scene, grid) else fail Refusal.no_fit
+  }
+
+  var sheet = Sheet.blank(grid)
+  tally = inking.ink(edit sheet, picture, scene, placement)
+  if tally.lost_area >= tally.ink_area { fail Refusal.nothing_lands }
+
+  side = F64(placement.size)
+  Mat { sheet, width: picture.width * side, height: picture.height * side, tally }
+}
