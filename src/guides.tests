@@ -1,0 +1,59 @@
+import ./model { Example }
+import ./paper { Grid }
+
+// Returns where the guides' ink is, in millimetres from the middle, by the density in the PNG.
+fn guide_ink(mirror: Mirror, eye: Eye, size: Paper) -> List<Vec2<F64>> {
+  grid = Grid(size, 150)
+  var sheet = Sheet.blank(grid), places = List<Vec2<F64>>()
+  draw(edit sheet, mirror, eye, size)
+  for row in 0..grid.rows {
+    for at, byte in sheet.row(row) {
+      if byte == 0 { continue }
+      for column in at * 8..at * 8 + 8 {
+        if column < grid.columns and sheet.is_inked(Dot { column: u16(column), row: u16(row) }) {
+          offset = vec2(F64(2 * column + 1 - grid.columns), F64(grid.rows - 2 * Int(row) - 1))
+          places.push(offset.scale(500.0 / F64(grid.dots_per_metre)))
+        }
+      }
+    }
+  }
+
+  places
+}
+
+test "the circle is whole, and exactly as wide as the mirror's base" {
+  example = each(Example.mug, Example.cone_from_above, Example.flared_cup)
+  radius = example.mirror.base_radius
+  ink = guide_ink(example.mirror, example.eye, paper.a4).filter(place => place.y.abs() < 93.0)
+  expect ink.all(place => place.length() <= radius + 1e-4)
+  rim = ink.filter(place => place.length() > radius - 1.0)
+  for degrees in 0..360 by 3 {
+    angle = F64(degrees).to_radians()
+    expect rim.any(place => (place - vec2(angle.cos(), angle.sin()).scale(radius)).length() < 0.25)
+  }
+}
+
+test "the longest caption on the smallest paper keeps to the margins that a printer can reach" {
+  mirror = Mirror { base_radius: each(2.5, 61.85), top_radius: 2499.95, height: 4999.9 }
+  size = Paper { width: 148.1, height: 148.1 }
+  for place in guide_ink(mirror, Eye { distance: 4999.9, height: 4999.9 }, size) {
+    expect place.length() <= mirror.base_radius + 1e-4 or place.y.abs() > 74.05 - 12.0
+    expect place.x.abs() < 74.05 - 6.0 and place.y.abs() < 74.05 - 6.0
+  }
+}
+
+test "the ruler has a tick every 10 mm, for 50 mm" {
+  mug = Example.mug
+  ticks = guide_ink(mug.mirror, mug.eye, paper.a4)
+    .filter(place => { place.x > 89.0 and -97.0 < place.y < -95.0 })
+  spots = [90.0, 100.0, 110.0, 120.0, 130.0, 140.0]
+  expect spots.all(x => ticks.any(place => place.x.is_near(x, 0.15)))
+  expect ticks.all(place => spots.any(x => place.x.is_near(x, 0.15)))
+}
+
+test "the caption states the print size and the measurements" {
+  expect caption(Example.mug.mirror, Eye { distance: -0.0, height: 350.26 }, paper.a4)
+    == "Print at 100%: 297 x 210 mm.   Mirror: 80 mm across, 95 high.   Eye: 0 mm back, 350.3 up."
+  expect caption(Example.flared_cup.mirror, Example.flared_cup.eye, paper.a4)
+    .contains("Mirror: 56 to 84 mm across, 90 high.")
+}
