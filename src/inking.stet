@@ -4,6 +4,7 @@
 // apart to skip a pixel, the patch is cut into smaller ones, which are traced in its place. So gaps
 // are closed by more sight lines, and nothing is interpolated across a mirror's edge or tip.
 import arrays
+import masks
 import parallel
 import vectors { Vec2, vec2 }
 import ./fit { Placement }
@@ -119,10 +120,11 @@ inline fn longest_steps(rows: [Landings; lanes], grid: Grid) -> Vec2<F32> {
   for row in 0..lanes {
     here = rows[row]
     var beside = here
-    for lane in 0..lanes - 1 {
-      beside.x[lane] = here.x[lane + 1]
-      beside.y[lane] = here.y[lane + 1]
-      beside.landed[lane] = here.landed[lane + 1]
+    for lane in 0..lanes {
+      next = min(lane + 1, lanes - 1)
+      beside.x[lane] = here.x[next]
+      beside.y[lane] = here.y[next]
+      beside.landed[lane] = here.landed[next]
     }
 
     note_steps(here, beside, grid, edit across)
@@ -181,35 +183,41 @@ inline fn Patch.mark(
   edit outcome: Outcome,
 ) {
   xs = @xs()
-  var inked = 0, lost = 0
+  before = outcome.dots.size
+  var inked = 0
   for row in 0..lanes {
     y = @y(row)
-    var in_ink = [u32(0); lanes]
+    var in_ink: u16 = 0
     for mark in marks {
-      for lane in 0..lanes {
-        in_ink[lane] |= if mark.covers(xs[lane], y) { 1 } else { 0 }
-      }
+      in_ink |= masks.bitmask_x16(lane => mark.covers(xs[lane], y))
     }
 
-    before = outcome.dots.size
+    inked += in_ink.count_ones()
     add_dots(rows[row], in_ink, grid, edit outcome.dots)
-    inked += in_ink.sum()
-    lost += in_ink.sum() - (outcome.dots.size - before)
   }
 
+  lost = inked - (outcome.dots.size - before)
   outcome.tally.ink_area += F64(inked) * area_of_line(@size)
   outcome.tally.lost_area += F64(lost) * area_of_line(@size)
 }
 
-// Adds a dot for each line that goes through ink and lands on the paper.
-inline fn add_dots(landings: Landings, in_ink: [u32; lanes], grid: Grid, edit dots: List<Dot>) {
+// Adds a dot for each line that goes through ink and lands on the paper. `in_ink` has a bit a lane.
+inline fn add_dots(landings: Landings, in_ink: u16, grid: Grid, edit dots: List<Dot>) {
+  var columns = [i32(0); lanes], rows = [i32(0); lanes]
   for lane in 0..lanes {
     place = grid.locate(landings.x[lane], landings.y[lane])
-    if in_ink[lane] != 0 and landings.landed[lane] != 0 and grid.holds(place) {
-      dots.push(Dot {
-        column: u16(place.x.to_int_clamped(0, 65_535)),
-        row: u16(place.y.to_int_clamped(0, 65_535)),
-      })
-    }
+    columns[lane] = i32(place.x.to_int_clamped(0, 65_535))
+    rows[lane] = i32(place.y.to_int_clamped(0, 65_535))
+  }
+
+  on_paper = masks.bitmask_x16(lane => {
+    (landings.landed[lane] != 0) & grid.holds(grid.locate(landings.x[lane], landings.y[lane]))
+  })
+
+  var left = u64(in_ink & on_paper)
+  while left != 0 {
+    lane = masks.first_set_bit(left)
+    dots.push(Dot { column: u16(columns[lane]), row: u16(rows[lane]) })
+    left = masks.clear_first_set_bit(left)
   }
 }
