@@ -203,6 +203,20 @@ inline fn Patch.mark(
 
 // Adds a dot for each line that goes through ink and lands on the paper. `in_ink` has a bit a lane.
 inline fn add_dots(landings: Landings, in_ink: u16, grid: Grid, edit dots: List<Dot>) {
+  // No other line leaves a mark, and none of those lines is skipped.
+  claim dots.size >= (old dots).size and dots[..(old dots).size] == old dots
+  claim every i in (old dots).size..dots.size {
+    any lane in 0..lanes {
+      has_bit(in_ink, lane) and lands_on(landings.get(lane), grid, dots[i])
+    }
+  }
+
+  claim every lane in 0..lanes {
+    if has_bit(in_ink, lane) and reaches_paper(landings.get(lane), grid) {
+      any i in (old dots).size..dots.size { lands_on(landings.get(lane), grid, dots[i]) }
+    }
+  }
+
   var columns = [i32(0); lanes], rows = [i32(0); lanes]
   for lane in 0..lanes {
     place = grid.locate(landings.x[lane], landings.y[lane])
@@ -215,9 +229,42 @@ inline fn add_dots(landings: Landings, in_ink: u16, grid: Grid, edit dots: List<
   })
 
   var left = u64(in_ink & on_paper)
+  spec var from = 0
   while left != 0 {
+    invariant 0 <= from <= lanes
+    invariant every k in 0..64 {
+      has_bit(left, k)
+        == (from <= k < lanes and has_bit(in_ink, k) and reaches_paper(landings.get(k), grid))
+    }
+
+    invariant dots.size >= (old dots).size and dots[..(old dots).size] == old dots
+    invariant every i in (old dots).size..dots.size {
+      any k in 0..lanes {
+        has_bit(in_ink, k) and lands_on(landings.get(k), grid, dots[i])
+      }
+    }
+
+    invariant every k in 0..from {
+      if has_bit(in_ink, k) and reaches_paper(landings.get(k), grid) {
+        any i in (old dots).size..dots.size { lands_on(landings.get(k), grid, dots[i]) }
+      }
+    }
+
     lane = masks.first_set_bit(left)
+    spec from = lane + 1
     dots.push(Dot { column: u16(columns[lane]), row: u16(rows[lane]) })
     left = masks.clear_first_set_bit(left)
   }
+}
+
+spec fn reaches_paper(landing: Vec2<F32>?, grid: Grid) -> Bool {
+  landing is some(place) and grid.holds(grid.locate(place.x, place.y))
+}
+
+spec fn lands_on(landing: Vec2<F32>?, grid: Grid, dot: Dot) -> Bool {
+  place = landing else return false
+  pixel = grid.locate(place.x, place.y)
+  grid.holds(pixel)
+    and dot.column == pixel.x.to_int_clamped(0, 65_535)
+    and dot.row == pixel.y.to_int_clamped(0, 65_535)
 }

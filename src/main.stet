@@ -91,6 +91,10 @@ fn read_drawing(options: Options) -> Drawing {
 }
 
 fn run(options: Options) {
+  // No file is touched unless the drawing and the measurements have made a mat.
+  claim before io.save_or_print(_, _) { read_drawing returned _ and mat.make returned _ }
+  claim never uses files except [files.read, io.save_or_print]
+
   design = options.design()
   strokes = read_drawing(options)
   made = mat.make(strokes, design) catch refusal { fail Failure.bad_input(refusal.message) }
