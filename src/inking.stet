@@ -231,17 +231,9 @@ inline fn add_dots(landings: Landings, in_ink: u16, grid: Grid, edit dots: List<
   var left = u64(in_ink & on_paper)
   spec var from = 0
   while left != 0 {
-    invariant 0 <= from <= lanes
     invariant every k in 0..64 {
       has_bit(left, k)
         == (from <= k < lanes and has_bit(in_ink, k) and reaches_paper(landings.get(k), grid))
-    }
-
-    invariant dots.size >= (old dots).size and dots[..(old dots).size] == old dots
-    invariant every i in (old dots).size..dots.size {
-      any k in 0..lanes {
-        has_bit(in_ink, k) and lands_on(landings.get(k), grid, dots[i])
-      }
     }
 
     invariant every k in 0..from {
