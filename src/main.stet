@@ -15,9 +15,9 @@ data Options {
   out: cli.File,               // where to save the mat, as a PNG
   sample: Sample?,             // which sample to draw, if not the cat
   mirror: Shape = :cylinder,   // the mirror's shape
-  diameter: Length?,           // across the mirror's base (66 by default, or 60 for a cone)
+  diameter: Length?,           // across the mirror's base (66 by default, or 60 if it's pointed)
   top_diameter: Span?,         // across a cone's top, for a tapered cup (0 by default)
-  height: Length?,             // of the mirror (100 by default, or 65 for a cone)
+  height: Length?,             // of the mirror (100 by default, or 65 if it's pointed)
   eye_distance: Span?,         // back from the mirror's axis (300 by default, or 0 if it's pointed)
   eye_height: Length = 350.0,  // above the table
   paper: Paper = paper.a4,     // a4, a3, letter, tabloid, or WIDTHxHEIGHT
@@ -46,27 +46,30 @@ Options is cli.Cli {
 type Length = F64 where 5.0 <= it <= 5000.0, "has to be from 5 to 5000 mm"
 type Span = F64 where 0.0 <= it <= 5000.0, "has to be from 0 to 5000 mm"
 
-table Shape | usual_diameter: F64 | usual_height: F64 {
-  cylinder  | 66.0                | 100.0
-  cone      | 60.0                | 65.0
+type Shape = cylinder | cone
+
+// A pointed cone is looked at from above, and a cup from a seat.
+table Usual | diameter: F64 | height: F64 | eye_distance: F64 {
+  cup       | 66.0          | 100.0       | 300.0
+  pointed   | 60.0          | 65.0        | 0.0
 }
 
 fn Options.design(self) -> Design {
-  diameter = @diameter else @mirror.usual_diameter
+  cone_top = @top_diameter else 0.0
+  usual: Usual = if @mirror == :cone and cone_top == 0.0 { :pointed } else { :cup }
+  diameter = @diameter else usual.diameter
   top_diameter = match @mirror {
     :cylinder => diameter
-    :cone => @top_diameter else 0.0
+    :cone => cone_top
   }
 
-  // A pointed cone is looked at from above, and a cup from a seat.
-  usual_distance = if top_diameter == 0.0 { 0.0 } else { 300.0 }
   Design {
     mirror: Mirror {
       base_radius: diameter / 2.0,
       top_radius: top_diameter / 2.0,
-      height: @height else @mirror.usual_height,
+      height: @height else usual.height,
     },
-    eye: Eye { distance: @eye_distance else usual_distance, height: @eye_height },
+    eye: Eye { distance: @eye_distance else usual.eye_distance, height: @eye_height },
     paper: @paper,
     dpi: @dpi,
     size: @size,

@@ -82,3 +82,15 @@ test "a mat that can't be saved is reported" with scenarios {
     }
   })
 }
+
+test "a tapered cup has a cup's defaults, and a pointed cone has its own" with scenarios {
+  (short, long) = each(
+    ("--top-diameter 80", "--top-diameter 80 --diameter 66 --height 100 --eye-distance 300"),
+    ("", "--top-diameter 0 --diameter 60 --height 65 --eye-distance 0"),
+  )
+  with_tool(() => {
+    expect run_command("tick.txt --dpi 150 --mirror cone -o a.png {short}").exit_code == 0
+    expect run_command("tick.txt --dpi 150 --mirror cone -o b.png {long}").exit_code == 0
+    expect read_file_bytes("a.png") == read_file_bytes("b.png")
+  })
+}
