@@ -1,5 +1,6 @@
 // Chooses how large the picture looks in the mirror, and how high up.
 import arrays
+import math { tau }
 import vectors { Vec2, vec2 }
 import ./optics { Landings, Mirror, Scene, lanes }
 import ./paper { Grid }
@@ -32,15 +33,17 @@ const landing_allowance: F32 = 1.03
 pub fn largest(picture: Picture, mirror: Mirror, scene: Scene, grid: Grid) -> Placement? {
   probes = probes_of(picture)
   heights = lifts(mirror)
+  tip = tip_to_avoid(scene, grid)
   widest = 2.0 * max(mirror.base_radius, mirror.top_radius) * widest_share_of_mirror
   var size = F32(min(widest / picture.width, 2.0 * reach(mirror) / picture.height))
   var last_failed = 0
   for _ in 0..sizes_to_try {
     var fitting = List<F32>()
     for lift in heights {
-      match find_failing(probes, last_failed, Placement { size, lift }, scene, grid) {
-        some(failed) => last_failed = failed
-        none => fitting.push(lift)
+      if find_failing(probes, last_failed, Placement { size, lift }, scene, grid) is some(failed) {
+        last_failed = failed
+      } else if not (tip is some(v) and has_ink_near(picture, vec2(0.0, (v - lift) / size))) {
+        fitting.push(lift)
       }
     }
 
@@ -63,6 +66,23 @@ pub fn at_size(size: F32, picture: Picture, mirror: Mirror, scene: Scene, grid: 
   }
 
   Placement { size, lift: best[best.size / 2] }
+}
+
+// A cone's tip spreads over a whole ring, and the corners of the cells near it sample too little of
+// that. So the ring is traced by itself. This returns the tip's v if some of it misses the paper.
+fn tip_to_avoid(scene: Scene, grid: Grid) -> F32? {
+  tip = try scene.top()
+  ring = List.filled_by(2 * lanes, i => {
+    angle = tau * F64(i) / F64(2 * lanes)
+    vec2(angle.cos(), angle.sin()).to_f32()
+  })
+
+  around_tip = Placement { size: 0.02, lift: tip }
+  if find_failing(in_batches(ring), 0, around_tip, scene, grid) is none { none } else { tip }
+}
+
+fn has_ink_near(picture: Picture, point: Vec2<F32>) -> Bool {
+  picture.cells.any(cell => (cell.corner - point).length() < 4.0 * cell_side)
 }
 
 // No part of the mirror is further than this from its middle.
@@ -89,6 +109,10 @@ const corners: [Vec2<F32>; 4] = [
 fn probes_of(picture: Picture) -> List<Probes> {
   points =
     picture.cells.flat_map(cell => corners.map(corner => cell.corner + corner.scale(cell_side)))
+  in_batches(points)
+}
+
+fn in_batches(points: [Vec2<F32>]) -> List<Probes> {
   points.chunks(lanes).map(batch => Probes {
     xs: arrays.filled_by(lane => batch[lane % batch.size].x),
     ys: arrays.filled_by(lane => batch[lane % batch.size].y),

@@ -38,6 +38,14 @@ pub fn Scene.new(mirror: Mirror, eye: Eye) -> Scene {
   }
 }
 
+// The v at which the middle of the mirror's top is seen, or none if that's behind the eye.
+pub fn Scene.top(self) -> F32? {
+  half = @height * 0.5
+  range = @eye.y.hypot(@eye.z - half)
+  depth = range - half * @up.y
+  if depth > 0.0 { half * @up.z * range / depth } else { none }
+}
+
 // The plain version. Returns where one sight line meets the table after it has bounced, or none if
 // it misses the mirror or doesn't come down.
 pub fn Scene.trace_one(self, u: F32, v: F32) -> Vec2<F32>? {

@@ -84,3 +84,12 @@ test "a line through a cone's tip, or with no direction, doesn't land or disturb
     expect landings.get(lane) == if lane is 3..=5 { none } else { scene.trace_one(10.0, 0.0) }
   }
 }
+
+test "a cone's side ends where its top is seen" {
+  scene = Scene(
+    Mirror { base_radius: 30.0, top_radius: 0.0, height: 90.0 },
+    Eye { distance: 200.0, height: 400.0 },
+  )
+  top = scene.top() else panic("it's in front of the eye")
+  expect scene.trace_one(0.0, top - 0.01) is not none and scene.trace_one(0.0, top + 0.01) is none
+}
