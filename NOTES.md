@@ -10,7 +10,27 @@
 1. With the cup on its circle and my eye where I said, I see my drawing, the right way round.
 2. The SIMD code lands every sight line exactly where the plain version lands it.
 3. A sight line that misses the mirror, or never reaches the paper, leaves no mark.
-4. A stroke has no holes or breaks where the mirror stretches it.
+4. A stroke has no holes or breaks where the mirror stretches it, short of the limit below.
 5. Printed at the size that it states, the mat's circle is as wide as my cup's base.
 6. If part of my drawing is left off the mat, I'm told.
 7. A mistake in my drawing or my measurements gets a message, and never costs me a file.
+
+## Other rules
+- Gaps are closed until sight lines are about a millionth of the picture apart. Pinholes can remain
+  where that's not enough: in the outer rim of the ring from a cone's tip (a quarter of a millimetre
+  of it, for the usual cone at 1200 dpi, and more for a larger mat), and where `--size` pushes the
+  picture to the mirror's very edge.
+- Only the mirror's side reflects. A line into a cup's mouth is a miss.
+- The picture stays 12 mm from the paper's edges. Ink that would land in a margin counts as left off.
+- The circle's line is just inside the base's radius, so a well-placed cup hides it.
+- The picture is centred from left to right, and the program chooses how high it sits.
+- Without `--size`, the picture is at most 85% as wide as the mirror. If it only fits at under about
+  a tenth of the mirror's size, the mat is refused.
+- Without `--size`, a picture moves off a cone's tip, and shrinks, if the tip's ring would leave the
+  paper.
+- With `--size`, the mat is refused if none of the drawing lands.
+- A pen that's thinner than 1/400 of the picture is widened to that.
+- A drawing's numbers are within a billion of 0, and a width or a radius is at least a millionth.
+- The mirror's base and height, the eye's height and `--size` are each at least 5 mm.
+- A named paper size lies with its long edge toward the viewer. For the other way, give `210x297`.
+- The mat replaces a file of the same name, unless that's the drawing. Messages go to standard error.
