@@ -1,5 +1,4 @@
 // Chooses how large the picture looks in the mirror, and how high up.
-import arrays
 import math { tau }
 import vectors { Vec2, vec2 }
 import ./optics { Landings, Mirror, Scene, lanes }
@@ -113,9 +112,14 @@ fn probes_of(picture: Picture) -> List<Probes> {
 }
 
 fn in_batches(points: [Vec2<F32>]) -> List<Probes> {
-  points.chunks(lanes).map(batch => Probes {
-    xs: arrays.filled_by(lane => batch[lane % batch.size].x),
-    ys: arrays.filled_by(lane => batch[lane % batch.size].y),
+  points.chunks(lanes).map(batch => {
+    var probes = Probes { xs: [0.0; lanes], ys: [0.0; lanes] }
+    for lane in 0..lanes {
+      point = batch[lane % batch.size]  // A short batch repeats its points.
+      (probes.xs[lane], probes.ys[lane]) = (point.x, point.y)
+    }
+
+    probes
   })
 }
 

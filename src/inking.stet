@@ -3,7 +3,6 @@
 // The picture is traced in patches of 16 by 16 lines. Where neighbouring lines land far enough
 // apart to skip a pixel, the patch is cut into smaller ones, which are traced in its place. So gaps
 // are closed by more sight lines, and nothing is interpolated across a mirror's edge or tip.
-import arrays
 import masks
 import parallel
 import vectors { Vec2, vec2 }
@@ -78,7 +77,14 @@ data Patch { cell: Int, corner: Vec2<F32>, size: Vec2<F32> }
 
 data Outcome { dots: List<Dot> = [], pieces: List<Patch> = [], tally: Tally = Tally {} }
 
-const shares: [F32; lanes] = arrays.filled_by(lane => F32(lane) / F32(lanes - 1))
+// How far across a patch each of its lines is, from 0 to 1.
+const shares = even_shares()
+
+fn even_shares() -> [F32; lanes] {
+  var spread = [F32(0); lanes]
+  for lane in 0..lanes { spread[lane] = F32(lane) / F32(lanes - 1) }
+  spread
+}
 
 inline fn Patch.xs(self) -> [F32; lanes] {
   var xs = shares

@@ -1,4 +1,3 @@
-import arrays
 import ./model { Example }
 
 const mug = Mirror { base_radius: 40.0, top_radius: 40.0, height: 100.0 }
@@ -66,8 +65,12 @@ test "lines land where the model sees, and never under the mirror" {
 
 test "each lane lands exactly where the plain version does" (example: Example, u: i8, v: i8) {
   scene = Scene(example.mirror, example.eye)
-  us: [F32; lanes] = arrays.filled_by(lane => F32(u % 40) + F32(lane) * 1.7 - 12.0)
-  vs: [F32; lanes] = arrays.filled_by(lane => F32(v % 50) - F32(lane) * 0.9)
+  var us = [F32(0); lanes], vs = [F32(0); lanes]
+  for lane in 0..lanes {
+    us[lane] = F32(u % 40) + F32(lane) * 1.7 - 12.0
+    vs[lane] = F32(v % 50) - F32(lane) * 0.9
+  }
+
   landings = scene.trace(us, vs)
   for lane in 0..lanes {
     expect landings.get(lane) == scene.trace_one(us[lane], vs[lane])
