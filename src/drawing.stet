@@ -133,11 +133,15 @@ fn smooth(points: [Point], is_closed: Bool) -> List<Point> {
   path
 }
 
-// Beyond its ends, a closed path starts again, and an open one stays where it is.
+// One step beyond its ends, a closed path starts again, and an open one keeps bending as it was.
 fn neighbour(points: [Point], index: Int, is_closed: Bool) -> Point {
-  require points.size > 0
+  require points.size >= 2
 
-  points[if is_closed { index.floor_mod(points.size) } else { index.clamp(0, points.size - 1) }]
+  if is_closed or 0 <= index < points.size { return points[index.floor_mod(points.size)] }
+  (end, inward) = if index < 0 { (0, 1) } else { (points.size - 1, -1) }
+  last_step = points[end] - points[end + inward]
+  if points.size == 2 { return points[end] + last_step }
+  points[end + 2 * inward] + last_step.scale(3.0)
 }
 
 pub table Sample | source: Str {

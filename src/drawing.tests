@@ -40,6 +40,14 @@ test "a shape has no corners" {
   }
 }
 
+test "a curve through three points is an even arc, and through two it's straight" {
+  for stroke in parse("curve -1 1  0 0  1 1") {
+    expect stroke.to.y.is_near(stroke.to.x.powi(2), 1e-9)
+  }
+
+  for stroke in parse("curve 0 0  2 1") { expect stroke.to.y.is_near(stroke.to.x / 2.0, 1e-9) }
+}
+
 test "a circle is round and closed" {
   drawing = parse("circle 3 4 10")
   expect is_unbroken(drawing) and drawing[drawing.size - 1].to == drawing[0].from
