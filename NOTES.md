@@ -24,8 +24,8 @@
 - The picture stays 12 mm from the paper's edges. Ink that would land in a margin counts as left off.
 - The circle's line is just inside the base's radius, so a well-placed cup hides it.
 - The picture is centred from left to right, and the program chooses how high it sits.
-- Without `--size`, the picture is at most 85% as wide as the mirror. If it only fits at under about
-  a tenth of the mirror's size, the mat is refused.
+- Without `--size`, the picture is at most 85% as wide as the mirror's base. If it only fits at under
+  about a tenth of that, the mat is refused.
 - Without `--size`, a picture moves off a cone's tip, and shrinks, if the tip's ring would leave the
   paper.
 - With `--size`, the mat is refused if none of the drawing lands.

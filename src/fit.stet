@@ -18,7 +18,7 @@ pub inline fn Placement.trace(self, scene: Scene, xs: [F32; lanes], ys: [F32; la
 }
 
 // Near a mirror's edges, the least movement of the eye breaks the picture up.
-const widest_share_of_mirror = 0.85
+const widest_share_of_base = 0.85
 
 // Each size that's tried is this much of the last, down to about a tenth of the first.
 const shrink: F32 = 0.98
@@ -33,7 +33,7 @@ pub fn largest(picture: Picture, mirror: Mirror, scene: Scene, grid: Grid) -> Pl
   probes = probes_of(picture)
   heights = lifts(mirror)
   tip = tip_to_avoid(scene, grid)
-  widest = 2.0 * max(mirror.base_radius, mirror.top_radius) * widest_share_of_mirror
+  widest = 2.0 * mirror.base_radius * widest_share_of_base
   var size = F32(min(widest / picture.width, 2.0 * reach(mirror) / picture.height))
   var last_failed = 0
   for _ in 0..sizes_to_try {

@@ -54,3 +54,8 @@ test "a picture of a given size is put where it's all in view" {
   placement = at_size(10.0, picture, example.mirror, scene, Grid(paper.a4, 150))
   expect placement.size == 10.0 and shows_whole_cross(example, placement)
 }
+
+test "a picture keeps clear of a flared cup's edges" {
+  cup = Mirror { base_radius: 20.0, top_radius: 35.0, height: 120.0 }
+  expect fit_cross(cup, Example.flared_cup.eye) is some(placement) and placement.size < 34.2
+}
