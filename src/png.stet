@@ -1,5 +1,6 @@
 // Writes a sheet as a black and white PNG that says how large to print it.
 import crc
+import parallel
 import ./sheet { Sheet }
 import ./zlib
 
@@ -8,44 +9,56 @@ const one_bit_with_palette: [u8; 5] = [1, 3, 0, 0, 0]
 const white_then_black: [u8; 6] = [255, 255, 255, 0, 0, 0]
 const unit_is_metre: [u8; 1] = [1]
 const filter_up: u8 = 2
+const rows_per_part = 256
 
 pub fn encode(sheet: Sheet) -> List<u8> {
   width = u32(sheet.grid.columns).be_bytes()
   height = u32(sheet.grid.rows).be_bytes()
   density = u32(sheet.grid.dots_per_metre).be_bytes()
 
+  rows = Int(sheet.grid.rows)
+  parts = parallel.filled_by(rows.ceil_div(rows_per_part), k => {
+    compress_rows(sheet, k * rows_per_part, min((k + 1) * rows_per_part, rows))
+  })
+
   var file = copy signature[..]
   add_chunk(edit file, "IHDR", concat([width, height, one_bit_with_palette]))
   add_chunk(edit file, "PLTE", white_then_black)
   add_chunk(edit file, "pHYs", concat([density, density, unit_is_metre]))
-  add_chunk(edit file, "IDAT", compress_rows(sheet))
+  write_chunk(edit file, "IDAT", (edit out) => zlib.join(parts, edit out))
   add_chunk(edit file, "IEND", [])
   file
 }
 
 fn add_chunk(edit file: List<u8>, kind: Str, contents: [u8]) {
-  file.put_be32(u32(contents.size))
+  write_chunk(edit file, kind, (edit out) => out.extend(contents))
+}
+
+// `append` adds the chunk's contents straight to the file.
+fn write_chunk(edit file: List<u8>, kind: Str, append: fn(edit List<u8>)) {
+  start = file.size
+  file.put_be32(0)
   file.extend(kind)
-  file.extend(contents)
-  file.put_be32(crc.crc32(crc.crc32(0, kind), contents))
+  append(edit file)
+  file.store_be32(start, u32(file.size - start - 8))
+  file.put_be32(crc.crc32(0, file[start + 4..]))
 }
 
 // Each row is stored as its difference from the one above, which is nearly all zeros.
-fn compress_rows(sheet: Sheet) -> List<u8> {
-  var compressor = zlib.Compressor(), difference = copy sheet.row(0)
-  for row in 0..sheet.grid.rows {
+fn compress_rows(sheet: Sheet, start: Int, end: Int) -> zlib.Part {
+  var part = zlib.Part(), difference = copy sheet.row(start)
+  for row in start..end {
     if row > 0 {
       subtract(sheet.row(row), sheet.row(row - 1), edit difference)
     }
 
-    compressor.add([filter_up])
-    compressor.add(difference)
+    part.add(filter_up, difference)
   }
 
-  compressor.finish()
+  part
 }
 
-fn subtract(row: [u8], above: [u8], edit difference: [u8]) {
+simd fn subtract(row: [u8], above: [u8], edit difference: [u8]) {
   require above.size == row.size, difference.size == row.size
 
   for i in 0..row.size { difference[i] = row[i] -% above[i] }

@@ -1,9 +1,17 @@
+import ./plain_zlib
 import ./png_reader { inflate }
 
+// Each piece's first byte is its lead, and each piece is a part.
 fn compress(pieces: [List<u8>]) -> List<u8> {
-  var compressor = Compressor()
-  for piece in pieces { compressor.add(piece) }
-  compressor.finish()
+  var stream = List<u8>()
+  parts = pieces.map(piece => {
+    var part = Part()
+    if piece.first() is some(lead) { part.add(lead, piece[1..]) }
+    part
+  })
+
+  join(parts, edit stream)
+  stream
 }
 
 test "the stream is the one that zlib makes for a short text" {
@@ -21,4 +29,24 @@ test "a run of any length reads back" {
 test "any pieces read back" (runs: List<(u8, u8)>, noise: List<u8>) {
   bytes = runs.flat_map(((byte, count)) => List.filled(count, byte))
   expect inflate(compress([bytes, noise, bytes])) == bytes + noise + bytes
+}
+
+test "the stream is the plain compressor's" (shape: List<List<List<(u8, u8)>>>) {
+  var plain = plain_zlib.Compressor(), parts = List<Part>(), stream = List<u8>()
+  for rows in shape.first_items(4) {
+    var part = Part()
+    for runs in rows.first_items(4) {
+      row = runs.flat_map(
+        ((byte, n)) => List.filled(if n < 200 { n % 5 } else { 3 * Int(n) }, byte)
+      )
+      part.add(2, row)
+      plain.add([2])
+      plain.add(row)
+    }
+
+    parts.push(part)
+  }
+
+  join(parts, edit stream)
+  expect stream == plain.finish()
 }
