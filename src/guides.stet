@@ -1,10 +1,11 @@
 // Draws what isn't the picture: the mirror's circle, the captions and a ruler. They're all under
 // the mirror or in the margins, where the picture never is. Lengths are in millimetres.
+import masks
 import vectors { Vec2, vec2 }
 import ./drawing { Stroke }
 import ./lettering
-import ./optics { Eye, Mirror }
-import ./paper { Dot, Paper }
+import ./optics { Eye, Mirror, lanes }
+import ./paper { Dot, Grid, Paper }
 import ./picture { Mark }
 import ./sheet { Sheet }
 
@@ -15,22 +16,53 @@ const ruler_length = 50.0
 // From the paper's edge to the middle of a caption. Most printers can't reach the outer 6 mm.
 const caption_inset = 8.5
 
-pub fn draw(edit sheet: Sheet, mirror: Mirror, eye: Eye, paper: Paper) {
-  draw_circle(edit sheet, mirror.base_radius)
-  for stroke in label(mirror) + far_margin(mirror, eye, paper) + near_margin(paper) {
-    draw_stroke(edit sheet, stroke)
+// The circle's line lies between the two radii, which are squared. `arcs` are boxes that cover it.
+pub type Guides { inner: F32, outer: F32, arcs: List<Area>, strokes: List<(Area, Mark)> }
+
+// A rectangle of pixels, which includes both of these corners.
+data Area { first: Dot, last: Dot }
+
+pub fn Guides.new(mirror: Mirror, eye: Eye, paper: Paper, grid: Grid) -> Guides {
+  // The line is inside the radius, so a well-placed mirror covers it and doesn't reflect it.
+  (outer, inner) = (mirror.base_radius, mirror.base_radius - line_width)
+  Guides {
+    inner: F32(inner.powi(2)),
+    outer: F32(outer * outer),
+    arcs: cover_ring(inner, outer, grid),
+    strokes: writing(mirror, eye, paper).map(stroke => place_stroke(stroke, grid)),
   }
 }
 
-// The line is inside the radius, so a mirror that's placed well covers it and doesn't reflect it.
-fn draw_circle(edit sheet: Sheet, radius: F64) {
-  (outer, inner) = (F32(radius * radius), F32((radius - line_width).powi(2)))
-  fill(
-    edit sheet,
-    vec2(-radius, -radius),
-    vec2(radius, radius),
-    (x, y) => inner <= x * x + y * y <= outer,
-  )
+pub simd fn Guides.draw(self, edit sheet: Sheet) {
+  for area in @arcs {
+    fill(edit sheet, area, (x, y) => (@inner <= x * x + y * y) & (x * x + y * y <= @outer))
+  }
+
+  for (area, mark) in @strokes { fill(edit sheet, area, (x, y) => mark.covers(x, y)) }
+}
+
+const slices_per_half_ring = 64
+
+// Cuts a ring into slices from top to bottom, and returns a box around each end of each slice.
+fn cover_ring(inner: F64, outer: F64, grid: Grid) -> List<Area> {
+  pixel = 1.0 / F64(grid.dots_per_mm())
+  var areas = List<Area>()
+  for slice in 0..slices_per_half_ring {
+    near = outer * F64(slice) / F64(slices_per_half_ring)
+    far = outer * F64(slice + 1) / F64(slices_per_half_ring)
+    from = max(inner * inner - (far + pixel).powi(2), 0.0).sqrt()
+    to = (outer * outer - max(near - pixel, 0.0).powi(2)).sqrt()
+    for (left, right) in [(-to, -from), (from, to)] {
+      areas.push(Area.of(vec2(left, near), vec2(right, far), grid))
+      areas.push(Area.of(vec2(left, -far), vec2(right, -near), grid))
+    }
+  }
+
+  areas
+}
+
+fn writing(mirror: Mirror, eye: Eye, paper: Paper) -> List<Stroke> {
+  label(mirror) + far_margin(mirror, eye, paper) + near_margin(paper)
 }
 
 fn label(mirror: Mirror) -> List<Stroke> {
@@ -88,25 +120,38 @@ fn ruler(start: Vec2<F64>) -> List<Stroke> {
   strokes
 }
 
-fn draw_stroke(edit sheet: Sheet, stroke: Stroke) {
+fn place_stroke(stroke: Stroke, grid: Grid) -> (Area, Mark) {
   // A stroke that's thinner than a pixel would break up.
-  radius = max(stroke.radius, 0.55 / F64(sheet.grid.dots_per_mm()))
-  mark = Mark.of(Stroke { ..stroke, radius })
+  radius = max(stroke.radius, 0.55 / F64(grid.dots_per_mm()))
   low = vec2(min(stroke.from.x, stroke.to.x) - radius, min(stroke.from.y, stroke.to.y) - radius)
   high = vec2(max(stroke.from.x, stroke.to.x) + radius, max(stroke.from.y, stroke.to.y) + radius)
-  fill(edit sheet, low, high, (x, y) => mark.covers(x, y))
+  (Area.of(low, high, grid), Mark.of(Stroke { ..stroke, radius }))
 }
 
-// Inks each pixel of a rectangle on the table whose middle `covers` accepts.
-fn fill(edit sheet: Sheet, low: Vec2<F64>, high: Vec2<F64>, covers: fn(F32, F32) -> Bool) {
+// The pixels under a rectangle on the table.
+fn Area.of(low: Vec2<F64>, high: Vec2<F64>, grid: Grid) -> Area {
+  Area {
+    first: pixel_at(grid.locate(F32(low.x), F32(high.y))),
+    last: pixel_at(grid.locate(F32(high.x), F32(low.y))),
+  }
+}
+
+// Inks each pixel of an area whose middle `covers` accepts. It may try a few more on the right.
+inline fn fill(edit sheet: Sheet, area: Area, covers: fn(F32, F32) -> Bool) {
   grid = sheet.grid
-  first = pixel_at(grid.locate(F32(low.x), F32(high.y)))
-  last = pixel_at(grid.locate(F32(high.x), F32(low.y)))
-  for row in first.row..=last.row {
-    for column in first.column..=last.column {
-      dot = Dot { column: u16(column), row: u16(row) }
-      middle = grid.middle_of(dot)
-      if covers(middle.x, middle.y) { sheet.ink(dot) }
+  (top, end) = (max(area.first.row, sheet.top), min(area.last.row + 1, sheet.end))
+  if top >= end { return }
+  for column in Int(area.first.column)..Int(area.last.column) + 1 by lanes {
+    // The lanes run from right to left, as a sheet's bits do.
+    var xs = [F32(0); lanes]
+    for lane in 0..lanes {
+      xs[lane] = grid.middle_x(F32(column) + F32(lanes - 1 - lane))
+    }
+
+    for row in top..end {
+      y = grid.middle_y(F32(row))
+      pixels = masks.bitmask_x16(lane => covers(xs[lane], y))
+      sheet.ink_pixels(row, u16(column), u32(pixels) << 16)
     }
   }
 }

@@ -1,11 +1,10 @@
 import ./model { Example }
-import ./paper { Grid }
 
 // Returns where the guides' ink is, in millimetres from the middle, by the density in the PNG.
 fn guide_ink(mirror: Mirror, eye: Eye, size: Paper) -> List<Vec2<F64>> {
   grid = Grid(size, 150)
   var sheet = Sheet.blank(grid), places = List<Vec2<F64>>()
-  draw(edit sheet, mirror, eye, size)
+  Guides(mirror, eye, size, grid).draw(edit sheet)
   for row in 0..grid.rows {
     for at, byte in sheet.row(row) {
       if byte == 0 { continue }
@@ -56,4 +55,36 @@ test "the caption states the print size and the measurements" {
     == "Print at 100%: 297 x 210 mm.   Mirror: 80 mm across, 95 high.   Eye: 0 mm back, 350.3 up."
   expect caption(Example.flared_cup.mirror, Example.flared_cup.eye, paper.a4)
     .contains("Mirror: 56 to 84 mm across, 90 high.")
+}
+
+// The plain version, which tries one pixel at a time, and every one in the circle's square.
+fn plain_draw(edit sheet: Sheet, mirror: Mirror, eye: Eye, size: Paper) {
+  radius = mirror.base_radius
+  (outer, inner) = (F32(radius * radius), F32((radius - line_width).powi(2)))
+  square = Area.of(vec2(-radius, -radius), vec2(radius, radius), sheet.grid)
+  plain_fill(edit sheet, square, (x, y) => inner <= x * x + y * y <= outer)
+  for stroke in writing(mirror, eye, size) {
+    (area, mark) = place_stroke(stroke, sheet.grid)
+    plain_fill(edit sheet, area, (x, y) => mark.covers(x, y))
+  }
+}
+
+fn plain_fill(edit sheet: Sheet, area: Area, covers: fn(F32, F32) -> Bool) {
+  for row in area.first.row..=area.last.row {
+    for column in area.first.column..=area.last.column {
+      if covers(sheet.grid.middle_x(F32(column)), sheet.grid.middle_y(F32(row))) {
+        sheet.ink(Dot { column: u16(column), row: u16(row) })
+      }
+    }
+  }
+}
+
+test "any band has the plain version's guides" (width: u8, dpi: u8, start: u16) {
+  mirror = Mirror { base_radius: 2.5 + F64(width) * 0.23, top_radius: 0.0, height: 50.0 }
+  (eye, size) = (Example.mug.eye, Paper { width: 160.3, height: 148.0 })
+  grid = Grid(size, 150 + dpi % 64)
+  var plain = Sheet.blank(grid), band = Sheet.band(grid, start % 800, grid.rows - start % 70)
+  plain_draw(edit plain, mirror, eye, size)
+  Guides(mirror, eye, size, grid).draw(edit band)
+  for row in band.top..band.end { expect band.row(row) == plain.row(row) }
 }

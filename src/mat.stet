@@ -1,7 +1,7 @@
 // Makes a whole mat from a drawing and the measurements.
 import ./drawing { Drawing }
 import ./fit
-import ./guides
+import ./guides { Guides }
 import ./inking { Tally }
 import ./optics { Eye, Mirror, Scene }
 import ./paper { Dpi, Grid, Paper, margin_mm }
@@ -39,7 +39,7 @@ pub fn make(drawing: Drawing, design: Design) -> Mat {
   var sheet = Sheet.blank(grid)
   tally = inking.ink(edit sheet, picture, scene, placement)
   if tally.lost_area >= tally.ink_area { fail Refusal.nothing_lands }
-  guides.draw(edit sheet, mirror, eye, paper)
+  Guides(mirror, eye, paper, grid).draw(edit sheet)
 
   side = F64(placement.size)
   Mat { sheet, width: picture.width * side, height: picture.height * side, tally }

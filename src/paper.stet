@@ -69,11 +69,13 @@ pub inline fn Grid.locate(self, x: F32, y: F32) -> Vec2<F32> {
   vec2(F32(@columns) * 0.5 + x * @dots_per_mm(), F32(@rows) * 0.5 - y * @dots_per_mm())
 }
 
-// The place on the table that's under the middle of a pixel.
-pub inline fn Grid.middle_of(self, dot: Dot) -> Vec2<F32> {
-  right = F32(dot.column) + 0.5 - F32(@columns) * 0.5
-  up = F32(@rows) * 0.5 - F32(dot.row) - 0.5
-  vec2(right / @dots_per_mm(), up / @dots_per_mm())
+// The x on the table that's under the middle of a column of pixels, and the y under a row's.
+pub inline fn Grid.middle_x(self, column: F32) -> F32 {
+  (column + 0.5 - F32(@columns) * 0.5) / @dots_per_mm()
+}
+
+pub inline fn Grid.middle_y(self, row: F32) -> F32 {
+  (F32(@rows) * 0.5 - row - 0.5) / @dots_per_mm()
 }
 
 // Whether a place, in pixels, is on the paper and inside its margins.

@@ -1,32 +1,61 @@
-// A black and white image of a mat.
+// A black and white image of a mat, or of a band of its rows.
 import ./paper { Dot, Grid }
 
+// Its own rows are `start..end`. It also holds the one above them, if there is one, because a PNG
+// stores each row as a change from the last. So it's inked from `top`.
+//
 // Each row takes a whole number of bytes. A pixel is one bit, highest first, which is 1 for ink.
-pub type Sheet { pub readonly grid: Grid, bits: List<u8> }
-
-fn row_bytes(grid: Grid) -> Int { (Int(grid.columns) + 7) / 8 }
-
-pub fn Sheet.blank(grid: Grid) -> Sheet {
-  Sheet { grid, bits: List.filled(row_bytes(grid) * Int(grid.rows), u8(0)) }
+pub type Sheet {
+  pub readonly grid: Grid,
+  pub readonly top: u16,
+  pub readonly start: u16,
+  pub readonly end: u16,
+  row_bytes: u16,
+  bits: List<u8>,
 }
 
-pub fn Sheet.ink(edit self, dot: Dot) {
-  require dot.column < @grid.columns, dot.row < @grid.rows
+pub fn Sheet.blank(grid: Grid) -> Sheet { Sheet.band(grid, 0, grid.rows) }
 
-  @bits[Int(dot.row) * row_bytes(@grid) + dot.column / 8] |= u8(128) >> (dot.column % 8)
+pub fn Sheet.band(grid: Grid, start: Int, end: Int) -> Sheet {
+  require 0 <= start < end <= grid.rows
+
+  top = max(start - 1, 0)
+  row_bytes = Int(grid.columns).ceil_div(8)
+  Sheet {
+    grid,
+    top: u16(top),
+    start: u16(start),
+    end: u16(end),
+    row_bytes: u16(row_bytes),
+    bits: List.filled(row_bytes * (end - top) + 8, u8(0)),  // Ink is added a word at a time.
+  }
+}
+
+inline fn Sheet.offset(self, row: Int) -> Int {
+  require @top <= row < @end
+
+  (row - @top) * @row_bytes
+}
+
+pub inline fn Sheet.ink(edit self, dot: Dot) {
+  require dot.column < @grid.columns
+
+  @bits[@offset(dot.row) + dot.column / 8] |= u8(128) >> (dot.column % 8)
+}
+
+// Inks up to 32 pixels of a row. The highest bit of `pixels` is the one at `column`.
+pub inline fn Sheet.ink_pixels(edit self, row: Int, column: u16, pixels: u32) {
+  at = @offset(row) + column / 8
+  @bits.store_be64(at, @bits.load_be64(at) | (u64(pixels) << (32 - column % 8)))
 }
 
 pub fn Sheet.is_inked(self, dot: Dot) -> Bool {
-  require dot.column < @grid.columns, dot.row < @grid.rows
+  require dot.column < @grid.columns
 
   (@row(dot.row)[dot.column / 8] & (u8(128) >> (dot.column % 8))) != 0
 }
 
-pub fn Sheet.row(self, row: Int) -> [u8] {
-  require 0 <= row < @grid.rows
-
-  @bits[row * row_bytes(@grid)..(row + 1) * row_bytes(@grid)]
-}
+pub fn Sheet.row(self, row: Int) -> [u8] { @bits[@offset(row)..@offset(row) + @row_bytes] }
 
 test "a sheet has ink just where it was put" (places: List<(u8, u8)>) {
   dots = places.map(((column, row)) => Dot { column: column % 19, row: row % 5 })
@@ -38,4 +67,16 @@ test "a sheet has ink just where it was put" (places: List<(u8, u8)>) {
       expect sheet.is_inked(dot) == dots.has(dot)
     }
   }
+}
+
+test "pixels are inked from the highest bit, in a band's own rows" (column: u8, pixels: u32) {
+  var sheet = Sheet.band(Grid { columns: 288, rows: 9, margin: 0, dots_per_metre: 1000 }, 4, 6)
+  sheet.ink_pixels(5, column, pixels)
+  for at in 0..288 {
+    k = at - column
+    expect sheet.is_inked(Dot { column: u16(at), row: 5 })
+      == (0 <= k < 32 and ((pixels >> (31 - k)) & 1) == 1)
+  }
+
+  expect sheet.row(each(3, 4)).all(byte => byte == 0)
 }
