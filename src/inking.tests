@@ -1,6 +1,11 @@
+import sim
+import vectors { Vec2 }
 import ./drawing
-import ./fit
+import ./fit { Placement }
 import ./model { Example }
+import ./optics { Eye, Mirror, Scene }
+import ./paper { Grid }
+import ./plain_inking
 
 // A4 at 3 dots to the millimetre, which is quick, and still fine enough that patches are cut.
 const grid = Grid { columns: 891, rows: 630, margin: 36, dots_per_metre: 3000 }
@@ -8,7 +13,8 @@ const grid = Grid { columns: 891, rows: 630, margin: 36, dots_per_metre: 3000 }
 fn inked(source: Str, example: Example, placement: Placement) -> (Sheet, Tally) {
   var sheet = Sheet.blank(grid)
   picture = Picture(drawing.parse(source))
-  tally = ink(edit sheet, picture, Scene(example.mirror, example.eye), placement)
+  tally =
+    ink(edit sheet, picture, View { scene: Scene(example.mirror, example.eye), placement, grid })
   (sheet, tally)
 }
 
@@ -124,4 +130,55 @@ test "ink that's beside the mirror, in its mouth, or lands beyond the paper leav
   (sheet, tally) = inked(source, :mug, Placement { size: F32(size), lift: F32(lift) })
   expect tally.lost_share() == 1.0
   expect every row in 0..grid.rows { sheet.row(row).all(byte => byte == 0) }
+}
+
+fn expect_same_as_plain(source: Str, view: View) {
+  picture = Picture(drawing.parse(source))
+  var sheet = Sheet.blank(view.grid), plain_sheet = Sheet.blank(view.grid)
+  tally = ink(edit sheet, picture, view)
+  plain = plain_inking.ink(edit plain_sheet, picture, view)
+  for row in 0..view.grid.rows { expect sheet.row(row) == plain_sheet.row(row) }
+  expect tally.ink_area.is_near(plain.ink_area, plain.ink_area * 1e-6)
+  expect tally.lost_area.is_near(plain.lost_area, plain.lost_area * 1e-9)
+}
+
+test "a sample has just the ink of the plain version" {
+  set_time_limit(120s)
+  (sample, example) = each(
+    (drawing.Sample.cat, Example.mug),
+    (drawing.Sample.fish, Example.flared_cup),
+    (drawing.Sample.flower, Example.cone_from_above),
+  )
+  scene = Scene(example.mirror, example.eye)
+  placement =
+    fit.largest(Picture(sample.drawing()), example.mirror, scene, grid) else panic("it should fit")
+  expect_same_as_plain(sample.source, View { scene, placement, grid })
+}
+
+fn between(low: F64, high: F64) -> F64 { low + (high - low) * F64(Sim.below(1001)) / 1000.0 }
+
+// A few strokes in a small part of the square, so that the plain version can afford a fine grid.
+fn any_drawing() -> Text {
+  var source = "pen 0.01\nline -50 -50 -50 -50\nline 50 50 50 50\n"
+  (x, y) = (between(-45.0, 45.0), between(-45.0, 45.0))
+  for _ in 0..=Sim.below(3) {
+    points = List.filled_by(3, _ => "{x + between(-2.0, 2.0)} {y + between(-2.0, 2.0)}")
+    source.add("pen {between(0.1, 3.0)}\n{sim.one_of(["line", "curve"])} {points.join(" ")}\n")
+  }
+
+  source
+}
+
+test "any drawing in any mirror has just the ink of the plain version" (
+  example: Example,
+  seed: u8,
+) {
+  set_time_limit(120s)
+  mirror = Mirror { ..example.mirror, height: example.mirror.height * between(0.9, 1.5) }
+  eye = Eye { ..example.eye, height: example.eye.height * between(0.9, 2.0) }
+  placement = Placement { size: F32(between(15.0, 70.0)), lift: F32(between(-25.0, 5.0)) }
+  fine = Grid(paper.Paper { width: 297.0, height: 250.0 }, 150 + seed)
+  source = any_drawing()
+  trace(source)
+  expect_same_as_plain(source, View { scene: Scene(mirror, eye), placement, grid: fine })
 }

@@ -2,9 +2,10 @@
 import ./drawing { Drawing }
 import ./fit
 import ./guides { Guides }
-import ./inking { Tally }
+import ./inking
 import ./optics { Eye, Mirror, Scene }
 import ./paper { Dpi, Grid, Paper, margin_mm }
+import ./patches { Tally, View }
 import ./picture { Picture }
 import ./sheet { Sheet }
 
@@ -37,7 +38,7 @@ pub fn make(drawing: Drawing, design: Design) -> Mat {
   }
 
   var sheet = Sheet.blank(grid)
-  tally = inking.ink(edit sheet, picture, scene, placement)
+  tally = inking.ink(edit sheet, picture, View { scene, placement, grid })
   if tally.lost_area >= tally.ink_area { fail Refusal.nothing_lands }
   Guides(mirror, eye, paper, grid).draw(edit sheet)
 
