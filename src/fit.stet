@@ -17,6 +17,14 @@ pub inline fn Placement.trace(self, scene: Scene, xs: [F32; lanes], ys: [F32; la
   scene.trace(us, vs)
 }
 
+// How far apart rounding may set two lines through a rectangle of the picture, in its units.
+pub fn Placement.slip(self, scene: Scene, low: Vec2<F32>, high: Vec2<F32>) -> Vec2<F32> {
+  furthest = vec2(max(-low.x, high.x), max(-low.y, high.y))
+  v = max(-(low.y * @size + @lift), high.y * @size + @lift)
+  on_plane = scene.slip(furthest.x * @size, v) + vec2(0.0, v)
+  (furthest.times(vec2(1.0, 2.0)) + on_plane.scale(1.0 / @size)).scale(F32.epsilon())
+}
+
 // Near a mirror's edges, the least movement of the eye breaks the picture up.
 const widest_share_of_base = 0.85
 

@@ -1,5 +1,4 @@
 import sim
-import vectors { Vec2 }
 import ./drawing
 import ./fit { Placement }
 import ./model { Example }
@@ -13,8 +12,10 @@ const grid = Grid { columns: 891, rows: 630, margin: 36, dots_per_metre: 3000 }
 fn inked(source: Str, example: Example, placement: Placement) -> (Sheet, Tally) {
   var sheet = Sheet.blank(grid)
   picture = Picture(drawing.parse(source))
-  tally =
-    ink(edit sheet, picture, View { scene: Scene(example.mirror, example.eye), placement, grid })
+  view = View { scene: Scene(example.mirror, example.eye), placement, grid }
+  plan = Plan(picture, view)
+  var tally = copy plan.tally
+  tally.add(ink(edit sheet, plan, picture, view))
   (sheet, tally)
 }
 
@@ -134,10 +135,17 @@ test "ink that's beside the mirror, in its mouth, or lands beyond the paper leav
 
 fn expect_same_as_plain(source: Str, view: View) {
   picture = Picture(drawing.parse(source))
-  var sheet = Sheet.blank(view.grid), plain_sheet = Sheet.blank(view.grid)
-  tally = ink(edit sheet, picture, view)
+  var plain_sheet = Sheet.blank(view.grid)
   plain = plain_inking.ink(edit plain_sheet, picture, view)
-  for row in 0..view.grid.rows { expect sheet.row(row) == plain_sheet.row(row) }
+
+  plan = Plan(picture, view)
+  var tally = copy plan.tally
+  for start in 0..Int(view.grid.rows) by 97 {
+    var sheet = Sheet.band(view.grid, start, min(start + 97, view.grid.rows))
+    tally.add(ink(edit sheet, plan, picture, view))
+    for row in sheet.top..sheet.end { expect sheet.row(row) == plain_sheet.row(row) }
+  }
+
   expect tally.ink_area.is_near(plain.ink_area, plain.ink_area * 1e-6)
   expect tally.lost_area.is_near(plain.lost_area, plain.lost_area * 1e-9)
 }

@@ -6,7 +6,6 @@ import ./drawing { Drawing, Sample }
 import ./mat { Design, Mat }
 import ./optics { Eye, Mirror }
 import ./paper { Dpi, Paper }
-import ./png
 
 // Warps a line drawing into a placemat, whose picture comes together in a shiny cylinder or cone.
 // Lengths are in millimetres.
@@ -101,8 +100,9 @@ fn run(options: Options) {
   design = options.design()
   strokes = read_drawing(options)
   made = mat.make(strokes, design) catch refusal { fail Failure.bad_input(refusal.message) }
-  image = png.encode(made.sheet)
-  io.save_or_print(options.out.path(), add => add(image)) catch e { fail Failure.not_saved("{e}") }
+  io.save_or_print(options.out.path(), add => add(made.png)) catch e {
+    fail Failure.not_saved("{e}")
+  }
 
   // These go to standard error, because the mat may be going down a pipe.
   io.print_error(summary(design, made))

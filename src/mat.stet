@@ -1,4 +1,5 @@
 // Makes a whole mat from a drawing and the measurements.
+import parallel
 import ./drawing { Drawing }
 import ./fit
 import ./guides { Guides }
@@ -7,13 +8,16 @@ import ./optics { Eye, Mirror, Scene }
 import ./paper { Dpi, Grid, Paper, margin_mm }
 import ./patches { Tally, View }
 import ./picture { Picture }
+import ./plan { Plan }
+import ./png
 import ./sheet { Sheet }
+import ./zlib
 
 // `size` is the picture's longer side in mm, or none for the largest that fits.
 pub data Design { mirror: Mirror, eye: Eye, paper: Paper, dpi: Dpi, size: F64? }
 
 // `width` and `height` are the picture's, in mm, as it appears at the middle of the mirror.
-pub data Mat { sheet: Sheet, width: F64, height: F64, tally: Tally }
+pub data Mat { png: List<u8>, width: F64, height: F64, tally: Tally }
 
 pub table Refusal | message: Str {
   eye_in_mirror   | "the eye is inside the mirror"
@@ -37,11 +41,32 @@ pub fn make(drawing: Drawing, design: Design) -> Mat {
     none => fit.largest(picture, mirror, scene, grid) else fail Refusal.no_fit
   }
 
-  var sheet = Sheet.blank(grid)
-  tally = inking.ink(edit sheet, picture, View { scene, placement, grid })
-  if tally.lost_area >= tally.ink_area { fail Refusal.nothing_lands }
-  Guides(mirror, eye, paper, grid).draw(edit sheet)
+  view = View { scene, placement, grid }
+  plan = Plan(picture, view)
+  guides = Guides(mirror, eye, paper, grid)
 
+  // There's never a whole sheet. Each core inks a band, and compresses it while it's in its cache.
+  bands = parallel.filled_by(Int(grid.rows).ceil_div(rows_per_band), k => {
+    var sheet = Sheet.band(grid, k * rows_per_band, min((k + 1) * rows_per_band, grid.rows))
+    inked = inking.ink(edit sheet, plan, picture, view)
+    guides.draw(edit sheet)
+    (png.compress(sheet), inked)
+  })
+
+  var tally = plan.tally, parts = List<zlib.Part>()
+  for (part, inked) in take bands {
+    parts.push(part)
+    tally.add(inked)
+  }
+
+  if tally.lost_area >= tally.ink_area { fail Refusal.nothing_lands }
   side = F64(placement.size)
-  Mat { sheet, width: picture.width * side, height: picture.height * side, tally }
+  Mat {
+    png: png.encode(grid, parts),
+    width: picture.width * side,
+    height: picture.height * side,
+    tally,
+  }
 }
+
+const rows_per_band = 192

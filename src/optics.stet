@@ -46,6 +46,12 @@ pub fn Scene.top(self) -> F32? {
   if depth > 0.0 { half * @up.z * range / depth } else { none }
 }
 
+// How far apart rounding may set two lines near (u, v) as they leave the picture plane, in units of
+// an F32's precision. Where the plane is level, as over a cone, v has no part in their height.
+pub fn Scene.slip(self, u: F32, v: F32) -> Vec2<F32> {
+  vec2(u.abs(), 2.0 * v.abs() + @height * @up.z)
+}
+
 // The plain version. Returns where one sight line meets the table after it has bounced, or none if
 // it misses the mirror or doesn't come down.
 pub fn Scene.trace_one(self, u: F32, v: F32) -> Vec2<F32>? {

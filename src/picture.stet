@@ -63,6 +63,17 @@ fn cells_in_row(marks: [Mark], row: Int) -> List<Cell> {
   cells
 }
 
+// Replaces `near` with enough of a cell's marks to cover all of the ink in a rectangle within it.
+pub fn Picture.marks_near(
+  self,
+  cell: Int,
+  corner: Vec2<F32>,
+  size: Vec2<F32>,
+  edit near: List<Mark>,
+) {
+  select_marks(@cells[cell].marks, corner, size, edit near)
+}
+
 // Replaces `near` with enough of `marks` to cover all of their ink in a rectangle.
 pub fn select_marks(marks: [Mark], corner: Vec2<F32>, size: Vec2<F32>, edit near: List<Mark>) {
   center = corner + size.scale(0.5)
@@ -91,15 +102,32 @@ pub fn Mark.of(stroke: Stroke) -> Mark {
   }
 }
 
-// The square of the distance from a point to the line that the pen followed.
-inline fn Mark.distance_squared(self, x: F32, y: F32) -> F32 {
+// The way to a point from the nearest place on the line that the pen followed.
+inline fn Mark.offset(self, x: F32, y: F32) -> (F32, F32) {
   (dx, dy) = (x - @from.x, y - @from.y)
   share = (dx * @along.x + dy * @along.y) * @per_length_squared
   nearest = if share < 0.0 { 0.0 } else if share > 1.0 { 1.0 } else { share }
-  (off_x, off_y) = (dx - nearest * @along.x, dy - nearest * @along.y)
+  (dx - nearest * @along.x, dy - nearest * @along.y)
+}
+
+inline fn Mark.distance_squared(self, x: F32, y: F32) -> F32 {
+  (off_x, off_y) = @offset(x, y)
   off_x * off_x + off_y * off_y
 }
 
 pub inline fn Mark.covers(self, x: F32, y: F32) -> Bool {
   @distance_squared(x, y) <= @radius * @radius
+}
+
+// More than rounding can move a mark's edge, anywhere in a cell.
+const edge_allowance: F32 = 4e-6
+
+// Returns false only if the mark covers nothing within `half` of a point, across and up. That's so
+// if the rectangle is beyond the tangent to the mark that faces the point.
+pub inline fn Mark.may_touch(self, x: F32, y: F32, half: Vec2<F32>) -> Bool {
+  (off_x, off_y) = @offset(x, y)
+  squared = off_x * off_x + off_y * off_y
+  gap = squared - (off_x.abs() * half.x + off_y.abs() * half.y)  // It's scaled by the distance.
+  radius = @radius + edge_allowance
+  gap * gap.abs() <= radius * radius * squared
 }

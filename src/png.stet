@@ -1,6 +1,6 @@
 // Writes a sheet as a black and white PNG that says how large to print it.
 import crc
-import parallel
+import ./paper { Grid }
 import ./sheet { Sheet }
 import ./zlib
 
@@ -9,17 +9,12 @@ const one_bit_with_palette: [u8; 5] = [1, 3, 0, 0, 0]
 const white_then_black: [u8; 6] = [255, 255, 255, 0, 0, 0]
 const unit_is_metre: [u8; 1] = [1]
 const filter_up: u8 = 2
-const rows_per_part = 256
 
-pub fn encode(sheet: Sheet) -> List<u8> {
-  width = u32(sheet.grid.columns).be_bytes()
-  height = u32(sheet.grid.rows).be_bytes()
-  density = u32(sheet.grid.dots_per_metre).be_bytes()
-
-  rows = Int(sheet.grid.rows)
-  parts = parallel.filled_by(rows.ceil_div(rows_per_part), k => {
-    compress_rows(sheet, k * rows_per_part, min((k + 1) * rows_per_part, rows))
-  })
+// `parts` are the mat's compressed bands, from the top down.
+pub fn encode(grid: Grid, parts: [zlib.Part]) -> List<u8> {
+  width = u32(grid.columns).be_bytes()
+  height = u32(grid.rows).be_bytes()
+  density = u32(grid.dots_per_metre).be_bytes()
 
   var file = copy signature[..]
   add_chunk(edit file, "IHDR", concat([width, height, one_bit_with_palette]))
@@ -45,9 +40,9 @@ fn write_chunk(edit file: List<u8>, kind: Str, append: fn(edit List<u8>)) {
 }
 
 // Each row is stored as its difference from the one above, which is nearly all zeros.
-fn compress_rows(sheet: Sheet, start: Int, end: Int) -> zlib.Part {
-  var part = zlib.Part(), difference = copy sheet.row(start)
-  for row in start..end {
+pub fn compress(sheet: Sheet) -> zlib.Part {
+  var part = zlib.Part(), difference = copy sheet.row(sheet.start)
+  for row in sheet.start..sheet.end {
     if row > 0 {
       subtract(sheet.row(row), sheet.row(row - 1), edit difference)
     }

@@ -1,13 +1,17 @@
-import ./paper { Dot, Grid }
+import ./paper { Dot }
 import ./png_reader
 
 test "a PNG holds the sheet's pixels and its print size" (width: u8, places: List<(u8, u8)>) {
   columns = u16(width) + 1
   dots = places.map(((column, row)) => Dot { column: column % columns, row: row % 4 })
-  var sheet = Sheet.blank(Grid { columns, rows: 4, margin: 0, dots_per_metre: 11_811 })
-  for dot in dots { sheet.ink(dot) }
+  grid = Grid { columns, rows: 4, margin: 0, dots_per_metre: 11_811 }
+  parts = [(0, 1), (1, 4)].map(((start, end)) => {
+    var sheet = Sheet.band(grid, start, end)
+    for dot in dots.filter(dot => sheet.top <= dot.row < sheet.end) { sheet.ink(dot) }
+    compress(sheet)
+  })
 
-  image = png_reader.read(encode(sheet))
+  image = png_reader.read(encode(grid, parts))
   expect (image.columns, image.rows.size, image.dots_per_metre) == (Int(columns), 4, 11_811)
   for row in 0..4 {
     for column in 0..columns {

@@ -31,6 +31,9 @@ pub fn Sheet.band(grid: Grid, start: Int, end: Int) -> Sheet {
   }
 }
 
+// Whether a place that's `y` pixels down the mat is in the sheet's own rows.
+pub inline fn Sheet.owns(self, y: F32) -> Bool { F32(@start) <= y < F32(@end) }
+
 inline fn Sheet.offset(self, row: Int) -> Int {
   require @top <= row < @end
 

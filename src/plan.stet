@@ -1,0 +1,71 @@
+// Divides a picture into jobs whose rows on the mat are known, so that each band of the mat can be
+// inked by itself.
+import parallel
+import vectors { vec2 }
+import ./optics { Landings, lanes }
+import ./paper { Dot, Rows }
+import ./patches { Cut, Patch, Tally, View, longest_steps }
+import ./picture { Mark, Picture, cell_side }
+import ./smoothness { Smoothness }
+
+// A smooth patch may still have to be cut. Any other is uncut, and is in the plan's tally already.
+pub data Job { rows: Rows, cell: u16, patch: Patch, cut: Cut, smoothness: Smoothness? }
+
+// The jobs are in several lists just because that's how the cores made them.
+pub data Plan { jobs: List<List<Job>>, tally: Tally }
+
+const patches_per_batch = 64
+
+pub fn Plan.new(picture: Picture, view: View) -> Plan {
+  var plan = Plan { jobs: [], tally: Tally {} }
+  var pending = List.filled_by(picture.cells.size, cell => {
+    (u16(cell), Patch { corner: picture.cells[cell].corner, size: vec2(cell_side, cell_side) })
+  })
+
+  while not pending.is_empty() {
+    batches = pending.chunks(patches_per_batch).list()
+    surveys = parallel.map(batches, batch => survey(batch, picture, view))
+    pending = []
+    for found in take surveys {
+      pending.extend(found.pieces)
+      plan.tally.add(found.tally)
+      plan.jobs.push(found.jobs)
+    }
+  }
+
+  plan
+}
+
+data Survey { jobs: List<Job> = [], pieces: List<(u16, Patch)> = [], tally: Tally = Tally {} }
+
+fn survey(patches: [(u16, Patch)], picture: Picture, view: View) -> Survey {
+  var found = Survey {}, near = List<Mark>(), dots = List<Dot>()
+  var lattice = [Landings.none_landed(); lanes]
+  found.jobs.reserve(patches.size)
+  for (cell, patch) in patches {
+    picture.marks_near(cell, patch.corner, patch.size, edit near)
+    if near.is_empty() { continue }
+    patch.trace(view, edit lattice)
+    found.tally.lines += lanes * lanes
+
+    steps = longest_steps(lattice, view.grid)
+    cut = patch.cut_for(steps)
+    if smoothness.measure(patch, lattice, steps, view) is some((measured, rows)) {
+      found.jobs.push(Job { rows, cell, patch, cut, smoothness: measured })
+    } else if cut.is_whole() {
+      found.tally.add(patch.find_dots(lattice, near, view.grid, edit dots))
+      if Rows.of(dots) is some(rows) {
+        found.jobs.push(Job { rows, cell, patch, cut, smoothness: none })
+      }
+    } else {
+      size = patch.piece_size(cut)
+      for row in 0..cut.down {
+        for column in 0..cut.across {
+          found.pieces.push((cell, patch.piece(size, F32(column), F32(row))))
+        }
+      }
+    }
+  }
+
+  found
+}
