@@ -1,11 +1,15 @@
 // Inks the places on one band of a mat where the sight lines through a picture's strokes land.
+//
+// A piece that's deep inside a stroke would ink every pixel that it touches, so it's filled from
+// its corners. Only those along a stroke's edge have their lines traced.
 import masks
-import vectors { Vec2, vec2 }
-import ./floats { Row, greater, lesser }
+import ./filling
+import ./floats { zeros }
 import ./optics { Landings, lanes }
 import ./paper { Dot }
-import ./patches { Cut, Lattice, Patch, Tally, View, longest_steps, most_pieces }
+import ./patches { Cut, Lattice, Patch, Tally, View, longest_steps }
 import ./picture { Mark, Picture }
+import ./pieces { Batch, Corners, without_gaps }
 import ./plan { Job, Plan }
 import ./sheet { Sheet }
 import ./smoothness { Smoothness }
@@ -76,6 +80,7 @@ simd fn Inker.split(
 ) {
   size = patch.piece_size(cut)
   tolerance = smoothness.tolerance(size)
+  margin = smoothness.fill_margin(size)
   corners = Corners.trace(patch, cut, @view)
   @tally.lines += corners.count
   @touches.grow_to(marks.end, 0)
@@ -84,21 +89,39 @@ simd fn Inker.split(
     wanted = batch.reaching(sheet, tolerance)
     if wanted == 0 { continue }
 
-    var xs = [F32(0); lanes], ys = [F32(0); lanes]
+    var xs = zeros, ys = zeros
     for lane in 0..lanes {
       xs[lane] = patch.corner.x + size.x * (batch.columns[lane] + 0.5)
       ys[lane] = patch.corner.y + size.y * (batch.rows[lane] + 0.5)
     }
 
-    var touched: u16 = 0
+    half = size.scale(0.5)
+    wide_half = half + (margin else half)
+    var touched: u16 = 0, deep: u16 = 0
     for i in marks.start..marks.end {
       mark = @marks[i]
-      touches = masks.bitmask_x16(lane => mark.may_touch(xs[lane], ys[lane], size.scale(0.5)))
+      touches = masks.bitmask_x16(lane => mark.may_touch(xs[lane], ys[lane], half))
       @touches[i] = touches
       touched |= touches
+      deep |= masks.bitmask_x16(lane => mark.fills(xs[lane], ys[lane], wide_half))
     }
 
-    var left = u64(wanted & touched)
+    sides = batch.sides()
+    solid = if margin is some(width) {
+      deep & without_gaps(sides, size, width, smoothness)
+    } else {
+      0
+    }
+
+    var left = u64(wanted & solid)
+    while left != 0 {
+      lane = masks.first_set_bit(left)
+      left = masks.clear_first_set_bit(left)
+      filling.fill(edit sheet, batch.parallelogram(lane), tolerance)
+      if sheet.owns(batch.ys[0][lane]) { @tally.ink_area += F64(size.x) * F64(size.y) }
+    }
+
+    left = u64(wanted & touched & ~solid)
     while left != 0 {
       lane = masks.first_set_bit(left)
       left = masks.clear_first_set_bit(left)
@@ -127,73 +150,4 @@ inline fn Inker.stack_touching(edit self, marks: Span, lane: Int) -> Span {
   }
 
   Span { start: marks.end, end }
-}
-
-// Where the corners of a patch's pieces land, in pixels, row after row. A piece has the number of
-// its first corner, so no piece has the last number in a row.
-data Corners { stride: Int, count: Int, xs: [F32; corner_room], ys: [F32; corner_room] }
-
-const corner_room = (most_pieces + 1) * (most_pieces + 1) + lanes
-
-inline fn Corners.trace(patch: Patch, cut: Cut, view: View) -> Corners {
-  stride = Int(cut.across) + 1
-  count = stride * (cut.down + 1)
-  size = patch.piece_size(cut)
-  var corners = Corners { stride, count, xs: [0.0; corner_room], ys: [0.0; corner_room] }
-  for first in 0..count by lanes {
-    var (xs, ys) = columns_and_rows(first, stride)
-    for lane in 0..lanes {
-      (xs[lane], ys[lane]) =
-        (patch.corner.x + size.x * xs[lane], patch.corner.y + size.y * ys[lane])
-    }
-
-    landings = view.trace(xs, ys)
-    for lane in 0..lanes {
-      place = view.grid.locate(landings.x[lane], landings.y[lane])
-      (corners.xs[first + lane], corners.ys[first + lane]) = (place.x, place.y)
-    }
-  }
-
-  corners
-}
-
-inline fn columns_and_rows(first: Int, stride: Int) -> (Row, Row) {
-  var columns = [F32(0); lanes], rows = columns
-  per_stride = 1.0 / F32(stride)
-  for lane in 0..lanes {
-    number = F32(first) + F32(lane)
-    rows[lane] = ((number + 0.5) * per_stride).floor()
-    columns[lane] = number - rows[lane] * F32(stride)
-  }
-
-  (columns, rows)
-}
-
-// Up to sixteen pieces of a patch, in the lanes that are set in `used`. `xs` and `ys` are where
-// their corners land: the lower left one in the picture, lower right, upper left and upper right.
-data Batch { used: u16, columns: Row, rows: Row, xs: [Row; 4], ys: [Row; 4] }
-
-inline fn Batch.of(corners: Corners, first: Int) -> Batch {
-  (columns, rows) = columns_and_rows(first, corners.stride)
-  (across, left) = (F32(corners.stride - 1), F32(corners.count - corners.stride - first))
-  used = masks.bitmask_x16(lane => (columns[lane] < across) & (F32(lane) < left))
-  var xs = [columns; 4], ys = xs
-  for corner in 0..4 {
-    at = first + corner % 2 + corner / 2 * corners.stride
-    (from_xs, from_ys) = (corners.xs[at..at + lanes], corners.ys[at..at + lanes])
-    for lane in 0..lanes {
-      (xs[corner][lane], ys[corner][lane]) = (from_xs[lane], from_ys[lane])
-    }
-  }
-
-  Batch { used, columns, rows, xs, ys }
-}
-
-// Returns the pieces whose lines may land on a sheet.
-inline fn Batch.reaching(self, sheet: Sheet, tolerance: F32) -> u16 {
-  (top, end) = (F32(sheet.top) - tolerance, F32(sheet.end) + tolerance)
-  @used & masks.bitmask_x16(lane => {
-    (a, b, c, d) = (@ys[0][lane], @ys[1][lane], @ys[2][lane], @ys[3][lane])
-    (greater(greater(a, b), greater(c, d)) >= top) & (lesser(lesser(a, b), lesser(c, d)) < end)
-  })
 }

@@ -1,4 +1,5 @@
 import sim
+import vectors { Vec2, vec2 }
 import ./drawing
 import ./fit { Placement }
 import ./model { Example }
@@ -133,7 +134,8 @@ test "ink that's beside the mirror, in its mouth, or lands beyond the paper leav
   expect every row in 0..grid.rows { sheet.row(row).all(byte => byte == 0) }
 }
 
-fn expect_same_as_plain(source: Str, view: View) {
+// Returns the two tallies.
+fn expect_same_as_plain(source: Str, view: View) -> (Tally, Tally) {
   picture = Picture(drawing.parse(source))
   var plain_sheet = Sheet.blank(view.grid)
   plain = plain_inking.ink(edit plain_sheet, picture, view)
@@ -148,6 +150,7 @@ fn expect_same_as_plain(source: Str, view: View) {
 
   expect tally.ink_area.is_near(plain.ink_area, plain.ink_area * 1e-6)
   expect tally.lost_area.is_near(plain.lost_area, plain.lost_area * 1e-9)
+  (tally, plain)
 }
 
 test "a sample has just the ink of the plain version" {
@@ -160,7 +163,7 @@ test "a sample has just the ink of the plain version" {
   scene = Scene(example.mirror, example.eye)
   placement =
     fit.largest(Picture(sample.drawing()), example.mirror, scene, grid) else panic("it should fit")
-  expect_same_as_plain(sample.source, View { scene, placement, grid })
+  _ = expect_same_as_plain(sample.source, View { scene, placement, grid })
 }
 
 fn between(low: F64, high: F64) -> F64 { low + (high - low) * F64(Sim.below(1001)) / 1000.0 }
@@ -188,5 +191,28 @@ test "any drawing in any mirror has just the ink of the plain version" (
   fine = Grid(paper.Paper { width: 297.0, height: 250.0 }, 150 + seed)
   source = any_drawing()
   trace(source)
-  expect_same_as_plain(source, View { scene: Scene(mirror, eye), placement, grid: fine })
+  _ = expect_same_as_plain(source, View { scene: Scene(mirror, eye), placement, grid: fine })
+}
+
+test "ink isn't filled into a cell that has too few lines on the mirror to be cut" {
+  set_time_limit(120s)
+  cone = Example.cone_from_above
+  _ = expect_same_as_plain(
+    "pen 0.1\nline -64 -64 -64 -64\nline 64 64 64 64\ndot 0.3 2.1 0.2",
+    View {
+      scene: Scene(cone.mirror, cone.eye),
+      placement: Placement { size: 1500.0, lift: each(2.5, 2.8) },
+      grid: Grid(paper.a4, 600),
+    },
+  )
+}
+
+test "a thick stroke on a fine grid is filled, and has just the ink of the plain version" {
+  set_time_limit(120s)
+  source = "pen 0.1\nline 0 0 0 0\nline 99 99 99 99\ndot 70 20 3"
+  example = each(Example.all)
+  (scene, fine) = (Scene(example.mirror, example.eye), Grid(paper.a4, 900))
+  placement = fit.at_size(20.0, Picture(drawing.parse(source)), example.mirror, scene, fine)
+  (fast, plain) = expect_same_as_plain(source, View { scene, placement, grid: fine })
+  expect fast.lines < plain.lines * 3 / 4
 }

@@ -131,3 +131,12 @@ pub inline fn Mark.may_touch(self, x: F32, y: F32, half: Vec2<F32>) -> Bool {
   radius = @radius + edge_allowance
   gap * gap.abs() <= radius * radius * squared
 }
+
+// Returns true only if the mark covers everything within `half` of a point, across and up. That's
+// so if the pen did when it was nearest to the point.
+pub inline fn Mark.fills(self, x: F32, y: F32, half: Vec2<F32>) -> Bool {
+  (off_x, off_y) = @offset(x, y)
+  (far_x, far_y) = (off_x.abs() + half.x, off_y.abs() + half.y)
+  radius = @radius - edge_allowance
+  far_x * far_x + far_y * far_y <= radius * radius
+}

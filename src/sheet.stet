@@ -52,6 +52,21 @@ pub inline fn Sheet.ink_pixels(edit self, row: Int, column: u16, pixels: u32) {
   @bits.store_be64(at, @bits.load_be64(at) | (u64(pixels) << (32 - column % 8)))
 }
 
+// Inks a row from `start` up to `end`.
+pub inline fn Sheet.ink_span(edit self, row: Int, start: u16, end: u16) {
+  require start <= end <= @grid.columns
+
+  var at = @offset(row) + start / 8
+  var left = Int(end - start / 8 * 8)
+  var pixels = ~u64(0) >> (start % 8)
+  while left >= 64 {
+    @bits.store_be64(at, @bits.load_be64(at) | pixels)
+    (at, left, pixels) = (at + 8, left - 64, ~u64(0))
+  }
+
+  @bits.store_be64(at, @bits.load_be64(at) | (pixels & ~(~u64(0) >> left)))
+}
+
 pub fn Sheet.is_inked(self, dot: Dot) -> Bool {
   require dot.column < @grid.columns
 

@@ -9,10 +9,14 @@ import ./floats { Row, greater, greatest, least, lesser, zeros }
 import ./optics { lanes }
 import ./paper { Rows }
 import ./patches { Lattice, Patch, View }
+import ./picture { cell_side }
 
 // It holds throughout a patch. `bend` and `twist` bound the second derivatives of a line's landing
 // by its place in the picture. `noise` bounds what rounding adds to the distance between landings.
-pub data Smoothness { bend: Vec2<F32>, twist: F32, noise: F32 }
+//
+// `pixel` bounds how far apart in the picture two lines are if they land within a pixel of each
+// other. All of this also holds for `halo` beyond the patch.
+pub data Smoothness { bend: Vec2<F32>, twist: F32, noise: F32, pixel: Vec2<F32>, halo: Vec2<F32> }
 
 // A patch is smooth if one step differs from the next by at most this share. That keeps it a few of
 // its own widths away from a cone's tip and a mirror's edge.
@@ -22,8 +26,11 @@ const most_roughness: F32 = 2.0
 // The bend between two lines may be greater than it is at them.
 const bend_allowance: F32 = 1.5
 
-// Lines are traced this share of a patch's size outside it, to see that the mirror doesn't end.
-const halo_share: F32 = 0.25
+// And the picture may be squeezed more between two lines than it is at them.
+const pixel_allowance: F32 = 1.1
+
+// A piece isn't filled if its lines may land further than this from a parallelogram.
+const most_tolerance: F32 = 1.0
 
 // Returns the smoothness, and the rows that the patch can ink, or none if the patch isn't smooth or
 // may not land wholly on the paper. `steps` are its longest, across and down.
@@ -45,16 +52,27 @@ pub simd fn measure(
   slip = view.placement.slip(view.scene, patch.corner, patch.corner + patch.size)
   noise = found.fourth * 0.5 + steps.x * slip.x / spacing.x + steps.y * slip.y / spacing.y + 0.003
 
-  spare = second + 2.0 * noise + 1.0
+  spare = second + 2.0 * noise + 3.0 * most_tolerance + 1.0
   (outer_low, outer_high) = (low - vec2(spare, spare), high + vec2(spare, spare))
   if not (view.grid.holds(outer_low) and view.grid.holds(outer_high)) { return none }
-  if not halo_lands(patch, patch.size.scale(halo_share), view) { return none }
+
+  // Lines are traced outside the patch, to see that the mirror doesn't end there.
+  if trace_ring(patch, patch.size.scale(0.25), view).landed != all_lanes { return none }
+
+  // The halo's pixels are inked by the lines of neighbouring patches. Those are only cut as they
+  // should be if their own lines land, which may be as far apart as a whole cell's.
+  pixel = squeeze(rows).times(spacing).scale(pixel_allowance / view.grid.dots_per_mm())
+  halo = pixel.scale(1.5).max(patch.size.scale(0.15)).min(patch.size.scale(0.8))
+  beyond = halo.scale(1.3) + vec2(cell_side, cell_side).scale(1.0 / F32(lanes - 1))
+  has_halo = trace_ring(patch, beyond, view).on_paper == all_lanes
 
   smoothness = Smoothness {
     bend: vec2(found.across / (spacing.x * spacing.x), found.down / (spacing.y * spacing.y))
       .scale(bend_allowance),
     twist: found.both / (spacing.x * spacing.y) * bend_allowance,
     noise,
+    pixel,
+    halo: if has_halo { halo } else { vec2(0.0, 0.0) },
   }
 
   (smoothness, Rows.between(outer_low.y, outer_high.y))
@@ -65,6 +83,18 @@ pub inline fn Smoothness.tolerance(self, size: Vec2<F32>) -> F32 {
   (@bend.x * size.x * size.x + @bend.y * size.y * size.y + 2.0 * @twist * size.x * size.y) / 8.0
     + @noise
     + pixel_rounding
+}
+
+// Returns how far beyond a piece of this size there has to be ink, for each pixel that's within the
+// tolerance of its parallelogram to be reached by inked lines alone. It's none if that isn't known.
+pub inline fn Smoothness.fill_margin(self, size: Vec2<F32>) -> Vec2<F32>? {
+  tolerance = @tolerance(size)
+  margin = @pixel.scale(1.0 + 2.0 * tolerance)
+  if tolerance <= most_tolerance and margin.x <= @halo.x and margin.y <= @halo.y {
+    margin
+  } else {
+    none
+  }
 }
 
 // An F32 holds a place on the largest mat to about 1/256 of a pixel.
@@ -160,6 +190,24 @@ inline fn note_length(x: Row, y: Row, edit longest: Row) {
   }
 }
 
+// The most steps, across and down, between two lines that land within 1 mm of each other each way.
+inline fn squeeze(rows: Lattice) -> Vec2<F32> {
+  var across = zeros, down = zeros
+  for row in [0, 7, 14] {
+    (here, above) = (rows[row], rows[row + 1])
+    for lane in 0..lanes {
+      (from, to) = (min(lane, lanes - 2), min(lane + 1, lanes - 1))
+      (across_x, across_y) = (here.x[to] - here.x[from], here.y[to] - here.y[from])
+      (down_x, down_y) = (above.x[lane] - here.x[lane], above.y[lane] - here.y[lane])
+      per_area = 1.0 / greater((across_x * down_y - across_y * down_x).abs(), 1e-20)
+      across[lane] = greater(across[lane], (down_x.abs() + down_y.abs() + 1e-10) * per_area)
+      down[lane] = greater(down[lane], (across_x.abs() + across_y.abs() + 1e-10) * per_area)
+    }
+  }
+
+  vec2(greatest(across), greatest(down))
+}
+
 // Sixteen points around a square from -1 to 1.
 const ring_xs: Row = [
   -1.0, -0.5, 0.0, 0.5, 1.0, 1.0, 1.0, 1.0, 1.0, 0.5, 0.0, -0.5, -1.0, -1.0, -1.0, -1.0,
@@ -169,7 +217,12 @@ const ring_ys: Row = [
   -1.0, -1.0, -1.0, -1.0, -1.0, -0.5, 0.0, 0.5, 1.0, 1.0, 1.0, 1.0, 1.0, 0.5, 0.0, -0.5,
 ]
 
-inline fn halo_lands(patch: Patch, width: Vec2<F32>, view: View) -> Bool {
+const all_lanes: u16 = 0xffff
+
+// Which of the lines around a patch land, and which of those are on the paper.
+data Ring { landed: u16, on_paper: u16 }
+
+inline fn trace_ring(patch: Patch, width: Vec2<F32>, view: View) -> Ring {
   half = patch.size.scale(0.5)
   var xs = ring_xs, ys = ring_ys
   for lane in 0..lanes {
@@ -178,5 +231,8 @@ inline fn halo_lands(patch: Patch, width: Vec2<F32>, view: View) -> Bool {
   }
 
   landings = view.trace(xs, ys)
-  masks.bitmask_x16(lane => landings.landed[lane] == 0) == 0
+  landed = masks.bitmask_x16(lane => landings.landed[lane] != 0)
+  held =
+    masks.bitmask_x16(lane => view.grid.holds(view.grid.locate(landings.x[lane], landings.y[lane])))
+  Ring { landed, on_paper: landed & held }
 }
