@@ -1,5 +1,5 @@
-// Comparisons for vector code. Unlike `min` and `max`, each is a single instruction, because it
-// makes no promise about a NaN.
+// Small helpers for vector code.
+import masks
 import ./optics { lanes }
 
 // A number for each lane.
@@ -7,6 +7,7 @@ pub type Row = [F32; lanes]
 
 pub const zeros: Row = [0.0; lanes]
 
+// Unlike `min` and `max`, each is a single instruction, because it makes no promise about a NaN.
 pub inline fn lesser(a: F32, b: F32) -> F32 {
   if b < a { b } else { a }
 }
@@ -28,6 +29,15 @@ inline fn halve(row: Row, apart: Int, choose: fn(F32, F32) -> F32) -> Row {
   var result = row
   for lane in 0..lanes { result[lane] = choose(row[lane], row[lane ^ apart]) }
   result
+}
+
+// Calls `visit` with each lane whose bit is set, from the lowest.
+pub inline fn each_lane(mask: u64, visit: fn(Int)) {
+  var left = mask
+  while left != 0 {
+    visit(masks.first_set_bit(left))
+    left = masks.clear_first_set_bit(left)
+  }
 }
 
 test "the least and the greatest are found in any lane" (numbers: [i8; lanes]) {

@@ -3,21 +3,26 @@
 // A piece that's deep inside a stroke would ink every pixel that it touches, so it's filled from
 // its corners. Only those along a stroke's edge have their lines traced.
 import masks
+import ./edges { Tracer, Window }
 import ./filling
-import ./floats { zeros }
+import ./floats { each_lane }
 import ./optics { Landings, lanes }
 import ./paper { Dot }
-import ./patches { Cut, Lattice, Patch, Tally, View, longest_steps }
+import ./patches { Cut, Lattice, Patch, Tally, View, area_of_line, longest_steps }
 import ./picture { Mark, Picture }
-import ./pieces { Batch, Corners, without_gaps }
+import ./pieces { Pieces }
 import ./plan { Job, Plan }
 import ./sheet { Sheet }
 import ./smoothness { Smoothness }
 
+// SPEC.md asks for several million sight lines a mat. A mat with no more than this to begin with
+// would fall well short of that if the blank parts of its edge patches were skipped too.
+const several_million = 8_000_000
+
 // A patch can reach into several bands. Its areas are in the tally of the one where its first line
 // lands.
 pub fn ink(edit sheet: Sheet, plan: Plan, picture: Picture, view: View) -> Tally {
-  var inker = Inker { view }
+  var inker = Inker { view, tracer: Tracer(skips_blank: plan.lines > several_million) }
   for jobs in plan.jobs {
     for job in jobs {
       if job.rows.first < sheet.end and job.rows.last >= sheet.top {
@@ -30,7 +35,7 @@ pub fn ink(edit sheet: Sheet, plan: Plan, picture: Picture, view: View) -> Tally
 }
 
 // `marks` is a stack, with those of the patch in hand on top. `touches` has a bit for each piece in
-// a batch that the mark at the same index may touch. `lattice` and `dots` are only scratch space.
+// a batch that the mark at the same index may touch. The rest is only scratch space.
 type Inker {
   view: View,
   tally: Tally = Tally {},
@@ -38,6 +43,7 @@ type Inker {
   touches: List<u16> = [],
   lattice: Lattice = [Landings.none_landed(); lanes],
   dots: List<Dot> = [],
+  tracer: Tracer,
 }
 
 fn Inker.work(edit self, job: Job, picture: Picture, edit sheet: Sheet) {
@@ -69,8 +75,8 @@ fn Inker.ink_traced(edit self, patch: Patch, marks: Span, is_counted: Bool, edit
   }
 }
 
-// Inks the pieces of a smooth patch. They're examined in batches, with a piece in each lane.
-simd fn Inker.split(
+// Inks the pieces of a smooth patch.
+fn Inker.split(
   edit self,
   patch: Patch,
   cut: Cut,
@@ -78,63 +84,52 @@ simd fn Inker.split(
   smoothness: Smoothness,
   edit sheet: Sheet,
 ) {
-  size = patch.piece_size(cut)
-  tolerance = smoothness.tolerance(size)
-  margin = smoothness.fill_margin(size)
-  corners = Corners.trace(patch, cut, @view)
-  @tally.lines += corners.count
-  @touches.grow_to(marks.end, 0)
-  for first in 0..corners.count - corners.stride - 1 by lanes {
-    batch = Batch.of(corners, first)
-    wanted = batch.reaching(sheet, tolerance)
-    if wanted == 0 { continue }
-
-    var xs = zeros, ys = zeros
-    for lane in 0..lanes {
-      xs[lane] = patch.corner.x + size.x * (batch.columns[lane] + 0.5)
-      ys[lane] = patch.corner.y + size.y * (batch.rows[lane] + 0.5)
-    }
-
-    half = size.scale(0.5)
-    wide_half = half + (margin else half)
-    var touched: u16 = 0, deep: u16 = 0
-    for i in marks.start..marks.end {
-      mark = @marks[i]
-      touches = masks.bitmask_x16(lane => mark.may_touch(xs[lane], ys[lane], half))
-      @touches[i] = touches
-      touched |= touches
-      deep |= masks.bitmask_x16(lane => mark.fills(xs[lane], ys[lane], wide_half))
-    }
-
-    sides = batch.sides()
-    solid = if margin is some(width) {
-      deep & without_gaps(sides, size, width, smoothness)
-    } else {
-      0
-    }
-
-    var left = u64(wanted & solid)
-    while left != 0 {
-      lane = masks.first_set_bit(left)
-      left = masks.clear_first_set_bit(left)
-      filling.fill(edit sheet, batch.parallelogram(lane), tolerance)
-      if sheet.owns(batch.ys[0][lane]) { @tally.ink_area += F64(size.x) * F64(size.y) }
-    }
-
-    left = u64(wanted & touched & ~solid)
-    while left != 0 {
-      lane = masks.first_set_bit(left)
-      left = masks.clear_first_set_bit(left)
-      piece = patch.piece(size, batch.columns[lane], batch.rows[lane])
-      near = @stack_touching(marks, lane)
-      @trace(piece)
-      piece_cut = piece.cut_for(longest_steps(@lattice, @view.grid))
-      if piece_cut.is_whole() {
-        @ink_traced(piece, near, sheet.owns(batch.ys[0][lane]), edit sheet)
-      } else {
-        @split(piece, piece_cut, near, smoothness, edit sheet)
+  parts = Pieces(patch, cut, smoothness, @view)
+  @tally.lines += parts.corner_count
+  @touches.grow_to(marks.end + 32, 0)
+  for first in 0..parts.end() by lanes {
+    (start, end) = (marks.start, marks.end)
+    batch = parts.examine(first, sheet, @marks[start..end], edit @touches[start..end])
+    each_lane(batch.solid, lane => {
+      filling.fill(edit sheet, parts.parallelogram(first + lane), parts.tolerance)
+      if sheet.owns(parts.corner(first + lane).y) {
+        @tally.ink_area += F64(parts.size.x) * F64(parts.size.y)
       }
-    }
+    })
+
+    each_lane(batch.partial, lane => {
+      piece = parts.piece(first + lane)
+      near = @stack_touching(marks, lane)
+      is_counted = sheet.owns(parts.corner(first + lane).y)
+      if batch.forecast.is_close(lane) {
+        @ink_close(piece, parts.window(first + lane), near, is_counted, edit sheet)
+      } else if batch.forecast.cut(lane) is some(known) and not known.is_whole() {
+        @split(piece, known, near, smoothness, edit sheet)
+      } else {
+        @trace(piece)
+        measured = piece.cut_for(longest_steps(@lattice, @view.grid))
+        if measured.is_whole() {
+          @ink_traced(piece, near, is_counted, edit sheet)
+        } else {
+          @split(piece, measured, near, smoothness, edit sheet)
+        }
+      }
+    })
+  }
+}
+
+inline fn Inker.ink_close(
+  edit self,
+  patch: Patch,
+  window: Window,
+  marks: Span,
+  is_counted: Bool,
+  edit sheet: Sheet,
+) {
+  counts = @tracer.ink(patch, window, @marks[marks.start..marks.end], @view, edit sheet)
+  @tally.lines += counts.traced
+  if is_counted {
+    @tally.ink_area += F64(counts.inked) * area_of_line(patch.size)
   }
 }
 
@@ -144,9 +139,13 @@ inline fn Inker.stack_touching(edit self, marks: Span, lane: Int) -> Span {
 
   @marks.grow_to(2 * marks.end - marks.start, @marks[marks.start])
   var end = marks.end
-  for i in marks.start..marks.end {
-    @marks[end] = @marks[i]
-    end += (@touches[i] >> lane) & 1
+  for first in marks.start..marks.end by 32 {
+    touches = @touches[first..first + 32]
+    touching = masks.bitmask_x32(k => (touches[k] & (u16(1) << lane)) != 0)
+    each_lane(touching & ((u64(1) << min(marks.end - first, 32)) - 1), k => {
+      @marks[end] = @marks[first + k]
+      end += 1
+    })
   }
 
   Span { start: marks.end, end }

@@ -6,6 +6,7 @@
 import masks
 import vectors { Vec2, vec2 }
 import ./fit { Placement }
+import ./floats { lesser }
 import ./optics { Landings, Scene, lanes }
 import ./paper { Dot, Grid }
 import ./picture { Mark, cell_side }
@@ -57,7 +58,7 @@ pub data Patch { corner: Vec2<F32>, size: Vec2<F32> }
 pub type Lattice = [Landings; lanes]
 
 // How far across a patch each of its lines is, from 0 to 1.
-const shares = even_shares()
+pub const shares = even_shares()
 
 fn even_shares() -> [F32; lanes] {
   var spread = [F32(0); lanes]
@@ -120,19 +121,19 @@ inline fn note_steps(from: Landings, to: Landings, grid: Grid, edit longest: [F3
 }
 
 // How a patch is cut. One piece each way leaves it whole.
-pub data Cut { across: Pieces, down: Pieces }
-type Pieces = u8 where 1 <= it <= most_pieces
+pub data Cut { across: Count, down: Count }
+type Count = u8 where 1 <= it <= most_pieces
 
 pub fn Cut.is_whole(self) -> Bool { @across == 1 and @down == 1 }
 
 pub fn Patch.cut_for(self, steps: Vec2<F32>) -> Cut {
-  Cut { across: count_pieces(steps.x, @size.x), down: count_pieces(steps.y, @size.y) }
+  Cut { across: u8(count_pieces(steps.x, @size.x)), down: u8(count_pieces(steps.y, @size.y)) }
 }
 
 // How many pieces to cut a side into. A little is added, so that they seldom need a second cut.
-inline fn count_pieces(step: F32, side: F32) -> Pieces {
+pub inline fn count_pieces(step: F32, side: F32) -> i32 {
   wanted = if step <= longest_step { 1.0 } else { (step * 1.02 / longest_step).ceil() }
-  u8(min(wanted, side / smallest_side).to_int_clamped(1, most_pieces))
+  i32(lesser(wanted, side / smallest_side).to_int_clamped(1, most_pieces))
 }
 
 pub inline fn Patch.piece_size(self, cut: Cut) -> Vec2<F32> {

@@ -1,88 +1,95 @@
 // Examines the pieces of a smooth patch from where their corners land, with a piece in each lane.
 import masks
 import vectors { Vec2, vec2 }
+import ./edges { Window }
 import ./filling { Parallelogram }
 import ./floats { Row, greater, lesser, zeros }
 import ./optics { lanes }
-import ./patches { Cut, Patch, View, longest_step, most_pieces, smallest_side }
+import ./paper { Rows }
+import ./patches { Cut, Patch, View, count_pieces, longest_step, most_pieces, smallest_side }
+import ./picture { Mark }
 import ./sheet { Sheet }
 import ./smoothness { Smoothness }
 
-// Where the corners of a patch's pieces land, in pixels, row after row. A piece has the number of
-// its first corner, so no piece has the last number in a row.
-pub data Corners { stride: Int, count: Int, xs: [F32; corner_room], ys: [F32; corner_room] }
+// `xs` and `ys` are where the pieces' corners land, in pixels, row after row. A piece has the
+// number of its first corner, so no piece has the last number in a row.
+pub type Pieces {
+  patch: Patch,
+  smoothness: Smoothness,
+  pub readonly size: Vec2<F32>,
+  pub readonly tolerance: F32,
+  pub readonly corner_count: u8,
+  stride: u8,
+  xs: [F32; corner_room] = [0.0; corner_room],
+  ys: [F32; corner_room] = [0.0; corner_room],
+}
 
-const corner_room = (most_pieces + 1) * (most_pieces + 1) + lanes
+const corner_room = (most_pieces + 1) * (most_pieces + 1) + lanes - 1
 
-pub inline fn Corners.trace(patch: Patch, cut: Cut, view: View) -> Corners {
-  stride = Int(cut.across) + 1
-  count = stride * (cut.down + 1)
+pub simd fn Pieces.new(patch: Patch, cut: Cut, smoothness: Smoothness, view: View) -> Pieces {
   size = patch.piece_size(cut)
-  var corners = Corners { stride, count, xs: [0.0; corner_room], ys: [0.0; corner_room] }
-  for first in 0..count by lanes {
-    var (xs, ys) = columns_and_rows(first, stride)
-    for lane in 0..lanes {
-      (xs[lane], ys[lane]) =
-        (patch.corner.x + size.x * xs[lane], patch.corner.y + size.y * ys[lane])
-    }
+  var pieces = Pieces {
+    patch,
+    smoothness,
+    size,
+    tolerance: smoothness.tolerance(size),
+    corner_count: (cut.across + 1) * (cut.down + 1),
+    stride: cut.across + 1,
+  }
 
+  for first in 0..Int(pieces.corner_count) by lanes {
+    (xs, ys) = pieces.points(first, 0.0)
     landings = view.trace(xs, ys)
     for lane in 0..lanes {
       place = view.grid.locate(landings.x[lane], landings.y[lane])
-      (corners.xs[first + lane], corners.ys[first + lane]) = (place.x, place.y)
+      (pieces.xs[first + lane], pieces.ys[first + lane]) = (place.x, place.y)
     }
   }
 
-  corners
+  pieces
 }
 
-inline fn columns_and_rows(first: Int, stride: Int) -> (Row, Row) {
-  var columns = [F32(0); lanes], rows = columns
-  per_stride = 1.0 / F32(stride)
+// Every piece's number is below this.
+pub fn Pieces.end(self) -> Int { Int(@corner_count) - @stride - 1 }
+
+inline fn Pieces.column_and_row(self, number: F32) -> (F32, F32) {
+  row = ((number + 0.5) * (1.0 / F32(@stride))).floor()
+  (number - row * F32(@stride), row)
+}
+
+// The point of each piece in a batch that's `share` of the way across and down it.
+inline fn Pieces.points(self, first: Int, share: F32) -> (Row, Row) {
+  var xs = zeros, ys = zeros
   for lane in 0..lanes {
-    number = F32(first) + F32(lane)
-    rows[lane] = ((number + 0.5) * per_stride).floor()
-    columns[lane] = number - rows[lane] * F32(stride)
+    (column, row) = @column_and_row(F32(first) + F32(lane))
+    xs[lane] = @patch.corner.x + @size.x * (column + share)
+    ys[lane] = @patch.corner.y + @size.y * (row + share)
   }
 
-  (columns, rows)
+  (xs, ys)
 }
 
-// Up to sixteen pieces of a patch, in the lanes that are set in `used`. `xs` and `ys` are where
-// their corners land: the lower left one in the picture, lower right, upper left and upper right.
-pub data Batch { used: u16, columns: Row, rows: Row, xs: [Row; 4], ys: [Row; 4] }
-
-pub inline fn Batch.of(corners: Corners, first: Int) -> Batch {
-  (columns, rows) = columns_and_rows(first, corners.stride)
-  (across, left) = (F32(corners.stride - 1), F32(corners.count - corners.stride - first))
-  used = masks.bitmask_x16(lane => (columns[lane] < across) & (F32(lane) < left))
-  var xs = [columns; 4], ys = xs
-  for corner in 0..4 {
-    at = first + corner % 2 + corner / 2 * corners.stride
-    (from_xs, from_ys) = (corners.xs[at..at + lanes], corners.ys[at..at + lanes])
-    for lane in 0..lanes {
-      (xs[corner][lane], ys[corner][lane]) = (from_xs[lane], from_ys[lane])
-    }
-  }
-
-  Batch { used, columns, rows, xs, ys }
+pub inline fn Pieces.piece(self, number: Int) -> Patch {
+  (column, row) = @column_and_row(F32(number))
+  @patch.piece(@size, column, row)
 }
 
-// Returns the pieces whose lines may land on a sheet.
-pub inline fn Batch.reaching(self, sheet: Sheet, tolerance: F32) -> u16 {
-  (top, end) = (F32(sheet.top) - tolerance, F32(sheet.end) + tolerance)
-  @used & masks.bitmask_x16(lane => {
-    (a, b, c, d) = (@ys[0][lane], @ys[1][lane], @ys[2][lane], @ys[3][lane])
-    (greater(greater(a, b), greater(c, d)) >= top) & (lesser(lesser(a, b), lesser(c, d)) < end)
-  })
+// Where a piece's corners land: its lower left in the picture, lower right, upper left, upper
+// right.
+data Corners { a: Vec2<F32>, b: Vec2<F32>, c: Vec2<F32>, d: Vec2<F32> }
+
+pub inline fn Pieces.corner(self, number: Int) -> Vec2<F32> { vec2(@xs[number], @ys[number]) }
+
+inline fn Pieces.corners(self, number: Int) -> Corners {
+  above = number + @stride
+  Corners { a: @corner(number), b: @corner(number + 1), c: @corner(above), d: @corner(above + 1) }
 }
 
-inline fn Batch.corner(self, corner: Int, lane: Int) -> Vec2<F32> {
-  vec2(@xs[corner][lane], @ys[corner][lane])
-}
+inline fn Corners.top(self) -> F32 { lesser(lesser(@a.y, @b.y), lesser(@c.y, @d.y)) }
+inline fn Corners.bottom(self) -> F32 { greater(greater(@a.y, @b.y), greater(@c.y, @d.y)) }
 
-pub inline fn Batch.parallelogram(self, lane: Int) -> Parallelogram {
-  (a, b, c, d) = (@corner(0, lane), @corner(1, lane), @corner(2, lane), @corner(3, lane))
+pub inline fn Pieces.parallelogram(self, number: Int) -> Parallelogram {
+  Corners { a, b, c, d } = @corners(number)
   Parallelogram {
     middle: a + ((b - a) + (c - a) + (d - a)).scale(0.25),
     across: ((b - a) + (d - c)).scale(0.5),
@@ -90,13 +97,72 @@ pub inline fn Batch.parallelogram(self, lane: Int) -> Parallelogram {
   }
 }
 
-// The longer of each piece's two sides, across and down, in a straight line from corner to corner.
-pub data Sides { across: Row, down: Row }
+pub inline fn Pieces.window(self, number: Int) -> Window {
+  corners = @corners(number)
+  left = lesser(lesser(corners.a.x, corners.b.x), lesser(corners.c.x, corners.d.x))
+  Window {
+    column: u16((left - @tolerance).to_int_clamped(0, 65_535)),
+    rows: Rows.between(corners.top() - @tolerance, corners.bottom() + @tolerance),
+  }
+}
 
-pub inline fn Batch.sides(self) -> Sides {
+// What to do with sixteen pieces. Those in `solid` can be filled, and those in `partial` may have
+// some ink. The rest have none for this sheet.
+pub data Batch { solid: u16 = 0, partial: u16 = 0, forecast: Forecast = Forecast {} }
+
+// Examines the pieces from `first` on, and notes which of them each mark may touch.
+pub simd fn Pieces.examine(
+  self,
+  first: Int,
+  sheet: Sheet,
+  marks: [Mark],
+  edit touches: [u16],
+) -> Batch {
+  require 0 <= first <= corner_room - 2 * lanes, @stride < lanes, touches.size == marks.size
+
+  (top, end) = (F32(sheet.top) - @tolerance, F32(sheet.end) + @tolerance)
+  wanted = masks.bitmask_x16(lane => {
+    number = F32(first) + F32(lane)
+    corners = @corners(first + lane)
+    is_piece = (@column_and_row(number).0 < F32(@stride - 1)) & (number < F32(@end()))
+    is_piece & (corners.bottom() >= top) & (corners.top() < end)
+  })
+
+  if wanted == 0 { return Batch {} }
+
+  (xs, ys) = @points(first, 0.5)
+  margin = @smoothness.fill_margin(@size)
+  half = @size.scale(0.5)
+  wide_half = half + (margin else half)
+  var touched: u16 = 0, deep: u16 = 0
+  for i, mark in marks {
+    touching = masks.bitmask_x16(lane => mark.may_touch(xs[lane], ys[lane], half))
+    touches[i] = touching
+    touched |= touching
+    deep |= masks.bitmask_x16(lane => mark.fills(xs[lane], ys[lane], wide_half))
+  }
+
+  sides = @sides(first)
+  solid = if margin is some(width) {
+    deep & without_gaps(sides, @size, width, @smoothness)
+  } else {
+    0
+  }
+
+  Batch {
+    solid: wanted & solid,
+    partial: wanted & touched & ~solid,
+    forecast: Forecast.of(sides, @size, @smoothness),
+  }
+}
+
+// The longer of each piece's two sides, across and down, in a straight line from corner to corner.
+data Sides { across: Row, down: Row }
+
+inline fn Pieces.sides(self, first: Int) -> Sides {
   var sides = Sides { across: zeros, down: zeros }
   for lane in 0..lanes {
-    (a, b, c, d) = (@corner(0, lane), @corner(1, lane), @corner(2, lane), @corner(3, lane))
+    Corners { a, b, c, d } = @corners(first + lane)
     sides.across[lane] = greater((b - a).length_squared(), (d - c).length_squared()).sqrt()
     sides.down[lane] = greater((c - a).length_squared(), (d - b).length_squared()).sqrt()
   }
@@ -104,12 +170,51 @@ pub inline fn Batch.sides(self) -> Sides {
   sides
 }
 
+// What the pieces' longest steps would turn out to be. `across` and `down` say how a piece is cut
+// if it's in `known`. Those in `close` are sure to have no step over `longest_step`.
+pub type Forecast {
+  known: u16 = 0,
+  close: u16 = 0,
+  across: [i32; lanes] = [1; lanes],
+  down: [i32; lanes] = [1; lanes],
+}
+
+// A side's steps can't all be shorter than a fifteenth of it, or be much longer.
+inline fn Forecast.of(sides: Sides, size: Vec2<F32>, smoothness: Smoothness) -> Forecast {
+  (less, more) = smoothness.step_allowances(size)
+  var across = [i32(0); lanes], down = [i32(0); lanes]
+  per_step: F32 = 1.0 / F32(lanes - 1)
+  for lane in 0..lanes {
+    across[lane] = count_pieces(sides.across[lane] * per_step + more.x, size.x)
+    down[lane] = count_pieces(sides.down[lane] * per_step + more.y, size.y)
+  }
+
+  known = masks.bitmask_x16(lane => {
+    (across[lane] == count_pieces(sides.across[lane] * per_step - less, size.x))
+      & (down[lane] == count_pieces(sides.down[lane] * per_step - less, size.y))
+  })
+
+  close = masks.bitmask_x16(lane => {
+    (sides.across[lane] * per_step + more.x <= longest_step)
+      & (sides.down[lane] * per_step + more.y <= longest_step)
+  })
+
+  Forecast { known, close, across, down }
+}
+
+pub inline fn Forecast.is_close(self, lane: Int) -> Bool { ((@close >> lane) & 1) == 1 }
+
+pub inline fn Forecast.cut(self, lane: Int) -> Cut? {
+  if ((@known >> lane) & 1) == 0 { return none }
+  Cut { across: u8(@across[lane]), down: u8(@down[lane]) }
+}
+
 // The furthest apart in the picture that lines can be when their patch is too small to cut.
 const widest_last_spacing = 2.0 * smallest_side / F32(lanes - 1)
 
 // Returns the pieces in which, and for `margin` around which, cutting is sure to go on until no
 // step is over `longest_step`. Every pixel there is reached by some line.
-pub inline fn without_gaps(
+inline fn without_gaps(
   sides: Sides,
   size: Vec2<F32>,
   margin: Vec2<F32>,

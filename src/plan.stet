@@ -11,13 +11,14 @@ import ./smoothness { Smoothness }
 // A smooth patch may still have to be cut. Any other is uncut, and is in the plan's tally already.
 pub data Job { rows: Rows, cell: u16, patch: Patch, cut: Cut, smoothness: Smoothness? }
 
-// The jobs are in several lists just because that's how the cores made them.
-pub data Plan { jobs: List<List<Job>>, tally: Tally }
+// The jobs are in several lists just because that's how the cores made them. `lines` is how many
+// sight lines they have after their first cuts.
+pub data Plan { jobs: List<List<Job>>, lines: Int, tally: Tally }
 
 const patches_per_batch = 64
 
 pub fn Plan.new(picture: Picture, view: View) -> Plan {
-  var plan = Plan { jobs: [], tally: Tally {} }
+  var plan = Plan { jobs: [], lines: 0, tally: Tally {} }
   var pending = List.filled_by(picture.cells.size, cell => {
     (u16(cell), Patch { corner: picture.cells[cell].corner, size: vec2(cell_side, cell_side) })
   })
@@ -29,6 +30,7 @@ pub fn Plan.new(picture: Picture, view: View) -> Plan {
     for found in take surveys {
       pending.extend(found.pieces)
       plan.tally.add(found.tally)
+      plan.lines += found.jobs.sum(job => Int(job.cut.across) * job.cut.down * lanes * lanes)
       plan.jobs.push(found.jobs)
     }
   }

@@ -85,6 +85,15 @@ pub inline fn Smoothness.tolerance(self, size: Vec2<F32>) -> F32 {
     + pixel_rounding
 }
 
+// Returns how much shorter than a fifteenth of its longer side the longest step in a piece of this
+// size may be, and how much longer, across and down.
+pub inline fn Smoothness.step_allowances(self, size: Vec2<F32>) -> (F32, Vec2<F32>) {
+  per_step: F32 = 1.0 / F32(lanes - 1)
+  in_side = (@noise + pixel_rounding) * per_step
+  bent = @bend.times(size).times(size).scale(0.5 * per_step)
+  (in_side, bent + vec2(in_side + @noise, in_side + @noise))
+}
+
 // Returns how far beyond a piece of this size there has to be ink, for each pixel that's within the
 // tolerance of its parallelogram to be reached by inked lines alone. It's none if that isn't known.
 pub inline fn Smoothness.fill_margin(self, size: Vec2<F32>) -> Vec2<F32>? {
