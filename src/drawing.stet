@@ -1,14 +1,18 @@
 // Reads a line drawing. Each line of the text is a word and its numbers, as README.md describes.
 import math { tau }
 import vectors { Vec2, vec2 }
+import ./optics { lanes }
 
 type Point = Vec2<F64>
 
 // A straight stroke of a round pen: every point within `radius` of the line between its ends.
 pub data Stroke { from: Vec2<F64>, to: Vec2<F64>, radius: F64 }
 
-// At least one stroke, in the drawing's own units, with y running up.
-pub type Drawing = List<Stroke> where it.size > 0
+// The part of a Catmull-Rom spline from `start` to `end`. It's drawn as short straight strokes.
+pub data Bend { before: Vec2<F64>, start: Vec2<F64>, end: Vec2<F64>, after: Vec2<F64>, radius: F64 }
+
+// It's in its own units, with y running up.
+pub data Drawing { strokes: List<Stroke>, bends: List<Bend> } where strokes.size + bends.size > 0
 
 pub type Mistake = at_line(Int, Problem) | nothing_drawn
 
@@ -41,8 +45,8 @@ const min_size = 0.000001
 
 const default_pen_width = 1.0
 
-// Curves are drawn as short straight strokes.
-const strokes_per_bend = 16
+// A bend has a stroke for each lane, so that they're all worked out at once.
+const strokes_per_bend = lanes
 const strokes_per_circle = 128
 
 pub fn parse(text: Str) -> Drawing {
@@ -52,11 +56,11 @@ pub fn parse(text: Str) -> Drawing {
     pen.obey(command.words().list()) catch problem { fail Mistake.at_line(index + 1, problem) }
   }
 
-  if pen.strokes.is_empty() { fail Mistake.nothing_drawn }
-  pen.strokes
+  if pen.strokes.is_empty() and pen.bends.is_empty() { fail Mistake.nothing_drawn }
+  Drawing { strokes: pen.strokes, bends: pen.bends }
 }
 
-type Pen { width: F64 = default_pen_width, strokes: List<Stroke> = [] }
+type Pen { width: F64 = default_pen_width, strokes: List<Stroke> = [], bends: List<Bend> = [] }
 
 fn Pen.obey(edit self, words: [Str]) {
   name = words.first() else return
@@ -68,8 +72,8 @@ fn Pen.obey(edit self, words: [Str]) {
       @width = as_size(width)
     }
     :line => @join(as_points(word, numbers, 2))
-    :curve => @join(smooth(as_points(word, numbers, 2), is_closed: false))
-    :shape => @join(smooth(as_points(word, numbers, 3), is_closed: true))
+    :curve => @smooth(as_points(word, numbers, 2), is_closed: false)
+    :shape => @smooth(as_points(word, numbers, 3), is_closed: true)
     :circle => {
       [x, y, radius] = numbers else fail Problem.wrong_count(word)
       @join(around(vec2(x, y), as_size(radius)))
@@ -110,34 +114,43 @@ fn around(center: Point, radius: F64) -> List<Point> {
   })
 }
 
-// Returns points along the Catmull-Rom spline that goes through `points`.
-fn smooth(points: [Point], is_closed: Bool) -> List<Point> {
+// Draws the spline that goes through `points`.
+fn Pen.smooth(edit self, points: [Point], is_closed: Bool) {
   require points.size >= 2
 
-  bends = if is_closed { points.size } else { points.size - 1 }
-  var path = List<Point>()
-  for bend in 0..bends {
-    before = neighbour(points, bend - 1, is_closed)
-    start = points[bend]
-    end = neighbour(points, bend + 1, is_closed)
-    after = neighbour(points, bend + 2, is_closed)
-    for step in 0..strokes_per_bend {
-      t = F64(step) / F64(strokes_per_bend)
-      leaving = (end - before).scale(t * (1.0 - t) * (1.0 - t) / 2.0)
-      arriving = (after - start).scale(t * t * (1.0 - t) / 2.0)
-      path.push(start.mix(end, t * t * (3.0 - 2.0 * t)) + leaving - arriving)
-    }
+  count = if is_closed { points.size } else { points.size - 1 }
+  for bend in 0..count {
+    @bends.push(Bend {
+      before: neighbour(points, bend - 1, is_closed),
+      start: points[bend],
+      end: neighbour(points, bend + 1, is_closed),
+      after: neighbour(points, bend + 2, is_closed),
+      radius: @width / 2.0,
+    })
   }
+}
 
-  path.push(neighbour(points, bends, is_closed))
-  path
+// Where one of a bend's strokes starts.
+pub inline fn Bend.point(self, step: Int) -> Vec2<F64> {
+  t = F64(step) / F64(strokes_per_bend)
+  leaving = (@end - @before).scale(t * (1.0 - t) * (1.0 - t) / 2.0)
+  arriving = (@after - @start).scale(t * t * (1.0 - t) / 2.0)
+  @start.mix(@end, t * t * (3.0 - 2.0 * t)) + leaving - arriving
+}
+
+pub inline fn Bend.stroke(self, step: Int) -> Stroke {
+  next = @point(step + 1)
+  is_last = step == strokes_per_bend - 1
+  to = vec2(if is_last { @end.x } else { next.x }, if is_last { @end.y } else { next.y })
+  Stroke { from: @point(step), to, radius: @radius }
 }
 
 // One step beyond its ends, a closed path starts again, and an open one keeps bending as it was.
 fn neighbour(points: [Point], index: Int, is_closed: Bool) -> Point {
   require points.size >= 2
 
-  if is_closed or 0 <= index < points.size { return points[index.floor_mod(points.size)] }
+  if 0 <= index < points.size { return points[index] }
+  if is_closed { return points[index.floor_mod(points.size)] }
   (end, inward) = if index < 0 { (0, 1) } else { (points.size - 1, -1) }
   last_step = points[end] - points[end + inward]
   if points.size == 2 { return points[end] + last_step }

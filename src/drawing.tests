@@ -1,3 +1,9 @@
+fn strokes(text: Str) -> List<Stroke> {
+  drawing = parse(text)
+  drawing.strokes
+    + drawing.bends.flat_map(bend => List.filled_by(strokes_per_bend, step => bend.stroke(step)))
+}
+
 fn passes_through(drawing: [Stroke], x: F64, y: F64) -> Bool {
   drawing.any(stroke => stroke.from == vec2(x, y) or stroke.to == vec2(x, y))
 }
@@ -12,7 +18,7 @@ fn complaint(text: Str) -> Text {
 }
 
 test "a line joins its points, with the latest pen" {
-  expect parse("line 0 0 1 0\r\n\n# a comment\n  pen 4 # thick\nline 1 2\t3 4 -5 6.5\ndot 7 8 9")
+  expect strokes("line 0 0 1 0\r\n\n# a comment\n  pen 4 # thick\nline 1 2\t3 4 -5 6.5\ndot 7 8 9")
     == [
       Stroke { from: vec2(0.0, 0.0), to: vec2(1.0, 0.0), radius: 0.5 },
       Stroke { from: vec2(1.0, 2.0), to: vec2(3.0, 4.0), radius: 2.0 },
@@ -24,14 +30,14 @@ test "a line joins its points, with the latest pen" {
 test "a curve or a shape goes through its points without a break" (points: List<(i8, i8)>) {
   if points.size < 3 { return }
   word = each("curve", "shape")
-  drawing = parse("{word} {points.map(((x, y)) => "{x} {y}").join(" ")}")
+  drawing = strokes("{word} {points.map(((x, y)) => "{x} {y}").join(" ")}")
   expect is_unbroken(drawing)
   expect points.all(((x, y)) => passes_through(drawing, F64(x), F64(y)))
   if word == "shape" { expect drawing[drawing.size - 1].to == drawing[0].from }
 }
 
 test "a shape has no corners" {
-  drawing = parse("shape 10 0  0 10  -10 0  0 -10")
+  drawing = strokes("shape 10 0  0 10  -10 0  0 -10")
   for i, stroke in drawing {
     next = drawing[(i + 1) % drawing.size]
     turn =
@@ -41,15 +47,15 @@ test "a shape has no corners" {
 }
 
 test "a curve through three points is an even arc, and through two it's straight" {
-  for stroke in parse("curve -1 1  0 0  1 1") {
+  for stroke in strokes("curve -1 1  0 0  1 1") {
     expect stroke.to.y.is_near(stroke.to.x.powi(2), 1e-9)
   }
 
-  for stroke in parse("curve 0 0  2 1") { expect stroke.to.y.is_near(stroke.to.x / 2.0, 1e-9) }
+  for stroke in strokes("curve 0 0  2 1") { expect stroke.to.y.is_near(stroke.to.x / 2.0, 1e-9) }
 }
 
 test "a circle is round and closed" {
-  drawing = parse("circle 3 4 10")
+  drawing = strokes("circle 3 4 10")
   expect is_unbroken(drawing) and drawing[drawing.size - 1].to == drawing[0].from
   for stroke in drawing {
     expect (stroke.from.mix(stroke.to, 0.5) - vec2(3.0, 4.0)).length().is_near(10.0, 0.01)
@@ -72,8 +78,8 @@ test "a mistake is reported with its line" {
   )
 }
 
-test "a byte-order mark is ignored" { expect parse("\u{feff}dot 0 0 1").size == 1 }
+test "a byte-order mark is ignored" { expect strokes("\u{feff}dot 0 0 1").size == 1 }
 
 test "any text is read or refused" (text: Text) { _ = complaint(text) }
 
-test "every sample can be read" { expect each(Sample.all).drawing().size > 100 }
+test "every sample can be read" { expect strokes(each(Sample.all).source).size > 100 }

@@ -4,10 +4,10 @@
 // Its lines are taken in square blocks, since an edge crosses fewer of those than it does rows.
 import masks
 import ./floats { Row, each_lane, zeros }
+import ./marks { Mark }
 import ./optics { lanes }
 import ./paper { Rows }
 import ./patches { Patch, View, shares }
-import ./picture { Mark }
 import ./sheet { Sheet }
 
 const block_side = 4

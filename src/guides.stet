@@ -4,9 +4,9 @@ import masks
 import vectors { Vec2, vec2 }
 import ./drawing { Stroke }
 import ./lettering
+import ./marks { Mark }
 import ./optics { Eye, Mirror, lanes }
 import ./paper { Dot, Grid, Paper }
-import ./picture { Mark }
 import ./sheet { Sheet }
 
 const line_width = 0.4

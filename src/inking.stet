@@ -6,10 +6,11 @@ import masks
 import ./edges { Tracer, Window }
 import ./filling
 import ./floats { each_lane }
+import ./marks { Mark }
 import ./optics { Landings, lanes }
 import ./paper { Dot }
 import ./patches { Cut, Lattice, Patch, Tally, View, area_of_line, longest_steps }
-import ./picture { Mark, Picture }
+import ./picture { Picture }
 import ./pieces { Pieces }
 import ./plan { Job, Plan }
 import ./sheet { Sheet }
@@ -48,6 +49,7 @@ type Inker {
 
 fn Inker.work(edit self, job: Job, picture: Picture, edit sheet: Sheet) {
   picture.marks_near(job.cell, job.patch.corner, job.patch.size, edit @marks)
+  if @marks.is_empty() { return }
   marks = Span { start: 0, end: @marks.size }
   if job.smoothness is some(smoothness) and not job.cut.is_whole() {
     @split(job.patch, job.cut, marks, smoothness, edit sheet)

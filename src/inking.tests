@@ -6,6 +6,7 @@ import ./model { Example }
 import ./optics { Eye, Mirror, Scene }
 import ./paper { Grid }
 import ./plain_inking
+import ./plain_picture
 
 // A4 at 3 dots to the millimetre, which is quick, and still fine enough that patches are cut.
 const grid = Grid { columns: 891, rows: 630, margin: 36, dots_per_metre: 3000 }
@@ -138,7 +139,7 @@ test "ink that's beside the mirror, in its mouth, or lands beyond the paper leav
 fn expect_same_as_plain(source: Str, view: View) -> (Tally, Tally) {
   picture = Picture(drawing.parse(source))
   var plain_sheet = Sheet.blank(view.grid)
-  plain = plain_inking.ink(edit plain_sheet, picture, view)
+  plain = plain_inking.ink(edit plain_sheet, plain_picture.Picture(drawing.parse(source)), view)
 
   plan = Plan(picture, view)
   var tally = copy plan.tally

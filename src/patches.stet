@@ -7,9 +7,10 @@ import masks
 import vectors { Vec2, vec2 }
 import ./fit { Placement }
 import ./floats { lesser }
+import ./marks { Mark }
 import ./optics { Landings, Scene, lanes }
 import ./paper { Dot, Grid }
-import ./picture { Mark, cell_side }
+import ./picture { cell_side }
 
 // In pixels. A lattice whose steps are under 1/√2 has a point in every pixel, however it's turned.
 pub const longest_step: F32 = 0.7

@@ -1,8 +1,12 @@
 // A drawing scaled to a square from -0.5 to 0.5, and sorted into cells so that it's quick to ask
 // where it has ink.
+import masks
 import parallel
 import vectors { Vec2, vec2 }
 import ./drawing { Drawing, Stroke }
+import ./floats { each_lane, greater, greatest, least, lesser, zeros }
+import ./marks { Bundle, Mark }
+import ./optics { lanes }
 
 const cells_across = 64
 pub const cell_side: F32 = 1.0 / F32(cells_across)
@@ -10,133 +14,216 @@ pub const cell_side: F32 = 1.0 / F32(cells_across)
 // A thinner pen is widened to this, so that its stroke can't slip between two sight lines.
 pub const thinnest_radius: F32 = 1.0 / 800.0
 
-// A stroke, ready for measuring distances.
-pub data Mark { from: Vec2<F32>, along: Vec2<F32>, per_length_squared: F32, radius: F32 }
+// `corner` is the lower left one. The picture's entries from `start` to `end` cover the cell's ink.
+pub data Cell { corner: Vec2<F32>, start: Size, end: Size }
 
-// `corner` is the lower left one. `marks` covers all of the cell's ink.
-pub data Cell { corner: Vec2<F32>, marks: List<Mark> }
+// Some of a bundle's marks, with a bit for each.
+data Entry { bundle: u32, chosen: u16, cell: u16 }
 
-// It has only the cells with ink in or near them. The longer of `width` and `height` is about 1.
-pub data Picture { cells: List<Cell>, width: F64, height: F64 }
+// It has only the cells with ink in or near them, row by row from the bottom. The longer of `width`
+// and `height` is about 1.
+pub type Picture {
+  pub readonly cells: List<Cell>,
+  pub readonly width: F64,
+  pub readonly height: F64,
+  bundles: List<Bundle>,
+  entries: List<Entry>,
+}
+
+const bundles_per_batch = 128
 
 pub fn Picture.new(drawing: Drawing) -> Picture {
   (low, high) = bounds(drawing)
   extent = high - low
   scale = (1.0 - 2.0 * F64(thinnest_radius)) / max(extent.x, extent.y)
-  middle = low.mix(high, 0.5)
-  marks = drawing.map(stroke => Mark.of(Stroke {
-    from: (stroke.from - middle).scale(scale),
-    to: (stroke.to - middle).scale(scale),
-    radius: max(stroke.radius * scale, F64(thinnest_radius)),
-  }))
+  frame = Frame { middle: low.mix(high, 0.5), scale }
+  count = drawing.bends.size + drawing.strokes.size.ceil_div(lanes)
+  bundles = parallel.filled_by(count, index => make_bundle(drawing, index, frame))
+  found = parallel.filled_by(count.ceil_div(bundles_per_batch), batch => {
+    start = batch * bundles_per_batch
+    find_cells(bundles, start, min(start + bundles_per_batch, count))
+  })
 
-  rows = parallel.filled_by(cells_across, row => cells_in_row(marks, row))
-  Picture { cells: rows.join([]), width: extent.x * scale, height: extent.y * scale }
+  (cells, entries) = sort_by_cell(found)
+  Picture { cells, width: extent.x * scale, height: extent.y * scale, bundles, entries }
 }
 
-fn bounds(drawing: Drawing) -> (Vec2<F64>, Vec2<F64>) {
-  var low = drawing[0].from, high = drawing[0].from
-  for stroke in drawing {
+simd fn bounds(drawing: Drawing) -> (Vec2<F64>, Vec2<F64>) {
+  var left = [F64.infinity(); lanes], right = [-F64.infinity(); lanes]
+  var bottom = [F64.infinity(); lanes], top = [-F64.infinity(); lanes]
+  for bend in drawing.bends {
+    for lane in 0..lanes {
+      point = bend.point(lane)
+      widen(edit left[lane], edit right[lane], point.x, bend.radius)
+      widen(edit bottom[lane], edit top[lane], point.y, bend.radius)
+    }
+  }
+
+  var low = vec2(left.min() else 0.0, bottom.min() else 0.0)
+  var high = vec2(right.max() else 0.0, top.max() else 0.0)
+  for bend in drawing.bends {
+    widen(edit low.x, edit high.x, bend.end.x, bend.radius)
+    widen(edit low.y, edit high.y, bend.end.y, bend.radius)
+  }
+
+  for stroke in drawing.strokes {
     for end in [stroke.from, stroke.to] {
-      low = vec2(min(low.x, end.x - stroke.radius), min(low.y, end.y - stroke.radius))
-      high = vec2(max(high.x, end.x + stroke.radius), max(high.y, end.y + stroke.radius))
+      widen(edit low.x, edit high.x, end.x, stroke.radius)
+      widen(edit low.y, edit high.y, end.y, stroke.radius)
     }
   }
 
   (low, high)
 }
 
-fn cells_in_row(marks: [Mark], row: Int) -> List<Cell> {
-  bottom = F32(row) * cell_side - 0.5
-  in_row = marks.filter(mark => {
-    (mark.from.y + mark.along.y * 0.5 - (bottom + cell_side * 0.5)).abs()
-      <= mark.along.y.abs() * 0.5 + mark.radius + cell_side
-  })
-
-  var cells = List<Cell>(), near = List<Mark>()
-  for column in 0..cells_across {
-    corner = vec2(F32(column) * cell_side - 0.5, bottom)
-    select_marks(in_row, corner, vec2(cell_side, cell_side), edit near)
-    if not near.is_empty() { cells.push(Cell { corner, marks: near }) }
-  }
-
-  cells
+inline fn widen(edit low: F64, edit high: F64, place: F64, radius: F64) {
+  low = if place - radius < low { place - radius } else { low }
+  high = if place + radius > high { place + radius } else { high }
 }
 
-// Replaces `near` with enough of a cell's marks to cover all of the ink in a rectangle within it.
-pub fn Picture.marks_near(
+// How the drawing's units become the picture's.
+data Frame { middle: Vec2<F64>, scale: F64 }
+
+inline fn Frame.place(self, stroke: Stroke) -> Stroke {
+  Stroke {
+    from: (stroke.from - @middle).scale(@scale),
+    to: (stroke.to - @middle).scale(@scale),
+    radius: max(stroke.radius * @scale, F64(thinnest_radius)),
+  }
+}
+
+// Each bend is a bundle, and the straight strokes follow. The last of those is repeated to fill
+// one.
+simd fn make_bundle(drawing: Drawing, index: Int, frame: Frame) -> Bundle {
+  if drawing.bends.get(index) is some(bend) {
+    return Bundle.of(lane => frame.place(bend.stroke(lane)))
+  }
+
+  strokes = drawing.strokes[(index - drawing.bends.size) * lanes..]
+  Bundle.of(lane => frame.place(strokes[min(lane, strokes.size - 1)]))
+}
+
+// A mark is near a cell if it comes within the circle through the cell's corners.
+const cell_reach = vec2(cell_side, cell_side).length() * 0.5 + 1e-6
+
+// Returns an entry for each cell that each of these bundles is near.
+simd fn find_cells(bundles: [Bundle], start: Int, end: Int) -> List<Entry> {
+  var entries = List<Entry>()
+  entries.reserve(8 * (end - start))
+  for index in start..end {
+    bundle = bundles[index]
+    var lefts = zeros, rights = zeros, bottoms = zeros, tops = zeros
+    for lane in 0..lanes {
+      Mark { from, along, radius, .. } = bundle.mark(lane)
+      reach = radius + cell_reach + 1e-5
+      lefts[lane] = from.x + lesser(along.x, 0.0) - reach
+      rights[lane] = from.x + greater(along.x, 0.0) + reach
+      bottoms[lane] = from.y + lesser(along.y, 0.0) - reach
+      tops[lane] = from.y + greater(along.y, 0.0) + reach
+    }
+
+    for row in cells_below(least(bottoms))..cells_below(greatest(tops)) {
+      y = middle_of(row)
+      var row_lefts = zeros, row_rights = zeros
+      for lane in 0..lanes {
+        is_in_row = (bottoms[lane] <= y) & (y <= tops[lane])
+        row_lefts[lane] = if is_in_row { lefts[lane] } else { 1.0 }
+        row_rights[lane] = if is_in_row { rights[lane] } else { -1.0 }
+      }
+
+      for column in cells_below(least(row_lefts))..cells_below(greatest(row_rights)) {
+        x = middle_of(column)
+        half = vec2(cell_side, cell_side).scale(0.5)
+        near = masks.bitmask_x16(lane => {
+          mark = bundle.mark(lane)
+          mark.distance_squared(x, y).sqrt() <= mark.radius + cell_reach
+        })
+
+        chosen = near & masks.bitmask_x16(lane => bundle.mark(lane).may_touch(x, y, half))
+        if near != 0 {
+          entries.push(Entry { bundle: u32(index), chosen, cell: u16(row * cells_across + column) })
+        }
+      }
+    }
+  }
+
+  entries
+}
+
+inline fn middle_of(column: Int) -> F32 { (F32(column) + 0.5) * cell_side - 0.5 }
+
+// How many columns have their middles to the left of an x, or rows below a y.
+inline fn cells_below(place: F32) -> Int {
+  ((place + 0.5) * F32(cells_across) + 0.5).to_int_clamped(0, cells_across)
+}
+
+// Returns the cells that have entries, and those of the entries that have any marks chosen.
+fn sort_by_cell(found: [List<Entry>]) -> (List<Cell>, List<Entry>) {
+  var counts = [0; cells_across * cells_across], is_near = [false; cells_across * cells_across]
+  for batch in found {
+    for entry in batch {
+      is_near[entry.cell] = true
+      counts[entry.cell] += Int(entry.chosen != 0)
+    }
+  }
+
+  // Each count becomes the place for the cell's next entry.
+  var cells = List<Cell>(), total = 0
+  cells.reserve(is_near.count(near => near))
+  for cell, near in is_near {
+    if not near { continue }
+    corner = vec2(F32(cell % cells_across), F32(cell / cells_across)).map(n => n * cell_side - 0.5)
+    cells.push(Cell { corner, start: total, end: total + counts[cell] })
+    (counts[cell], total) = (total, total + counts[cell])
+  }
+
+  var entries = List.filled(total, Entry { bundle: 0, chosen: 0, cell: 0 })
+  for batch in found {
+    for entry in batch {
+      if entry.chosen == 0 { continue }
+      entries[counts[entry.cell]] = entry
+      counts[entry.cell] += 1
+    }
+  }
+
+  (cells, entries)
+}
+
+// Returns false only if a rectangle within a cell has no ink.
+pub simd fn Picture.may_have_ink(self, cell: Int, corner: Vec2<F32>, size: Vec2<F32>) -> Bool {
+  half = size.scale(0.5)
+  Vec2 { x, y } = corner + half
+  for entry in @entries[@cells[cell].start..@cells[cell].end] {
+    bundle = @bundles[entry.bundle]
+    if masks.bitmask_x16(lane => bundle.mark(lane).may_touch(x, y, half)) != 0 { return true }
+  }
+
+  false
+}
+
+// Replaces `near` with enough marks to cover all of the ink in a rectangle within a cell.
+pub simd fn Picture.marks_near(
   self,
   cell: Int,
   corner: Vec2<F32>,
   size: Vec2<F32>,
   edit near: List<Mark>,
 ) {
-  select_marks(@cells[cell].marks, corner, size, edit near)
-}
-
-// Replaces `near` with enough of `marks` to cover all of their ink in a rectangle.
-pub fn select_marks(marks: [Mark], corner: Vec2<F32>, size: Vec2<F32>, edit near: List<Mark>) {
-  center = corner + size.scale(0.5)
-  reach = size.length() * 0.5 + rounding_allowance
+  half = size.scale(0.5)
+  Vec2 { x, y } = corner + half
   near.clear()
-  for mark in marks {
-    distance = mark.distance_squared(center.x, center.y).sqrt()
-    if distance > mark.radius + reach { continue }
-    fills_it = distance + reach <= mark.radius
-    if fills_it { near.clear() }
-    near.push(mark)
-    if fills_it { return }
+  for entry in @entries[@cells[cell].start..@cells[cell].end] {
+    bundle = @bundles[entry.bundle]
+    touching = masks.bitmask_x16(lane => bundle.mark(lane).may_touch(x, y, half))
+
+    // One mark is enough if it reaches well beyond the rectangle, as a fill needs it to.
+    filling = masks.bitmask_x16(lane => bundle.mark(lane).fills(x, y, size))
+    if filling != 0 {
+      near.clear()
+      near.push(bundle.mark(masks.first_set_bit(filling)))
+      return
+    }
+
+    each_lane(touching, lane => near.push(bundle.mark(lane)))
   }
-}
-
-const rounding_allowance: F32 = 1e-6
-
-pub fn Mark.of(stroke: Stroke) -> Mark {
-  along = (stroke.to - stroke.from).to_f32()
-  Mark {
-    from: stroke.from.to_f32(),
-    along,
-    // A dot has no length.
-    per_length_squared: vectors.reciprocal(along.length_squared()) else 0.0,
-    radius: F32(stroke.radius),
-  }
-}
-
-// The way to a point from the nearest place on the line that the pen followed.
-inline fn Mark.offset(self, x: F32, y: F32) -> (F32, F32) {
-  (dx, dy) = (x - @from.x, y - @from.y)
-  share = (dx * @along.x + dy * @along.y) * @per_length_squared
-  nearest = if share < 0.0 { 0.0 } else if share > 1.0 { 1.0 } else { share }
-  (dx - nearest * @along.x, dy - nearest * @along.y)
-}
-
-inline fn Mark.distance_squared(self, x: F32, y: F32) -> F32 {
-  (off_x, off_y) = @offset(x, y)
-  off_x * off_x + off_y * off_y
-}
-
-pub inline fn Mark.covers(self, x: F32, y: F32) -> Bool {
-  @distance_squared(x, y) <= @radius * @radius
-}
-
-// More than rounding can move a mark's edge, anywhere in a cell.
-const edge_allowance: F32 = 4e-6
-
-// Returns false only if the mark covers nothing within `half` of a point, across and up. That's so
-// if the rectangle is beyond the tangent to the mark that faces the point.
-pub inline fn Mark.may_touch(self, x: F32, y: F32, half: Vec2<F32>) -> Bool {
-  (off_x, off_y) = @offset(x, y)
-  squared = off_x * off_x + off_y * off_y
-  gap = squared - (off_x.abs() * half.x + off_y.abs() * half.y)  // It's scaled by the distance.
-  radius = @radius + edge_allowance
-  gap * gap.abs() <= radius * radius * squared
-}
-
-// Returns true only if the mark covers everything within `half` of a point, across and up. That's
-// so if the pen did when it was nearest to the point.
-pub inline fn Mark.fills(self, x: F32, y: F32, half: Vec2<F32>) -> Bool {
-  (off_x, off_y) = @offset(x, y)
-  (far_x, far_y) = (off_x.abs() + half.x, off_y.abs() + half.y)
-  radius = @radius - edge_allowance
-  far_x * far_x + far_y * far_y <= radius * radius
 }

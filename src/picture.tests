@@ -1,12 +1,16 @@
 import sim
-import ./drawing
+import ./plain_picture
 
 fn Picture.has_ink(self, x: F32, y: F32) -> Bool {
-  @cells.any(cell => {
-    0.0 <= x - cell.corner.x <= cell_side
-      and 0.0 <= y - cell.corner.y <= cell_side
-      and cell.marks.any(mark => mark.covers(x, y))
-  })
+  var near = List<Mark>()
+  for index, cell in @cells {
+    if 0.0 <= x - cell.corner.x <= cell_side and 0.0 <= y - cell.corner.y <= cell_side {
+      @marks_near(index, cell.corner, vec2(cell_side, cell_side), edit near)
+      if near.any(mark => mark.covers(x, y)) { return true }
+    }
+  }
+
+  false
 }
 
 test "a drawing is centred and keeps its shape, whatever its units" {
@@ -28,18 +32,43 @@ test "a hairline is widened" {
   expect picture.has_ink(0.1, 0.001) and not picture.has_ink(0.1, 0.002)
 }
 
-test "the cells have all of the strokes' ink" (ends: List<(i8, i8, i8, i8, u8)>) {
-  marks = ends.first_items(4).map(((x, y, to_x, to_y, width)) => Mark.of(Stroke {
-    from: vec2(F64(x), F64(y)).scale(1.0 / 256.0),
-    to: vec2(F64(to_x), F64(to_y)).scale(1.0 / 256.0),
-    radius: 0.002 + F64(width) / 2000.0,
-  }))
+fn any_drawing(ends: [(i8, i8, i8, i8, u8)]) -> Drawing {
+  lines = ends.first_items(4).map(((x, y, to_x, to_y, width)) => {
+    word = sim.one_of(["line", "curve", "shape 9 -5"])
+    "pen {0.01 + F64(width) / 4.0}\n{word} {x} {y} {to_x} {to_y}\n"
+  })
 
-  row = Sim.below(cells_across)
-  picture = Picture { cells: cells_in_row(marks, row), width: 1.0, height: 1.0 }
-  y = (F32(row) + F32(Sim.below(9)) / 8.0) * cell_side - 0.5
+  drawing.parse(lines.join("") + "dot 3 4 0.5")
+}
+
+test "the cells have all of the strokes' ink" (ends: List<(i8, i8, i8, i8, u8)>) {
+  picture = Picture(any_drawing(ends))
+  all_marks = picture.bundles.flat_map(bundle => List.filled_by(lanes, lane => bundle.mark(lane)))
+  y = (F32(Sim.below(cells_across)) + F32(Sim.below(9)) / 8.0) * cell_side - 0.5
   for step in 0..=256 {
     x = F32(step) / 256.0 - 0.5
-    expect picture.has_ink(x, y) == marks.any(mark => mark.covers(x, y))
+    expect picture.has_ink(x, y) == all_marks.any(mark => mark.covers(x, y))
   }
+}
+
+fn expect_same_as_plain(source: Drawing) {
+  (picture, plain) = (Picture(source), plain_picture.Picture(source))
+  expect (picture.width, picture.height) == (plain.width, plain.height)
+  expect picture.cells.map(cell => cell.corner) == plain.cells.map(cell => cell.corner)
+  for index, cell in picture.cells {
+    bundles = picture.entries[cell.start..cell.end].map(entry => picture.bundles[entry.bundle])
+    found = bundles.flat_map(bundle => List.filled_by(lanes, lane => bundle.mark(lane)))
+    middle = cell.corner + vec2(cell_side, cell_side).scale(0.5)
+    expect plain.cells[index].marks.all(
+      mark => found.has(mark) or not mark.covers(middle.x, middle.y)
+    )
+  }
+}
+
+test "a sample has the plain version's cells and marks" {
+  expect_same_as_plain(each(drawing.Sample.all).drawing())
+}
+
+test "any drawing has the plain version's cells and marks" (ends: List<(i8, i8, i8, i8, u8)>) {
+  expect_same_as_plain(any_drawing(ends))
 }

@@ -4,10 +4,10 @@ import vectors { Vec2, vec2 }
 import ./edges { Window }
 import ./filling { Parallelogram }
 import ./floats { Row, greater, lesser, zeros }
+import ./marks { Mark }
 import ./optics { lanes }
 import ./paper { Rows }
 import ./patches { Cut, Patch, View, count_pieces, longest_step, most_pieces, smallest_side }
-import ./picture { Mark }
 import ./sheet { Sheet }
 import ./smoothness { Smoothness }
 

@@ -1,10 +1,12 @@
 // The plain way to ink a picture, which traces every line of every patch onto one whole sheet.
 // Tests compare the fast way with it. It shares the tracer and the shape of a stroke, and no more.
 import vectors { Vec2, vec2 }
+import ./marks { Mark }
 import ./optics { Landings, lanes }
 import ./paper { Dot, Grid }
 import ./patches { Tally, View }
-import ./picture { Mark, Picture, cell_side, select_marks }
+import ./picture { cell_side }
+import ./plain_picture { Picture, select_marks }
 import ./sheet { Sheet }
 
 data Patch { cell: Int, corner: Vec2<F32>, size: Vec2<F32> }

@@ -2,10 +2,11 @@
 // inked by itself.
 import parallel
 import vectors { vec2 }
+import ./marks { Mark }
 import ./optics { Landings, lanes }
 import ./paper { Dot, Rows }
 import ./patches { Cut, Patch, Tally, View, longest_steps }
-import ./picture { Mark, Picture, cell_side }
+import ./picture { Picture, cell_side }
 import ./smoothness { Smoothness }
 
 // A smooth patch may still have to be cut. Any other is uncut, and is in the plan's tally already.
@@ -45,8 +46,7 @@ fn survey(patches: [(u16, Patch)], picture: Picture, view: View) -> Survey {
   var lattice = [Landings.none_landed(); lanes]
   found.jobs.reserve(patches.size)
   for (cell, patch) in patches {
-    picture.marks_near(cell, patch.corner, patch.size, edit near)
-    if near.is_empty() { continue }
+    if not picture.may_have_ink(cell, patch.corner, patch.size) { continue }
     patch.trace(view, edit lattice)
     found.tally.lines += lanes * lanes
 
@@ -55,6 +55,7 @@ fn survey(patches: [(u16, Patch)], picture: Picture, view: View) -> Survey {
     if smoothness.measure(patch, lattice, steps, view) is some((measured, rows)) {
       found.jobs.push(Job { rows, cell, patch, cut, smoothness: measured })
     } else if cut.is_whole() {
+      picture.marks_near(cell, patch.corner, patch.size, edit near)
       found.tally.add(patch.find_dots(lattice, near, view.grid, edit dots))
       if Rows.of(dots) is some(rows) {
         found.jobs.push(Job { rows, cell, patch, cut, smoothness: none })
