@@ -1,5 +1,4 @@
-// Inks an uncut patch on a stroke's edge, whose lines are known to land close together on the
-// paper.
+// Inks an uncut patch that can't be filled, and whose lines are known to land on the paper.
 //
 // Its lines are taken in square blocks, since an edge crosses fewer of those than it does rows.
 import masks
@@ -56,6 +55,7 @@ pub type Tracer {
   tile: Tile = [0; tile_side * tile_side + 1],
   in_ink: [u16; blocks] = [0; blocks],
   spots: [[Spot; lanes]; blocks] = [[0; lanes]; blocks],
+  addresses: [[u32; lanes]; blocks] = [[0; lanes]; blocks],
 }
 
 pub fn Tracer.new(skips_blank: Bool) -> Tracer { Tracer { skips_blank } }
@@ -66,7 +66,8 @@ pub data Window { column: u16, rows: Rows }
 // How many of a patch's lines were traced, and how many of those were in ink.
 pub data Counts { traced: Int, inked: Int }
 
-pub simd fn Tracer.ink(
+// Inks a patch that has no step over `longest_step`.
+pub simd fn Tracer.ink_close(
   edit self,
   patch: Patch,
   window: Window,
@@ -78,13 +79,10 @@ pub simd fn Tracer.ink(
   if with_ink == 0 { return Counts { traced: 0, inked: 0 } }
   var count = 0, inked = 0
   each_lane(if @skips_blank { with_ink } else { 0xffff }, block => {
-    (xs, ys) = lines_of(patch, block)
-    landings = view.trace(xs, ys)
+    (columns, rows) = pixels_of(patch, block, view)
     in_ink = u32(@in_ink[block])
     for lane in 0..lanes {
-      place = view.grid.locate(landings.x[lane], landings.y[lane])
-      column = u32(place.x.to_int_clamped(0, 65_535))
-      row = u32(place.y.to_int_clamped(0, 65_535))
+      (column, row) = (columns[lane], rows[lane])
       @spots[count][lane] = if (in_ink & (u32(1) << lane)) != 0 {
         row % tile_side * tile_side + ~column % tile_side  // A sheet's bits run the other way.
       } else {
@@ -102,6 +100,45 @@ pub simd fn Tracer.ink(
 
   @empty_tile(window, edit sheet)
   Counts { traced: count * lanes, inked }
+}
+
+// Does the same for a patch that's too small to cut, whose lines may land far apart.
+pub simd fn Tracer.ink_scattered(
+  edit self,
+  patch: Patch,
+  marks: [Mark],
+  view: View,
+  edit sheet: Sheet,
+) -> Counts {
+  var count = 0, inked = 0
+  each_lane(@find_ink(patch, marks), block => {
+    (columns, rows) = pixels_of(patch, block, view)
+    in_ink = u32(@in_ink[block])
+    for lane in 0..lanes {
+      is_wanted = (in_ink & (u32(1) << lane)) != 0
+      @addresses[count][lane] = sheet.address(u16(columns[lane]), u16(rows[lane]), is_wanted)
+    }
+
+    inked += in_ink.count_ones()
+    count += 1
+  })
+
+  for addresses in @addresses[..count] { sheet.ink_addresses(addresses) }
+  Counts { traced: count * lanes, inked }
+}
+
+// Traces a block, and returns the columns and rows of its pixels.
+inline fn pixels_of(patch: Patch, block: Int, view: View) -> ([u32; lanes], [u32; lanes]) {
+  (xs, ys) = lines_of(patch, block)
+  landings = view.trace(xs, ys)
+  var columns = [u32(0); lanes], rows = [u32(0); lanes]
+  for lane in 0..lanes {
+    place = view.grid.locate(landings.x[lane], landings.y[lane])
+    columns[lane] = u32(place.x.to_int_clamped(0, 65_535))
+    rows[lane] = u32(place.y.to_int_clamped(0, 65_535))
+  }
+
+  (columns, rows)
 }
 
 inline fn lines_of(patch: Patch, block: Int) -> (Row, Row) {

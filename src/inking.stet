@@ -3,7 +3,7 @@
 // A piece that's deep inside a stroke would ink every pixel that it touches, so it's filled from
 // its corners. Only those along a stroke's edge have their lines traced.
 import masks
-import ./edges { Tracer, Window }
+import ./edges { Counts, Tracer }
 import ./filling
 import ./floats { each_lane }
 import ./marks { Mark }
@@ -88,12 +88,18 @@ fn Inker.split(
 ) {
   parts = Pieces(patch, cut, smoothness, @view)
   @tally.lines += parts.corner_count
+  fill_cut = smoothness.fill_cut(parts.size)
   @touches.grow_to(marks.end + 32, 0)
   for first in 0..parts.end() by lanes {
     (start, end) = (marks.start, marks.end)
     batch = parts.examine(first, sheet, @marks[start..end], edit @touches[start..end])
     each_lane(batch.solid, lane => {
-      filling.fill(edit sheet, parts.parallelogram(first + lane), parts.tolerance)
+      if fill_cut.is_whole() {
+        filling.fill(edit sheet, parts.parallelogram(first + lane), parts.tolerance)
+      } else {
+        @fill(parts.piece(first + lane), fill_cut, smoothness, edit sheet)
+      }
+
       if sheet.owns(parts.corner(first + lane).y) {
         @tally.ink_area += F64(parts.size.x) * F64(parts.size.y)
       }
@@ -104,9 +110,16 @@ fn Inker.split(
       near = @stack_touching(marks, lane)
       is_counted = sheet.owns(parts.corner(first + lane).y)
       if batch.forecast.is_close(lane) {
-        @ink_close(piece, parts.window(first + lane), near, is_counted, edit sheet)
-      } else if batch.forecast.cut(lane) is some(known) and not known.is_whole() {
-        @split(piece, known, near, smoothness, edit sheet)
+        window = parts.window(first + lane)
+        counts = @tracer.ink_close(piece, window, @marks[near.start..near.end], @view, edit sheet)
+        @count(counts, piece, is_counted)
+      } else if batch.forecast.cut(lane) is some(known) {
+        if known.is_whole() {
+          counts = @tracer.ink_scattered(piece, @marks[near.start..near.end], @view, edit sheet)
+          @count(counts, piece, is_counted)
+        } else {
+          @split(piece, known, near, smoothness, edit sheet)
+        }
       } else {
         @trace(piece)
         measured = piece.cut_for(longest_steps(@lattice, @view.grid))
@@ -120,18 +133,21 @@ fn Inker.split(
   }
 }
 
-inline fn Inker.ink_close(
-  edit self,
-  patch: Patch,
-  window: Window,
-  marks: Span,
-  is_counted: Bool,
-  edit sheet: Sheet,
-) {
-  counts = @tracer.ink(patch, window, @marks[marks.start..marks.end], @view, edit sheet)
+inline fn Inker.count(edit self, counts: Counts, patch: Patch, is_counted: Bool) {
   @tally.lines += counts.traced
   if is_counted {
     @tally.ink_area += F64(counts.inked) * area_of_line(patch.size)
+  }
+}
+
+// Inks a smooth patch that's solid, in pieces small enough to land as parallelograms.
+fn Inker.fill(edit self, patch: Patch, cut: Cut, smoothness: Smoothness, edit sheet: Sheet) {
+  parts = Pieces(patch, cut, smoothness, @view)
+  @tally.lines += parts.corner_count
+  for row in 0..cut.down {
+    for column in 0..cut.across {
+      filling.fill(edit sheet, parts.parallelogram(parts.number(column, row)), parts.tolerance)
+    }
   }
 }
 

@@ -217,3 +217,14 @@ test "a thick stroke on a fine grid is filled, and has just the ink of the plain
   (fast, plain) = expect_same_as_plain(source, View { scene, placement, grid: fine })
   expect fast.lines < plain.lines * 3 / 4
 }
+
+test "a spot over a cone's tip has just the plain version's ink, pinholes and all" {
+  set_time_limit(120s)
+  (example, lift) = (Example.cone_from_above, each(0.0, 3.3))
+  source = "pen 0.1\nline -50 -50 -50 -50\nline 50 50 50 50\ndot 0 {-lift} 0.13"
+  _ = expect_same_as_plain(source, View {
+    scene: Scene(example.mirror, example.eye),
+    placement: Placement { size: 100.0, lift: F32(lift) },
+    grid: Grid(paper.a4, 400),
+  })
+}

@@ -137,6 +137,13 @@ pub inline fn count_pieces(step: F32, side: F32) -> i32 {
   i32(lesser(wanted, side / smallest_side).to_int_clamped(1, most_pieces))
 }
 
+// How far apart the lines along a side are once it's been cut as far as it can be.
+pub fn last_spacing(side: F32) -> F32 {
+  var last = side
+  while last / smallest_side >= 2.0 { last /= F32(count_pieces(F32.max_value(), last)) }
+  last / F32(lanes - 1)
+}
+
 pub inline fn Patch.piece_size(self, cut: Cut) -> Vec2<F32> {
   vec2(@size.x / F32(cut.across), @size.y / F32(cut.down))
 }

@@ -7,7 +7,9 @@ import ./floats { Row, greater, lesser, zeros }
 import ./marks { Mark }
 import ./optics { lanes }
 import ./paper { Rows }
-import ./patches { Cut, Patch, View, count_pieces, longest_step, most_pieces, smallest_side }
+import ./patches {
+  Cut, Patch, View, count_pieces, last_spacing, longest_step, most_pieces, smallest_side,
+}
 import ./sheet { Sheet }
 import ./smoothness { Smoothness }
 
@@ -48,6 +50,8 @@ pub simd fn Pieces.new(patch: Patch, cut: Cut, smoothness: Smoothness, view: Vie
 
   pieces
 }
+
+pub fn Pieces.number(self, column: Int, row: Int) -> Int { row * @stride + column }
 
 // Every piece's number is below this.
 pub fn Pieces.end(self) -> Int { Int(@corner_count) - @stride - 1 }
@@ -143,14 +147,10 @@ pub simd fn Pieces.examine(
   }
 
   sides = @sides(first)
-  solid = if margin is some(width) {
-    deep & without_gaps(sides, @size, width, @smoothness)
-  } else {
-    0
-  }
+  solid = if margin is some(width) { @without_gaps(first, wanted & deep, sides, width) } else { 0 }
 
   Batch {
-    solid: wanted & solid,
+    solid,
     partial: wanted & touched & ~solid,
     forecast: Forecast.of(sides, @size, @smoothness),
   }
@@ -209,23 +209,82 @@ pub inline fn Forecast.cut(self, lane: Int) -> Cut? {
   Cut { across: u8(@across[lane]), down: u8(@down[lane]) }
 }
 
+// Returns those `deep` pieces in which, and for `margin` around which, every pixel is reached by
+// some line once all the cutting is done.
+inline fn Pieces.without_gaps(self, first: Int, deep: u16, sides: Sides, margin: Vec2<F32>) -> u16 {
+  Smoothness { bend, twist, noise, .. } = @smoothness
+
+  // A stretch is in pixels to a unit of the picture. This is how far it can be from a side's.
+  reach = @size.scale(0.5) + margin
+  spread = vec2(
+    bend.x * reach.x + twist * reach.y + noise / @size.x,
+    bend.y * reach.y + twist * reach.x + noise / @size.y,
+  )
+  per_size = vec2(1.0 / @size.x, 1.0 / @size.y)
+
+  // Nearly everywhere, cutting goes on until no step is over `longest_step`.
+  most_stretch = (longest_step - noise) / widest_last_spacing
+  closed = masks.bitmask_x16(lane => {
+    (sides.across[lane] * per_size.x + spread.x <= most_stretch)
+      & (sides.down[lane] * per_size.y + spread.y <= most_stretch)
+  })
+
+  if (deep & ~closed) == 0 { return deep }
+
+  // Around a cone's tip it stops short. But there a patch lands as a sliver, with its rows almost
+  // on top of each other, so it's enough that the steps along them are short. Or along its columns.
+  finest = vec2(last_spacing(@size.x), last_spacing(@size.y))
+  covered = masks.bitmask_x16(lane => {
+    Parallelogram { across, down, .. } = @parallelogram(first + lane)
+    area = across.cross(down).abs() + noise * (sides.across[lane] + sides.down[lane])
+    swell = area * per_size.x * per_size.y * swell_allowance
+    rows = Strands {
+      least: across.length_squared().sqrt() * per_size.x - spread.x,
+      most: sides.across[lane] * per_size.x + spread.x,
+      most_square: square_length(across) * per_size.x + spread.x,
+      finest: finest.x,
+    }
+
+    columns = Strands {
+      least: down.length_squared().sqrt() * per_size.y - spread.y,
+      most: sides.down[lane] * per_size.y + spread.y,
+      most_square: square_length(down) * per_size.y + spread.y,
+      finest: finest.y,
+    }
+
+    rows.cover(columns, swell, noise) | columns.cover(rows, swell, noise)
+  })
+
+  deep & (closed | covered)
+}
+
 // The furthest apart in the picture that lines can be when their patch is too small to cut.
 const widest_last_spacing = 2.0 * smallest_side / F32(lanes - 1)
 
-// Returns the pieces in which, and for `margin` around which, cutting is sure to go on until no
-// step is over `longest_step`. Every pixel there is reached by some line.
-inline fn without_gaps(
-  sides: Sides,
-  size: Vec2<F32>,
-  margin: Vec2<F32>,
-  smoothness: Smoothness,
-) -> u16 {
-  Smoothness { bend, twist, noise, .. } = smoothness
-  more_across = bend.x * (size.x * 0.5 + margin.x) + twist * margin.y + noise / size.x
-  more_down = bend.y * (size.y * 0.5 + margin.y) + twist * margin.x + noise / size.y
-  most_stretch = (longest_step - noise) / widest_last_spacing
-  masks.bitmask_x16(lane => {
-    (sides.across[lane] <= (most_stretch - more_across) * size.x)
-      & (sides.down[lane] <= (most_stretch - more_down) * size.y)
-  })
+// A piece's area on the mat isn't spread quite evenly.
+const swell_allowance: F32 = 1.3
+
+// How far a vector goes across or down, whichever is more.
+inline fn square_length(vector: Vec2<F32>) -> F32 { greater(vector.x.abs(), vector.y.abs()) }
+
+// A patch's rows of lines, or its columns: the least and the most that they're stretched along
+// their length, and the spacing of their lines if they're cut as far as can be. `most_square` is by
+// `square_length`.
+data Strands { least: F32, most: F32, most_square: F32, finest: F32 }
+
+// Whether every pixel has a line from one of these strands. `swell` is the pixels to a unit of
+// area.
+inline fn Strands.cover(self, crossing: Strands, swell: F32, noise: F32) -> Bool {
+  // A cut that was meant to be the last can leave a step a little too long, and too small to cut.
+  settled = longest_step * 1.02 + 2.0 * noise
+  step = greater(settled, @most * @finest) + noise
+  gap = greater(crossing.finest, settled / crossing.least) * swell / @least
+
+  // A pixel's middle is within a whole gap of a strand, even where two patches meet, and within
+  // half a step of a line from there. That line has to be in the pixel's square, or the circle
+  // inside it.
+  radius = 0.49 - noise
+  in_square = 0.5 * (greater(settled, @most_square * @finest) + noise) + gap <= radius
+  in_circle = 0.25 * step * step + gap * gap <= radius * radius.abs()
+  (@least > 0.0) & (crossing.least > 0.0) & (in_square | in_circle)
 }

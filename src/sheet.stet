@@ -10,7 +10,7 @@ pub type Sheet {
   pub readonly top: u16,
   pub readonly start: u16,
   pub readonly end: u16,
-  row_bytes: u16,
+  row_bytes: u16 where it <= 8191,
   bits: List<u8>,
 }
 
@@ -44,6 +44,19 @@ pub inline fn Sheet.ink(edit self, dot: Dot) {
   require dot.column < @grid.columns
 
   @bits[@offset(dot.row) + dot.column / 8] |= u8(128) >> (dot.column % 8)
+}
+
+// A pixel's number, counting along each row in turn. One that isn't wanted, or isn't on the sheet,
+// gets a number past the last row, which can be inked with no effect.
+pub inline fn Sheet.address(self, column: u16, row: u16, is_wanted: Bool) -> u32 {
+  is_held = is_wanted & (row >= @top) & (row < @end) & (column < @grid.columns)
+  below_top = if is_held { max(row, @top) - @top } else { @end - @top }
+  u32(below_top) * (u32(@row_bytes) * 8) + if is_held { column } else { 0 }
+}
+
+pub inline fn Sheet.ink_addresses(edit self, addresses: [u32]) {
+  edit bits = @bits[..]
+  for address in addresses { bits[address / 8] |= u8(128) >> (address % 8) }
 }
 
 // Inks up to 32 pixels of a row. The highest bit of `pixels` is the one at `column`.

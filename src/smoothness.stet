@@ -8,7 +8,7 @@ import vectors { Vec2, vec2 }
 import ./floats { Row, greater, greatest, least, lesser, zeros }
 import ./optics { lanes }
 import ./paper { Rows }
-import ./patches { Lattice, Patch, View }
+import ./patches { Cut, Lattice, Patch, View, most_pieces }
 import ./picture { cell_side }
 
 // It holds throughout a patch. `bend` and `twist` bound the second derivatives of a line's landing
@@ -22,6 +22,7 @@ pub data Smoothness { bend: Vec2<F32>, twist: F32, noise: F32, pixel: Vec2<F32>,
 // its own widths away from a cone's tip and a mirror's edge.
 const most_change: F32 = 0.02
 const most_roughness: F32 = 2.0
+const most_halo_change: F32 = 0.15
 
 // The bend between two lines may be greater than it is at them.
 const bend_allowance: F32 = 1.5
@@ -59,17 +60,23 @@ pub simd fn measure(
   // Lines are traced outside the patch, to see that the mirror doesn't end there.
   if trace_ring(patch, patch.size.scale(0.25), view).landed != all_lanes { return none }
 
-  // The halo's pixels are inked by the lines of neighbouring patches. Those are only cut as they
-  // should be if their own lines land, which may be as far apart as a whole cell's.
+  bend = vec2(found.across / (spacing.x * spacing.x), found.down / (spacing.y * spacing.y))
+  twisting = found.both / (spacing.x * spacing.y)
   pixel = squeeze(rows).times(spacing).scale(pixel_allowance / view.grid.dots_per_mm())
-  halo = pixel.scale(1.5).max(patch.size.scale(0.15)).min(patch.size.scale(0.8))
+
+  // The halo is as wide as a fill can need, if the stretch changes little over that distance.
+  stretch = max(steps.x / spacing.x, steps.y / spacing.y)
+  steady = most_halo_change * stretch / max(max(bend.x, bend.y), twisting)
+  halo = pixel.scale(1.0 + 2.0 * most_tolerance).min(vec2(steady, steady))
+
+  // Its pixels are inked by the lines of neighbouring patches. Those are only cut as they should be
+  // if their own lines land, which may be as far apart as a whole cell's.
   beyond = halo.scale(1.3) + vec2(cell_side, cell_side).scale(1.0 / F32(lanes - 1))
   has_halo = trace_ring(patch, beyond, view).on_paper == all_lanes
 
   smoothness = Smoothness {
-    bend: vec2(found.across / (spacing.x * spacing.x), found.down / (spacing.y * spacing.y))
-      .scale(bend_allowance),
-    twist: found.both / (spacing.x * spacing.y) * bend_allowance,
+    bend: bend.scale(bend_allowance),
+    twist: twisting * bend_allowance,
     noise,
     pixel,
     halo: if has_halo { halo } else { vec2(0.0, 0.0) },
@@ -94,10 +101,20 @@ pub inline fn Smoothness.step_allowances(self, size: Vec2<F32>) -> (F32, Vec2<F3
   (in_side, bent + vec2(in_side + @noise, in_side + @noise))
 }
 
+// How to cut a solid piece of this size so that the parts are within `most_tolerance`, if it can
+// be.
+pub inline fn Smoothness.fill_cut(self, size: Vec2<F32>) -> Cut {
+  flat = @tolerance(vec2(0.0, 0.0))
+  wanted = ((@tolerance(size) - flat) / (most_tolerance - flat)).sqrt().ceil()
+  count = u8(wanted.to_int_clamped(1, most_pieces))
+  Cut { across: count, down: count }
+}
+
 // Returns how far beyond a piece of this size there has to be ink, for each pixel that's within the
-// tolerance of its parallelogram to be reached by inked lines alone. It's none if that isn't known.
+// tolerance of its parallelograms to be reached by inked lines alone. It's none if that isn't
+// known.
 pub inline fn Smoothness.fill_margin(self, size: Vec2<F32>) -> Vec2<F32>? {
-  tolerance = @tolerance(size)
+  tolerance = @tolerance(size.scale(1.0 / F32(@fill_cut(size).across)))
   margin = @pixel.scale(1.0 + 2.0 * tolerance)
   if tolerance <= most_tolerance and margin.x <= @halo.x and margin.y <= @halo.y {
     margin
