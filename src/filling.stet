@@ -9,10 +9,35 @@ pub data Parallelogram { middle: Vec2<F32>, across: Vec2<F32>, down: Vec2<F32> }
 
 // Inks every pixel of a sheet that's within `spare` of a shape, both across and down.
 pub simd fn fill(edit sheet: Sheet, shape: Parallelogram, spare: F32) {
+  _ = all_spans(shape, spare, sheet.top, sheet.end, (row, start, end) => {
+    sheet.ink_span(row, start, end)
+    true
+  })
+}
+
+// Whether `fill` would change nothing.
+pub simd fn is_filled(sheet: Sheet, shape: Parallelogram, spare: F32) -> Bool {
+  all_spans(
+    shape,
+    spare,
+    sheet.top,
+    sheet.end,
+    (row, start, end) => sheet.has_span(row, start, end),
+  )
+}
+
+// Passes `visit` each row's run of those pixels, until it returns false.
+inline fn all_spans(
+  shape: Parallelogram,
+  spare: F32,
+  top_row: u16,
+  end_row: u16,
+  visit: fn(Int, u16, u16) -> Bool,
+) -> Bool {
   Parallelogram { middle, across, down } = shape
   half_height = (across.y.abs() + down.y.abs()) * 0.5 + spare
-  top = max((middle.y - half_height).to_int_clamped(0, 65_535), sheet.top)
-  end = min((middle.y + half_height).to_int_clamped(0, 65_535) + 1, sheet.end)
+  top = max((middle.y - half_height).to_int_clamped(0, 65_535), top_row)
+  end = min((middle.y + half_height).to_int_clamped(0, 65_535) + 1, end_row)
 
   // Those pixels have their middles in three strips: an upright one, and one along each side.
   reach = spare + 0.5
@@ -30,9 +55,11 @@ pub simd fn fill(edit sheet: Sheet, shape: Parallelogram, spare: F32) {
     }
 
     for lane in 0..min(end - row, lanes) {
-      sheet.ink_span(row + lane, u16(starts[lane]), u16(ends[lane]))
+      if not visit(row + lane, u16(starts[lane]), u16(ends[lane])) { return false }
     }
   }
+
+  true
 }
 
 // The places within `half` of x = slope * y, measured along a row from the shape's middle.

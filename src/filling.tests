@@ -10,7 +10,10 @@ test "a fill has the pixels that a shape touches, and none that it doesn't come 
   down = vec2(F32(sides.2) / 3.0, F32(sides.3) / 7.0)
   middle = vec2(60.0 + F32(shift) / 50.0, 20.0 + F32(shift) / 70.0)
   var sheet = Sheet.band(Grid { columns: 128, rows: 40, margin: 0, dots_per_metre: 1000 }, 9, 40)
-  fill(edit sheet, Parallelogram { middle, across, down }, 0.02)
+  shape = Parallelogram { middle, across, down }
+  expect not is_filled(sheet, shape, 0.02)
+  fill(edit sheet, shape, 0.02)
+  expect is_filled(sheet, shape, 0.02) and not is_filled(sheet, shape, 1.02)
 
   var is_near = List.filled(128 * 40, false)
   for s in -128..=128 {

@@ -3,8 +3,9 @@
 // A piece that's deep inside a stroke would ink every pixel that it touches, so it's filled from
 // its corners. Only those along a stroke's edge have their lines traced.
 import masks
+import vectors { vec2 }
 import ./edges { Counts, Tracer }
-import ./filling
+import ./filling { Parallelogram }
 import ./floats { each_lane }
 import ./marks { Mark }
 import ./optics { Landings, lanes }
@@ -32,6 +33,7 @@ pub fn ink(edit sheet: Sheet, plan: Plan, picture: Picture, view: View) -> Tally
     }
   }
 
+  inker.ink_slivers(edit sheet)
   inker.tally
 }
 
@@ -40,6 +42,7 @@ pub fn ink(edit sheet: Sheet, plan: Plan, picture: Picture, view: View) -> Tally
 type Inker {
   view: View,
   tally: Tally = Tally {},
+  slivers: List<Sliver> = [],
   marks: List<Mark> = [],
   touches: List<u16> = [],
   lattice: Lattice = [Landings.none_landed(); lanes],
@@ -94,14 +97,12 @@ fn Inker.split(
     (start, end) = (marks.start, marks.end)
     batch = parts.examine(first, sheet, @marks[start..end], edit @touches[start..end])
     each_lane(batch.solid, lane => {
+      piece = parts.piece(first + lane)
+      @count(all_ink, piece, sheet.owns(parts.corner(first + lane).y))
       if fill_cut.is_whole() {
         filling.fill(edit sheet, parts.parallelogram(first + lane), parts.tolerance)
       } else {
-        @fill(parts.piece(first + lane), fill_cut, smoothness, edit sheet)
-      }
-
-      if sheet.owns(parts.corner(first + lane).y) {
-        @tally.ink_area += F64(parts.size.x) * F64(parts.size.y)
+        @fill(piece, fill_cut, smoothness, edit sheet)
       }
     })
 
@@ -109,29 +110,38 @@ fn Inker.split(
       piece = parts.piece(first + lane)
       near = @stack_touching(marks, lane)
       is_counted = sheet.owns(parts.corner(first + lane).y)
-      if batch.forecast.is_close(lane) {
-        window = parts.window(first + lane)
-        counts = @tracer.ink_close(piece, window, @marks[near.start..near.end], @view, edit sheet)
-        @count(counts, piece, is_counted)
-      } else if batch.forecast.cut(lane) is some(known) {
-        if known.is_whole() {
+      match batch.kind(lane) {
+        :close => {
+          window = parts.window(first + lane)
+          counts = @tracer.ink_close(piece, window, @marks[near.start..near.end], @view, edit sheet)
+          @count(counts, piece, is_counted)
+        }
+        :scattered => {
           counts = @tracer.ink_scattered(piece, @marks[near.start..near.end], @view, edit sheet)
           @count(counts, piece, is_counted)
-        } else {
-          @split(piece, known, near, smoothness, edit sheet)
         }
-      } else {
-        @trace(piece)
-        measured = piece.cut_for(longest_steps(@lattice, @view.grid))
-        if measured.is_whole() {
-          @ink_traced(piece, near, is_counted, edit sheet)
-        } else {
-          @split(piece, measured, near, smoothness, edit sheet)
+        :sliver => {
+          shape = parts.parallelogram(first + lane)
+          @slivers.push(Sliver { patch: piece, shape, tolerance: parts.tolerance })
+          @count(all_ink, piece, is_counted)
+          if @slivers.size == most_slivers { @ink_slivers(edit sheet) }
+        }
+        :cut(known) => @split(piece, known, near, smoothness, edit sheet)
+        :unknown => {
+          @trace(piece)
+          measured = piece.cut_for(longest_steps(@lattice, @view.grid))
+          if measured.is_whole() {
+            @ink_traced(piece, near, is_counted, edit sheet)
+          } else {
+            @split(piece, measured, near, smoothness, edit sheet)
+          }
         }
       }
     })
   }
 }
+
+const all_ink = Counts { traced: 0, inked: lanes * lanes }
 
 inline fn Inker.count(edit self, counts: Counts, patch: Patch, is_counted: Bool) {
   @tally.lines += counts.traced
@@ -149,6 +159,32 @@ fn Inker.fill(edit self, patch: Patch, cut: Cut, smoothness: Smoothness, edit sh
       filling.fill(edit sheet, parts.parallelogram(parts.number(column, row)), parts.tolerance)
     }
   }
+}
+
+// Close to a cone's tip, a patch that's all ink may still leave pinholes. It lands as a sliver far
+// thinner than a pixel, though, so most are put off until others have inked all that they could.
+data Sliver { patch: Patch, shape: Parallelogram, tolerance: F32 }
+
+const most_slivers = 2048
+
+const everywhere: [Mark; 1] = [
+  Mark { from: vec2(0.0, 0.0), along: vec2(0.0, 0.0), per_length_squared: 0.0, radius: 2.0 },
+]
+
+// Taken in order, each would reach a few pixels beyond the last. So they're taken spread out.
+const sliver_turns = [0, 4, 2, 6, 1, 5, 3]
+
+fn Inker.ink_slivers(edit self, edit sheet: Sheet) {
+  for turn in sliver_turns {
+    for i in turn..@slivers.size by sliver_turns.size {
+      Sliver { patch, shape, tolerance } = @slivers[i]
+      if not filling.is_filled(sheet, shape, tolerance) {
+        @tally.lines += @tracer.ink_scattered(patch, everywhere, @view, edit sheet).traced
+      }
+    }
+  }
+
+  @slivers.clear()
 }
 
 // Stacks those of `marks` that may touch one piece of a batch, above them.

@@ -111,8 +111,31 @@ pub inline fn Pieces.window(self, number: Int) -> Window {
 }
 
 // What to do with sixteen pieces. Those in `solid` can be filled, and those in `partial` may have
-// some ink. The rest have none for this sheet.
-pub data Batch { solid: u16 = 0, partial: u16 = 0, forecast: Forecast = Forecast {} }
+// some ink. The rest have none for this sheet. Those in `deep` are all ink, whether solid or not.
+pub type Batch {
+  pub readonly solid: u16 = 0,
+  pub readonly partial: u16 = 0,
+  deep: u16 = 0,
+  forecast: Forecast = Forecast {},
+}
+
+// What's known of a piece that can't be filled.
+pub type Kind =
+  | close      // It's uncut, because its lines land close together.
+  | scattered  // It's uncut, because it's too small to cut.
+  | sliver     // It's uncut, and all ink.
+  | cut(Cut)
+  | unknown  // Only tracing it will tell whether it's cut.
+
+pub inline fn Batch.kind(self, lane: Int) -> Kind {
+  require 0 <= lane < lanes
+
+  bit = u16(1) << lane
+  if (@forecast.close & ~@deep & bit) != 0 { return :close }
+  if (@forecast.known & bit) == 0 { return :unknown }
+  cut = Cut { across: u8(@forecast.across[lane]), down: u8(@forecast.down[lane]) }
+  if not cut.is_whole() { :cut(cut) } else if (@deep & bit) != 0 { :sliver } else { :scattered }
+}
 
 // Examines the pieces from `first` on, and notes which of them each mark may touch.
 pub simd fn Pieces.examine(
@@ -151,6 +174,7 @@ pub simd fn Pieces.examine(
 
   Batch {
     solid,
+    deep,
     partial: wanted & touched & ~solid,
     forecast: Forecast.of(sides, @size, @smoothness),
   }
@@ -172,7 +196,7 @@ inline fn Pieces.sides(self, first: Int) -> Sides {
 
 // What the pieces' longest steps would turn out to be. `across` and `down` say how a piece is cut
 // if it's in `known`. Those in `close` are sure to have no step over `longest_step`.
-pub type Forecast {
+type Forecast {
   known: u16 = 0,
   close: u16 = 0,
   across: [i32; lanes] = [1; lanes],
@@ -200,13 +224,6 @@ inline fn Forecast.of(sides: Sides, size: Vec2<F32>, smoothness: Smoothness) -> 
   })
 
   Forecast { known, close, across, down }
-}
-
-pub inline fn Forecast.is_close(self, lane: Int) -> Bool { ((@close >> lane) & 1) == 1 }
-
-pub inline fn Forecast.cut(self, lane: Int) -> Cut? {
-  if ((@known >> lane) & 1) == 0 { return none }
-  Cut { across: u8(@across[lane]), down: u8(@down[lane]) }
 }
 
 // Returns those `deep` pieces in which, and for `margin` around which, every pixel is reached by

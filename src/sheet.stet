@@ -80,6 +80,21 @@ pub inline fn Sheet.ink_span(edit self, row: Int, start: u16, end: u16) {
   @bits.store_be64(at, @bits.load_be64(at) | (pixels & ~(~u64(0) >> left)))
 }
 
+// Whether a row is inked all the way from `start` up to `end`.
+pub inline fn Sheet.has_span(self, row: Int, start: u16, end: u16) -> Bool {
+  require start <= end <= @grid.columns
+
+  var at = @offset(row) + start / 8
+  var left = Int(end - start / 8 * 8)
+  var pixels = ~u64(0) >> (start % 8)
+  while left >= 64 {
+    if (pixels & ~@bits.load_be64(at)) != 0 { return false }
+    (at, left, pixels) = (at + 8, left - 64, ~u64(0))
+  }
+
+  (pixels & ~(~u64(0) >> left) & ~@bits.load_be64(at)) == 0
+}
+
 pub fn Sheet.is_inked(self, dot: Dot) -> Bool {
   require dot.column < @grid.columns
 
