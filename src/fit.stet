@@ -1,6 +1,9 @@
 // Chooses how large the picture looks in the mirror, and how high up.
+import masks
 import math { tau }
+import parallel
 import vectors { Vec2, vec2 }
+import ./floats { each_lane, zeros }
 import ./optics { Landings, Mirror, Scene, lanes }
 import ./paper { Grid }
 import ./picture { Picture, cell_side }
@@ -38,22 +41,20 @@ const landing_allowance: F32 = 1.03
 
 // Returns the largest placement at which all of the ink lands on the paper, if there is one.
 pub fn largest(picture: Picture, mirror: Mirror, scene: Scene, grid: Grid) -> Placement? {
-  probes = probes_of(picture)
+  search = Search {
+    probes: probes_of(picture),
+    tip: tip_to_avoid(scene, grid),
+    near_axis: corners_near_axis(picture),
+    scene,
+    grid,
+  }
+
   heights = lifts(mirror)
-  tip = tip_to_avoid(scene, grid)
   widest = 2.0 * mirror.base_radius * widest_share_of_base
   var size = F32(min(widest / picture.width, 2.0 * reach(mirror) / picture.height))
-  var last_failed = 0
+  var culprits = List<Vec2<F32>>()
   for _ in 0..sizes_to_try {
-    var fitting = List<F32>()
-    for lift in heights {
-      if find_failing(probes, last_failed, Placement { size, lift }, scene, grid) is some(failed) {
-        last_failed = failed
-      } else if not (tip is some(v) and has_ink_near(picture, vec2(0.0, (v - lift) / size))) {
-        fitting.push(lift)
-      }
-    }
-
+    fitting = search.fitting_lifts(size, heights, edit culprits)
     if not fitting.is_empty() { return Placement { size, lift: fitting[fitting.size / 2] } }
     size *= shrink
   }
@@ -61,12 +62,75 @@ pub fn largest(picture: Picture, mirror: Mirror, scene: Scene, grid: Grid) -> Pl
   none
 }
 
+data Search {
+  probes: List<Probes>,
+  tip: F32?,
+  near_axis: List<Vec2<F32>>,
+  scene: Scene,
+  grid: Grid,
+}
+
+// `culprits` are the probes that have failed before. They usually rule out nearly every lift, which
+// saves trying the other probes there.
+fn Search.fitting_lifts(
+  self,
+  size: F32,
+  take heights: List<F32>,
+  edit culprits: List<Vec2<F32>>,
+) -> List<F32> {
+  for culprit in reverse culprits { @keep_landing(culprit, size, edit heights) }
+  if @tip is some(v) {
+    heights.retain(lift => not has_ink_near(@near_axis, (v - lift) / size))
+  }
+
+  while not heights.is_empty() {
+    culprit = @find_failing(Placement { size, lift: heights[heights.size / 2] }) else break
+    culprits.push(culprit)
+    @keep_landing(culprit, size, edit heights)
+  }
+
+  failures = parallel.map(heights, lift => @find_failing(Placement { size, lift }))
+  var fitting = List<F32>()
+  for i, lift in heights {
+    if failures[i] is none { fitting.push(lift) }
+  }
+
+  fitting
+}
+
+// Keeps the lifts at which one point of the picture lands on the paper. It tries a lift in each
+// lane.
+simd fn Search.keep_landing(self, point: Vec2<F32>, size: F32, edit heights: List<F32>) {
+  count = heights.size
+  heights.grow_to(count.round_up(lanes), 0.0)
+  var kept = 0
+  for first in 0..count by lanes {
+    batch = heights[first..first + lanes]
+    var vs = zeros
+    for lane in 0..lanes { vs[lane] = point.y * size + batch[lane] }
+    landed = on_paper(@scene.trace([point.x * size; lanes], vs), @grid)
+    each_lane(landed & ((u64(1) << min(count - first, lanes)) - 1), lane => {
+      heights[kept] = heights[first + lane]
+      kept += 1
+    })
+  }
+
+  heights.truncate(kept)
+}
+
+fn Search.find_failing(self, placement: Placement) -> Vec2<F32>? {
+  first_failing(@probes, placement, @scene, @grid)
+}
+
 // Returns the placement of this size at which the most ink lands on the paper.
 pub fn at_size(size: F32, picture: Picture, mirror: Mirror, scene: Scene, grid: Grid) -> Placement {
   probes = probes_of(picture)
+  heights = lifts(mirror)
+  counts =
+    parallel.map(heights, lift => count_on_paper(probes, Placement { size, lift }, scene, grid))
   var best = List<F32>(), most = 0
-  for lift in lifts(mirror) {
-    count = probes.sum(batch => batch.count_on_paper(Placement { size, lift }, scene, grid))
+  for i, lift in heights {
+    count = counts[i]
     if count > most { best.clear() }
     if count >= most { best.push(lift) }
     most = max(most, count)
@@ -85,11 +149,25 @@ fn tip_to_avoid(scene: Scene, grid: Grid) -> F32? {
   })
 
   around_tip = Placement { size: 0.02, lift: tip }
-  if find_failing(in_batches(ring), 0, around_tip, scene, grid) is none { none } else { tip }
+  if first_failing(in_batches(ring.size, i => ring[i]), around_tip, scene, grid) is none {
+    none
+  } else {
+    tip
+  }
 }
 
-fn has_ink_near(picture: Picture, point: Vec2<F32>) -> Bool {
-  picture.cells.any(cell => (cell.corner - point).length() < 4.0 * cell_side)
+// Returns the cell's corner that's nearest to x = 0 in each row of cells.
+fn corners_near_axis(picture: Picture) -> List<Vec2<F32>> {
+  picture.cells
+    .chunks_by(cell => cell.corner.y)
+    .filter_map(row => row.min_by(cell => cell.corner.x.abs())?.corner)
+}
+
+// Whether there's ink near the point (0, y).
+fn has_ink_near(near_axis: [Vec2<F32>], y: F32) -> Bool {
+  near_axis.any(corner => {
+    (corner.y - y).abs() < 5.0 * cell_side and (corner - vec2(0.0, y)).length() < 4.0 * cell_side
+  })
 }
 
 // No part of the mirror is further than this from its middle.
@@ -114,45 +192,57 @@ const corners: [Vec2<F32>; 4] = [
 ]
 
 fn probes_of(picture: Picture) -> List<Probes> {
-  points =
-    picture.cells.flat_map(cell => corners.map(corner => cell.corner + corner.scale(cell_side)))
-  in_batches(points)
+  in_batches(
+    4 * picture.cells.size,
+    i => picture.cells[i / 4].corner + corners[i % 4].scale(cell_side),
+  )
 }
 
-fn in_batches(points: [Vec2<F32>]) -> List<Probes> {
-  points.chunks(lanes).map(batch => {
-    var probes = Probes { xs: [0.0; lanes], ys: [0.0; lanes] }
+inline fn in_batches(count: Int, point: fn(Int) -> Vec2<F32>) -> List<Probes> {
+  List.filled_by(count.ceil_div(lanes), batch => {
+    var probes = Probes { xs: zeros, ys: zeros }
+    left = count - batch * lanes
     for lane in 0..lanes {
-      point = batch[lane % batch.size]  // A short batch repeats its points.
-      (probes.xs[lane], probes.ys[lane]) = (point.x, point.y)
+      // A short batch repeats its points.
+      Vec2 { x, y } = point(batch * lanes + if lane < left { lane } else { lane % left })
+      (probes.xs[lane], probes.ys[lane]) = (x, y)
     }
 
     probes
   })
 }
 
-simd fn Probes.count_on_paper(self, placement: Placement, scene: Scene, grid: Grid) -> Int {
-  landings = placement.trace(scene, @xs, @ys)
-  var count: u32 = 0
-  for lane in 0..lanes {
+inline fn on_paper(landings: Landings, grid: Grid) -> u16 {
+  masks.bitmask_x16(lane => {
     place = grid.locate(landings.x[lane] * landing_allowance, landings.y[lane] * landing_allowance)
-    count += if (landings.landed[lane] != 0) & grid.holds(place) { 1 } else { 0 }
+    (landings.landed[lane] != 0) & grid.holds(place)
+  })
+}
+
+simd fn count_on_paper(probes: [Probes], placement: Placement, scene: Scene, grid: Grid) -> Int {
+  var count = 0
+  for batch in probes {
+    count += on_paper(placement.trace(scene, batch.xs, batch.ys), grid).count_ones()
   }
 
   count
 }
 
-// The search begins at `start`, because probes that failed one placement usually fail the next.
-fn find_failing(
+// Returns a probe that doesn't land on the paper. It looks from both ends inward, because the top
+// and the bottom of a picture are the likeliest to miss.
+simd fn first_failing(
   probes: [Probes],
-  start: Int,
   placement: Placement,
   scene: Scene,
   grid: Grid,
-) -> Int? {
+) -> Vec2<F32>? {
   for i in 0..probes.size {
-    at = (start + i) % probes.size
-    if probes[at].count_on_paper(placement, scene, grid) < lanes { return at }
+    batch = probes[if i % 2 == 0 { i / 2 } else { probes.size - 1 - i / 2 }]
+    failing = ~on_paper(placement.trace(scene, batch.xs, batch.ys), grid)
+    if failing != 0 {
+      lane = masks.first_set_bit(failing)
+      return vec2(batch.xs[lane], batch.ys[lane])
+    }
   }
 
   none

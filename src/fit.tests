@@ -2,6 +2,7 @@ import ./drawing
 import ./model { Example }
 import ./optics { Eye }
 import ./paper { Paper }
+import ./plain_fit
 
 const cross = "pen 4\nline 0 0 100 100\nline 0 100 100 0"
 
@@ -58,4 +59,30 @@ test "a picture of a given size is put where it's all in view" {
 test "a picture keeps clear of a flared cup's edges" {
   cup = Mirror { base_radius: 20.0, top_radius: 35.0, height: 120.0 }
   expect fit_cross(cup, Example.flared_cup.eye) is some(placement) and placement.size < 34.2
+}
+
+fn expect_same_as_plain(source: Str, example: Example, size: Paper) {
+  (picture, mirror, grid) = (Picture(drawing.parse(source)), example.mirror, Grid(size, 150))
+  scene = Scene(mirror, example.eye)
+  expect largest(picture, mirror, scene, grid) == plain_fit.largest(picture, mirror, scene, grid)
+  expect at_size(45.0, picture, mirror, scene, grid)
+    == plain_fit.at_size(45.0, picture, mirror, scene, grid)
+}
+
+test "a sample is placed where the plain version places it" {
+  set_time_limit(120s)
+  expect_same_as_plain(drawing.Sample.fish.source, each(Example.all), Paper {
+    width: 297.0,
+    height: 150.0,
+  })
+}
+
+test "any stroke is placed where the plain version places it" (
+  example: Example,
+  ends: [i8; 6],
+  height: u8,
+) {
+  set_time_limit(120s)
+  source = "curve {ends[..].map(number => "{number}").join(" ")}"
+  expect_same_as_plain(source, example, Paper { width: 297.0, height: 148.0 + F64(height) })
 }
