@@ -4,7 +4,7 @@
 import masks
 import ./floats { Row, each_lane, zeros }
 import ./marks { Mark }
-import ./optics { lanes }
+import ./optics { Hits, lanes }
 import ./paper { Rows }
 import ./patches { Patch, View, shares }
 import ./sheet { Sheet }
@@ -54,6 +54,8 @@ pub type Tracer {
   skips_blank: Bool,
   tile: Tile = [0; tile_side * tile_side + 1],
   in_ink: [u16; blocks] = [0; blocks],
+  hits: [Hits; blocks] = [Hits(); blocks],
+  hits_in_ink: [u16; blocks] = [0; blocks],
   spots: [[Spot; lanes]; blocks] = [[0; lanes]; blocks],
   addresses: [[u32; lanes]; blocks] = [[0; lanes]; blocks],
 }
@@ -77,29 +79,27 @@ pub simd fn Tracer.ink_close(
 ) -> Counts {
   with_ink = @find_ink(patch, marks)
   if with_ink == 0 { return Counts { traced: 0, inked: 0 } }
-  var count = 0, inked = 0
-  each_lane(if @skips_blank { with_ink } else { 0xffff }, block => {
-    (columns, rows) = pixels_of(patch, block, view)
-    in_ink = u32(@in_ink[block])
+  counts = @strike(patch, if @skips_blank { with_ink } else { 0xffff }, view)
+  count = counts.traced / lanes
+  for i in 0..count {
+    (columns, rows) = pixels_of(@hits[i], view)
+    in_ink = u32(@hits_in_ink[i])
     for lane in 0..lanes {
       (column, row) = (columns[lane], rows[lane])
-      @spots[count][lane] = if (in_ink & (u32(1) << lane)) != 0 {
+      @spots[i][lane] = if (in_ink & (u32(1) << lane)) != 0 {
         row % tile_side * tile_side + ~column % tile_side  // A sheet's bits run the other way.
       } else {
         tile_side * tile_side
       }
     }
-
-    inked += in_ink.count_ones()
-    count += 1
-  })
+  }
 
   for spots in @spots[..count] {
     for lane in 0..lanes { @tile[spots[lane]] = 0xff }
   }
 
   @empty_tile(window, edit sheet)
-  Counts { traced: count * lanes, inked }
+  counts
 }
 
 // Does the same for a patch that's too small to cut, whose lines may land far apart.
@@ -110,27 +110,39 @@ pub simd fn Tracer.ink_scattered(
   view: View,
   edit sheet: Sheet,
 ) -> Counts {
-  var count = 0, inked = 0
-  each_lane(@find_ink(patch, marks), block => {
-    (columns, rows) = pixels_of(patch, block, view)
-    in_ink = u32(@in_ink[block])
+  counts = @strike(patch, @find_ink(patch, marks), view)
+  count = counts.traced / lanes
+  for i in 0..count {
+    (columns, rows) = pixels_of(@hits[i], view)
+    in_ink = u32(@hits_in_ink[i])
     for lane in 0..lanes {
       is_wanted = (in_ink & (u32(1) << lane)) != 0
-      @addresses[count][lane] = sheet.address(u16(columns[lane]), u16(rows[lane]), is_wanted)
+      @addresses[i][lane] = sheet.address(u16(columns[lane]), u16(rows[lane]), is_wanted)
     }
+  }
 
-    inked += in_ink.count_ones()
+  for addresses in @addresses[..count] { sheet.ink_addresses(addresses) }
+  counts
+}
+
+// Traces some blocks as far as the mirror, and puts them at the start of `hits`.
+inline fn Tracer.strike(edit self, patch: Patch, chosen: u16, view: View) -> Counts {
+  var count = 0, inked = 0
+  each_lane(chosen, block => {
+    (xs, ys) = lines_of(patch, block)
+    (us, vs) = view.placement.on_plane(xs, ys)
+    @hits[count] = view.scene.strike(us, vs)
+    @hits_in_ink[count] = @in_ink[block]
+    inked += @in_ink[block].count_ones()
     count += 1
   })
 
-  for addresses in @addresses[..count] { sheet.ink_addresses(addresses) }
   Counts { traced: count * lanes, inked }
 }
 
-// Traces a block, and returns the columns and rows of its pixels.
-inline fn pixels_of(patch: Patch, block: Int, view: View) -> ([u32; lanes], [u32; lanes]) {
-  (xs, ys) = lines_of(patch, block)
-  landings = view.trace(xs, ys)
+// Traces a block the rest of the way, and returns the columns and rows of its pixels.
+inline fn pixels_of(hits: Hits, view: View) -> ([u32; lanes], [u32; lanes]) {
+  landings = view.scene.bounce(hits)
   var columns = [u32(0); lanes], rows = [u32(0); lanes]
   for lane in 0..lanes {
     place = view.grid.locate(landings.x[lane], landings.y[lane])

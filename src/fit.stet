@@ -3,7 +3,7 @@ import masks
 import math { tau }
 import parallel
 import vectors { Vec2, vec2 }
-import ./floats { each_lane, zeros }
+import ./floats { Row, each_lane, zeros }
 import ./optics { Landings, Mirror, Scene, lanes }
 import ./paper { Grid }
 import ./picture { Picture, cell_side }
@@ -11,12 +11,18 @@ import ./picture { Picture, cell_side }
 // Where the picture's square is on the picture plane: its side, and the v of its middle, in mm.
 pub data Placement { size: F32, lift: F32 }
 
-pub inline fn Placement.trace(self, scene: Scene, xs: [F32; lanes], ys: [F32; lanes]) -> Landings {
+// Where points of the picture are on the picture plane.
+pub inline fn Placement.on_plane(self, xs: Row, ys: Row) -> (Row, Row) {
   var us = xs, vs = ys
   for lane in 0..lanes {
     (us[lane], vs[lane]) = (xs[lane] * @size, ys[lane] * @size + @lift)
   }
 
+  (us, vs)
+}
+
+pub inline fn Placement.trace(self, scene: Scene, xs: Row, ys: Row) -> Landings {
+  (us, vs) = @on_plane(xs, ys)
   scene.trace(us, vs)
 }
 
@@ -24,8 +30,8 @@ pub inline fn Placement.trace(self, scene: Scene, xs: [F32; lanes], ys: [F32; la
 pub fn Placement.slip(self, scene: Scene, low: Vec2<F32>, high: Vec2<F32>) -> Vec2<F32> {
   furthest = vec2(max(-low.x, high.x), max(-low.y, high.y))
   v = max(-(low.y * @size + @lift), high.y * @size + @lift)
-  on_plane = scene.slip(furthest.x * @size, v) + vec2(0.0, v)
-  (furthest.times(vec2(1.0, 2.0)) + on_plane.scale(1.0 / @size)).scale(F32.epsilon())
+  leaving = scene.slip(furthest.x * @size, v) + vec2(0.0, v)
+  (furthest.times(vec2(1.0, 2.0)) + leaving.scale(1.0 / @size)).scale(F32.epsilon())
 }
 
 // Near a mirror's edges, the least movement of the eye breaks the picture up.

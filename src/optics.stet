@@ -109,10 +109,32 @@ pub fn Landings.get(self, lane: Int) -> Vec2<F32>? {
 
 // Traces a line in each lane. It does `trace_one`'s arithmetic in the same order, but works every
 // line through to the end, and only then asks which of them landed.
-pub simd fn Scene.trace(self, us: [F32; lanes], vs: [F32; lanes]) -> Landings {
-  claim every lane in 0..lanes { identical(result.get(lane), @trace_one(us[lane], vs[lane])) }
+pub inline fn Scene.trace(self, us: [F32; lanes], vs: [F32; lanes]) -> Landings {
+  tested claim every lane in 0..lanes {
+    identical(result.get(lane), @trace_one(us[lane], vs[lane]))
+  }
 
-  var landings = Landings.none_landed()
+  @bounce(@strike(us, vs))
+}
+
+// Lines that are halfway traced: where each meets the mirror's surface, and its direction there.
+pub type Hits {
+  x: [F32; lanes] = [0.0; lanes],
+  y: [F32; lanes] = [0.0; lanes],
+  z: [F32; lanes] = [0.0; lanes],
+  dx: [F32; lanes] = [0.0; lanes],
+  dy: [F32; lanes] = [0.0; lanes],
+  dz: [F32; lanes] = [0.0; lanes],
+  entered: [u32; lanes] = [0; lanes],
+}
+
+pub fn Hits.new() -> Hits { Hits {} }
+
+// The first half of `trace`. Each half is one long chain of divisions and roots. A processor
+// overlaps more of those chains if many rows go through the first half before any goes through the
+// second.
+pub inline fn Scene.strike(self, us: [F32; lanes], vs: [F32; lanes]) -> Hits {
+  var hits = Hits {}
   for lane in 0..lanes {
     px = us[lane]
     py = vs[lane] * @up.y
@@ -131,8 +153,20 @@ pub simd fn Scene.trace(self, us: [F32; lanes], vs: [F32; lanes]) -> Landings {
 
     root = discriminant.sqrt()
     t = (if b < 0.0 { c } else { -(root + b) }) / (if b < 0.0 { root - b } else { a })
-    (hit_x, hit_y, hit_z) = (px + t * dx, py + t * dy, pz + t * dz)
+    (hits.x[lane], hits.y[lane], hits.z[lane]) = (px + t * dx, py + t * dy, pz + t * dz)
+    (hits.dx[lane], hits.dy[lane], hits.dz[lane]) = (dx, dy, dz)
+    hits.entered[lane] = if (discriminant > 0.0) & (t > -1.0) { 1 } else { 0 }
+  }
 
+  hits
+}
+
+// The second half of `trace`.
+pub inline fn Scene.bounce(self, hits: Hits) -> Landings {
+  var landings = Landings.none_landed()
+  for lane in 0..lanes {
+    (hit_x, hit_y, hit_z) = (hits.x[lane], hits.y[lane], hits.z[lane])
+    (dx, dy, dz) = (hits.dx[lane], hits.dy[lane], hits.dz[lane])
     across_squared = hit_x * hit_x + hit_y * hit_y
     normal_z = -@flare * across_squared.sqrt()
     along_normal = dx * hit_x + dy * hit_y + dz * normal_z
@@ -140,7 +174,7 @@ pub simd fn Scene.trace(self, us: [F32; lanes], vs: [F32; lanes]) -> Landings {
     bounced_z = dz - push * normal_z
     fall = hit_z / bounced_z
 
-    hits_mirror = (discriminant > 0.0) & (t > -1.0) & (0.0 <= hit_z) & (hit_z <= @height)
+    hits_mirror = (hits.entered[lane] != 0) & (0.0 <= hit_z) & (hit_z <= @height)
     landings.x[lane] = hit_x - fall * (dx - push * hit_x)
     landings.y[lane] = hit_y - fall * (dy - push * hit_y)
     landings.landed[lane] = if hits_mirror & (bounced_z < 0.0) { 1 } else { 0 }
