@@ -17,14 +17,14 @@ import ./plan { Job, Plan }
 import ./sheet { Sheet }
 import ./smoothness { Smoothness }
 
-// SPEC.md asks for several million sight lines a mat. A mat with no more than this to begin with
-// would fall well short of that if the blank parts of its edge patches were skipped too.
-const several_million = 8_000_000
+// SPEC.md asks for several million sight lines a mat. One with less work than this would fall short
+// of that if the blank blocks of its edge patches were skipped too.
+const least_work = 14_000
 
 // A patch can reach into several bands. Its areas are in the tally of the one where its first line
 // lands.
 pub fn ink(edit sheet: Sheet, plan: Plan, picture: Picture, view: View) -> Tally {
-  var inker = Inker { view, tracer: Tracer(skips_blank: plan.lines > several_million) }
+  var inker = Inker { view, tracer: Tracer(skips_blank: plan.work > least_work) }
   for jobs in plan.jobs {
     for job in jobs {
       if job.rows.first < sheet.end and job.rows.last >= sheet.top {

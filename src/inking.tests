@@ -228,3 +228,21 @@ test "a spot over a cone's tip has just the plain version's ink, pinholes and al
     grid: Grid(paper.a4, 400),
   })
 }
+
+test "skipping blank blocks changes nothing but the count of lines" {
+  set_time_limit(120s)
+  (mug, fine) = (Example.mug, Grid(paper.a4, 300))
+  picture = Picture(drawing.Sample.cat.drawing())
+  view = View {
+    scene: Scene(mug.mirror, mug.eye),
+    placement: Placement { size: 35.0, lift: -18.0 },
+    grid: fine,
+  }
+
+  plan = Plan(picture, view)
+  var whole = Sheet.blank(fine), skipping = Sheet.blank(fine)
+  more = ink(edit whole, Plan { ..plan, work: 0 }, picture, view)
+  fewer = ink(edit skipping, Plan { ..plan, work: least_work + 1 }, picture, view)
+  expect fewer.lines < more.lines and fewer.ink_area == more.ink_area
+  for row in 0..fine.rows { expect skipping.row(row) == whole.row(row) }
+}

@@ -46,15 +46,18 @@ pub fn make(drawing: Drawing, design: Design) -> Mat {
   guides = Guides(mirror, eye, paper, grid)
 
   // There's never a whole sheet. Each core inks a band, and compresses it while it's in its cache.
-  bands = parallel.filled_by(Int(grid.rows).ceil_div(rows_per_band), k => {
-    var sheet = Sheet.band(grid, k * rows_per_band, min((k + 1) * rows_per_band, grid.rows))
+  // The slowest bands go first, so that no core is left working alone at the end.
+  bands = plan.bands(grid.rows, rows_per_band).sorted_by(band => -band.work)
+  var made = parallel.map(bands, band => {
+    var sheet = Sheet.band(grid, band.start, band.end)
     inked = inking.ink(edit sheet, plan, picture, view)
     guides.draw(edit sheet)
-    (png.compress(sheet), inked)
+    (band.start, png.compress(sheet), inked)
   })
 
+  made.sort_by(((start, _, _)) => start)
   var tally = plan.tally, parts = List<zlib.Part>()
-  for (part, inked) in take bands {
+  for (_, part, inked) in take made {
     parts.push(part)
     tally.add(inked)
   }

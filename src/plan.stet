@@ -12,14 +12,36 @@ import ./smoothness { Smoothness }
 // A smooth patch may still have to be cut. Any other is uncut, and is in the plan's tally already.
 pub data Job { rows: Rows, cell: u16, patch: Patch, cut: Cut, smoothness: Smoothness? }
 
-// The jobs are in several lists just because that's how the cores made them. `lines` is how many
-// sight lines they have after their first cuts.
-pub data Plan { jobs: List<List<Job>>, lines: Int, tally: Tally }
+// The jobs are in several lists just because that's how the cores made them.
+pub data Plan { jobs: List<List<Job>>, work: Int, tally: Tally }
+
+// Roughly how many of a job's pieces a stroke's edges cross, which is where its time goes.
+fn Job.work(self) -> Int { Int(@cut.across) + @cut.down }
+
+// Rows `start..end` of a mat, and roughly the work of inking them.
+pub data Band { start: Int, end: Int, work: Int }
+
+// Returns the bands of a mat that has `rows` rows, from the top down.
+pub fn Plan.bands(self, rows: Int, rows_per_band: Int) -> List<Band> {
+  require rows_per_band > 0
+
+  var bands = List.filled_by(rows.ceil_div(rows_per_band), k => {
+    Band { start: k * rows_per_band, end: min((k + 1) * rows_per_band, rows), work: 0 }
+  })
+
+  for jobs in @jobs {
+    for job in jobs {
+      bands[(Int(job.rows.first) + job.rows.last) / 2 / rows_per_band].work += job.work()
+    }
+  }
+
+  bands
+}
 
 const patches_per_batch = 64
 
 pub fn Plan.new(picture: Picture, view: View) -> Plan {
-  var plan = Plan { jobs: [], lines: 0, tally: Tally {} }
+  var plan = Plan { jobs: [], work: 0, tally: Tally {} }
   var pending = List.filled_by(picture.cells.size, cell => {
     (u16(cell), Patch { corner: picture.cells[cell].corner, size: vec2(cell_side, cell_side) })
   })
@@ -31,7 +53,7 @@ pub fn Plan.new(picture: Picture, view: View) -> Plan {
     for found in take surveys {
       pending.extend(found.pieces)
       plan.tally.add(found.tally)
-      plan.lines += found.jobs.sum(job => Int(job.cut.across) * job.cut.down * lanes * lanes)
+      plan.work += found.jobs.sum(job => job.work())
       plan.jobs.push(found.jobs)
     }
   }
