@@ -100,7 +100,7 @@ fn run(options: Options) {
   design = options.design()
   strokes = read_drawing(options)
   made = mat.make(strokes, design) catch refusal { fail Failure.bad_input(refusal.message) }
-  io.save_or_print(options.out.path(), add => add(made.png)) catch e {
+  io.save_or_print(options.out.path(), add => made.image.write(add)) catch e {
     fail Failure.not_saved("{e}")
   }
 

@@ -17,7 +17,7 @@ import ./zlib
 pub data Design { mirror: Mirror, eye: Eye, paper: Paper, dpi: Dpi, size: F64? }
 
 // `width` and `height` are the picture's, in mm, as it appears at the middle of the mirror.
-pub data Mat { png: List<u8>, width: F64, height: F64, tally: Tally }
+pub data Mat { image: png.Image, width: F64, height: F64, tally: Tally }
 
 pub table Refusal | message: Str {
   eye_in_mirror   | "the eye is inside the mirror"
@@ -26,7 +26,7 @@ pub table Refusal | message: Str {
   nothing_lands   | "none of the drawing lands on the paper. Try another --size, or leave it out"
 }
 
-pub fn make(drawing: Drawing, design: Design) -> Mat {
+pub fn make(take drawing: Drawing, design: Design) -> Mat {
   Design { mirror, eye, paper, dpi, size } = design
   if mirror.encloses(eye) { fail Refusal.eye_in_mirror }
   if 2.0 * (mirror.base_radius + margin_mm) >= min(paper.width, paper.height) {
@@ -43,6 +43,7 @@ pub fn make(drawing: Drawing, design: Design) -> Mat {
 
   view = View { scene, placement, grid }
   plan = Plan(picture, view)
+  if plan.work == 0 { fail Refusal.nothing_lands }
   guides = Guides(mirror, eye, paper, grid)
 
   // There's never a whole sheet. Each core inks a band, and compresses it while it's in its cache.
@@ -65,7 +66,7 @@ pub fn make(drawing: Drawing, design: Design) -> Mat {
   if tally.lost_area >= tally.ink_area { fail Refusal.nothing_lands }
   side = F64(placement.size)
   Mat {
-    png: png.encode(grid, parts),
+    image: png.Image { grid, parts },
     width: picture.width * side,
     height: picture.height * side,
     tally,

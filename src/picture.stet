@@ -32,7 +32,7 @@ pub type Picture {
 
 const bundles_per_batch = 128
 
-pub fn Picture.new(drawing: Drawing) -> Picture {
+pub fn Picture.new(take drawing: Drawing) -> Picture {
   (low, high) = bounds(drawing)
   extent = high - low
   scale = (1.0 - 2.0 * F64(thinnest_radius)) / max(extent.x, extent.y)

@@ -11,32 +11,33 @@ const unit_is_metre: [u8; 1] = [1]
 const filter_up: u8 = 2
 
 // `parts` are the mat's compressed bands, from the top down.
-pub fn encode(grid: Grid, parts: [zlib.Part]) -> List<u8> {
-  width = u32(grid.columns).be_bytes()
-  height = u32(grid.rows).be_bytes()
-  density = u32(grid.dots_per_metre).be_bytes()
+pub data Image { grid: Grid, parts: List<zlib.Part> }
 
-  var file = copy signature[..]
-  add_chunk(edit file, "IHDR", concat([width, height, one_bit_with_palette]))
-  add_chunk(edit file, "PLTE", white_then_black)
-  add_chunk(edit file, "pHYs", concat([density, density, unit_is_metre]))
-  write_chunk(edit file, "IDAT", (edit out) => zlib.join(parts, edit out))
-  add_chunk(edit file, "IEND", [])
-  file
+// Passes the file to `add` in pieces, so that it's never all in memory a second time.
+pub fn Image.write<E>(self, add: fn([u8]) fails E) {
+  width = u32(@grid.columns).be_bytes()
+  height = u32(@grid.rows).be_bytes()
+  density = u32(@grid.dots_per_metre).be_bytes()
+
+  add(signature)
+  add(chunk("IHDR", concat([width, height, one_bit_with_palette])))
+  add(chunk("PLTE", white_then_black))
+  add(chunk("pHYs", concat([density, density, unit_is_metre])))
+
+  add(concat([u32(zlib.stream_size(@parts)).be_bytes(), "IDAT"]))
+  var checksum = crc.crc32(0, "IDAT")
+  zlib.write_stream(@parts, piece => {
+    checksum = crc.crc32(checksum, piece)
+    add(piece)
+  })
+
+  add(checksum.be_bytes())
+  add(chunk("IEND", []))
 }
 
-fn add_chunk(edit file: List<u8>, kind: Str, contents: [u8]) {
-  write_chunk(edit file, kind, (edit out) => out.extend(contents))
-}
-
-// `append` adds the chunk's contents straight to the file.
-fn write_chunk(edit file: List<u8>, kind: Str, append: fn(edit List<u8>)) {
-  start = file.size
-  file.put_be32(0)
-  file.extend(kind)
-  append(edit file)
-  file.store_be32(start, u32(file.size - start - 8))
-  file.put_be32(crc.crc32(0, file[start + 4..]))
+fn chunk(kind: Str, contents: [u8]) -> List<u8> {
+  checksum = crc.crc32(crc.crc32(0, kind), contents)
+  concat([u32(contents.size).be_bytes(), kind, contents, checksum.be_bytes()])
 }
 
 // Each row is stored as its difference from the one above, which is nearly all zeros.
@@ -50,7 +51,7 @@ pub fn compress(sheet: Sheet) -> zlib.Part {
     part.add(filter_up, difference)
   }
 
-  part
+  part.trimmed()
 }
 
 simd fn subtract(row: [u8], above: [u8], edit difference: [u8]) {

@@ -11,7 +11,9 @@ test "a PNG holds the sheet's pixels and its print size" (width: u8, places: Lis
     compress(sheet)
   })
 
-  image = png_reader.read(encode(grid, parts))
+  var file = List<u8>()
+  Image { grid, parts }.write(piece => file.extend(piece))
+  image = png_reader.read(file)
   expect (image.columns, image.rows.size, image.dots_per_metre) == (Int(columns), 4, 11_811)
   for row in 0..4 {
     for column in 0..columns {

@@ -12,20 +12,37 @@ pub type Part { bits: Bits = Bits {}, checksum: Adler = Adler {} }
 
 pub fn Part.new() -> Part { Part {} }
 
-// Appends the stream that `parts` make up.
-pub fn join(parts: [Part], edit out: List<u8>) {
-  var bits = Bits { at: out.size, bytes: replace(edit out, []) }, checksum = Adler {}
-  bits.make_room(parts.sum(part => part.bits.at + 1) + 8)
-  bits.put(Code { bits: 0x0178, width: 16 })
-  bits.put(Code { bits: 0b011, width: 3 })  // There's one block, which is last and has fixed codes.
+// Gives up a finished part's spare room.
+pub fn Part.trimmed(self) -> Part {
+  Bits { at, word, count, .. } = @bits
+  bytes = copy @bits.bytes.first_items(at + 8)
+  Part { bits: Bits { bytes, at, word, count }, checksum: @checksum }
+}
+
+// The stream's header, and then that of its one block, which is the last and has fixed codes.
+const header = [Code { bits: 0x0178, width: 16 }, Code { bits: 0b011, width: 3 }]
+
+// The number of bytes in the stream that `parts` make up.
+pub fn stream_size(parts: [Part]) -> Int {
+  framing = header.sum(code => Int(code.width)) + code_of(end_of_block).width
+  (framing + parts.sum(part => 8 * part.bits.at + part.bits.count)).ceil_div(8) + 4
+}
+
+// Passes that stream to `add`, a part at a time.
+pub fn write_stream<E>(parts: [Part], add: fn([u8]) fails E) {
+  var bits = Bits {}, checksum = Adler {}
+  for code in header { bits.put(code) }
   for part in parts {
     bits.append(part.bits)
     checksum.append(part.checksum)
+    add(bits.bytes[..bits.at])
+    bits.at = 0
   }
 
   bits.put(code_of(end_of_block))
-  out = bits.finish()
-  out.put_be32(checksum.value())
+  bits.put(Code { bits: 0, width: 7 })  // This finishes the last byte.
+  add(bits.bytes[..bits.at])
+  add(checksum.value().be_bytes())
 }
 
 // How many bytes are searched at once for the ends of runs.
@@ -149,7 +166,10 @@ type Bits { bytes: List<u8> = [], at: Int = 0, word: u64 = 0, count: Int = 0 }
 // A flush stores a whole word, however few bytes it finishes.
 fn Bits.make_room(edit self, size: Int) { @bytes.grow_to(@at + size + 8, 0) }
 
-fn Bits.put(edit self, code: Code) { @put_word(code.bits, code.width) }
+fn Bits.put(edit self, code: Code) {
+  @make_room(4)
+  @put_word(code.bits, code.width)
+}
 
 inline fn Bits.put_word(edit self, value: u64, width: Int) {
   low_bits.add_bits(edit @word, edit @count, value, width)
@@ -157,17 +177,12 @@ inline fn Bits.put_word(edit self, value: u64, width: Int) {
 }
 
 fn Bits.append(edit self, other: Bits) {
+  @make_room(other.at + 1)
   for at in 0..other.at by 7 {
     @put_word(other.bytes.load_le64(at), 8 * min(other.at - at, 7))
   }
 
   @put_word(other.word, other.count)
-}
-
-fn Bits.finish(take self) -> List<u8> {
-  @put_word(0, 7)
-  @bytes.truncate(@at)
-  @bytes
 }
 
 // `weighted` counts the last byte once, the one before it twice, and so on.

@@ -1,17 +1,22 @@
 import ./plain_zlib
 import ./png_reader { inflate }
 
+fn join(parts: [Part]) -> List<u8> {
+  var stream = List<u8>()
+  write_stream(parts, piece => stream.extend(piece))
+  expect stream.size == stream_size(parts)
+  stream
+}
+
 // Each piece's first byte is its lead, and each piece is a part.
 fn compress(pieces: [List<u8>]) -> List<u8> {
-  var stream = List<u8>()
   parts = pieces.map(piece => {
     var part = Part()
     if piece.first() is some(lead) { part.add(lead, piece[1..]) }
     part
   })
 
-  join(parts, edit stream)
-  stream
+  join(parts)
 }
 
 test "the stream is the one that zlib makes for a short text" {
@@ -32,7 +37,7 @@ test "any pieces read back" (runs: List<(u8, u8)>, noise: List<u8>) {
 }
 
 test "the stream is the plain compressor's" (shape: List<List<List<(u8, u8)>>>) {
-  var plain = plain_zlib.Compressor(), parts = List<Part>(), stream = List<u8>()
+  var plain = plain_zlib.Compressor(), parts = List<Part>()
   for rows in shape.first_items(4) {
     var part = Part()
     for runs in rows.first_items(4) {
@@ -44,9 +49,8 @@ test "the stream is the plain compressor's" (shape: List<List<List<(u8, u8)>>>) 
       plain.add(row)
     }
 
-    parts.push(part)
+    parts.push(part.trimmed())
   }
 
-  join(parts, edit stream)
-  expect stream == plain.finish()
+  expect join(parts) == plain.finish()
 }
