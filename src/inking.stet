@@ -25,6 +25,13 @@ const least_work = 14_000
 // lands.
 pub fn ink(edit sheet: Sheet, plan: Plan, picture: Picture, view: View) -> Tally {
   var inker = Inker { view, tracer: Tracer(skips_blank: plan.work > least_work) }
+  for dots in plan.dots {
+    for dot in dots[dots.partition_point(dot => dot.row < sheet.top)..] {
+      if dot.row >= sheet.end { break }
+      sheet.ink(dot)
+    }
+  }
+
   for jobs in plan.jobs {
     for job in jobs {
       if job.rows.first < sheet.end and job.rows.last >= sheet.top {
@@ -52,15 +59,7 @@ type Inker {
 
 fn Inker.work(edit self, job: Job, picture: Picture, edit sheet: Sheet) {
   picture.marks_near(job.cell, job.patch.corner, job.patch.size, edit @marks)
-  if @marks.is_empty() { return }
-  marks = Span { start: 0, end: @marks.size }
-  if job.smoothness is some(smoothness) and not job.cut.is_whole() {
-    @split(job.patch, job.cut, marks, smoothness, edit sheet)
-  } else {
-    @trace(job.patch)
-    first_y = @view.grid.locate(@lattice[0].x[0], @lattice[0].y[0]).y
-    @ink_traced(job.patch, marks, job.smoothness is not none and sheet.owns(first_y), edit sheet)
-  }
+  @split(job.patch, job.cut, Span { start: 0, end: @marks.size }, job.smoothness, edit sheet)
 }
 
 // A run of the stack of marks.

@@ -43,7 +43,7 @@ pub fn make(take drawing: Drawing, design: Design) -> Mat {
 
   view = View { scene, placement, grid }
   plan = Plan(picture, view)
-  if plan.work == 0 { fail Refusal.nothing_lands }
+  if plan.jobs.is_empty() and plan.dots.is_empty() { fail Refusal.nothing_lands }
   guides = Guides(mirror, eye, paper, grid)
 
   // There's never a whole sheet. Each core inks a band, and compresses it while it's in its cache.

@@ -50,10 +50,6 @@ pub fn Rows.between(top: F32, bottom: F32) -> Rows {
   Rows { first: u16(top.to_int_clamped(0, 65_535)), last: u16(bottom.to_int_clamped(0, 65_535)) }
 }
 
-pub fn Rows.of(dots: [Dot]) -> Rows? {
-  Rows { first: (try dots.min_by(dot => dot.row)).row, last: (try dots.max_by(dot => dot.row)).row }
-}
-
 // The pixels of a mat whose middle is under the mirror.
 pub data Grid { columns: u16, rows: u16, margin: u16, dots_per_metre: u16 }
 

@@ -1,5 +1,5 @@
 // Divides a picture into jobs whose rows on the mat are known, so that each band of the mat can be
-// inked by itself.
+// inked by itself. A patch that turns out to need no cut on the way is finished there and then.
 import parallel
 import vectors { vec2 }
 import ./marks { Mark }
@@ -9,11 +9,12 @@ import ./patches { Cut, Patch, Tally, View, longest_steps }
 import ./picture { Picture, cell_side }
 import ./smoothness { Smoothness }
 
-// A smooth patch may still have to be cut. Any other is uncut, and is in the plan's tally already.
-pub data Job { rows: Rows, cell: u16, patch: Patch, cut: Cut, smoothness: Smoothness? }
+// A smooth patch, and its first cut.
+pub data Job { rows: Rows, cell: u16, patch: Patch, cut: Cut, smoothness: Smoothness }
 
-// The jobs are in several lists just because that's how the cores made them.
-pub data Plan { jobs: List<List<Job>>, work: Int, tally: Tally }
+// The jobs and the dots are in several lists just because that's how the cores made them. Each list
+// of dots is in the order of their rows. The tally is of the patches that made the dots.
+pub data Plan { jobs: List<List<Job>>, dots: List<List<Dot>>, work: Int, tally: Tally }
 
 // Roughly how many of a job's pieces a stroke's edges cross, which is where its time goes.
 fn Job.work(self) -> Int { Int(@cut.across) + @cut.down }
@@ -38,35 +39,42 @@ pub fn Plan.bands(self, rows: Int, rows_per_band: Int) -> List<Band> {
   bands
 }
 
+// Patches are surveyed on all cores, a round at a time, which bounds those that are waiting.
+const patches_per_round = 4096
 const patches_per_batch = 64
 
 pub fn Plan.new(picture: Picture, view: View) -> Plan {
-  var plan = Plan { jobs: [], work: 0, tally: Tally {} }
+  var plan = Plan { jobs: [], dots: [], work: 0, tally: Tally {} }
   var pending = List.filled_by(picture.cells.size, cell => {
     (u16(cell), Patch { corner: picture.cells[cell].corner, size: vec2(cell_side, cell_side) })
   })
 
   while not pending.is_empty() {
-    batches = pending.chunks(patches_per_batch).list()
+    round = pending.split_off(max(pending.size - patches_per_round, 0))
+    batches = round.chunks(patches_per_batch).list()
     surveys = parallel.map(batches, batch => survey(batch, picture, view))
-    pending = []
     for found in take surveys {
       pending.extend(found.pieces)
       plan.tally.add(found.tally)
       plan.work += found.jobs.sum(job => job.work())
-      plan.jobs.push(found.jobs)
+      if not found.jobs.is_empty() { plan.jobs.push(found.jobs) }
+      if not found.dots.is_empty() { plan.dots.push(found.dots) }
     }
   }
 
   plan
 }
 
-data Survey { jobs: List<Job> = [], pieces: List<(u16, Patch)> = [], tally: Tally = Tally {} }
+data Survey {
+  jobs: List<Job> = [],
+  dots: List<Dot> = [],
+  pieces: List<(u16, Patch)> = [],
+  tally: Tally = Tally {},
+}
 
 fn survey(patches: [(u16, Patch)], picture: Picture, view: View) -> Survey {
-  var found = Survey {}, near = List<Mark>(), dots = List<Dot>()
+  var found = Survey {}, near = List<Mark>(), dots = List<Dot>(), recent = List<Dot>()
   var lattice = [Landings.none_landed(); lanes]
-  found.jobs.reserve(patches.size)
   for (cell, patch) in patches {
     if not picture.may_have_ink(cell, patch.corner, patch.size) { continue }
     patch.trace(view, edit lattice)
@@ -74,14 +82,12 @@ fn survey(patches: [(u16, Patch)], picture: Picture, view: View) -> Survey {
 
     steps = longest_steps(lattice, view.grid)
     cut = patch.cut_for(steps)
-    if smoothness.measure(patch, lattice, steps, view) is some((measured, rows)) {
-      found.jobs.push(Job { rows, cell, patch, cut, smoothness: measured })
-    } else if cut.is_whole() {
+    if cut.is_whole() {
       picture.marks_near(cell, patch.corner, patch.size, edit near)
       found.tally.add(patch.find_dots(lattice, near, view.grid, edit dots))
-      if Rows.of(dots) is some(rows) {
-        found.jobs.push(Job { rows, cell, patch, cut, smoothness: none })
-      }
+      add_new(dots, edit recent, edit found.dots)
+    } else if smoothness.measure(patch, lattice, steps, view) is some((measured, rows)) {
+      found.jobs.push(Job { rows, cell, patch, cut, smoothness: measured })
     } else {
       size = patch.piece_size(cut)
       for row in 0..cut.down {
@@ -92,5 +98,18 @@ fn survey(patches: [(u16, Patch)], picture: Picture, view: View) -> Survey {
     }
   }
 
+  found.dots.sort_by_int(dot => Int(dot.row))
   found
+}
+
+const recent_side = 64
+
+// Many lines land on the same pixel. `recent` has the last dot from each place in a repeating tile.
+fn add_new(dots: [Dot], edit recent: List<Dot>, edit kept: List<Dot>) {
+  recent.grow_to(recent_side * recent_side, Dot { column: 0, row: 0 })  // That's in a margin.
+  for dot in dots {
+    edit last = recent[dot.row % recent_side * recent_side + dot.column % recent_side]
+    if last != dot { kept.push(dot) }
+    last = dot
+  }
 }

@@ -21,6 +21,7 @@ pub data Smoothness { bend: Vec2<F32>, twist: F32, noise: F32, pixel: Vec2<F32>,
 // A patch is smooth if one step differs from the next by at most this share. That keeps it a few of
 // its own widths away from a cone's tip and a mirror's edge.
 const most_change: F32 = 0.02
+const usual_roughness: F32 = 0.02
 const most_roughness: F32 = 2.0
 const most_halo_change: F32 = 0.15
 
@@ -48,10 +49,12 @@ pub simd fn measure(
   if not (is_even and found.fourth <= most_roughness) { return none }
 
   // Fourth differences are nearly all rounding, and magnify it about threefold. They can miss
-  // rounding that's the same from one line to the next, so the worst of that is added.
+  // rounding that's the same from one line to the next, so the worst of that is added. Large ones
+  // may mean that a cone's tip is near, and are taken at their full size.
+  rounding = max(found.fourth * 0.5, found.fourth - usual_roughness)
   spacing = patch.size.scale(1.0 / F32(lanes - 1))
   slip = view.placement.slip(view.scene, patch.corner, patch.corner + patch.size)
-  noise = found.fourth * 0.5 + steps.x * slip.x / spacing.x + steps.y * slip.y / spacing.y + 0.003
+  noise = rounding + steps.x * slip.x / spacing.x + steps.y * slip.y / spacing.y + 0.003
 
   spare = second + 2.0 * noise + 3.0 * most_tolerance + 1.0
   (outer_low, outer_high) = (low - vec2(spare, spare), high + vec2(spare, spare))
