@@ -90,7 +90,6 @@ fn Inker.split(
 ) {
   parts = Pieces(patch, cut, smoothness, @view)
   @tally.lines += parts.corner_count
-  fill_cut = smoothness.fill_cut(parts.size)
   @touches.grow_to(marks.end + 32, 0)
   for first in 0..parts.end() by lanes {
     (start, end) = (marks.start, marks.end)
@@ -98,10 +97,10 @@ fn Inker.split(
     each_lane(batch.solid, lane => {
       piece = parts.piece(first + lane)
       @count(all_ink, piece, sheet.owns(parts.corner(first + lane).y))
-      if fill_cut.is_whole() {
+      if parts.fill_cut.is_whole() {
         filling.fill(edit sheet, parts.parallelogram(first + lane), parts.tolerance)
       } else {
-        @fill(piece, fill_cut, smoothness, edit sheet)
+        @fill(piece, parts.fill_cut, smoothness, edit sheet)
       }
     })
 

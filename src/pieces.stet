@@ -20,6 +20,8 @@ pub type Pieces {
   smoothness: Smoothness,
   pub readonly size: Vec2<F32>,
   pub readonly tolerance: F32,
+  pub readonly fill_cut: Cut,
+  fill_margin: Vec2<F32>?,
   pub readonly corner_count: u8,
   stride: u8,
   xs: [F32; corner_room] = [0.0; corner_room],
@@ -30,11 +32,14 @@ const corner_room = (most_pieces + 1) * (most_pieces + 1) + lanes - 1
 
 pub simd fn Pieces.new(patch: Patch, cut: Cut, smoothness: Smoothness, view: View) -> Pieces {
   size = patch.piece_size(cut)
+  fill_cut = smoothness.fill_cut(size)
   var pieces = Pieces {
     patch,
     smoothness,
     size,
     tolerance: smoothness.tolerance(size),
+    fill_cut,
+    fill_margin: smoothness.fill_margin(size, fill_cut),
     corner_count: (cut.across + 1) * (cut.down + 1),
     stride: cut.across + 1,
   }
@@ -148,19 +153,19 @@ pub simd fn Pieces.examine(
   require 0 <= first <= corner_room - 2 * lanes, @stride < lanes, touches.size == marks.size
 
   (top, end) = (F32(sheet.top) - @tolerance, F32(sheet.end) + @tolerance)
+  (across, last) = (F32(@stride - 1), F32(@end()))
   wanted = masks.bitmask_x16(lane => {
     number = F32(first) + F32(lane)
     corners = @corners(first + lane)
-    is_piece = (@column_and_row(number).0 < F32(@stride - 1)) & (number < F32(@end()))
+    is_piece = (@column_and_row(number).0 < across) & (number < last)
     is_piece & (corners.bottom() >= top) & (corners.top() < end)
   })
 
   if wanted == 0 { return Batch {} }
 
   (xs, ys) = @points(first, 0.5)
-  margin = @smoothness.fill_margin(@size)
   half = @size.scale(0.5)
-  wide_half = half + (margin else half)
+  wide_half = half + (@fill_margin else half)
   var touched: u16 = 0, deep: u16 = 0
   for i, mark in marks {
     touching = masks.bitmask_x16(lane => mark.may_touch(xs[lane], ys[lane], half))
@@ -170,7 +175,11 @@ pub simd fn Pieces.examine(
   }
 
   sides = @sides(first)
-  solid = if margin is some(width) { @without_gaps(first, wanted & deep, sides, width) } else { 0 }
+  solid = if @fill_margin is some(width) {
+    @without_gaps(first, wanted & deep, sides, width)
+  } else {
+    0
+  }
 
   Batch {
     solid,

@@ -21,8 +21,15 @@ pub data Smoothness { bend: Vec2<F32>, twist: F32, noise: F32, pixel: Vec2<F32>,
 // A patch is smooth if one step differs from the next by at most this share. That keeps it a few of
 // its own widths away from a cone's tip and a mirror's edge.
 const most_change: F32 = 0.02
+
+// A patch's roughness is its largest fourth difference.
 const usual_roughness: F32 = 0.02
 const most_roughness: F32 = 2.0
+
+// This covers the rounding of the landings themselves.
+const least_noise: F32 = 0.003
+
+// The share by which the stretch may change across a halo.
 const most_halo_change: F32 = 0.15
 
 // The bend between two lines may be greater than it is at them.
@@ -54,7 +61,7 @@ pub simd fn measure(
   rounding = max(found.fourth * 0.5, found.fourth - usual_roughness)
   spacing = patch.size.scale(1.0 / F32(lanes - 1))
   slip = view.placement.slip(view.scene, patch.corner, patch.corner + patch.size)
-  noise = rounding + steps.x * slip.x / spacing.x + steps.y * slip.y / spacing.y + 0.003
+  noise = rounding + steps.x * slip.x / spacing.x + steps.y * slip.y / spacing.y + least_noise
 
   spare = second + 2.0 * noise + 3.0 * most_tolerance + 1.0
   (outer_low, outer_high) = (low - vec2(spare, spare), high + vec2(spare, spare))
@@ -116,8 +123,8 @@ pub inline fn Smoothness.fill_cut(self, size: Vec2<F32>) -> Cut {
 // Returns how far beyond a piece of this size there has to be ink, for each pixel that's within the
 // tolerance of its parallelograms to be reached by inked lines alone. It's none if that isn't
 // known.
-pub inline fn Smoothness.fill_margin(self, size: Vec2<F32>) -> Vec2<F32>? {
-  tolerance = @tolerance(size.scale(1.0 / F32(@fill_cut(size).across)))
+pub inline fn Smoothness.fill_margin(self, size: Vec2<F32>, cut: Cut) -> Vec2<F32>? {
+  tolerance = @tolerance(size.scale(1.0 / F32(cut.across)))
   margin = @pixel.scale(1.0 + 2.0 * tolerance)
   if tolerance <= most_tolerance and margin.x <= @halo.x and margin.y <= @halo.y {
     margin
