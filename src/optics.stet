@@ -110,9 +110,7 @@ pub fn Landings.get(self, lane: Int) -> Vec2<F32>? {
 // Traces a line in each lane. It does `trace_one`'s arithmetic in the same order, but works every
 // line through to the end, and only then asks which of them landed.
 pub inline fn Scene.trace(self, us: [F32; lanes], vs: [F32; lanes]) -> Landings {
-  tested claim every lane in 0..lanes {
-    identical(result.get(lane), @trace_one(us[lane], vs[lane]))
-  }
+  claim every lane in 0..lanes { identical(result.get(lane), @trace_one(us[lane], vs[lane])) }
 
   @bounce(@strike(us, vs))
 }
