@@ -5,6 +5,10 @@
   flat top, narrower or wider than its base.
 - Is the cup always in the middle of the mat? It's taken to be, although a cylinder's ink lies
   mostly on the viewer's side, and a cup set further back would leave room for a taller picture.
+- Is "several million sight lines per mat" a least number to trace? It's taken as a rough one. A mat
+  is made of as many lines as it needs, but those deep inside a stroke aren't traced, which leaves
+  1.3 to 2.3 million for a sample on A4. Small mats also trace the blank parts of their edge patches,
+  so as not to fall further. If the number doesn't matter, `least_work` in src/inking.stet can go.
 
 ## Rules that must always hold
 1. With the cup on its circle and my eye where I said, I see my drawing, the right way round.
@@ -14,6 +18,7 @@
 5. Printed at the size that it states, the mat's circle is as wide as my cup's base.
 6. If part of my drawing is left off the mat, I'm told.
 7. A mistake in my drawing or my measurements gets a message, and never costs me a file.
+8. A mat has just the pixels that it would have if every one of its sight lines were traced.
 
 ## Other rules
 - Gaps are closed until sight lines are about a millionth of the picture apart. Pinholes can remain
