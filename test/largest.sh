@@ -1,5 +1,5 @@
 #!/bin/sh
-# Runs the built program, $PROGRAM, on the largest sheet and on a very long drawing.
+# Runs the built program, $PROGRAM, on the largest sheet, a very long drawing and the slowest view.
 set -eu
 
 "$PROGRAM" -o huge.png --paper 1000x1000 --dpi 1200 --diameter 400 --height 600 \
@@ -17,3 +17,10 @@ awk 'BEGIN {
 }' > spiral.txt
 "$PROGRAM" spiral.txt -o spiral.png --mirror cone 2> summary
 [ "$(grep -c Warning summary)" = 0 ]
+
+# From the side, a cone's tip stretches the ink all the way to the margins. The sum is of the mat
+# that the program made when it traced every sight line.
+echo "dot 0 0 1" > spot.txt
+"$PROGRAM" spot.txt -o tip.png --mirror cone --eye-distance 300 --size 80 2> summary
+[ "$(cksum < tip.png)" = "3247024387 77074" ]
+grep -q 'up to 79% of the drawing misses' summary
