@@ -5,8 +5,8 @@ import ./fit { Placement }
 import ./model { Example }
 import ./optics { Eye, Mirror, Scene }
 import ./paper { Grid }
-import ./plain_inking
-import ./plain_picture
+import /test/plain_inking
+import /test/plain_picture
 
 // A4 at 3 dots to the millimetre, which is quick, and still fine enough that patches are cut.
 const grid = Grid { columns: 891, rows: 630, margin: 36, dots_per_metre: 3000 }

@@ -26,14 +26,14 @@ pub table Refusal | message: Str {
   nothing_lands   | "none of the drawing lands on the paper. Try another --size, or leave it out"
 }
 
-pub fn make(take drawing: Drawing, design: Design) -> Mat {
-  Design { mirror, eye, paper, dpi, size } = design
+// Chooses where the picture goes.
+pub fn Design.view(self, picture: Picture) -> View {
+  Design { mirror, eye, paper, dpi, size } = self
   if mirror.encloses(eye) { fail Refusal.eye_in_mirror }
   if 2.0 * (mirror.base_radius + margin_mm) >= min(paper.width, paper.height) {
     fail Refusal.mirror_too_wide
   }
 
-  picture = Picture(drawing)
   scene = Scene(mirror, eye)
   grid = Grid(paper, dpi)
   placement = match size {
@@ -41,10 +41,16 @@ pub fn make(take drawing: Drawing, design: Design) -> Mat {
     none => fit.largest(picture, mirror, scene, grid) else fail Refusal.no_fit
   }
 
-  view = View { scene, placement, grid }
+  View { scene, placement, grid }
+}
+
+pub fn make(take drawing: Drawing, design: Design) -> Mat {
+  picture = Picture(drawing)
+  view = design.view(picture)
+  grid = view.grid
   plan = Plan(picture, view)
   if plan.jobs.is_empty() and plan.dots.is_empty() { fail Refusal.nothing_lands }
-  guides = Guides(mirror, eye, paper, grid)
+  guides = Guides(design.mirror, design.eye, design.paper, grid)
 
   // There's never a whole sheet. Each core inks a band, and compresses it while it's in its cache.
   // The slowest bands go first, so that no core is left working alone at the end.
@@ -64,7 +70,7 @@ pub fn make(take drawing: Drawing, design: Design) -> Mat {
   }
 
   if tally.lost_area >= tally.ink_area { fail Refusal.nothing_lands }
-  side = F64(placement.size)
+  side = F64(view.placement.size)
   Mat {
     image: png.Image { grid, parts },
     width: picture.width * side,

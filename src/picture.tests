@@ -1,5 +1,5 @@
 import sim
-import ./plain_picture
+import /test/plain_picture
 
 fn Picture.has_ink(self, x: F32, y: F32) -> Bool {
   var near = List<Mark>()

@@ -1,13 +1,13 @@
 // The plain way to ink a picture, which traces every line of every patch onto one whole sheet.
 // Tests compare the fast way with it. It shares the tracer and the shape of a stroke, and no more.
 import vectors { Vec2, vec2 }
-import ./marks { Mark }
-import ./optics { Landings, lanes }
-import ./paper { Dot, Grid }
-import ./patches { Tally, View }
-import ./picture { cell_side }
+import /src/marks { Mark }
+import /src/optics { Landings, lanes }
+import /src/paper { Dot, Grid }
+import /src/patches { Tally, View }
+import /src/picture { cell_side }
 import ./plain_picture { Picture, select_marks }
-import ./sheet { Sheet }
+import /src/sheet { Sheet }
 
 data Patch { cell: Int, corner: Vec2<F32>, size: Vec2<F32> }
 

@@ -1,8 +1,8 @@
 // The plain way to turn a drawing into cells, one stroke at a time. Tests compare the fast way with
 // it.
 import vectors { Vec2, vec2 }
-import ./drawing { Bend, Drawing, Stroke }
-import ./marks { Mark }
+import /src/drawing { Bend, Drawing, Stroke }
+import /src/marks { Mark }
 
 const cells_across = 64
 const cell_side: F32 = 1.0 / 64.0

@@ -1,0 +1,70 @@
+// Makes mats at random, at 600 and 1200 dpi, and checks that each PNG is the one that the plain
+// version makes by tracing every sight line onto one whole sheet. It's a script because a mat
+// like this has too many lines for a test.
+//
+// It takes the first seed and how many to try. slow/every_line.sh tries more.
+import parallel
+import random
+import /src/drawing
+import /src/guides { Guides }
+import /src/mat { Design }
+import /src/patches { Tally }
+import /src/picture { Picture }
+import /src/png
+import /src/sheet { Sheet }
+import ./generate
+import ./plain_inking
+import ./plain_picture
+
+fn file_of(image: png.Image) -> List<u8> {
+  var file = List<u8>()
+  image.write(piece => file.extend(piece))
+  file
+}
+
+fn plain_mat(source: Str, design: Design) -> (png.Image, Tally) {
+  view = design.view(Picture(drawing.parse(source)))
+  var sheet = Sheet.blank(view.grid)
+  tally = plain_inking.ink(edit sheet, plain_picture.Picture(drawing.parse(source)), view)
+  Guides(design.mirror, design.eye, design.paper, view.grid).draw(edit sheet)
+  (png.Image { grid: view.grid, parts: [png.compress(sheet)] }, tally)
+}
+
+type Outcome = refused | same | different
+
+fn compare(source: Str, design: Design) -> Outcome {
+  (image, plain) = plain_mat(source, design) catch mat.Refusal(_) { return :refused }
+  made = mat.make(drawing.parse(source), design) catch mat.Refusal(_) {
+    return if plain.lost_area >= plain.ink_area { :refused } else { :different }
+  }
+
+  is_same = file_of(made.image) == file_of(image)
+    and made.tally.ink_area.is_near(plain.ink_area, plain.ink_area * 1e-6)
+    and made.tally.lost_area.is_near(plain.lost_area, plain.lost_area * 1e-9)
+  if is_same { :same } else { :different }
+}
+
+fn case_of(seed: Int) -> (Text, Design) {
+  var rng = random.new(seed)
+  design = generate.design(edit rng, if seed % 2 == 0 { 600 } else { 1200 }, 450.0)
+  (generate.drawing(edit rng), design)
+}
+
+fn main() -> u8 {
+  numbers = Env.args().filter_map(argument => argument.to_int())
+  (first, count) = (numbers.get(0) else 0, numbers.get(1) else 16)
+  outcomes = parallel.filled_by(count, i => {
+    (source, design) = case_of(first + i)
+    compare(source, design)
+  })
+
+  for i, outcome in outcomes {
+    if outcome is :different {
+      Console.print("Seed {first + i} differs: {case_of(first + i)}")
+    }
+  }
+
+  same = outcomes.count(outcome => outcome is :same)
+  Console.print("Of {count} tries, {same} made the plain version's mat.")
+  if outcomes.has(:different) or same < count / 2 { 1 } else { 0 }
+}
