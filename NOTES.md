@@ -37,5 +37,6 @@
 - A pen that's thinner than 1/400 of the picture is widened to that.
 - A drawing's numbers are within a billion of 0, and a width or a radius is at least a millionth.
 - The mirror's base and height, the eye's height and `--size` are each at least 5 mm.
+- An eye that's within 1 mm of the mirror, across or above, counts as inside it, and is refused.
 - A named paper size lies with its long edge toward the viewer. For the other way, give `210x297`.
 - The mat replaces a file of the same name, unless that's the drawing. Messages go to standard error.

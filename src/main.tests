@@ -74,6 +74,17 @@ test "measurements that can't work are refused" with scenarios {
   })
 }
 
+test "an eye that touches a cone's tip is refused" with scenarios {
+  options = each(
+    "--diameter 110.0826 --height 5000 --eye-height 5000",
+    "--diameter 105.8 --height 310.05 --eye-height 309.99 --eye-distance 0.011",
+    "--eye-height 65.001",
+  )
+  with_tool(() => {
+    expect refusal("--mirror cone {options}") == "mirror-mat: the eye is inside the mirror\n"
+  })
+}
+
 test "a mat that can't be saved is reported" with scenarios {
   with_tool(() => {
     expect run_command("tick.txt --dpi 150 -o nowhere/mat.png") == CommandResult {

@@ -13,8 +13,12 @@ pub data Eye { distance: F64, height: F64 }
 // How much the radius grows for each millimetre of height.
 fn Mirror.flare(self) -> F64 { (@top_radius - @base_radius) / @height }
 
+// Rounding sends lines astray from an eye that all but touches the mirror, so it counts as inside.
+const eye_clearance = 1.0
+
 pub fn Mirror.encloses(self, eye: Eye) -> Bool {
-  eye.height <= @height and eye.distance <= @base_radius + @flare() * eye.height
+  radius = @base_radius + @flare() * min(eye.height, @height)
+  eye.height <= @height + eye_clearance and eye.distance <= radius + eye_clearance
 }
 
 // The mirror and the eye, in the form that tracing needs.

@@ -1,4 +1,6 @@
+import random
 import ./model { Example }
+import /test/generate
 
 const mug = Mirror { base_radius: 40.0, top_radius: 40.0, height: 100.0 }
 
@@ -61,6 +63,55 @@ test "lines land where the model sees, and never under the mirror" {
   }
 
   expect landed > 50
+}
+
+// No paper reaches this far from the mirror's axis.
+const beyond_any_paper = 710.0
+
+// Returns whether the line lands within reach of a mat, and so was compared.
+fn expect_as_model(mirror: Mirror, eye: Eye, u: F32, v: F32) -> Bool {
+  found = Scene(mirror, eye).trace_one(u, v).map(landing => landing.to_f64())
+  is_in_reach = found is some(landing) and landing.length() < beyond_any_paper
+
+  // It may land where the model sees a line that's this near it in the picture. At a mirror's edge,
+  // that can be the difference between a hit and a miss.
+  slack = 0.002 + 1e-5 * F64(u.hypot(v))
+  seen = [(0.0, 0.0), (-1.0, -1.0), (-1.0, 1.0), (1.0, -1.0), (1.0, 1.0)].filter_map(((x, y)) => {
+    model.seen_at(mirror, eye, F64(u) + x * slack, F64(v) + y * slack)
+  })
+
+  if seen.is_empty() { expect found is none }
+  if seen.size < 5 { return false }
+  if not (is_in_reach or seen[0].length() < beyond_any_paper) { return false }
+  spread = seen.map(place => (place - seen[0]).length()).max() else 0.0
+  expect found is some(place) and (place - seen[0]).length() <= spread + 0.01
+  true
+}
+
+// Tries lines all over one mirror, and beside it. Returns how many of them landed.
+fn expect_mirror_as_model(seed: Int) -> Int {
+  var rng = random.new(seed), landed = 0
+  (mirror, eye) = generate.mirror_and_eye(edit rng)
+  for _ in 0..40 {
+    radius = 1.2 * if rng.chance(0.5) { mirror.base_radius } else { mirror.top_radius + 1.0 }
+    reach = if rng.chance(0.5) { radius } else { radius.hypot(mirror.height * 0.6) }
+    (u, v) =
+      (generate.between(edit rng, -radius, radius), generate.between(edit rng, -reach, reach))
+    landed += Int(expect_as_model(mirror, eye, F32(u), F32(v)))
+  }
+
+  landed
+}
+
+test "lines land where the model sees, for any measurements that the options allow" (seed: u32) {
+  _ = expect_mirror_as_model(seed)
+}
+
+test "so they do in 300 fixed mirrors, where plenty of them land" {
+  set_time_limit(120s)
+  var landed = 0
+  for seed in 0..300 { landed += expect_mirror_as_model(seed) }
+  expect landed > 1500
 }
 
 test "each lane lands exactly where the plain version does" (example: Example, u: i8, v: i8) {
