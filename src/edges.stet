@@ -204,7 +204,7 @@ inline fn Tracer.empty_tile(edit self, window: Window, edit sheet: Sheet) {
     at = row % tile_side * tile_side
     pixels = masks.bitmask_x32(k => @tile[at + k] >= 0x80)
     for k in 0..tile_side { @tile[at + k] = 0 }
-    if sheet.top <= row < sheet.end {
+    if sheet.start <= row < sheet.end {
       sheet.ink_pixels(row, window.column, pixels.rotate_left(window.column % tile_side))
     }
   }

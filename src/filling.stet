@@ -9,7 +9,7 @@ pub data Parallelogram { middle: Vec2<F32>, across: Vec2<F32>, down: Vec2<F32> }
 
 // Inks every pixel of a sheet that's within `spare` of a shape, both across and down.
 pub simd fn fill(edit sheet: Sheet, shape: Parallelogram, spare: F32) {
-  _ = all_spans(shape, spare, sheet.top, sheet.end, (row, start, end) => {
+  _ = all_spans(shape, spare, sheet.start, sheet.end, (row, start, end) => {
     sheet.ink_span(row, start, end)
     true
   })
@@ -20,7 +20,7 @@ pub simd fn is_filled(sheet: Sheet, shape: Parallelogram, spare: F32) -> Bool {
   all_spans(
     shape,
     spare,
-    sheet.top,
+    sheet.start,
     sheet.end,
     (row, start, end) => sheet.has_span(row, start, end),
   )

@@ -9,7 +9,7 @@ test "a fill has the pixels that a shape touches, and none that it doesn't come 
   across = vec2(F32(sides.0) / 2.0, F32(sides.1 % 64) / 8.0)
   down = vec2(F32(sides.2) / 3.0, F32(sides.3) / 7.0)
   middle = vec2(60.0 + F32(shift) / 50.0, 20.0 + F32(shift) / 70.0)
-  var sheet = Sheet.band(Grid { columns: 128, rows: 40, margin: 0, dots_per_metre: 1000 }, 9, 40)
+  var sheet = Sheet.band(Grid { columns: 128, rows: 40, margin: 0, dots_per_metre: 1000 }, 8, 40)
   shape = Parallelogram { middle, across, down }
   expect not is_filled(sheet, shape, 0.02)
   fill(edit sheet, shape, 0.02)
@@ -20,7 +20,7 @@ test "a fill has the pixels that a shape touches, and none that it doesn't come 
     for t in -96..=96 {
       place = middle + across.scale(F32(s) / 256.0) + down.scale(F32(t) / 192.0)
       dot = dot_at(place)
-      if dot.row >= sheet.top { expect sheet.is_inked(dot) }
+      if dot.row >= sheet.start { expect sheet.is_inked(dot) }
       for nudge in [vec2(-0.3, -0.3), vec2(-0.3, 0.3), vec2(0.3, -0.3), vec2(0.3, 0.3)] {
         beside = dot_at(place + nudge.to_f32())
         is_near[beside.row * 128 + beside.column] = true
@@ -28,7 +28,7 @@ test "a fill has the pixels that a shape touches, and none that it doesn't come 
     }
   }
 
-  for row in sheet.top..40 {
+  for row in sheet.start..40 {
     for column in 0..128 {
       if sheet.is_inked(Dot { column: u16(column), row }) { expect is_near[row * 128 + column] }
     }

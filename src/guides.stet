@@ -139,7 +139,7 @@ fn Area.of(low: Vec2<F64>, high: Vec2<F64>, grid: Grid) -> Area {
 // Inks each pixel of an area whose middle `covers` accepts. It may try a few more on the right.
 inline fn fill(edit sheet: Sheet, area: Area, covers: fn(F32, F32) -> Bool) {
   grid = sheet.grid
-  (top, end) = (max(area.first.row, sheet.top), min(area.last.row + 1, sheet.end))
+  (top, end) = (max(area.first.row, sheet.start), min(area.last.row + 1, sheet.end))
   if top >= end { return }
   for column in Int(area.first.column)..Int(area.last.column) + 1 by lanes {
     // The lanes run from right to left, as a sheet's bits do.

@@ -86,5 +86,5 @@ test "any band has the plain version's guides" (width: u8, dpi: u8, start: u16) 
   var plain = Sheet.blank(grid), band = Sheet.band(grid, start % 800, grid.rows - start % 70)
   plain_draw(edit plain, mirror, eye, size)
   Guides(mirror, eye, size, grid).draw(edit band)
-  for row in band.top..band.end { expect band.row(row) == plain.row(row) }
+  for row in band.start..band.end { expect band.row(row) == plain.row(row) }
 }

@@ -26,7 +26,7 @@ const least_work = 14_000
 pub fn ink(edit sheet: Sheet, plan: Plan, picture: Picture, view: View) -> Tally {
   var inker = Inker { view, tracer: Tracer(skips_blank: plan.work > least_work) }
   for dots in plan.dots {
-    for dot in dots[dots.partition_point(dot => dot.row < sheet.top)..] {
+    for dot in dots[dots.partition_point(dot => dot.row < sheet.start)..] {
       if dot.row >= sheet.end { break }
       sheet.ink(dot)
     }
@@ -34,7 +34,7 @@ pub fn ink(edit sheet: Sheet, plan: Plan, picture: Picture, view: View) -> Tally
 
   for jobs in plan.jobs {
     for job in jobs {
-      if job.rows.first < sheet.end and job.rows.last >= sheet.top {
+      if job.rows.first < sheet.end and job.rows.last >= sheet.start {
         inker.work(job, picture, edit sheet)
       }
     }
@@ -75,7 +75,7 @@ fn Inker.ink_traced(edit self, patch: Patch, marks: Span, is_counted: Bool, edit
   areas = patch.find_dots(@lattice, @marks[marks.start..marks.end], @view.grid, edit @dots)
   if is_counted { @tally.add(areas) }
   for dot in @dots {
-    if sheet.top <= dot.row < sheet.end { sheet.ink(dot) }
+    if sheet.start <= dot.row < sheet.end { sheet.ink(dot) }
   }
 }
 

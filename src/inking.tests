@@ -146,7 +146,7 @@ fn expect_same_as_plain(source: Str, view: View) -> (Tally, Tally) {
   for start in 0..Int(view.grid.rows) by 97 {
     var sheet = Sheet.band(view.grid, start, min(start + 97, view.grid.rows))
     tally.add(ink(edit sheet, plan, picture, view))
-    for row in sheet.top..sheet.end { expect sheet.row(row) == plain_sheet.row(row) }
+    for row in sheet.start..sheet.end { expect sheet.row(row) == plain_sheet.row(row) }
   }
 
   expect tally.ink_area.is_near(plain.ink_area, plain.ink_area * 1e-6)

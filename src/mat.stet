@@ -11,7 +11,6 @@ import ./picture { Picture }
 import ./plan { Plan }
 import ./png
 import ./sheet { Sheet }
-import ./zlib
 
 // `size` is the picture's longer side in mm, or none for the largest that fits.
 pub data Design { mirror: Mirror, eye: Eye, paper: Paper, dpi: Dpi, size: F64? }
@@ -59,20 +58,20 @@ pub fn make(take drawing: Drawing, design: Design) -> Mat {
     var sheet = Sheet.band(grid, band.start, band.end)
     inked = inking.ink(edit sheet, plan, picture, view)
     guides.draw(edit sheet)
-    (band.start, png.compress(sheet), inked)
+    (png.compress(sheet), inked)
   })
 
-  made.sort_by(((start, _, _)) => start)
-  var tally = plan.tally, parts = List<zlib.Part>()
-  for (_, part, inked) in take made {
-    parts.push(part)
+  made.sort_by(((stripe, _)) => stripe.start)
+  var tally = plan.tally, stripes = List<png.Stripe>()
+  for (stripe, inked) in take made {
+    stripes.push(stripe)
     tally.add(inked)
   }
 
   if tally.lost_area >= tally.ink_area { fail Refusal.nothing_lands }
   side = F64(view.placement.size)
   Mat {
-    image: png.Image { grid, parts },
+    image: png.Image.join(grid, stripes),
     width: picture.width * side,
     height: picture.height * side,
     tally,

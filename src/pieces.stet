@@ -152,7 +152,7 @@ pub simd fn Pieces.examine(
 ) -> Batch {
   require 0 <= first <= corner_room - 2 * lanes, @stride < lanes, touches.size == marks.size
 
-  (top, end) = (F32(sheet.top) - @tolerance, F32(sheet.end) + @tolerance)
+  (top, end) = (F32(sheet.start) - @tolerance, F32(sheet.end) + @tolerance)
   (across, last) = (F32(@stride - 1), F32(@end()))
   wanted = masks.bitmask_x16(lane => {
     number = F32(first) + F32(lane)

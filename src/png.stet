@@ -11,7 +11,7 @@ const unit_is_metre: [u8; 1] = [1]
 const filter_up: u8 = 2
 
 // `parts` are the mat's compressed bands, from the top down.
-pub data Image { grid: Grid, parts: List<zlib.Part> }
+pub type Image { grid: Grid, parts: List<zlib.Part> }
 
 // Passes the file to `add` in pieces, so that it's never all in memory a second time.
 pub fn Image.write<E>(self, add: fn([u8]) fails E) {
@@ -40,22 +40,100 @@ fn chunk(kind: Str, contents: [u8]) -> List<u8> {
   concat([u32(contents.size).be_bytes(), kind, contents, checksum.be_bytes()])
 }
 
-// Each row is stored as its difference from the one above, which is nearly all zeros.
-pub fn compress(sheet: Sheet) -> zlib.Part {
-  var part = zlib.Part(), difference = copy sheet.row(sheet.start)
-  for row in sheet.start..sheet.end {
-    if row > 0 {
-      subtract(sheet.row(row), sheet.row(row - 1), edit difference)
-    }
-
-    part.add(filter_up, difference)
-  }
-
-  part.trimmed()
+// A band of an image. Each row is stored as its change from the one above, which is nearly all
+// zeros. So the first row can't be compressed until the band above has been made.
+pub type Stripe {
+  pub readonly start: u16,
+  pub readonly end: u16,
+  first: List<u8>,
+  rest: zlib.Part,
+  last: List<u8>,
 }
 
-simd fn subtract(row: [u8], above: [u8], edit difference: [u8]) {
-  require above.size == row.size, difference.size == row.size
+pub fn compress(sheet: Sheet) -> Stripe {
+  // The rows after the first are all there, in order.
+  claim (result.start, result.end) == (sheet.start, sheet.end)
+  claim result.first == sheet.row(sheet.start) and result.last == sheet.row(sheet.end - 1)
+  claim result.rest.lines.size == sheet.end - sheet.start - 1
+  claim every k, line in result.rest.lines {
+    turns_into(line, sheet.row(sheet.start + k), sheet.row(sheet.start + k + 1))
+  }
 
-  for i in 0..row.size { difference[i] = row[i] -% above[i] }
+  var rest = zlib.Part(), change = copy sheet.row(sheet.start)
+  for row in Int(sheet.start) + 1..sheet.end {
+    invariant rest.lines.size == row - sheet.start - 1
+    invariant every k, line in rest.lines {
+      turns_into(line, sheet.row(sheet.start + k), sheet.row(sheet.start + k + 1))
+    }
+
+    add_row(edit rest, sheet.row(row - 1), sheet.row(row), edit change)
+  }
+
+  Stripe {
+    start: sheet.start,
+    end: sheet.end,
+    first: sheet.row(sheet.start),
+    rest: rest.trimmed(),
+    last: sheet.row(sheet.end - 1),
+  }
+}
+
+// Puts a mat's bands together, from the top down.
+pub fn Image.join(grid: Grid, take stripes: List<Stripe>) -> Image {
+  require stripes.size > 0, stripes[0].start == 0, stripes[stripes.size - 1].end == grid.rows
+  require every i in 1..stripes.size { stripes[i].start == stripes[i - 1].end }
+
+  // Each band's first row comes out as it was inked, whatever the band above it holds.
+  claim result.grid == grid and result.parts.size == 2 * (old stripes).size
+  claim has_stripes(result.parts, old stripes, (old stripes).size)
+
+  var parts = List<zlib.Part>()
+  var above = List.filled(stripes[0].first.size, u8(0)), change = copy above
+  for i, stripe in take stripes {
+    invariant parts.size == 2 * i and has_stripes(parts, old stripes, i)
+    invariant above == row_above(old stripes, i)
+
+    Stripe { first, rest, last, .. } = take stripe
+    var join = zlib.Part()
+    add_row(edit join, above, first, edit change)
+    parts.push(join.trimmed())
+    parts.push(rest)
+    above = last
+  }
+
+  Image { grid, parts }
+}
+
+// `change` is only scratch space.
+simd fn add_row(edit part: zlib.Part, above: [u8], row: [u8], edit change: [u8]) {
+  require above.size == row.size, change.size == row.size
+  claim part.lines == (old part).lines + [[filter_up] + change]
+  claim turns_into([filter_up] + change, above, row)
+
+  for i in 0..row.size { change[i] = row[i] -% above[i] }
+  part.add(filter_up, change)
+}
+
+// Whether a PNG reader that has just decoded the row `above` makes `row` of the next line.
+spec fn turns_into(line: [u8], above: [u8], row: [u8]) -> Bool {
+  line.size == row.size + 1
+    and above.size == row.size
+    and line[0] == 2
+    and every i in 0..row.size { (above[i] + line[i + 1]) % 256 == row[i] }
+}
+
+// Whether the parts begin with the first `count` stripes, as two parts each.
+spec fn has_stripes(parts: [zlib.Part], stripes: [Stripe], count: Int) -> Bool {
+  count <= stripes.size and 2 * count <= parts.size and every i in 0..count {
+    parts[2 * i].lines.size == 1
+      and turns_into(parts[2 * i].lines[0], row_above(stripes, i), stripes[i].first)
+      and identical(parts[2 * i + 1], stripes[i].rest)
+  }
+}
+
+// A reader takes the row above the image to be blank.
+spec fn row_above(stripes: [Stripe], i: Int) -> [u8] {
+  require 0 <= i <= stripes.size, stripes.size > 0
+
+  if i == 0 { repeated_byte(0, stripes[0].first.size) } else { stripes[i - 1].last }
 }

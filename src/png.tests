@@ -5,14 +5,14 @@ test "a PNG holds the sheet's pixels and its print size" (width: u8, places: Lis
   columns = u16(width) + 1
   dots = places.map(((column, row)) => Dot { column: column % columns, row: row % 4 })
   grid = Grid { columns, rows: 4, margin: 0, dots_per_metre: 11_811 }
-  parts = [(0, 1), (1, 4)].map(((start, end)) => {
+  stripes = each([(0, 1), (1, 4)][..], [(0, 2), (2, 3), (3, 4)][..]).map(((start, end)) => {
     var sheet = Sheet.band(grid, start, end)
-    for dot in dots.filter(dot => sheet.top <= dot.row < sheet.end) { sheet.ink(dot) }
+    for dot in dots.filter(dot => sheet.start <= dot.row < sheet.end) { sheet.ink(dot) }
     compress(sheet)
   })
 
   var file = List<u8>()
-  Image { grid, parts }.write(piece => file.extend(piece))
+  Image.join(grid, stripes).write(piece => file.extend(piece))
   image = png_reader.read(file)
   expect (image.columns, image.rows.size, image.dots_per_metre) == (Int(columns), 4, 11_811)
   for row in 0..4 {

@@ -1,13 +1,10 @@
 // A black and white image of a mat, or of a band of its rows.
 import ./paper { Dot, Grid }
 
-// Its own rows are `start..end`. It also holds the one above them, if there is one, because a PNG
-// stores each row as a change from the last. So it's inked from `top`.
-//
-// Each row takes a whole number of bytes. A pixel is one bit, highest first, which is 1 for ink.
+// Its rows are `start..end`, and each takes a whole number of bytes. A pixel is one bit, highest
+// first, which is 1 for ink.
 pub type Sheet {
   pub readonly grid: Grid,
-  pub readonly top: u16,
   pub readonly start: u16,
   pub readonly end: u16,
   row_bytes: u16 where it <= 8191,
@@ -19,25 +16,23 @@ pub fn Sheet.blank(grid: Grid) -> Sheet { Sheet.band(grid, 0, grid.rows) }
 pub fn Sheet.band(grid: Grid, start: Int, end: Int) -> Sheet {
   require 0 <= start < end <= grid.rows
 
-  top = max(start - 1, 0)
   row_bytes = Int(grid.columns).ceil_div(8)
   Sheet {
     grid,
-    top: u16(top),
     start: u16(start),
     end: u16(end),
     row_bytes: u16(row_bytes),
-    bits: List.filled(row_bytes * (end - top) + 8, u8(0)),  // Ink is added a word at a time.
+    bits: List.filled(row_bytes * (end - start) + 8, u8(0)),  // Ink is added a word at a time.
   }
 }
 
-// Whether a place that's `y` pixels down the mat is in the sheet's own rows.
+// Whether a place that's `y` pixels down the mat is in the sheet's rows.
 pub inline fn Sheet.owns(self, y: F32) -> Bool { F32(@start) <= y < F32(@end) }
 
 inline fn Sheet.offset(self, row: Int) -> Int {
-  require @top <= row < @end
+  require @start <= row < @end
 
-  (row - @top) * @row_bytes
+  (row - @start) * @row_bytes
 }
 
 pub inline fn Sheet.ink(edit self, dot: Dot) {
@@ -49,9 +44,9 @@ pub inline fn Sheet.ink(edit self, dot: Dot) {
 // A pixel's number, counting along each row in turn. One that isn't wanted, or isn't on the sheet,
 // gets a number past the last row, which can be inked with no effect.
 pub inline fn Sheet.address(self, column: u16, row: u16, is_wanted: Bool) -> u32 {
-  is_held = is_wanted & (row >= @top) & (row < @end) & (column < @grid.columns)
-  below_top = if is_held { max(row, @top) - @top } else { @end - @top }
-  u32(below_top) * (u32(@row_bytes) * 8) + if is_held { column } else { 0 }
+  is_held = is_wanted & (row >= @start) & (row < @end) & (column < @grid.columns)
+  rows_down = if is_held { max(row, @start) - @start } else { @end - @start }
+  u32(rows_down) * (u32(@row_bytes) * 8) + if is_held { column } else { 0 }
 }
 
 pub inline fn Sheet.ink_addresses(edit self, addresses: [u32]) {
@@ -116,7 +111,7 @@ test "a sheet has ink just where it was put" (places: List<(u8, u8)>) {
 }
 
 test "pixels are inked from the highest bit, in a band's own rows" (column: u8, pixels: u32) {
-  var sheet = Sheet.band(Grid { columns: 288, rows: 9, margin: 0, dots_per_metre: 1000 }, 4, 6)
+  var sheet = Sheet.band(Grid { columns: 288, rows: 9, margin: 0, dots_per_metre: 1000 }, 3, 6)
   sheet.ink_pixels(5, column, pixels)
   for at in 0..288 {
     k = at - column

@@ -8,7 +8,12 @@ const longest_run = 258
 const end_of_block = 256
 
 // A stretch of a stream. Parts don't refer to each other, so each can be made on its own core.
-pub type Part { bits: Bits = Bits {}, checksum: Adler = Adler {} }
+// `lines` is what it has been given to compress, for proofs about that.
+pub type Part {
+  bits: Bits = Bits {},
+  checksum: Adler = Adler {},
+  pub readonly lines: ProofOnly<List<List<u8>>> = proof_only([]),
+}
 
 pub fn Part.new() -> Part { Part {} }
 
@@ -16,7 +21,7 @@ pub fn Part.new() -> Part { Part {} }
 pub fn Part.trimmed(self) -> Part {
   Bits { at, word, count, .. } = @bits
   bytes = copy @bits.bytes.first_items(at + 8)
-  Part { bits: Bits { bytes, at, word, count }, checksum: @checksum }
+  Part { bits: Bits { bytes, at, word, count }, checksum: @checksum, lines: @lines }
 }
 
 // The stream's header, and then that of its one block, which is the last and has fixed codes.
@@ -50,6 +55,9 @@ const block = 64
 
 // Adds one byte that's kept out of any run, and then `bytes`.
 pub simd fn Part.add(edit self, lead: u8, bytes: [u8]) {
+  claim @lines == old @lines + [[lead] + bytes]
+
+  @lines = proof_only(@lines + [[lead] + bytes])
   @bits.make_room(2 * (bytes.size + 1))  // No byte takes more than nine bits.
 
   // These are copied out so that they stay in registers.

@@ -27,7 +27,7 @@ fn plain_mat(source: Str, design: Design) -> (png.Image, Tally) {
   var sheet = Sheet.blank(view.grid)
   tally = plain_inking.ink(edit sheet, plain_picture.Picture(drawing.parse(source)), view)
   Guides(design.mirror, design.eye, design.paper, view.grid).draw(edit sheet)
-  (png.Image { grid: view.grid, parts: [png.compress(sheet)] }, tally)
+  (png.Image.join(view.grid, [png.compress(sheet)]), tally)
 }
 
 type Outcome = refused | same | different
