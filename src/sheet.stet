@@ -1,4 +1,5 @@
 // A black and white image of a mat, or of a band of its rows.
+import ./bitmap { bits_before, bits_from, is_set, set_bit, set_bits }
 import ./paper { Dot, Grid }
 
 // Its rows are `start..end`, and each takes a whole number of bytes. A pixel is one bit, highest
@@ -10,11 +11,30 @@ pub type Sheet {
   row_bytes: u16 where it <= 8191,
   bits: List<u8>,
 }
+  claim @start < @end <= @grid.rows and @row_bytes == Int(@grid.columns).ceil_div(8)
+  claim @bits.size == @row_bytes * (@end - @start) + 8
+
+pub spec fn Sheet.holds(self, dot: Dot) -> Bool {
+  @start <= dot.row < @end and dot.column < @grid.columns
+}
+
+// Whether a pixel is on the sheet, and is black.
+pub spec fn Sheet.has_ink(self, dot: Dot) -> Bool { @holds(dot) and is_set(@bits, @number(dot)) }
+
+// Whether two sheets are of the same rows of the same mat.
+pub spec fn Sheet.is_like(self, other: Sheet) -> Bool {
+  @grid == other.grid and @start == other.start and @end == other.end
+}
+
+// A pixel's number, counting along each row in turn.
+spec fn Sheet.number(self, dot: Dot) -> Int { (dot.row - @start) * @row_bytes * 8 + dot.column }
 
 pub fn Sheet.blank(grid: Grid) -> Sheet { Sheet.band(grid, 0, grid.rows) }
 
 pub fn Sheet.band(grid: Grid, start: Int, end: Int) -> Sheet {
   require 0 <= start < end <= grid.rows
+  claim result.grid == grid and result.start == start and result.end == end
+  claim every dot: Dot { not result.has_ink(dot) }
 
   row_bytes = Int(grid.columns).ceil_div(8)
   Sheet {
@@ -37,42 +57,111 @@ inline fn Sheet.offset(self, row: Int) -> Int {
 
 pub inline fn Sheet.ink(edit self, dot: Dot) {
   require dot.column < @grid.columns
+  claim @is_like(old self)
+  claim every other: Dot {
+    @has_ink(other) == ((old self).has_ink(other) or other == dot)
+  }
 
-  @bits[@offset(dot.row) + dot.column / 8] |= u8(128) >> (dot.column % 8)
+  set_bit(edit @bits, @offset(dot.row) * 8 + dot.column)
+  prove every other: Dot {
+    if @holds(other) and @number(other) == @number(dot) { other == dot }
+  } by {
+    numbers_differ(self, other, dot)
+  }
 }
 
-// A pixel's number, counting along each row in turn. One that isn't wanted, or isn't on the sheet,
-// gets a number past the last row, which can be inked with no effect.
+// A pixel's number. One that isn't wanted, or isn't on the sheet, gets a number past the last row,
+// which can be inked with no effect.
 pub inline fn Sheet.address(self, column: u16, row: u16, is_wanted: Bool) -> u32 {
+  claim every dot: Dot {
+    @is_at(dot, result) == (is_wanted and @holds(dot) and dot.column == column and dot.row == row)
+  } by {
+    numbers_differ(self, dot, Dot { column, row })
+  }
+
   is_held = is_wanted & (row >= @start) & (row < @end) & (column < @grid.columns)
   rows_down = if is_held { max(row, @start) - @start } else { @end - @start }
   u32(rows_down) * (u32(@row_bytes) * 8) + if is_held { column } else { 0 }
 }
 
+pub spec fn Sheet.is_at(self, dot: Dot, address: u32) -> Bool {
+  @holds(dot) and @number(dot) == address
+}
+
 pub inline fn Sheet.ink_addresses(edit self, addresses: [u32]) {
+  claim @is_like(old self)
+  claim every dot: Dot {
+    @has_ink(dot)
+      == ((old self).has_ink(dot) or any address in addresses { (old self).is_at(dot, address) })
+  }
+
   edit bits = @bits[..]
-  for address in addresses { bits[address / 8] |= u8(128) >> (address % 8) }
+  for i, address in addresses {
+    invariant bits.size == (old @bits).size
+    invariant every n: Int {
+      is_set(bits, n) == (is_set(old @bits, n) or any k in 0..i { addresses[k] == n })
+    }
+
+    set_bit(edit bits, address)
+  }
 }
 
 // Inks up to 32 pixels of a row. The highest bit of `pixels` is the one at `column`.
 pub inline fn Sheet.ink_pixels(edit self, row: Int, column: u16, pixels: u32) {
-  at = @offset(row) + column / 8
-  @bits.store_be64(at, @bits.load_be64(at) | (u64(pixels) << (32 - column % 8)))
+  claim @is_like(old self)
+
+  // Any that were past the row's end would come out in the next.
+  claim if every k in 0..32 {
+    if has_bit(pixels, 31 - k) { column + k < @grid.columns }
+  } {
+    every dot: Dot {
+      @has_ink(dot)
+        == ((old self).has_ink(dot)
+          or dot.row == row and has_bit(pixels, 31 - (dot.column - column)))
+    }
+  }
+
+  set_bits(edit @bits, @offset(row) + column / 8, u64(pixels) << (32 - column % 8))
 }
 
 // Inks a row from `start` up to `end`.
 pub inline fn Sheet.ink_span(edit self, row: Int, start: u16, end: u16) {
   require start <= end <= @grid.columns
+  claim @is_like(old self)
+  claim every dot: Dot {
+    @has_ink(dot) == ((old self).has_ink(dot) or dot.row == row and start <= dot.column < end)
+  }
 
   var at = @offset(row) + start / 8
   var left = Int(end - start / 8 * 8)
   var pixels = ~u64(0) >> (start % 8)
+  spec first = @offset(row) * 8 + start
+  spec beyond = @offset(row) * 8 + end
+  proof bits_from(start % 8)
+  proof bits_from(0)
   while left >= 64 {
-    @bits.store_be64(at, @bits.load_be64(at) | pixels)
+    invariant 0 <= left and 8 * at + left == beyond and @bits.size == (old @bits).size
+    invariant every k in 0..64 { has_bit(pixels, 63 - k) == (8 * at + k >= first) }
+    invariant first < 8 * at + 8
+    invariant every n: Int {
+      is_set(@bits, n) == (is_set(old @bits, n) or first <= n < 8 * at)
+    }
+
+    set_bits(edit @bits, at, pixels)
     (at, left, pixels) = (at + 8, left - 64, ~u64(0))
   }
 
-  @bits.store_be64(at, @bits.load_be64(at) | (pixels & ~(~u64(0) >> left)))
+  proof bits_before(pixels, left)
+  set_bits(edit @bits, at, pixels & ~(~u64(0) >> left))
+  prove every n: Int {
+    is_set(@bits, n) == (is_set(old @bits, n) or first <= n < beyond)
+  }
+
+  prove every dot: Dot {
+    if @holds(dot) {
+      (first <= @number(dot) < beyond) == (dot.row == row and start <= dot.column < end)
+    }
+  }
 }
 
 // Whether a row is inked all the way from `start` up to `end`.
@@ -92,11 +181,27 @@ pub inline fn Sheet.has_span(self, row: Int, start: u16, end: u16) -> Bool {
 
 pub fn Sheet.is_inked(self, dot: Dot) -> Bool {
   require dot.column < @grid.columns
+  claim result == @has_ink(dot)
 
   (@row(dot.row)[dot.column / 8] & (u8(128) >> (dot.column % 8))) != 0
 }
 
-pub fn Sheet.row(self, row: Int) -> [u8] { @bits[@offset(row)..@offset(row) + @row_bytes] }
+// A row as a PNG has it.
+pub fn Sheet.row(self, row: Int) -> [u8] {
+  claim every dot: Dot {
+    if dot.row == row and @holds(dot) { is_set(result, dot.column) == @has_ink(dot) }
+  }
+
+  @bits[@offset(row)..@offset(row) + @row_bytes]
+}
+
+proof fn numbers_differ(sheet: Sheet, a: Dot, b: Dot) {
+  claim if sheet.holds(a) {
+    0 <= sheet.number(a) < (sheet.end - sheet.start) * sheet.row_bytes * 8
+  }
+
+  claim if sheet.holds(a) and sheet.holds(b) and sheet.number(a) == sheet.number(b) { a == b }
+}
 
 test "a sheet has ink just where it was put" (places: List<(u8, u8)>) {
   dots = places.map(((column, row)) => Dot { column: column % 19, row: row % 5 })
