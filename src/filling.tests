@@ -9,7 +9,7 @@ test "a fill has the pixels that a shape touches, and none that it doesn't come 
   across = vec2(F32(sides.0) / 2.0, F32(sides.1 % 64) / 8.0)
   down = vec2(F32(sides.2) / 3.0, F32(sides.3) / 7.0)
   middle = vec2(60.0 + F32(shift) / 50.0, 20.0 + F32(shift) / 70.0)
-  var sheet = Sheet.band(Grid { columns: 128, rows: 40, margin: 0, dots_per_metre: 1000 }, 8, 40)
+  var sheet = Sheet.band(Grid { columns: 128, rows: 40, margin: 1, dots_per_metre: 1000 }, 8, 40)
   shape = Parallelogram { middle, across, down }
   expect not is_filled(sheet, shape, 0.02)
   fill(edit sheet, shape, 0.02)

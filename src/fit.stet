@@ -21,7 +21,18 @@ pub inline fn Placement.on_plane(self, xs: Row, ys: Row) -> (Row, Row) {
   (us, vs)
 }
 
+// Where the plain version lands the line through a point of the picture.
+pub spec fn Placement.trace_one(self, scene: Scene, x: F32, y: F32) -> Vec2<F32>? {
+  opaque
+
+  scene.trace_one(x * @size, y * @size + @lift)
+}
+
 pub inline fn Placement.trace(self, scene: Scene, xs: Row, ys: Row) -> Landings {
+  claim every lane in 0..lanes {
+    identical(result.get(lane), @trace_one(scene, xs[lane], ys[lane]))
+  }
+
   (us, vs) = @on_plane(xs, ys)
   scene.trace(us, vs)
 }

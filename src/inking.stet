@@ -66,13 +66,17 @@ fn Inker.work(edit self, job: Job, picture: Picture, edit sheet: Sheet) {
 data Span { start: Size, end: Size }
 
 fn Inker.trace(edit self, patch: Patch) {
+  claim patch.is_traced(@lattice, @view)
+
   patch.trace(@view, edit @lattice)
   @tally.lines += lanes * lanes
 }
 
 // Inks the uncut patch that was traced last.
 fn Inker.ink_traced(edit self, patch: Patch, marks: Span, is_counted: Bool, edit sheet: Sheet) {
-  areas = patch.find_dots(@lattice, @marks[marks.start..marks.end], @view.grid, edit @dots)
+  proved require patch.is_traced(@lattice, @view)
+
+  areas = patch.find_dots(@lattice, @marks[marks.start..marks.end], @view, edit @dots)
   if is_counted { @tally.add(areas) }
   for dot in @dots {
     if sheet.start <= dot.row < sheet.end { sheet.ink(dot) }

@@ -1,4 +1,5 @@
 // Strokes in single precision, and tests of what they cover.
+import masks
 import vectors { Vec2, vec2 }
 import ./drawing { Stroke }
 import ./floats { Row, zeros }
@@ -33,6 +34,24 @@ pub inline fn Mark.distance_squared(self, x: F32, y: F32) -> F32 {
 
 pub inline fn Mark.covers(self, x: F32, y: F32) -> Bool {
   @distance_squared(x, y) <= @radius * @radius
+}
+
+// Returns a bit for each lane whose point is in ink.
+pub inline fn covered(marks: [Mark], xs: Row, ys: Row) -> u16 {
+  claim every lane in 0..lanes {
+    has_bit(result, lane) == any mark in marks { mark.covers(xs[lane], ys[lane]) }
+  }
+
+  var in_ink: u16 = 0
+  for i, mark in marks {
+    invariant every lane in 0..lanes {
+      has_bit(in_ink, lane) == any k in 0..i { marks[k].covers(xs[lane], ys[lane]) }
+    }
+
+    in_ink |= masks.bitmask_x16(lane => mark.covers(xs[lane], ys[lane]))
+  }
+
+  in_ink
 }
 
 // More than rounding can move a mark's edge, anywhere in a cell.

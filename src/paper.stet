@@ -51,7 +51,7 @@ pub fn Rows.between(top: F32, bottom: F32) -> Rows {
 }
 
 // The pixels of a mat whose middle is under the mirror.
-pub data Grid { columns: u16, rows: u16, margin: u16, dots_per_metre: u16 }
+pub data Grid { columns: u16, rows: u16, margin: u16 where it > 0, dots_per_metre: u16 }
 
 pub fn Grid.new(paper: Paper, dpi: Dpi) -> Grid {
   // A PNG states a whole number of dots per metre, so every length is worked out from that.
@@ -93,4 +93,40 @@ pub inline fn Grid.holds(self, place: Vec2<F32>) -> Bool {
     & (place.x < F32(@columns) - margin)
     & (place.y >= margin)
     & (place.y < F32(@rows) - margin)
+}
+
+// The same for a pixel.
+pub inline fn Grid.holds_pixel(self, column: u16, row: u16) -> Bool {
+  (column >= @margin)
+    & (i32(column) < i32(@columns) - @margin)
+    & (row >= @margin)
+    & (i32(row) < i32(@rows) - @margin)
+}
+
+pub spec fn Grid.is_inside(self, dot: Dot) -> Bool {
+  @margin <= dot.column < @columns - @margin and @margin <= dot.row < @rows - @margin
+}
+
+// The pixel that a sight line marks, or none if it doesn't land, or lands off the paper.
+pub spec fn Grid.dot_under(self, landing: Vec2<F32>?) -> Dot? {
+  on_table = try landing
+  place = @locate(on_table.x, on_table.y)
+  dot = Dot {
+    column: u16(place.x.to_int_clamped(0, 65_535)),
+    row: u16(place.y.to_int_clamped(0, 65_535)),
+  }
+
+  if @is_inside(dot) { dot } else { none }
+}
+
+// That's the pixel under the landing when the mat is printed at its stated size, with the mirror in
+// the middle and the viewer at the bottom. Rounding moves it by less than a twentieth of a pixel.
+pub proof fn dot_is_under_landing(grid: Grid, landing: Vec2<F32>) {
+  require landing.x.abs() <= 1000.0, landing.y.abs() <= 1000.0
+  claim if grid.dot_under(landing) is some(dot) {
+    per_mm = F64(grid.dots_per_metre) / 1000.0
+    across = F64(grid.columns) / 2.0 + F64(landing.x) * per_mm - F64(dot.column)
+    down = F64(grid.rows) / 2.0 - F64(landing.y) * per_mm - F64(dot.row)
+    -0.05 < across < 1.05 and -0.05 < down < 1.05
+  }
 }

@@ -3,14 +3,14 @@
 // The picture is divided into patches of 16 by 16 lines. Where neighbouring lines land far enough
 // apart to skip a pixel, the patch is cut into smaller ones, which take its place. So gaps are
 // closed by more sight lines. A mat has ink just where the lines of the uncut patches put it.
-import masks
 import vectors { Vec2, vec2 }
 import ./fit { Placement }
 import ./floats { lesser }
-import ./marks { Mark }
+import ./marks { Mark, covered }
 import ./optics { Landings, Scene, lanes }
 import ./paper { Dot, Grid }
 import ./picture { cell_side }
+import ./pixels { Pixels }
 
 // In pixels. A lattice whose steps are under 1/√2 has a point in every pixel, however it's turned.
 pub const longest_step: F32 = 0.7
@@ -47,7 +47,13 @@ pub fn area_of_line(patch_size: Vec2<F32>) -> F64 {
 
 pub data View { scene: Scene, placement: Placement, grid: Grid }
 
+pub spec fn View.trace_one(self, x: F32, y: F32) -> Vec2<F32>? {
+  @placement.trace_one(@scene, x, y)
+}
+
 pub inline fn View.trace(self, xs: [F32; lanes], ys: [F32; lanes]) -> Landings {
+  claim every lane in 0..lanes { identical(result.get(lane), @trace_one(xs[lane], ys[lane])) }
+
   @placement.trace(@scene, xs, ys)
 }
 
@@ -67,17 +73,77 @@ fn even_shares() -> [F32; lanes] {
   spread
 }
 
+// Where the line in one of a patch's columns and rows goes through the picture.
+pub spec fn Patch.point(self, column: Int, row: Int) -> Vec2<F32> {
+  vec2(
+    @corner.x + @size.x * (shares.get(column) else 0.0),
+    @corner.y + @size.y * (shares.get(row) else 0.0),
+  )
+}
+
+// Where the plain version lands that line.
+pub spec fn Patch.landing(self, column: Int, row: Int, view: View) -> Vec2<F32>? {
+  view.trace_one(@point(column, row).x, @point(column, row).y)
+}
+
+// The pixel that it marks if it's in ink, or none if it misses the mirror or the paper.
+pub spec fn Patch.dot(self, column: Int, row: Int, view: View) -> Dot? {
+  view.grid.dot_under(@landing(column, row, view))
+}
+
+pub spec fn Patch.is_in_ink(self, column: Int, row: Int, marks: [Mark]) -> Bool {
+  any mark in marks { mark.covers(@point(column, row).x, @point(column, row).y) }
+}
+
+// Whether a line of the patch goes through ink and lands on a pixel.
+pub spec fn Patch.inks(self, dot: Dot, marks: [Mark], view: View) -> Bool {
+  any row in 0..lanes { @row_inks(row, dot, marks, view) }
+}
+
+pub spec fn Patch.row_inks(self, row: Int, dot: Dot, marks: [Mark], view: View) -> Bool {
+  opaque
+
+  any column in 0..lanes {
+    @is_in_ink(column, row, marks) and @dot(column, row, view) == dot
+  }
+}
+
+// Whether a lattice has the plain version's landing for each of a patch's lines.
+pub spec fn Patch.is_traced(self, rows: Lattice, view: View) -> Bool {
+  every row in 0..lanes {
+    every column in 0..lanes {
+      identical(rows[row].get(column), @landing(column, row, view))
+    }
+  }
+}
+
 pub inline fn Patch.xs(self) -> [F32; lanes] {
+  claim every column in 0..lanes { identical(result[column], @point(column, 0).x) }
+
   var xs = shares
   for lane in 0..lanes { xs[lane] = @corner.x + @size.x * shares[lane] }
   xs
 }
 
-pub inline fn Patch.y(self, row: Int) -> F32 { @corner.y + @size.y * shares[row] }
+pub inline fn Patch.y(self, row: Int) -> F32 {
+  claim identical(result, @point(0, row).y)
+
+  @corner.y + @size.y * shares[row]
+}
 
 pub simd fn Patch.trace(self, view: View, edit rows: Lattice) {
+  claim @is_traced(rows, view)
+
   xs = @xs()
-  for row in 0..lanes { rows[row] = view.trace(xs, [@y(row); lanes]) }
+  for row in 0..lanes {
+    invariant every done in 0..row {
+      every column in 0..lanes {
+        identical(rows[done].get(column), @landing(column, done, view))
+      }
+    }
+
+    rows[row] = view.trace(xs, [@y(row); lanes])
+  }
 }
 
 // Returns the furthest apart, in pixels, that two neighbours land: in a row, and in a column.
@@ -158,83 +224,58 @@ pub simd fn Patch.find_dots(
   self,
   rows: Lattice,
   marks: [Mark],
-  grid: Grid,
+  view: View,
   edit dots: List<Dot>,
 ) -> Tally {
+  proved require @is_traced(rows, view)
+
+  // No other line leaves a mark, and none of those lines is skipped.
+  claim every dot: Dot { dots.has(dot) == @inks(dot, marks, view) }
+
   xs = @xs()
   dots.clear()
   var inked = 0
   for row in 0..lanes {
-    y = @y(row)
-    var in_ink: u16 = 0
-    for mark in marks {
-      in_ink |= masks.bitmask_x16(lane => mark.covers(xs[lane], y))
+    invariant every dot: Dot {
+      dots.has(dot) == any done in 0..row { @row_inks(done, dot, marks, view) }
     }
 
-    inked += in_ink.count_ones()
-    add_dots(rows[row], in_ink, grid, edit dots)
+    inked += @add_row(row, xs, rows[row], marks, view, edit dots).count_ones()
   }
 
   area = area_of_line(@size)
   Tally { ink_area: F64(inked) * area, lost_area: F64(inked - dots.size) * area }
 }
 
-// Adds a dot for each line that goes through ink and lands on the paper. `in_ink` has a bit a lane.
-inline fn add_dots(landings: Landings, in_ink: u16, grid: Grid, edit dots: List<Dot>) {
-  // No other line leaves a mark, and none of those lines is skipped.
-  claim dots.size >= (old dots).size and dots[..(old dots).size] == old dots
-  claim every i in (old dots).size..dots.size {
-    any lane in 0..lanes {
-      has_bit(in_ink, lane) and lands_on(landings.get(lane), grid, dots[i])
+// Adds the dots of one row, and returns a bit for each of its lines that's in ink.
+inline fn Patch.add_row(
+  self,
+  row: Int,
+  xs: [F32; lanes],
+  landings: Landings,
+  marks: [Mark],
+  view: View,
+  edit dots: List<Dot>,
+) -> u16 {
+  proved require every column in 0..lanes {
+    identical(xs[column], @point(column, 0).x)
+      and identical(landings.get(column), @landing(column, row, view))
+  }
+
+  claim every dot: Dot {
+    dots.has(dot) == ((old dots).has(dot) or @row_inks(row, dot, marks, view))
+  }
+
+  in_ink = covered(marks, xs, [@y(row); lanes])
+  prove every column in 0..lanes { has_bit(in_ink, column) == @is_in_ink(column, row, marks) }
+  pixels = Pixels.of(landings, in_ink, view.grid)
+  prove every dot: Dot {
+    every column in 0..lanes {
+      pixels.marks(column, dot)
+        == (@is_in_ink(column, row, marks) and @dot(column, row, view) == dot)
     }
   }
 
-  claim every lane in 0..lanes {
-    if has_bit(in_ink, lane) and reaches_paper(landings.get(lane), grid) {
-      any i in (old dots).size..dots.size { lands_on(landings.get(lane), grid, dots[i]) }
-    }
-  }
-
-  var columns = [i32(0); lanes], rows = [i32(0); lanes]
-  for lane in 0..lanes {
-    place = grid.locate(landings.x[lane], landings.y[lane])
-    columns[lane] = i32(place.x.to_int_clamped(0, 65_535))
-    rows[lane] = i32(place.y.to_int_clamped(0, 65_535))
-  }
-
-  on_paper = masks.bitmask_x16(lane => {
-    (landings.landed[lane] != 0) & grid.holds(grid.locate(landings.x[lane], landings.y[lane]))
-  })
-
-  var left = u64(in_ink & on_paper)
-  spec var from = 0
-  while left != 0 {
-    invariant every k in 0..64 {
-      has_bit(left, k)
-        == (from <= k < lanes and has_bit(in_ink, k) and reaches_paper(landings.get(k), grid))
-    }
-
-    invariant every k in 0..from {
-      if has_bit(in_ink, k) and reaches_paper(landings.get(k), grid) {
-        any i in (old dots).size..dots.size { lands_on(landings.get(k), grid, dots[i]) }
-      }
-    }
-
-    lane = masks.first_set_bit(left)
-    spec from = lane + 1
-    dots.push(Dot { column: u16(columns[lane]), row: u16(rows[lane]) })
-    left = masks.clear_first_set_bit(left)
-  }
-}
-
-spec fn reaches_paper(landing: Vec2<F32>?, grid: Grid) -> Bool {
-  landing is some(place) and grid.holds(grid.locate(place.x, place.y))
-}
-
-spec fn lands_on(landing: Vec2<F32>?, grid: Grid, dot: Dot) -> Bool {
-  place = landing else return false
-  pixel = grid.locate(place.x, place.y)
-  grid.holds(pixel)
-    and dot.column == pixel.x.to_int_clamped(0, 65_535)
-    and dot.row == pixel.y.to_int_clamped(0, 65_535)
+  pixels.add_to(edit dots)
+  in_ink
 }

@@ -84,7 +84,7 @@ fn survey(patches: [(u16, Patch)], picture: Picture, view: View) -> Survey {
     cut = patch.cut_for(steps)
     if cut.is_whole() {
       picture.marks_near(cell, patch.corner, patch.size, edit near)
-      found.tally.add(patch.find_dots(lattice, near, view.grid, edit dots))
+      found.tally.add(patch.find_dots(lattice, near, view, edit dots))
       add_new(dots, edit recent, edit found.dots)
     } else if smoothness.measure(patch, lattice, steps, view) is some((measured, rows)) {
       found.jobs.push(Job { rows, cell, patch, cut, smoothness: measured })

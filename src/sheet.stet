@@ -205,7 +205,7 @@ proof fn numbers_differ(sheet: Sheet, a: Dot, b: Dot) {
 
 test "a sheet has ink just where it was put" (places: List<(u8, u8)>) {
   dots = places.map(((column, row)) => Dot { column: column % 19, row: row % 5 })
-  var sheet = Sheet.blank(Grid { columns: 19, rows: 5, margin: 0, dots_per_metre: 1000 })
+  var sheet = Sheet.blank(Grid { columns: 19, rows: 5, margin: 1, dots_per_metre: 1000 })
   for dot in dots { sheet.ink(dot) }
   for row in 0..5 {
     for column in 0..19 {
@@ -216,7 +216,7 @@ test "a sheet has ink just where it was put" (places: List<(u8, u8)>) {
 }
 
 test "pixels are inked from the highest bit, in a band's own rows" (column: u8, pixels: u32) {
-  var sheet = Sheet.band(Grid { columns: 288, rows: 9, margin: 0, dots_per_metre: 1000 }, 3, 6)
+  var sheet = Sheet.band(Grid { columns: 288, rows: 9, margin: 1, dots_per_metre: 1000 }, 3, 6)
   sheet.ink_pixels(5, column, pixels)
   for at in 0..288 {
     k = at - column
