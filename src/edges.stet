@@ -1,16 +1,22 @@
-// Inks an uncut patch that can't be filled, and whose lines are known to land on the paper.
+// Inks an uncut patch that can't be filled.
 //
 // Its lines are taken in square blocks, since an edge crosses fewer of those than it does rows.
+part proofs/edges
+
 import masks
-import ./floats { Row, each_lane, zeros }
-import ./marks { Mark }
+import vectors { Vec2, vec2 }
+import ./floats { Row, zeros }
+import ./marks { Mark, covered }
 import ./optics { Hits, lanes }
-import ./paper { Rows }
+import ./paper { Dot }
 import ./patches { Patch, View, shares }
+import ./pixels { Pixels }
 import ./sheet { Sheet }
+import ./tile { Tile, Window, has_dot }
 
 const block_side = 4
 const blocks = 16
+type Block = Int where 0 <= it < blocks
 
 // How far across a patch, and how far down it, each lane's line is in each column or row of blocks.
 const across_shares: [Row; block_side] = block_shares(lane => lane % block_side)
@@ -40,33 +46,75 @@ fn block_middles() -> [Row; 2] {
   table
 }
 
-// Thirty steps of 0.7 pixels fit well within this.
-const tile_side = 32
-
-// A byte for each pixel, since lines can store those without waiting for each other. It wraps
-// around both ways, and is blank between patches. Lines that aren't in ink go to a last byte, past
-// the tile.
-type Tile = [u8; tile_side * tile_side + 1]
-type Spot = u32 where it <= tile_side * tile_side
-
-// `skips_blank` says whether blocks with no ink go untraced. The arrays are only scratch space.
+// `skips_blank` says whether blocks with no ink go untraced. The rest is only scratch space.
 pub type Tracer {
   skips_blank: Bool,
-  tile: Tile = [0; tile_side * tile_side + 1],
+  tile: Tile = Tile(),
   in_ink: [u16; blocks] = [0; blocks],
+  order: [Block; blocks] = [0; blocks],
   hits: [Hits; blocks] = [Hits(); blocks],
-  hits_in_ink: [u16; blocks] = [0; blocks],
-  spots: [[Spot; lanes]; blocks] = [[0; lanes]; blocks],
-  addresses: [[u32; lanes]; blocks] = [[0; lanes]; blocks],
+  pixels: [Pixels; blocks] = [Pixels {}; blocks],
 }
 
 pub fn Tracer.new(skips_blank: Bool) -> Tracer { Tracer { skips_blank } }
 
-// The pixels that a patch can reach are in `rows`, and within a tile's side of `column`.
-pub data Window { column: u16, rows: Rows }
+// How many of a patch's lines were traced, how many of those were in ink, and how many of those
+// missed the mirror or the paper.
+pub data Counts { traced: Int, inked: Int, lost: Int }
 
-// How many of a patch's lines were traced, and how many of those were in ink.
-pub data Counts { traced: Int, inked: Int }
+// Whether a sheet has gained the pixel of each line that's in ink and lands on it, and no other.
+pub spec fn has_gained(
+  sheet: Sheet,
+  before: Sheet,
+  patch: Patch,
+  marks: [Mark],
+  view: View,
+) -> Bool {
+  sheet.is_like(before) and every dot: Dot {
+    sheet.has_ink(dot)
+      == (before.has_ink(dot) or before.holds(dot) and inks(patch, dot, marks, view))
+  }
+}
+
+pub spec fn inks(patch: Patch, dot: Dot, marks: [Mark], view: View) -> Bool {
+  opaque
+
+  any row in 0..lanes {
+    any column in 0..lanes {
+      seems_in_ink(patch, column, row, marks) and patch.dot(column, row, view) == dot
+    }
+  }
+}
+
+// A line isn't tried by itself if its whole block is inside a mark, or is clear of them all.
+pub spec fn seems_in_ink(patch: Patch, column: Int, row: Int, marks: [Mark]) -> Bool {
+  opaque
+
+  block = row / block_side * block_side + column / block_side
+  is_full(patch, block, marks)
+    or is_touched(patch, block, marks) and patch.is_in_ink(column, row, marks)
+}
+
+spec fn is_full(patch: Patch, block: Int, marks: [Mark]) -> Bool {
+  any mark in marks {
+    mark.fills(middle_of(patch, block).x, middle_of(patch, block).y, half_block(patch))
+  }
+}
+
+spec fn is_touched(patch: Patch, block: Int, marks: [Mark]) -> Bool {
+  any mark in marks {
+    mark.may_touch(middle_of(patch, block).x, middle_of(patch, block).y, half_block(patch))
+  }
+}
+
+spec fn middle_of(patch: Patch, block: Int) -> Vec2<F32> {
+  vec2(
+    patch.corner.x + patch.size.x * (middles[0].get(block) else 0.0),
+    patch.corner.y + patch.size.y * (middles[1].get(block) else 0.0),
+  )
+}
+
+inline fn half_block(patch: Patch) -> Vec2<F32> { patch.size.scale(1.5 / F32(lanes - 1)) }
 
 // Inks a patch that has no step over `longest_step`.
 pub simd fn Tracer.ink_close(
@@ -77,28 +125,14 @@ pub simd fn Tracer.ink_close(
   view: View,
   edit sheet: Sheet,
 ) -> Counts {
+  claim has_gained(sheet, old sheet, patch, marks, view)
+
   with_ink = @find_ink(patch, marks)
-  if with_ink == 0 { return Counts { traced: 0, inked: 0 } }
-  counts = @strike(patch, if @skips_blank { with_ink } else { 0xffff }, view)
-  count = counts.traced / lanes
-  for i in 0..count {
-    (columns, rows) = pixels_of(@hits[i], view)
-    in_ink = u32(@hits_in_ink[i])
-    for lane in 0..lanes {
-      (column, row) = (columns[lane], rows[lane])
-      @spots[i][lane] = if (in_ink & (u32(1) << lane)) != 0 {
-        row % tile_side * tile_side + ~column % tile_side  // A sheet's bits run the other way.
-      } else {
-        tile_side * tile_side
-      }
-    }
-  }
-
-  for spots in @spots[..count] {
-    for lane in 0..lanes { @tile[spots[lane]] = 0xff }
-  }
-
-  @empty_tile(window, edit sheet)
+  chosen = if @skips_blank or with_ink == 0 { with_ink } else { 0xffff }
+  counts = @trace(patch, chosen, view)
+  proof inks_by_block(patch, marks, view, @in_ink, chosen)
+  if counts.traced == 0 { return counts }
+  @tile.ink_close(@pixels[..counts.traced / lanes], window, edit sheet)
   counts
 }
 
@@ -110,51 +144,93 @@ pub simd fn Tracer.ink_scattered(
   view: View,
   edit sheet: Sheet,
 ) -> Counts {
-  counts = @strike(patch, @find_ink(patch, marks), view)
-  count = counts.traced / lanes
-  for i in 0..count {
-    (columns, rows) = pixels_of(@hits[i], view)
-    in_ink = u32(@hits_in_ink[i])
-    for lane in 0..lanes {
-      is_wanted = (in_ink & (u32(1) << lane)) != 0
-      @addresses[i][lane] = sheet.address(u16(columns[lane]), u16(rows[lane]), is_wanted)
-    }
-  }
+  claim has_gained(sheet, old sheet, patch, marks, view)
 
-  for addresses in @addresses[..count] { sheet.ink_addresses(addresses) }
+  chosen = @find_ink(patch, marks)
+  counts = @trace(patch, chosen, view)
+  proof inks_by_block(patch, marks, view, @in_ink, chosen)
+  @tile.ink_scattered(@pixels[..counts.traced / lanes], edit sheet)
   counts
 }
 
-// Traces some blocks as far as the mirror, and puts them at the start of `hits`.
-inline fn Tracer.strike(edit self, patch: Patch, chosen: u16, view: View) -> Counts {
-  var count = 0, inked = 0
-  each_lane(chosen, block => {
-    (xs, ys) = lines_of(patch, block)
-    (us, vs) = view.placement.on_plane(xs, ys)
-    @hits[count] = view.scene.strike(us, vs)
-    @hits_in_ink[count] = @in_ink[block]
-    inked += @in_ink[block].count_ones()
-    count += 1
-  })
-
-  Counts { traced: count * lanes, inked }
-}
-
-// Traces a block the rest of the way, and returns the columns and rows of its pixels.
-inline fn pixels_of(hits: Hits, view: View) -> ([u32; lanes], [u32; lanes]) {
-  landings = view.scene.bounce(hits)
-  var columns = [u32(0); lanes], rows = [u32(0); lanes]
-  for lane in 0..lanes {
-    place = view.grid.locate(landings.x[lane], landings.y[lane])
-    columns[lane] = u32(place.x.to_int_clamped(0, 65_535))
-    rows[lane] = u32(place.y.to_int_clamped(0, 65_535))
+// Traces some blocks, and puts what they mark at the start of `pixels`. They all go as far as the
+// mirror before any goes on to the table.
+inline fn Tracer.trace(edit self, patch: Patch, chosen: u16, view: View) -> Counts {
+  claim 0 <= result.traced / lanes <= blocks and @in_ink == old @in_ink
+  claim every dot: Dot {
+    has_dot(@pixels[..result.traced / lanes], dot) == blocks_ink(patch, chosen, @in_ink, view, dot)
   }
 
-  (columns, rows)
+  count = @strike(patch, chosen, view)
+  var inked = 0, marked = 0
+  for i in 0..count {
+    invariant every k in 0..i {
+      has_block(@pixels[k], patch, @order[k], @in_ink[@order[k]], view)
+    }
+
+    in_ink = @in_ink[@order[i]]
+    @pixels[i] = Pixels.of(view.scene.bounce(@hits[i]), in_ink, view.grid)
+    inked += in_ink.count_ones()
+    marked += @pixels[i].marked.count_ones()
+  }
+
+  Counts { traced: count * lanes, inked, lost: inked - marked }
 }
 
-inline fn lines_of(patch: Patch, block: Int) -> (Row, Row) {
-  require 0 <= block < blocks
+// Puts the chosen blocks at the start of `order`, and their hits at the start of `hits`.
+inline fn Tracer.strike(edit self, patch: Patch, chosen: u16, view: View) -> Int {
+  claim 0 <= result <= blocks and @in_ink == old @in_ink
+  claim every i in 0..result {
+    has_bit(chosen, @order[i]) and are_hits(@hits[i], patch, @order[i], view)
+  }
+
+  claim every block in 0..blocks {
+    if has_bit(chosen, block) {
+      any i in 0..result { @order[i] == block }
+    }
+  }
+
+  var count = 0, left = u64(chosen)
+  spec var from = 0
+  while left != 0 {
+    invariant 0 <= count <= from <= blocks
+    invariant every k in 0..64 {
+      has_bit(left, k) == (from <= k < blocks and has_bit(chosen, k))
+    }
+
+    invariant every i in 0..count {
+      has_bit(chosen, @order[i]) and are_hits(@hits[i], patch, @order[i], view)
+    }
+
+    invariant every block in 0..from {
+      if has_bit(chosen, block) {
+        any i in 0..count { @order[i] == block }
+      }
+    }
+
+    block = masks.first_set_bit(left)
+    spec from = block + 1
+    @hits[count] = strike_block(patch, block, view)
+    @order[count] = block
+    count += 1
+    left = masks.clear_first_set_bit(left)
+  }
+
+  count
+}
+
+inline fn strike_block(patch: Patch, block: Block, view: View) -> Hits {
+  claim are_hits(result, patch, block, view)
+
+  (xs, ys) = lines_of(patch, block)
+  view.placement.strike(view.scene, xs, ys)
+}
+
+inline fn lines_of(patch: Patch, block: Block) -> (Row, Row) {
+  claim every lane in 0..lanes {
+    point = patch.point(column_of(block, lane), row_of(block, lane))
+    identical(result.0[lane], point.x) and identical(result.1[lane], point.y)
+  }
 
   var xs = zeros, ys = zeros
   for lane in 0..lanes {
@@ -167,45 +243,63 @@ inline fn lines_of(patch: Patch, block: Int) -> (Row, Row) {
 
 // Notes which lines are in ink, and returns the blocks that have any.
 inline fn Tracer.find_ink(edit self, patch: Patch, marks: [Mark]) -> u16 {
+  claim every block in 0..blocks {
+    has_ink_of(@in_ink[block], patch, block, marks)
+      and has_bit(result, block) == (@in_ink[block] != 0)
+  }
+
+  (touched, full) = sort_blocks(patch, marks)
+  for block in 0..blocks {
+    @in_ink[block] = if (full & (u16(1) << block)) != 0 { 0xffff } else { 0 }
+  }
+
+  var inked = full, left = u64(touched & ~full)
+  spec var from = 0
+  while left != 0 {
+    invariant every k in 0..64 {
+      has_bit(left, k) == (from <= k < blocks and has_bit(touched, k) and not has_bit(full, k))
+    }
+
+    invariant every k in 0..blocks {
+      has_bit(inked, k) == (@in_ink[k] != 0)
+        and if has_bit(left, k) { @in_ink[k] == 0 } else { has_ink_of(@in_ink[k], patch, k, marks) }
+    }
+
+    block = masks.first_set_bit(left)
+    spec from = block + 1
+    (xs, ys) = lines_of(patch, block)
+    @in_ink[block] = covered(marks, xs, ys)
+    inked |= u16(@in_ink[block] != 0) << block
+    left = masks.clear_first_set_bit(left)
+  }
+
+  inked
+}
+
+// Returns the blocks that some mark may touch, and those that one of them fills.
+inline fn sort_blocks(patch: Patch, marks: [Mark]) -> (u16, u16) {
+  claim every block in 0..blocks {
+    has_bit(result.0, block) == is_touched(patch, block, marks)
+      and has_bit(result.1, block) == is_full(patch, block, marks)
+  }
+
   var xs = zeros, ys = zeros
   for block in 0..blocks {
     xs[block] = patch.corner.x + patch.size.x * middles[0][block]
     ys[block] = patch.corner.y + patch.size.y * middles[1][block]
   }
 
-  half = patch.size.scale(1.5 / F32(lanes - 1))
+  half = half_block(patch)
   var touched: u16 = 0, full: u16 = 0
-  for mark in marks {
+  for i, mark in marks {
+    invariant every block in 0..blocks {
+      has_bit(touched, block) == (any k in 0..i { marks[k].may_touch(xs[block], ys[block], half) })
+        and has_bit(full, block) == (any k in 0..i { marks[k].fills(xs[block], ys[block], half) })
+    }
+
     touched |= masks.bitmask_x16(block => mark.may_touch(xs[block], ys[block], half))
     full |= masks.bitmask_x16(block => mark.fills(xs[block], ys[block], half))
   }
 
-  for block in 0..blocks {
-    @in_ink[block] = if (full & (u16(1) << block)) != 0 { 0xffff } else { 0 }
-  }
-
-  var inked = full
-  each_lane(touched & ~full, block => {
-    (line_xs, line_ys) = lines_of(patch, block)
-    var in_ink: u16 = 0
-    for mark in marks {
-      in_ink |= masks.bitmask_x16(lane => mark.covers(line_xs[lane], line_ys[lane]))
-    }
-
-    @in_ink[block] = in_ink
-    inked |= u16(in_ink != 0) << block
-  })
-
-  inked
-}
-
-inline fn Tracer.empty_tile(edit self, window: Window, edit sheet: Sheet) {
-  for row in window.rows.first..=window.rows.last {
-    at = row % tile_side * tile_side
-    pixels = masks.bitmask_x32(k => @tile[at + k] >= 0x80)
-    for k in 0..tile_side { @tile[at + k] = 0 }
-    if sheet.start <= row < sheet.end {
-      sheet.ink_pixels(row, window.column, pixels.rotate_left(window.column % tile_side))
-    }
-  }
+  (touched, full)
 }

@@ -4,22 +4,12 @@ import math { tau }
 import parallel
 import vectors { Vec2, vec2 }
 import ./floats { Row, each_lane, zeros }
-import ./optics { Landings, Mirror, Scene, lanes }
+import ./optics { Hits, Landings, Mirror, Scene, lanes }
 import ./paper { Grid }
 import ./picture { Picture, cell_side }
 
 // Where the picture's square is on the picture plane: its side, and the v of its middle, in mm.
 pub data Placement { size: F32, lift: F32 }
-
-// Where points of the picture are on the picture plane.
-pub inline fn Placement.on_plane(self, xs: Row, ys: Row) -> (Row, Row) {
-  var us = xs, vs = ys
-  for lane in 0..lanes {
-    (us[lane], vs[lane]) = (xs[lane] * @size, ys[lane] * @size + @lift)
-  }
-
-  (us, vs)
-}
 
 // Where the plain version lands the line through a point of the picture.
 pub spec fn Placement.trace_one(self, scene: Scene, x: F32, y: F32) -> Vec2<F32>? {
@@ -33,8 +23,21 @@ pub inline fn Placement.trace(self, scene: Scene, xs: Row, ys: Row) -> Landings 
     identical(result.get(lane), @trace_one(scene, xs[lane], ys[lane]))
   }
 
-  (us, vs) = @on_plane(xs, ys)
-  scene.trace(us, vs)
+  scene.bounce(@strike(scene, xs, ys))
+}
+
+// The first half of `trace`.
+pub inline fn Placement.strike(self, scene: Scene, xs: Row, ys: Row) -> Hits {
+  claim every lane in 0..lanes {
+    identical(scene.bounce(result).get(lane), @trace_one(scene, xs[lane], ys[lane]))
+  }
+
+  var us = xs, vs = ys
+  for lane in 0..lanes {
+    (us[lane], vs[lane]) = (xs[lane] * @size, ys[lane] * @size + @lift)
+  }
+
+  scene.strike(us, vs)
 }
 
 // How far apart rounding may set two lines through a rectangle of the picture, in its units.

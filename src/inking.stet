@@ -143,12 +143,13 @@ fn Inker.split(
   }
 }
 
-const all_ink = Counts { traced: 0, inked: lanes * lanes }
+const all_ink = Counts { traced: 0, inked: lanes * lanes, lost: 0 }
 
 inline fn Inker.count(edit self, counts: Counts, patch: Patch, is_counted: Bool) {
   @tally.lines += counts.traced
   if is_counted {
     @tally.ink_area += F64(counts.inked) * area_of_line(patch.size)
+    @tally.lost_area += F64(counts.lost) * area_of_line(patch.size)
   }
 }
 

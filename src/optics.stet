@@ -132,10 +132,19 @@ pub type Hits {
 
 pub fn Hits.new() -> Hits { Hits {} }
 
+// Whether these hits, once they've bounced, land where the plain version lands these lines.
+pub spec fn Scene.leads_to(self, hits: Hits, us: [F32; lanes], vs: [F32; lanes]) -> Bool {
+  every lane in 0..lanes {
+    identical(@bounce(hits).get(lane), @trace_one(us[lane], vs[lane]))
+  }
+}
+
 // The first half of `trace`. Each half is one long chain of divisions and roots. A processor
 // overlaps more of those chains if many rows go through the first half before any goes through the
 // second.
 pub inline fn Scene.strike(self, us: [F32; lanes], vs: [F32; lanes]) -> Hits {
+  claim @leads_to(result, us, vs)
+
   var hits = Hits {}
   for lane in 0..lanes {
     px = us[lane]

@@ -1,7 +1,6 @@
 // Examines the pieces of a smooth patch from where their corners land, with a piece in each lane.
 import masks
 import vectors { Vec2, vec2 }
-import ./edges { Window }
 import ./filling { Parallelogram }
 import ./floats { Row, greater, lesser, zeros }
 import ./marks { Mark }
@@ -12,6 +11,7 @@ import ./patches {
 }
 import ./sheet { Sheet }
 import ./smoothness { Smoothness }
+import ./tile { Window }
 
 // `xs` and `ys` are where the pieces' corners land, in pixels, row after row. A piece has the
 // number of its first corner, so no piece has the last number in a row.

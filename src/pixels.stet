@@ -5,9 +5,19 @@ import ./paper { Dot, Grid }
 
 // A lane's column and row mean nothing unless it has a bit in `marked`.
 pub data Pixels {
-  columns: [u32; lanes] = [0; lanes],
-  rows: [u32; lanes] = [0; lanes],
+  columns: [Place; lanes] = [0; lanes],
+  rows: [Place; lanes] = [0; lanes],
   marked: u16 = 0,
+}
+
+// It's as wide as an F32, so that a row of them is one vector.
+type Place = u32 where it <= 65_535
+
+pub inline fn Pixels.is_marked(self, lane: Int) -> Bool {
+  require 0 <= lane < lanes
+  claim result == has_bit(@marked, lane)
+
+  (u32(@marked) & (u32(1) << lane)) != 0
 }
 
 pub spec fn Pixels.marks(self, lane: Int, dot: Dot) -> Bool {
