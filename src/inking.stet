@@ -59,7 +59,8 @@ type Inker {
 
 fn Inker.work(edit self, job: Job, picture: Picture, edit sheet: Sheet) {
   picture.marks_near(job.cell, job.patch.corner, job.patch.size, edit @marks)
-  @split(job.patch, job.cut, Span { start: 0, end: @marks.size }, job.smoothness, edit sheet)
+  marks = Span { start: 0, end: @marks.size }
+  @split(job.patch, job.cut, marks, job.smoothness, sheet.owns(F32(job.rows.first)), edit sheet)
 }
 
 // A run of the stack of marks.
@@ -83,16 +84,32 @@ fn Inker.ink_traced(edit self, patch: Patch, marks: Span, is_counted: Bool, edit
   }
 }
 
-// Inks the pieces of a smooth patch.
+// Inks a patch by tracing all of its lines, and all of its pieces'. It's for one that was taken to
+// be smooth, and then turned out to have a line that misses.
+fn Inker.trace_all(edit self, patch: Patch, marks: Span, is_counted: Bool, edit sheet: Sheet) {
+  @trace(patch)
+  cut = patch.cut_for(longest_steps(@lattice, @view.grid))
+  if cut.is_whole() { return @ink_traced(patch, marks, is_counted, edit sheet) }
+  size = patch.piece_size(cut)
+  for row in 0..cut.down {
+    for column in 0..cut.across {
+      @trace_all(patch.piece(size, F32(column), F32(row)), marks, is_counted, edit sheet)
+    }
+  }
+}
+
+// Inks the pieces of a smooth patch. `is_owned` says whether this band would count it as a whole.
 fn Inker.split(
   edit self,
   patch: Patch,
   cut: Cut,
   marks: Span,
   smoothness: Smoothness,
+  is_owned: Bool,
   edit sheet: Sheet,
 ) {
-  parts = Pieces(patch, cut, smoothness, @view)
+  parts = Pieces.of(patch, cut, smoothness, @view)
+    else return @trace_all(patch, marks, is_owned, edit sheet)
   @tally.lines += parts.corner_count
   @touches.grow_to(marks.end + 32, 0)
   for first in 0..parts.end() by lanes {
@@ -104,7 +121,7 @@ fn Inker.split(
       if parts.fill_cut.is_whole() {
         filling.fill(edit sheet, parts.parallelogram(first + lane), parts.tolerance)
       } else {
-        @fill(piece, parts.fill_cut, smoothness, edit sheet)
+        @fill(piece, parts.fill_cut, marks, smoothness, edit sheet)
       }
     })
 
@@ -128,14 +145,14 @@ fn Inker.split(
           @count(all_ink, piece, is_counted)
           if @slivers.size == most_slivers { @ink_slivers(edit sheet) }
         }
-        :cut(known) => @split(piece, known, near, smoothness, edit sheet)
+        :cut(known) => @split(piece, known, near, smoothness, is_counted, edit sheet)
         :unknown => {
           @trace(piece)
           measured = piece.cut_for(longest_steps(@lattice, @view.grid))
           if measured.is_whole() {
             @ink_traced(piece, near, is_counted, edit sheet)
           } else {
-            @split(piece, measured, near, smoothness, edit sheet)
+            @split(piece, measured, near, smoothness, is_counted, edit sheet)
           }
         }
       }
@@ -154,8 +171,16 @@ inline fn Inker.count(edit self, counts: Counts, patch: Patch, is_counted: Bool)
 }
 
 // Inks a smooth patch that's solid, in pieces small enough to land as parallelograms.
-fn Inker.fill(edit self, patch: Patch, cut: Cut, smoothness: Smoothness, edit sheet: Sheet) {
-  parts = Pieces(patch, cut, smoothness, @view)
+fn Inker.fill(
+  edit self,
+  patch: Patch,
+  cut: Cut,
+  marks: Span,
+  smoothness: Smoothness,
+  edit sheet: Sheet,
+) {
+  parts =
+    Pieces.of(patch, cut, smoothness, @view) else return @trace_all(patch, marks, false, edit sheet)
   @tally.lines += parts.corner_count
   for row in 0..cut.down {
     for column in 0..cut.across {

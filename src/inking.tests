@@ -4,7 +4,8 @@ import ./drawing
 import ./fit { Placement }
 import ./model { Example }
 import ./optics { Eye, Mirror, Scene }
-import ./paper { Grid }
+import ./paper { Grid, Rows }
+import ./picture { cell_side }
 import /test/plain_inking
 import /test/plain_picture
 
@@ -245,4 +246,51 @@ test "skipping blank blocks changes nothing but the count of lines" {
   fewer = ink(edit skipping, Plan { ..plan, work: least_work + 1 }, picture, view)
   expect fewer.lines < more.lines and fewer.ink_area == more.ink_area
   for row in 0..fine.rows { expect skipping.row(row) == whole.row(row) }
+}
+
+test "a job that was wrongly taken to be smooth leaves no mark for the lines that miss" {
+  // These cells are cut, and cross the mirror's foot and the paper's edge.
+  corner = vec2(0.0, each(-0.171875, 0.21875)).to_f32()
+  mug = Example.mug
+  view = View {
+    scene: Scene(mug.mirror, mug.eye),
+    placement: Placement { size: 100.0, lift: -45.0 },
+    grid: Grid(paper.a4, 300),
+  }
+
+  (picture, patch) =
+    (Picture(drawing.parse("dot 0 0 1")), Patch { corner, size: vec2(cell_side, cell_side) })
+  cell = picture.cells.find_where(cell => cell.corner == corner) else panic("it's in the dot")
+  var lattice = [Landings.none_landed(); lanes]
+  patch.trace(view, edit lattice)
+  cut = patch.cut_for(longest_steps(lattice, view.grid))
+  flat = Smoothness {
+    bend: vec2(0.0, 0.0),
+    twist: 0.0,
+    noise: 0.0,
+    pixel: vec2(0.0, 0.0),
+    halo: vec2(1.0, 1.0),
+  }
+
+  job = Job {
+    rows: Rows { first: 0, last: view.grid.rows - 1 },
+    cell: u16(cell),
+    patch,
+    cut,
+    smoothness: flat,
+  }
+
+  var sheet = Sheet.blank(view.grid), plain_sheet = Sheet.blank(view.grid)
+  tally = ink(edit sheet, Plan { jobs: [[job]], dots: [], work: 0, tally: Tally {} }, picture, view)
+
+  one_cell = plain_picture.Picture {
+    cells: [plain_picture.Cell { corner, marks: copy everywhere[..] }],
+    width: 1.0,
+    height: 1.0,
+  }
+
+  plain = plain_inking.ink(edit plain_sheet, one_cell, view)
+  expect not cut.is_whole() and 0.0 < plain.lost_area < plain.ink_area
+  expect tally.lost_area.is_near(plain.lost_area, plain.lost_area * 1e-9)
+  for row in 0..view.grid.rows { expect sheet.row(row) == plain_sheet.row(row) }
 }

@@ -9,6 +9,7 @@ import ./paper { Rows }
 import ./patches {
   Cut, Patch, View, count_pieces, last_spacing, longest_step, most_pieces, smallest_side,
 }
+import ./pixels { Pixels }
 import ./sheet { Sheet }
 import ./smoothness { Smoothness }
 import ./tile { Window }
@@ -30,7 +31,14 @@ pub type Pieces {
 
 const corner_room = (most_pieces + 1) * (most_pieces + 1) + lanes - 1
 
-pub simd fn Pieces.new(patch: Patch, cut: Cut, smoothness: Smoothness, view: View) -> Pieces {
+// Returns none if a corner's line misses the mirror or the paper, so the patch isn't smooth after
+// all.
+pub simd fn Pieces.of(patch: Patch, cut: Cut, smoothness: Smoothness, view: View) -> Pieces? {
+  claim if result is some(pieces) {
+    pieces.corner_count == (cut.across + 1) * (cut.down + 1)
+      and every number in 0..Int(pieces.corner_count) { pieces.has_corner(number, view) }
+  }
+
   size = patch.piece_size(cut)
   fill_cut = smoothness.fill_cut(size)
   var pieces = Pieces {
@@ -44,16 +52,61 @@ pub simd fn Pieces.new(patch: Patch, cut: Cut, smoothness: Smoothness, view: Vie
     stride: cut.across + 1,
   }
 
-  for first in 0..Int(pieces.corner_count) by lanes {
+  var first = 0
+  while first < pieces.corner_count {
+    invariant first % lanes == 0 and 0 <= first
+    invariant every number in 0..min(first, pieces.corner_count) { pieces.has_corner(number, view) }
+
     (xs, ys) = pieces.points(first, 0.0)
-    landings = view.trace(xs, ys)
+    places = try land_all(xs, ys, min(pieces.corner_count - first, lanes), view)
     for lane in 0..lanes {
-      place = view.grid.locate(landings.x[lane], landings.y[lane])
-      (pieces.xs[first + lane], pieces.ys[first + lane]) = (place.x, place.y)
+      (pieces.xs[first + lane], pieces.ys[first + lane]) = (places.0[lane], places.1[lane])
     }
+
+    first += lanes
   }
 
   pieces
+}
+
+// Whether the plain version lands a corner's line on the paper, just where the corner is kept.
+pub spec fn Pieces.has_corner(self, number: Int, view: View) -> Bool {
+  0 <= number < corner_room
+    and lands_at(
+      @point(F32(number / lanes * lanes) + F32(number % lanes), 0.0),
+      @corner(number),
+      view,
+    )
+}
+
+spec fn lands_at(point: Vec2<F32>, place: Vec2<F32>, view: View) -> Bool {
+  landing = view.trace_one(point.x, point.y)
+  view.grid.dot_under(landing) is not none
+    and landing is some(on_table)
+    and identical(place, view.grid.locate(on_table.x, on_table.y))
+}
+
+// Returns where some lines land, in pixels, or none if one of the first `count` isn't on the paper.
+inline fn land_all(xs: Row, ys: Row, count: Int, view: View) -> (Row, Row)? {
+  require 0 < count <= lanes
+  claim if result is some(places) {
+    every lane in 0..count {
+      lands_at(vec2(xs[lane], ys[lane]), vec2(places.0[lane], places.1[lane]), view)
+    }
+  }
+
+  landings = view.trace(xs, ys)
+  wanted = u16((u32(1) << count) - 1)
+  marked = Pixels.of(landings, wanted, view.grid).marked
+  if marked != wanted { return none }
+  prove every lane in 0..count { has_bit(wanted, lane) }
+  var across = zeros, down = zeros
+  for lane in 0..lanes {
+    place = view.grid.locate(landings.x[lane], landings.y[lane])
+    (across[lane], down[lane]) = (place.x, place.y)
+  }
+
+  (across, down)
 }
 
 pub fn Pieces.number(self, column: Int, row: Int) -> Int { row * @stride + column }
@@ -66,13 +119,22 @@ inline fn Pieces.column_and_row(self, number: F32) -> (F32, F32) {
   (number - row * F32(@stride), row)
 }
 
-// The point of each piece in a batch that's `share` of the way across and down it.
+// The point that's `share` of the way across and down a piece.
+inline fn Pieces.point(self, number: F32, share: F32) -> Vec2<F32> {
+  (column, row) = @column_and_row(number)
+  vec2(@patch.corner.x + @size.x * (column + share), @patch.corner.y + @size.y * (row + share))
+}
+
+// The same for each piece in a batch.
 inline fn Pieces.points(self, first: Int, share: F32) -> (Row, Row) {
+  claim every lane in 0..lanes {
+    identical(vec2(result.0[lane], result.1[lane]), @point(F32(first) + F32(lane), share))
+  }
+
   var xs = zeros, ys = zeros
   for lane in 0..lanes {
-    (column, row) = @column_and_row(F32(first) + F32(lane))
-    xs[lane] = @patch.corner.x + @size.x * (column + share)
-    ys[lane] = @patch.corner.y + @size.y * (row + share)
+    point = @point(F32(first) + F32(lane), share)
+    (xs[lane], ys[lane]) = (point.x, point.y)
   }
 
   (xs, ys)

@@ -8,7 +8,7 @@ import ./picture { cell_side }
 
 // Traces every piece of a smooth patch in full, to check what was said of it from its corners.
 fn audit(patch: Patch, cut: Cut, measured: Smoothness, view: View) {
-  parts = Pieces(patch, cut, measured, view)
+  parts = Pieces.of(patch, cut, measured, view) else panic("a smooth patch's corners land")
   var lattice = [Landings.none_landed(); lanes]
   for row in 0..cut.down {
     for column in 0..cut.across {
