@@ -25,13 +25,7 @@ const least_work = 14_000
 // lands.
 pub fn ink(edit sheet: Sheet, plan: Plan, picture: Picture, view: View) -> Tally {
   var inker = Inker { view, tracer: Tracer(skips_blank: plan.work > least_work) }
-  for dots in plan.dots {
-    for dot in dots[dots.partition_point(dot => dot.row < sheet.start)..] {
-      if dot.row >= sheet.end { break }
-      sheet.ink(dot)
-    }
-  }
-
+  for dots in plan.dots { dots.ink(edit sheet) }
   for jobs in plan.jobs {
     for job in jobs {
       if job.rows.first < sheet.end and job.rows.last >= sheet.start {

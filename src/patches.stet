@@ -231,6 +231,7 @@ pub simd fn Patch.find_dots(
 
   // No other line leaves a mark, and none of those lines is skipped.
   claim every dot: Dot { dots.has(dot) == @inks(dot, marks, view) }
+  claim every dot in dots { view.grid.is_inside(dot) }
 
   xs = @xs()
   dots.clear()

@@ -2,9 +2,10 @@
 // inked by itself. A patch that turns out to need no cut on the way is finished there and then.
 import parallel
 import vectors { vec2 }
+import ./dots { Dots, Gatherer }
 import ./marks { Mark }
 import ./optics { Landings, lanes }
-import ./paper { Dot, Rows }
+import ./paper { Dot, Grid, Rows }
 import ./patches { Cut, Patch, Tally, View, longest_steps }
 import ./picture { Picture, cell_side }
 import ./smoothness { Smoothness }
@@ -12,9 +13,17 @@ import ./smoothness { Smoothness }
 // A smooth patch, and its first cut.
 pub data Job { rows: Rows, cell: u16, patch: Patch, cut: Cut, smoothness: Smoothness }
 
-// The jobs and the dots are in several lists just because that's how the cores made them. Each list
-// of dots is in the order of their rows. The tally is of the patches that made the dots.
-pub data Plan { jobs: List<List<Job>>, dots: List<List<Dot>>, work: Int, tally: Tally }
+// The jobs and the dots are in several lists just because that's how the cores made them. The
+// tally is of the patches that made the dots.
+pub data Plan { jobs: List<List<Job>>, dots: List<Dots>, work: Int, tally: Tally }
+
+pub spec fn Plan.keeps_inside(self, grid: Grid) -> Bool {
+  every dots in @dots { are_inside(dots.by_row, grid) }
+}
+
+spec fn are_inside(dots: [Dot], grid: Grid) -> Bool {
+  every dot in dots { grid.is_inside(dot) }
+}
 
 // Roughly how many of a job's pieces a stroke's edges cross, which is where its time goes.
 fn Job.work(self) -> Int { Int(@cut.across) + @cut.down }
@@ -44,72 +53,68 @@ const patches_per_round = 4096
 const patches_per_batch = 64
 
 pub fn Plan.new(picture: Picture, view: View) -> Plan {
+  claim result.keeps_inside(view.grid)
+
   var plan = Plan { jobs: [], dots: [], work: 0, tally: Tally {} }
   var pending = List.filled_by(picture.cells.size, cell => {
     (u16(cell), Patch { corner: picture.cells[cell].corner, size: vec2(cell_side, cell_side) })
   })
 
   while not pending.is_empty() {
+    invariant plan.keeps_inside(view.grid)
+
     round = pending.split_off(max(pending.size - patches_per_round, 0))
     batches = round.chunks(patches_per_batch).list()
     surveys = parallel.map(batches, batch => survey(batch, picture, view))
+    prove every found in surveys { are_inside(found.dots.by_row, view.grid) }
     for found in take surveys {
+      invariant plan.keeps_inside(view.grid)
+
       pending.extend(found.pieces)
       plan.tally.add(found.tally)
       plan.work += found.jobs.sum(job => job.work())
       if not found.jobs.is_empty() { plan.jobs.push(found.jobs) }
-      if not found.dots.is_empty() { plan.dots.push(found.dots) }
+      if not found.dots.by_row.is_empty() { plan.dots.push(found.dots) }
     }
   }
 
   plan
 }
 
-data Survey {
-  jobs: List<Job> = [],
-  dots: List<Dot> = [],
-  pieces: List<(u16, Patch)> = [],
-  tally: Tally = Tally {},
-}
+data Survey { jobs: List<Job>, dots: Dots, pieces: List<(u16, Patch)>, tally: Tally }
 
 fn survey(patches: [(u16, Patch)], picture: Picture, view: View) -> Survey {
-  var found = Survey {}, near = List<Mark>(), dots = List<Dot>(), recent = List<Dot>()
+  claim are_inside(result.dots.by_row, view.grid)
+
+  var jobs = List<Job>(), pieces = List<(u16, Patch)>(), tally = Tally {}, gatherer = Gatherer()
+  var near = List<Mark>(), dots = List<Dot>()
   var lattice = [Landings.none_landed(); lanes]
   for (cell, patch) in patches {
+    invariant every dot: Dot {
+      if gatherer.kept.has(dot) { view.grid.is_inside(dot) }
+    }
+
     if not picture.may_have_ink(cell, patch.corner, patch.size) { continue }
     patch.trace(view, edit lattice)
-    found.tally.lines += lanes * lanes
+    tally.lines += lanes * lanes
 
     steps = longest_steps(lattice, view.grid)
     cut = patch.cut_for(steps)
     if cut.is_whole() {
       picture.marks_near(cell, patch.corner, patch.size, edit near)
-      found.tally.add(patch.find_dots(lattice, near, view, edit dots))
-      add_new(dots, edit recent, edit found.dots)
+      tally.add(patch.find_dots(lattice, near, view, edit dots))
+      gatherer.add(dots)
     } else if smoothness.measure(patch, lattice, steps, view) is some((measured, rows)) {
-      found.jobs.push(Job { rows, cell, patch, cut, smoothness: measured })
+      jobs.push(Job { rows, cell, patch, cut, smoothness: measured })
     } else {
       size = patch.piece_size(cut)
       for row in 0..cut.down {
         for column in 0..cut.across {
-          found.pieces.push((cell, patch.piece(size, F32(column), F32(row))))
+          pieces.push((cell, patch.piece(size, F32(column), F32(row))))
         }
       }
     }
   }
 
-  found.dots.sort_by_int(dot => Int(dot.row))
-  found
-}
-
-const recent_side = 64
-
-// Many lines land on the same pixel. `recent` has the last dot from each place in a repeating tile.
-fn add_new(dots: [Dot], edit recent: List<Dot>, edit kept: List<Dot>) {
-  recent.grow_to(recent_side * recent_side, Dot { column: 0, row: 0 })  // That's in a margin.
-  for dot in dots {
-    edit last = recent[dot.row % recent_side * recent_side + dot.column % recent_side]
-    if last != dot { kept.push(dot) }
-    last = dot
-  }
+  Survey { jobs, dots: gatherer.finish(), pieces, tally }
 }
