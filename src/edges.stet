@@ -126,6 +126,7 @@ pub simd fn Tracer.ink_close(
   edit sheet: Sheet,
 ) -> Counts {
   claim has_gained(sheet, old sheet, patch, marks, view)
+  claim if sheet.grid == view.grid { sheet.adds_inside(old sheet) }
 
   with_ink = @find_ink(patch, marks)
   chosen = if @skips_blank or with_ink == 0 { with_ink } else { 0xffff }
@@ -145,6 +146,7 @@ pub simd fn Tracer.ink_scattered(
   edit sheet: Sheet,
 ) -> Counts {
   claim has_gained(sheet, old sheet, patch, marks, view)
+  claim if sheet.grid == view.grid { sheet.adds_inside(old sheet) }
 
   chosen = @find_ink(patch, marks)
   counts = @trace(patch, chosen, view)

@@ -2,14 +2,20 @@
 import vectors { Vec2 }
 import ./floats { greater, lesser }
 import ./optics { lanes }
+import ./paper { Grid }
 import ./sheet { Sheet }
 
 // In pixels. Its sides are `across` and `down`.
 pub data Parallelogram { middle: Vec2<F32>, across: Vec2<F32>, down: Vec2<F32> }
 
-// Inks every pixel of a sheet that's within `spare` of a shape, both across and down.
+// Inks every pixel of a sheet that's within `spare` of a shape, both across and down, and is inside
+// the margins.
 pub simd fn fill(edit sheet: Sheet, shape: Parallelogram, spare: F32) {
-  _ = all_spans(shape, spare, sheet.start, sheet.end, (row, start, end) => {
+  claim sheet.adds_inside(old sheet)
+
+  _ = all_spans(shape, spare, Area.inside(sheet), (row, start, end) => {
+    invariant sheet.adds_inside(old sheet)
+
     sheet.ink_span(row, start, end)
     true
   })
@@ -17,27 +23,39 @@ pub simd fn fill(edit sheet: Sheet, shape: Parallelogram, spare: F32) {
 
 // Whether `fill` would change nothing.
 pub simd fn is_filled(sheet: Sheet, shape: Parallelogram, spare: F32) -> Bool {
-  all_spans(
-    shape,
-    spare,
-    sheet.start,
-    sheet.end,
-    (row, start, end) => sheet.has_span(row, start, end),
-  )
+  all_spans(shape, spare, Area.inside(sheet), (row, start, end) => sheet.has_span(row, start, end))
 }
 
-// Passes `visit` each row's run of those pixels, until it returns false.
+// The columns `left..right` of the rows `top..end`.
+data Area { left: u16, right: u16, top: u16, end: u16 } where left <= right
+
+inline fn Area.inside(sheet: Sheet) -> Area {
+  Grid { columns, rows, margin, .. } = sheet.grid
+  Area {
+    left: margin,
+    right: columns - margin,
+    top: max(sheet.start, margin),
+    end: min(sheet.end, rows - margin),
+  }
+}
+
+inline fn Area.column_at(self, x: F32) -> i32 {
+  claim @left <= result <= @right
+
+  max(min(i32(x.to_int_clamped(0, 65_535)), i32(@right)), i32(@left))
+}
+
+// Passes `visit` each row's run of those pixels in an area, until it returns false.
 inline fn all_spans(
   shape: Parallelogram,
   spare: F32,
-  top_row: u16,
-  end_row: u16,
+  area: Area,
   visit: fn(Int, u16, u16) -> Bool,
 ) -> Bool {
   Parallelogram { middle, across, down } = shape
   half_height = (across.y.abs() + down.y.abs()) * 0.5 + spare
-  top = max((middle.y - half_height).to_int_clamped(0, 65_535), top_row)
-  end = min((middle.y + half_height).to_int_clamped(0, 65_535) + 1, end_row)
+  top = max((middle.y - half_height).to_int_clamped(0, 65_535), area.top)
+  end = min((middle.y + half_height).to_int_clamped(0, 65_535) + 1, area.end)
 
   // Those pixels have their middles in three strips: an upright one, and one along each side.
   reach = spare + 0.5
@@ -50,8 +68,8 @@ inline fn all_spans(
       (first_x, second_x) = (first.slope * y, second.slope * y)
       left = greater(greater(first_x - first.half, second_x - second.half), -half_width)
       right = lesser(lesser(first_x + first.half, second_x + second.half), half_width)
-      starts[lane] = i32((middle.x + left + 0.5).to_int_clamped(0, 65_535))
-      ends[lane] = i32((middle.x + greater(left, right) + 0.5).to_int_clamped(0, 65_535))
+      starts[lane] = area.column_at(middle.x + left + 0.5)
+      ends[lane] = area.column_at(middle.x + greater(left, right) + 0.5)
     }
 
     for lane in 0..min(end - row, lanes) {

@@ -9,7 +9,7 @@ test "a fill has the pixels that a shape touches, and none that it doesn't come 
   across = vec2(F32(sides.0) / 2.0, F32(sides.1 % 64) / 8.0)
   down = vec2(F32(sides.2) / 3.0, F32(sides.3) / 7.0)
   middle = vec2(60.0 + F32(shift) / 50.0, 20.0 + F32(shift) / 70.0)
-  var sheet = Sheet.band(Grid { columns: 128, rows: 40, margin: 1, dots_per_metre: 1000 }, 8, 40)
+  var sheet = Sheet.band(Grid { columns: 129, rows: 41, margin: 1, dots_per_metre: 1000 }, 8, 40)
   shape = Parallelogram { middle, across, down }
   expect not is_filled(sheet, shape, 0.02)
   fill(edit sheet, shape, 0.02)
@@ -31,6 +31,21 @@ test "a fill has the pixels that a shape touches, and none that it doesn't come 
   for row in sheet.start..40 {
     for column in 0..128 {
       if sheet.is_inked(Dot { column: u16(column), row }) { expect is_near[row * 128 + column] }
+    }
+  }
+}
+
+test "a fill stops at the margins" {
+  grid = Grid { columns: 100, rows: 30, margin: 7, dots_per_metre: 1000 }
+  var sheet = Sheet.blank(grid)
+  fill(
+    edit sheet,
+    Parallelogram { middle: vec2(50.0, 15.0), across: vec2(300.0, 0.0), down: vec2(0.0, 90.0) },
+    0.1,
+  )
+  for row in 0..grid.rows {
+    for column in 0..grid.columns {
+      expect sheet.is_inked(Dot { column, row }) == (7 <= column < 93 and 7 <= row < 23)
     }
   }
 }

@@ -24,10 +24,19 @@ const least_work = 14_000
 // A patch can reach into several bands. Its areas are in the tally of the one where its first line
 // lands.
 pub fn ink(edit sheet: Sheet, plan: Plan, picture: Picture, view: View) -> Tally {
+  proved require sheet.grid == view.grid and plan.keeps_inside(view.grid)
+
+  // Whatever the estimates say, no ink is lost from the sheet, and none goes in a margin.
+  claim sheet.adds_inside(old sheet)
+
   var inker = Inker { view, tracer: Tracer(skips_blank: plan.work > least_work) }
   for dots in plan.dots { dots.ink(edit sheet) }
   for jobs in plan.jobs {
+    invariant sheet.adds_inside(old sheet)
+
     for job in jobs {
+      invariant sheet.adds_inside(old sheet)
+
       if job.rows.first < sheet.end and job.rows.last >= sheet.start {
         inker.work(job, picture, edit sheet)
       }
@@ -52,6 +61,9 @@ type Inker {
 }
 
 fn Inker.work(edit self, job: Job, picture: Picture, edit sheet: Sheet) {
+  proved require sheet.grid == @view.grid
+  claim sheet.adds_inside(old sheet)
+
   picture.marks_near(job.cell, job.patch.corner, job.patch.size, edit @marks)
   marks = Span { start: 0, end: @marks.size }
   @split(job.patch, job.cut, marks, job.smoothness, sheet.owns(F32(job.rows.first)), edit sheet)
@@ -70,10 +82,14 @@ fn Inker.trace(edit self, patch: Patch) {
 // Inks the uncut patch that was traced last.
 fn Inker.ink_traced(edit self, patch: Patch, marks: Span, is_counted: Bool, edit sheet: Sheet) {
   proved require patch.is_traced(@lattice, @view)
+  proved require sheet.grid == @view.grid
+  claim sheet.adds_inside(old sheet)
 
   areas = patch.find_dots(@lattice, @marks[marks.start..marks.end], @view, edit @dots)
   if is_counted { @tally.add(areas) }
   for dot in @dots {
+    invariant sheet.adds_inside(old sheet)
+
     if sheet.start <= dot.row < sheet.end { sheet.ink(dot) }
   }
 }
@@ -81,12 +97,19 @@ fn Inker.ink_traced(edit self, patch: Patch, marks: Span, is_counted: Bool, edit
 // Inks a patch by tracing all of its lines, and all of its pieces'. It's for one that was taken to
 // be smooth, and then turned out to have a line that misses.
 fn Inker.trace_all(edit self, patch: Patch, marks: Span, is_counted: Bool, edit sheet: Sheet) {
+  proved require sheet.grid == @view.grid
+  claim sheet.adds_inside(old sheet)
+
   @trace(patch)
   cut = patch.cut_for(longest_steps(@lattice, @view.grid))
   if cut.is_whole() { return @ink_traced(patch, marks, is_counted, edit sheet) }
   size = patch.piece_size(cut)
   for row in 0..cut.down {
+    invariant sheet.adds_inside(old sheet)
+
     for column in 0..cut.across {
+      invariant sheet.adds_inside(old sheet)
+
       @trace_all(patch.piece(size, F32(column), F32(row)), marks, is_counted, edit sheet)
     }
   }
@@ -102,14 +125,21 @@ fn Inker.split(
   is_owned: Bool,
   edit sheet: Sheet,
 ) {
+  proved require sheet.grid == @view.grid
+  claim sheet.adds_inside(old sheet)
+
   parts = Pieces.of(patch, cut, smoothness, @view)
     else return @trace_all(patch, marks, is_owned, edit sheet)
   @tally.lines += parts.corner_count
   @touches.grow_to(marks.end + 32, 0)
   for first in 0..parts.end() by lanes {
+    invariant sheet.adds_inside(old sheet)
+
     (start, end) = (marks.start, marks.end)
     batch = parts.examine(first, sheet, @marks[start..end], edit @touches[start..end])
     each_lane(batch.solid, lane => {
+      invariant sheet.adds_inside(old sheet)
+
       piece = parts.piece(first + lane)
       @count(all_ink, piece, sheet.owns(parts.corner(first + lane).y))
       if parts.fill_cut.is_whole() {
@@ -120,6 +150,8 @@ fn Inker.split(
     })
 
     each_lane(batch.partial, lane => {
+      invariant sheet.adds_inside(old sheet)
+
       piece = parts.piece(first + lane)
       near = @stack_touching(marks, lane)
       is_counted = sheet.owns(parts.corner(first + lane).y)
@@ -173,11 +205,18 @@ fn Inker.fill(
   smoothness: Smoothness,
   edit sheet: Sheet,
 ) {
+  proved require sheet.grid == @view.grid
+  claim sheet.adds_inside(old sheet)
+
   parts =
     Pieces.of(patch, cut, smoothness, @view) else return @trace_all(patch, marks, false, edit sheet)
   @tally.lines += parts.corner_count
   for row in 0..cut.down {
+    invariant sheet.adds_inside(old sheet)
+
     for column in 0..cut.across {
+      invariant sheet.adds_inside(old sheet)
+
       filling.fill(edit sheet, parts.parallelogram(parts.number(column, row)), parts.tolerance)
     }
   }
@@ -197,8 +236,15 @@ const everywhere: [Mark; 1] = [
 const sliver_turns = [0, 4, 2, 6, 1, 5, 3]
 
 fn Inker.ink_slivers(edit self, edit sheet: Sheet) {
+  proved require sheet.grid == @view.grid
+  claim sheet.adds_inside(old sheet)
+
   for turn in sliver_turns {
+    invariant sheet.adds_inside(old sheet)
+
     for i in turn..@slivers.size by sliver_turns.size {
+      invariant sheet.adds_inside(old sheet)
+
       Sliver { patch, shape, tolerance } = @slivers[i]
       if not filling.is_filled(sheet, shape, tolerance) {
         @tally.lines += @tracer.ink_scattered(patch, everywhere, @view, edit sheet).traced

@@ -26,6 +26,13 @@ pub spec fn Sheet.is_like(self, other: Sheet) -> Bool {
   @grid == other.grid and @start == other.start and @end == other.end
 }
 
+// Whether a sheet has all the ink that it had before, and any more is inside the paper's margins.
+pub spec fn Sheet.adds_inside(self, before: Sheet) -> Bool {
+  @is_like(before) and every dot: Dot {
+    if @has_ink(dot) != before.has_ink(dot) { @has_ink(dot) and @grid.is_inside(dot) }
+  }
+}
+
 // A pixel's number, counting along each row in turn.
 spec fn Sheet.number(self, dot: Dot) -> Int { (dot.row - @start) * @row_bytes * 8 + dot.column }
 
