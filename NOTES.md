@@ -27,6 +27,9 @@
   picture to the mirror's very edge.
 - Only the mirror's side reflects. A line into a cup's mouth is a miss.
 - The picture stays 12 mm from the paper's edges. Ink that would land in a margin counts as left off.
+- Ink counts as left off if it's within about 1/700 of the picture of a sight line that misses the
+  mirror or the paper, so there can be a warning for a stroke that only just clears an edge. Lines
+  within 0.001 mm of a cone's tip don't count. The warning never says less than 1%.
 - The circle's line is just inside the base's radius, so a well-placed cup hides it.
 - The picture is centred from left to right, and the program chooses how high it sits.
 - Without `--size`, the picture is at most 85% as wide as the mirror's base. If it only fits at under

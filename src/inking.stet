@@ -86,7 +86,7 @@ fn Inker.ink_traced(edit self, patch: Patch, marks: Span, is_counted: Bool, edit
   claim sheet.adds_inside(old sheet)
 
   areas = patch.find_dots(@lattice, @marks[marks.start..marks.end], @view, edit @dots)
-  if is_counted { @tally.add(areas) }
+  @tally.add(if is_counted { areas } else { Tally { is_clipped: areas.is_clipped } })
   for dot in @dots {
     invariant sheet.adds_inside(old sheet)
 
@@ -190,6 +190,7 @@ const all_ink = Counts { traced: 0, inked: lanes * lanes, lost: 0 }
 
 inline fn Inker.count(edit self, counts: Counts, patch: Patch, is_counted: Bool) {
   @tally.lines += counts.traced
+  if counts.lost > 0 { @tally.is_clipped = true }
   if is_counted {
     @tally.ink_area += F64(counts.inked) * area_of_line(patch.size)
     @tally.lost_area += F64(counts.lost) * area_of_line(patch.size)
@@ -247,7 +248,8 @@ fn Inker.ink_slivers(edit self, edit sheet: Sheet) {
 
       Sliver { patch, shape, tolerance } = @slivers[i]
       if not filling.is_filled(sheet, shape, tolerance) {
-        @tally.lines += @tracer.ink_scattered(patch, everywhere, @view, edit sheet).traced
+        counts = @tracer.ink_scattered(patch, everywhere, @view, edit sheet)
+        @count(counts, patch, is_counted: false)  // That was done when it was put off.
       }
     }
   }

@@ -294,3 +294,30 @@ test "a job that was wrongly taken to be smooth leaves no mark for the lines tha
   expect tally.lost_area.is_near(plain.lost_area, plain.lost_area * 1e-9)
   for row in 0..view.grid.rows { expect sheet.row(row) == plain_sheet.row(row) }
 }
+
+// Returns the v, between two others, at which the model stops seeing paper in the mirror.
+fn edge_of_view(mirror: Mirror, eye: Eye, inside: F64, outside: F64) -> F64 {
+  if (outside - inside).abs() < 1e-7 { return inside }
+  middle = (inside + outside) / 2.0
+  if model.seen_at(mirror, eye, 0.0, middle) is some(place) and place.y.abs() < 93.0 {
+    edge_of_view(mirror, eye, middle, outside)
+  } else {
+    edge_of_view(mirror, eye, inside, middle)
+  }
+}
+
+test "a sliver of ink that's left off is noticed, and ink that's just clear of an edge isn't" {
+  // The edges are the mirror's foot, the paper's margin, and a cone's rim.
+  (example, inside, outside) = each(
+    (Example.mug, -40.0, -70.0),
+    (Example.mug, -40.0, 0.0),
+    (Example.cone_from_above, 9.0, 40.0),
+  )
+  edge = edge_of_view(example.mirror, example.eye, inside, outside)
+
+  // It's a share of the picture, and a cell's lines are 0.001 of that apart.
+  beyond = each(0.00002, 0.0001, 0.0006, -0.004)
+  lift = edge - (outside - inside).sign() * (0.49875 - beyond) * 10.0
+  (_, tally) = inked("dot 0 0 1", example, Placement { size: 10.0, lift: F32(lift) })
+  expect (tally.lost_share() is not none) == (beyond > 0.0)
+}

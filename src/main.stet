@@ -97,6 +97,11 @@ fn run(options: Options) {
   claim before io.save_or_print(_, _) { read_drawing returned _ and mat.make returned _ }
   claim never uses files except [files.read, io.save_or_print]
 
+  // A mat that's saved with part of the drawing left off gets a warning, and no other does.
+  claim every mat.make returned made {
+    if succeeds { (warn called) == made.tally.is_clipped }
+  }
+
   design = options.design()
   strokes = read_drawing(options)
   made = mat.make(strokes, design) catch refusal { fail Failure.bad_input(refusal.message) }
@@ -106,10 +111,14 @@ fn run(options: Options) {
 
   // These go to standard error, because the mat may be going down a pipe.
   io.print_error(summary(design, made))
-  if made.tally.lost_share() is some(share) {
-    percent = (share * 100.0).ceil()
-    io.print_error("Warning: up to {percent}% of the drawing misses the mirror or the paper.")
-  }
+  if made.tally.lost_share() is some(share) { warn(share) }
+}
+
+fn warn(lost_share: F64) {
+  claim io.print_error called
+
+  percent = max((lost_share * 100.0).ceil(), 1.0)
+  io.print_error("Warning: up to {percent}% of the drawing misses the mirror or the paper.")
 }
 
 fn summary(design: Design, made: Mat) -> Text {

@@ -1,5 +1,5 @@
 // These tests run the real main on a simulated machine.
-import server/scenarios { CommandResult, read_file, read_file_bytes, run_command }
+import server/scenarios { CommandResult, read_file, read_file_bytes, run_command, write_file }
 import ./png_reader
 
 fn with_tool(scene: fn()) {
@@ -45,6 +45,25 @@ test "a picture that's too large gets a mat and a warning" with scenarios {
     result = run_command("tick.txt -o mat.png --dpi 150 --size 120")
     expect result.exit_code == 0 and read_file_bytes("mat.png") is not none
     expect result.stderr.contains("% of the drawing misses the mirror or the paper.")
+  })
+}
+
+test "ink that's lost in a cone's small flat top gets a warning, and at a point it doesn't"
+    with scenarios {
+  (top, is_lost) = each((0.02, true), (0.0, false))
+  with_tool(() => {
+    write_file("cross.txt", "pen 0.2\nline -9 0 9 0\nline 0 -9 0 9")
+    result = run_command(
+      "cross.txt -o mat.png --dpi 150 --mirror cone --top-diameter {top} --eye-distance 0 --height 65 --diameter 60 --size 40"
+    )
+    expect result.exit_code == 0
+    expect result.stderr.ends_with(
+      if is_lost {
+        "Warning: up to 1% of the drawing misses the mirror or the paper.\n"
+      } else {
+        " sight lines.\n"
+      }
+    )
   })
 }
 

@@ -44,6 +44,10 @@ pub fn Design.view(self, picture: Picture) -> View {
 }
 
 pub fn make(take drawing: Drawing, design: Design) -> Mat {
+  claim every Plan.new returned plan {
+    if succeeds and plan.tally.is_clipped { result.tally.is_clipped }
+  }
+
   picture = Picture(drawing)
   view = design.view(picture)
   grid = view.grid

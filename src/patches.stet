@@ -4,12 +4,12 @@
 // apart to skip a pixel, the patch is cut into smaller ones, which take its place. So gaps are
 // closed by more sight lines. A mat has ink just where the lines of the uncut patches put it.
 import vectors { Vec2, vec2 }
+import ./clipping
 import ./fit { Placement }
 import ./floats { lesser }
 import ./marks { Mark, covered }
 import ./optics { Landings, Scene, lanes }
 import ./paper { Dot, Grid }
-import ./picture { cell_side }
 import ./pixels { Pixels }
 
 // In pixels. A lattice whose steps are under 1/√2 has a point in every pixel, however it's turned.
@@ -22,23 +22,30 @@ pub const smallest_side: F32 = 1.5e-5
 // Stretch varies within a patch, so it's measured again after a cut into this many.
 pub const most_pieces = 8
 
-// Areas are shares of the picture's square. `lost_area` is the ink that left no mark.
-pub data Tally { lines: Int = 0, ink_area: F64 = 0.0, lost_area: F64 = 0.0 }
+// Areas are shares of the picture's square. `lost_area` is that of the lines in ink that left no
+// mark. `is_clipped` says whether any of the drawing is left off, which may be too little to
+// measure.
+pub data Tally {
+  lines: Int = 0,
+  ink_area: F64 = 0.0,
+  lost_area: F64 = 0.0,
+  is_clipped: Bool = false,
+}
 
 pub fn Tally.add(edit self, other: Tally) {
+  claim @is_clipped == (old @is_clipped or other.is_clipped)
+
   @lines += other.lines
   @ink_area += other.ink_area
   @lost_area += other.lost_area
+  @is_clipped = @is_clipped or other.is_clipped
 }
 
-// Returns the share of the ink that left no mark, or none if it all did. The few lines that are
-// too close to a cone's tip to have a direction add up to far less than one line of a whole cell.
+// Returns about what share of the ink was left off, or none if none was.
 pub fn Tally.lost_share(self) -> F64? {
-  if @lost_area < area_of_line(vec2(cell_side, cell_side)) / 2.0 {
-    none
-  } else {
-    @lost_area / @ink_area
-  }
+  claim (result is not none) == @is_clipped
+
+  if @is_clipped { @lost_area / @ink_area } else { none }
 }
 
 pub fn area_of_line(patch_size: Vec2<F32>) -> F64 {
@@ -232,6 +239,7 @@ pub simd fn Patch.find_dots(
   // No other line leaves a mark, and none of those lines is skipped.
   claim every dot: Dot { dots.has(dot) == @inks(dot, marks, view) }
   claim every dot in dots { view.grid.is_inside(dot) }
+  claim result.is_clipped == clipping.loses_ink(self, marks, view)
 
   xs = @xs()
   dots.clear()
@@ -245,7 +253,11 @@ pub simd fn Patch.find_dots(
   }
 
   area = area_of_line(@size)
-  Tally { ink_area: F64(inked) * area, lost_area: F64(inked - dots.size) * area }
+  Tally {
+    ink_area: F64(inked) * area,
+    lost_area: F64(inked - dots.size) * area,
+    is_clipped: clipping.is_clipped(self, rows, marks, view),
+  }
 }
 
 // Adds the dots of one row, and returns a bit for each of its lines that's in ink.

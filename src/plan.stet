@@ -85,6 +85,9 @@ data Survey { jobs: List<Job>, dots: Dots, pieces: List<(u16, Patch)>, tally: Ta
 
 fn survey(patches: [(u16, Patch)], picture: Picture, view: View) -> Survey {
   claim are_inside(result.dots.by_row, view.grid)
+  claim every Patch.find_dots returned found {
+    if found.is_clipped { result.tally.is_clipped }
+  }
 
   var jobs = List<Job>(), pieces = List<(u16, Patch)>(), tally = Tally {}, gatherer = Gatherer()
   var near = List<Mark>(), dots = List<Dot>()
