@@ -1,6 +1,6 @@
 import ./drawing { Stroke }
 import ./fit { Placement }
-import ./model { Example }
+import /test/model { Example }
 import ./optics { Landings, Scene }
 import ./paper { Grid, Rows }
 

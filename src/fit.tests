@@ -1,5 +1,5 @@
 import ./drawing
-import ./model { Example }
+import /test/model { Example }
 import ./optics { Eye }
 import ./paper { Paper }
 import ./plain_fit

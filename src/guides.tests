@@ -1,4 +1,4 @@
-import ./model { Example }
+import /test/model { Example }
 
 // Returns where the guides' ink is, in millimetres from the middle, by the density in the PNG.
 fn guide_ink(mirror: Mirror, eye: Eye, size: Paper) -> List<Vec2<F64>> {

@@ -2,7 +2,7 @@ import sim
 import vectors { Vec2, vec2 }
 import ./drawing
 import ./fit { Placement }
-import ./model { Example }
+import /test/model { Example }
 import ./optics { Eye, Mirror, Scene }
 import ./paper { Grid, Rows }
 import ./picture { cell_side }

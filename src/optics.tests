@@ -1,5 +1,5 @@
 import random
-import ./model { Example }
+import /test/model { Example }
 import /test/generate
 
 const mug = Mirror { base_radius: 40.0, top_radius: 40.0, height: 100.0 }

@@ -1,6 +1,6 @@
 import sim
 import ./fit { Placement }
-import ./model { Example }
+import /test/model { Example }
 import ./optics { Landings, Scene }
 import ./paper { Dpi, Grid, Paper }
 import ./patches { longest_steps, shares }

@@ -2,7 +2,7 @@
 // version makes by tracing every sight line onto one whole sheet. It's a script because a mat
 // like this has too many lines for a test.
 //
-// It takes the first seed and how many to try. slow/every_line.sh tries more.
+// It takes the first seed and how many to try. slow/more_mats.sh tries more.
 import parallel
 import random
 import /src/drawing

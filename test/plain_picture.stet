@@ -37,19 +37,26 @@ pub data Cell { corner: Vec2<F32>, marks: List<Mark> }
 pub data Picture { cells: List<Cell>, width: F64, height: F64 }
 
 pub fn Picture.new(drawing: Drawing) -> Picture {
+  (strokes, size) = fit_to_square(drawing)
+  marks = strokes.map(stroke => Mark.of(stroke))
+  rows = List.filled_by(cells_across, row => cells_in_row(marks, row))
+  Picture { cells: rows.join([]), width: size.x, height: size.y }
+}
+
+// Returns a drawing's strokes in the picture's units, and its width and height.
+pub fn fit_to_square(drawing: Drawing) -> (List<Stroke>, Vec2<F64>) {
   strokes = strokes_of(drawing)
   (low, high) = bounds(strokes)
   extent = high - low
   scale = (1.0 - 2.0 * F64(thinnest_radius)) / max(extent.x, extent.y)
   middle = low.mix(high, 0.5)
-  marks = strokes.map(stroke => Mark.of(Stroke {
+  placed = strokes.map(stroke => Stroke {
     from: (stroke.from - middle).scale(scale),
     to: (stroke.to - middle).scale(scale),
     radius: max(stroke.radius * scale, F64(thinnest_radius)),
-  }))
+  })
 
-  rows = List.filled_by(cells_across, row => cells_in_row(marks, row))
-  Picture { cells: rows.join([]), width: extent.x * scale, height: extent.y * scale }
+  (placed, extent.scale(scale))
 }
 
 fn bounds(strokes: [Stroke]) -> (Vec2<F64>, Vec2<F64>) {

@@ -1,7 +1,7 @@
 // A slow model of the optics, for tests. It shares no formula with the program: it finds the mirror
 // by searching along the line, and the mirror's slope from two of its tangents.
 import vectors { Vec2, Vec3, vec2, vec3 }
-import ./optics { Eye, Mirror }
+import /src/optics { Eye, Mirror }
 
 pub table Example    | mirror: Mirror | eye: Eye {
   mug                | Mirror { base_radius: 40.0, top_radius: 40.0, height: 95.0 } | Eye { distance: 300.0, height: 350.0 }

@@ -1,0 +1,136 @@
+// Inks mats at random, for any measurements that the options allow, and looks at each in the
+// model's mirror. It should show the drawing, solid and the right way round, with nothing else. If
+// it can't show some of the drawing, there should be a warning.
+//
+// It takes the first seed and how many to try. slow/more_mats.sh tries more.
+import parallel
+import random { Rng }
+import vectors { Vec2, vec2 }
+import /src/drawing { Stroke }
+import /src/inking
+import /src/mat { Design }
+import /src/paper { Dot }
+import /src/patches { View }
+import /src/picture { Picture }
+import /src/plan { Plan }
+import /src/sheet { Sheet }
+import ./generate { between }
+import ./model
+import ./plain_picture
+
+// `strokes` are in the picture's units, in which its longer side is 1.
+data Table { design: Design, view: View, sheet: Sheet, is_warned: Bool, strokes: List<Stroke> }
+
+fn Table.lay(source: Str, design: Design) -> Table {
+  picture = Picture(drawing.parse(source))
+  view = design.view(picture)
+  plan = Plan(picture, view)
+  var sheet = Sheet.blank(view.grid), tally = copy plan.tally
+  tally.add(inking.ink(edit sheet, plan, picture, view))
+  (strokes, _) = plain_picture.fit_to_square(drawing.parse(source))
+  Table { design, view, sheet, is_warned: tally.lost_share() is not none, strokes }
+}
+
+// How far a point of the picture is inside the ink. It's negative outside.
+fn Table.depth(self, point: Vec2<F64>) -> F64 {
+  depths = @strokes.map(stroke => {
+    along = stroke.to - stroke.from
+    share = (point - stroke.from).dot(along) / max(along.length_squared(), 1e-30)
+    stroke.radius - (point - stroke.from - along.scale(share.clamp(0.0, 1.0))).length()
+  })
+
+  depths.max() else panic("a drawing has strokes")
+}
+
+// The place inside the margins that's seen at a point of the picture, in pixels.
+fn Table.seen_at(self, point: Vec2<F64>) -> Vec2<F64>? {
+  (size, lift) = (F64(@view.placement.size), F64(@view.placement.lift))
+  place = try model.seen_at(@design.mirror, @design.eye, point.x * size, point.y * size + lift)
+  grid = @view.grid
+  half = vec2(F64(grid.columns), F64(grid.rows)).scale(0.5)
+  offset = place.scale(F64(grid.dots_per_metre) / 1000.0)
+  if max(offset.x.abs() - half.x, offset.y.abs() - half.y) >= -F64(grid.margin) { return none }
+  vec2(half.x + offset.x, half.y - offset.y)
+}
+
+type Sight = ink | blank | left_off | unclear | hole | stray_ink | no_warning
+
+// A cell's sight lines are about this far apart.
+const line_spacing = 0.00105
+
+fn Table.look_at(self, point: Vec2<F64>) -> Sight {
+  depth = @depth(point)
+  if @seen_around(point, 2e-5).is_empty() {
+    return if depth < 1e-5 { :unclear } else if @is_warned { :left_off } else { :no_warning }
+  }
+
+  // Within a cell's step of an edge, the ink may be left off.
+  place = @seen_at(point) else return :unclear
+  if @seen_around(point, line_spacing).size < 4 { return :unclear }
+
+  // Gaps are only closed until the lines are a millionth or two of the picture apart.
+  [a, b, c, d] = @seen_around(point, 1e-6) else return :unclear
+  if max((b - a).length(), (d - c).length()) > 0.6 { return :unclear }
+
+  // A pixel on a stroke's edge may go either way. This is about how large one looks here.
+  pixel = 2e-6 * ((b - a).length() + (d - c).length()) / (b - a).cross(d - c).abs()
+  if depth.abs() < 2.0 * pixel + line_spacing { return :unclear }
+
+  is_black = @sheet.is_inked(Dot { column: whole(place.x), row: whole(place.y) })
+  match (depth > 0.0, is_black) {
+    (true, true) => :ink
+    (true, false) => :hole
+    (false, true) => :stray_ink
+    (false, false) => :blank
+  }
+}
+
+// What's seen to the left of a point, to the right, below and above, if anything is.
+fn Table.seen_around(self, point: Vec2<F64>, apart: F64) -> List<Vec2<F64>> {
+  ways = [vec2(-1.0, 0.0), vec2(1.0, 0.0), vec2(0.0, -1.0), vec2(0.0, 1.0)]
+  ways.filter_map(way => @seen_at(point + way.scale(apart)))
+}
+
+fn whole(pixels: F64) -> u16 { u16(pixels.to_int() else panic("it's on the paper")) }
+
+// Most points are in or beside a stroke.
+fn Table.any_point(self, edit rng: Rng) -> Vec2<F64> {
+  stroke = @strokes[rng.below(@strokes.size)]
+  reach = if rng.chance(0.75) { 1.2 * stroke.radius } else { 0.2 }
+  stroke.from.mix(stroke.to, rng.float())
+    + vec2(between(edit rng, -reach, reach), between(edit rng, -reach, reach))
+}
+
+const faults = [Sight.hole, :stray_ink, :no_warning]
+
+// Returns how many there were of each sight, and a report of the first fault.
+fn try_mat(seed: Int) -> (List<Int>, Text?) {
+  var rng = random.new(seed), counts = List.filled(Sight.all.size, 0)
+  design = generate.design(edit rng, [150, 300, 600, 1200][seed % 4], 600.0)
+  source = generate.drawing(edit rng)
+  table = Table.lay(source, design) catch mat.Refusal(_) { return (counts, none) }
+  for _ in 0..400 {
+    point = table.any_point(edit rng)
+    sight = table.look_at(point)
+    counts[Int(sight)] += 1
+    if faults.has(sight) {
+      return (counts, "Seed {seed}: {sight} at {point} of {(source, design)}")
+    }
+  }
+
+  (counts, none)
+}
+
+fn main() -> u8 {
+  numbers = Env.args().filter_map(argument => argument.to_int())
+  (first, count) = (numbers.get(0) else 0, numbers.get(1) else 100)
+  results =
+    parallel.filled_by(count, i => try_mat(first + i) catch _ { panic("the drawing is valid") })
+  reports = results.filter_map(result => result.1)
+  for report in reports { Console.print(report) }
+
+  totals = Sight.all.map(sight => (sight, results.sum(result => result.0[Int(sight)])))
+  Console.print("In {count} tries: {totals}")
+  has_enough = [Sight.ink, :blank, :left_off].all(sight => totals[Int(sight)].1 >= 5 * count)
+  if reports.is_empty() and has_enough { 0 } else { 1 }
+}
