@@ -1,3 +1,4 @@
+import ./paper { Dpi }
 import /test/model { Example }
 
 // Returns where the guides' ink is, in millimetres from the middle, by the density in the PNG.
@@ -29,6 +30,41 @@ test "the circle is whole, and exactly as wide as the mirror's base" {
   for degrees in 0..360 by 3 {
     angle = F64(degrees).to_radians()
     expect rim.any(place => (place - vec2(angle.cos(), angle.sin()).scale(radius)).length() < 0.25)
+  }
+}
+
+test "at any dpi, on any paper, the circle prints as wide as the mirror's base" (
+  size: Paper,
+  dpi: Dpi,
+  share: u8,
+  turn: u8,
+) {
+  widest = min(size.width, size.height) / 2.0 - 12.01
+  mirror = Mirror {
+    base_radius: 2.5 + (widest - 2.5) * F64(share) / 255.0,
+    top_radius: 0.0,
+    height: 50.0,
+  }
+
+  (grid, radius) = (Grid(size, dpi), mirror.base_radius)
+  guides = Guides(mirror, Example.mug.eye, size, grid)
+  pixel = 1000.0 / F64(grid.dots_per_metre)
+
+  // The pixels around two opposite points of the circle are black just inside it, and nowhere else.
+  for side in [-radius, radius] {
+    column = (F64(grid.columns) / 2.0 + side * F64(turn).cos() / pixel).to_int_clamped(0, 65_535)
+    row = (F64(grid.rows) / 2.0 + side * F64(turn).sin() / pixel).to_int_clamped(0, 65_535)
+    var sheet = Sheet.band(grid, row - 4, row + 5)
+    guides.draw(edit sheet)
+    for y in row - 4..=row + 4 {
+      for x in column - 4..=column + 4 {
+        beyond =
+          F64(2 * x + 1 - grid.columns).hypot(F64(2 * y + 1 - grid.rows)) * pixel / 2.0 - radius
+        if min(beyond.abs(), (beyond + 0.4).abs()) > 0.001 {
+          expect sheet.is_inked(Dot { column: u16(x), row: u16(y) }) == (-0.4 < beyond < 0.0)
+        }
+      }
+    }
   }
 }
 

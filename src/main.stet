@@ -79,6 +79,11 @@ fn Options.design(self) -> Design {
 type Failure = bad_input(Text) | not_saved(Text)
 
 fn read_drawing(options: Options) -> Drawing {
+  // A drawing is only accepted once it's known not to be the file that the mat will replace.
+  claim if succeeds and options.drawing is some(file) {
+    io.is_same_file(file.path(), options.out.path()) returned false
+  }
+
   file = options.drawing else return (options.sample else Sample.cat).drawing()
   text = io.read_text(file.path()) catch e { fail Failure.bad_input("{e}") }
   is_output = io.is_same_file(file.path(), options.out.path()) catch e {
