@@ -26,11 +26,6 @@ pub inline fn set_bits(edit bytes: [u8], at: Int, word: u64) {
   }
 }
 
-pub proof fn bits_from(first: Int) {
-  require 0 <= first < 64
-  claim every k in 0..64 { has_bit(~u64(0) >> first, 63 - k) == (k >= first) }
-}
-
 pub proof fn bits_before(word: u64, end: Int) {
   require 0 <= end < 64
   claim every k in 0..64 {
@@ -48,7 +43,7 @@ proof fn word_has_bytes(bytes: [u8], at: Int, n: Int) {
 
   word = bytes.load_be64(at)
   place = n / 8 - at
-  prove bytes[n / 8] == (word >> (56 - 8 * place)) & 255 by { cases place }
+  prove bytes[n / 8] == (word >> (56 - 8 * place)) & 255
   bit_of_byte(word, place, n % 8)
 }
 

@@ -32,8 +32,6 @@ pub simd fn is_clipped(patch: Patch, rows: Lattice, marks: [Mark], view: View) -
   claim result == loses_ink(patch, marks, view)
 
   for row in 0..lanes {
-    invariant every done in 0..row { not row_loses_ink(patch, done, marks, view) }
-
     if is_row_clipped(patch, row, rows[row], marks, view) { return true }
   }
 
@@ -72,15 +70,10 @@ inline fn is_row_clipped(
     }
 
     beside = masks.bitmask_x16(lane => is_beside(mark, xs[lane], y, step_of(patch)))
-    proof share_a_bit(lost, beside)
     if (lost & beside) != 0 { return true }
   }
 
   false
-}
-
-proof fn share_a_bit(a: u16, b: u16) {
-  claim ((a & b) != 0) == any k in 0..16 { has_bit(a, k) and has_bit(b, k) }
 }
 
 inline fn step_of(patch: Patch) -> Vec2<F32> { patch.size.scale(1.0 / F32(lanes - 1)) }

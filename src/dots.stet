@@ -20,12 +20,7 @@ pub fn Gatherer.add(edit self, dots: [Dot]) {
   claim every dot: Dot { @kept.has(dot) == ((old @kept).has(dot) or dots.has(dot)) }
 
   @recent.grow_to(recent_side * recent_side, no_dot)
-  for i, dot in dots {
-    invariant every other in @recent { other == no_dot or @kept.has(other) }
-    invariant every other: Dot {
-      @kept.has(other) == ((old @kept).has(other) or dots[..i].has(other))
-    }
-
+  for dot in dots {
     edit last = @recent[dot.row % recent_side * recent_side + dot.column % recent_side]
     if last != dot { @kept.push(dot) }
     last = dot
@@ -54,12 +49,6 @@ pub fn Dots.ink(self, edit sheet: Sheet) {
 
   first = @by_row.partition_point(dot => dot.row < sheet.start)
   for i in first..@by_row.size {
-    invariant sheet.is_like(old sheet)
-    invariant every dot: Dot {
-      sheet.has_ink(dot)
-        == ((old sheet).has_ink(dot) or sheet.holds(dot) and any k in 0..i { @by_row[k] == dot })
-    }
-
     if @by_row[i].row >= sheet.end { break }
     sheet.ink(@by_row[i])
   }

@@ -195,13 +195,8 @@ inline fn Tracer.strike(edit self, patch: Patch, chosen: u16, view: View) -> Int
   var count = 0, left = u64(chosen)
   spec var from = 0
   while left != 0 {
-    invariant 0 <= count <= from <= blocks
     invariant every k in 0..64 {
       has_bit(left, k) == (from <= k < blocks and has_bit(chosen, k))
-    }
-
-    invariant every i in 0..count {
-      has_bit(chosen, @order[i]) and are_hits(@hits[i], patch, @order[i], view)
     }
 
     invariant every block in 0..from {

@@ -32,11 +32,7 @@ pub fn ink(edit sheet: Sheet, plan: Plan, picture: Picture, view: View) -> Tally
   var inker = Inker { view, tracer: Tracer(skips_blank: plan.work > least_work) }
   for dots in plan.dots { dots.ink(edit sheet) }
   for jobs in plan.jobs {
-    invariant sheet.adds_inside(old sheet)
-
     for job in jobs {
-      invariant sheet.adds_inside(old sheet)
-
       if job.rows.first < sheet.end and job.rows.last >= sheet.start {
         inker.work(job, picture, edit sheet)
       }
@@ -88,8 +84,6 @@ fn Inker.ink_traced(edit self, patch: Patch, marks: Span, is_counted: Bool, edit
   areas = patch.find_dots(@lattice, @marks[marks.start..marks.end], @view, edit @dots)
   @tally.add(if is_counted { areas } else { Tally { is_clipped: areas.is_clipped } })
   for dot in @dots {
-    invariant sheet.adds_inside(old sheet)
-
     if sheet.start <= dot.row < sheet.end { sheet.ink(dot) }
   }
 }
@@ -105,11 +99,7 @@ fn Inker.trace_all(edit self, patch: Patch, marks: Span, is_counted: Bool, edit 
   if cut.is_whole() { return @ink_traced(patch, marks, is_counted, edit sheet) }
   size = patch.piece_size(cut)
   for row in 0..cut.down {
-    invariant sheet.adds_inside(old sheet)
-
     for column in 0..cut.across {
-      invariant sheet.adds_inside(old sheet)
-
       @trace_all(patch.piece(size, F32(column), F32(row)), marks, is_counted, edit sheet)
     }
   }
@@ -213,11 +203,7 @@ fn Inker.fill(
     Pieces.of(patch, cut, smoothness, @view) else return @trace_all(patch, marks, false, edit sheet)
   @tally.lines += parts.corner_count
   for row in 0..cut.down {
-    invariant sheet.adds_inside(old sheet)
-
     for column in 0..cut.across {
-      invariant sheet.adds_inside(old sheet)
-
       filling.fill(edit sheet, parts.parallelogram(parts.number(column, row)), parts.tolerance)
     }
   }
@@ -241,11 +227,7 @@ fn Inker.ink_slivers(edit self, edit sheet: Sheet) {
   claim sheet.adds_inside(old sheet)
 
   for turn in sliver_turns {
-    invariant sheet.adds_inside(old sheet)
-
     for i in turn..@slivers.size by sliver_turns.size {
-      invariant sheet.adds_inside(old sheet)
-
       Sliver { patch, shape, tolerance } = @slivers[i]
       if not filling.is_filled(sheet, shape, tolerance) {
         counts = @tracer.ink_scattered(patch, everywhere, @view, edit sheet)

@@ -280,7 +280,6 @@ inline fn Patch.add_row(
   }
 
   in_ink = covered(marks, xs, [@y(row); lanes])
-  prove every column in 0..lanes { has_bit(in_ink, column) == @is_in_ink(column, row, marks) }
   pixels = Pixels.of(landings, in_ink, view.grid)
   prove every dot: Dot {
     every column in 0..lanes {

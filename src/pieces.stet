@@ -99,7 +99,6 @@ inline fn land_all(xs: Row, ys: Row, count: Int, view: View) -> (Row, Row)? {
   wanted = u16((u32(1) << count) - 1)
   marked = Pixels.of(landings, wanted, view.grid).marked
   if marked != wanted { return none }
-  prove every lane in 0..count { has_bit(wanted, lane) }
   var across = zeros, down = zeros
   for lane in 0..lanes {
     place = view.grid.locate(landings.x[lane], landings.y[lane])

@@ -66,10 +66,7 @@ pub fn Plan.new(picture: Picture, view: View) -> Plan {
     round = pending.split_off(max(pending.size - patches_per_round, 0))
     batches = round.chunks(patches_per_batch).list()
     surveys = parallel.map(batches, batch => survey(batch, picture, view))
-    prove every found in surveys { are_inside(found.dots.by_row, view.grid) }
     for found in take surveys {
-      invariant plan.keeps_inside(view.grid)
-
       pending.extend(found.pieces)
       plan.tally.add(found.tally)
       plan.work += found.jobs.sum(job => job.work())

@@ -61,11 +61,6 @@ pub fn compress(sheet: Sheet) -> Stripe {
 
   var rest = zlib.Part(), change = copy sheet.row(sheet.start)
   for row in Int(sheet.start) + 1..sheet.end {
-    invariant rest.lines.size == row - sheet.start - 1
-    invariant every k, line in rest.lines {
-      turns_into(line, sheet.row(sheet.start + k), sheet.row(sheet.start + k + 1))
-    }
-
     add_row(edit rest, sheet.row(row - 1), sheet.row(row), edit change)
   }
 

@@ -1,5 +1,5 @@
 // A black and white image of a mat, or of a band of its rows.
-import ./bitmap { bits_before, bits_from, is_set, set_bit, set_bits }
+import ./bitmap { bits_before, is_set, set_bit, set_bits }
 import ./paper { Dot, Grid }
 
 // Its rows are `start..end`, and each takes a whole number of bytes. A pixel is one bit, highest
@@ -70,11 +70,6 @@ pub inline fn Sheet.ink(edit self, dot: Dot) {
   }
 
   set_bit(edit @bits, @offset(dot.row) * 8 + dot.column)
-  prove every other: Dot {
-    if @holds(other) and @number(other) == @number(dot) { other == dot }
-  } by {
-    numbers_differ(self, other, dot)
-  }
 }
 
 // A pixel's number. One that isn't wanted, or isn't on the sheet, gets a number past the last row,
@@ -82,8 +77,6 @@ pub inline fn Sheet.ink(edit self, dot: Dot) {
 pub inline fn Sheet.address(self, column: u16, row: u16, is_wanted: Bool) -> u32 {
   claim every dot: Dot {
     @is_at(dot, result) == (is_wanted and @holds(dot) and dot.column == column and dot.row == row)
-  } by {
-    numbers_differ(self, dot, Dot { column, row })
   }
 
   is_held = is_wanted & (row >= @start) & (row < @end) & (column < @grid.columns)
@@ -103,14 +96,7 @@ pub inline fn Sheet.ink_addresses(edit self, addresses: [u32]) {
   }
 
   edit bits = @bits[..]
-  for i, address in addresses {
-    invariant bits.size == (old @bits).size
-    invariant every n: Int {
-      is_set(bits, n) == (is_set(old @bits, n) or any k in 0..i { addresses[k] == n })
-    }
-
-    set_bit(edit bits, address)
-  }
+  for address in addresses { set_bit(edit bits, address) }
 }
 
 // Inks up to 32 pixels of a row. The highest bit of `pixels` is the one at `column`.
@@ -144,12 +130,8 @@ pub inline fn Sheet.ink_span(edit self, row: Int, start: u16, end: u16) {
   var pixels = ~u64(0) >> (start % 8)
   spec first = @offset(row) * 8 + start
   spec beyond = @offset(row) * 8 + end
-  proof bits_from(start % 8)
-  proof bits_from(0)
   while left >= 64 {
-    invariant 0 <= left and 8 * at + left == beyond and @bits.size == (old @bits).size
     invariant every k in 0..64 { has_bit(pixels, 63 - k) == (8 * at + k >= first) }
-    invariant first < 8 * at + 8
     invariant every n: Int {
       is_set(@bits, n) == (is_set(old @bits, n) or first <= n < 8 * at)
     }
@@ -160,6 +142,8 @@ pub inline fn Sheet.ink_span(edit self, row: Int, start: u16, end: u16) {
 
   proof bits_before(pixels, left)
   set_bits(edit @bits, at, pixels & ~(~u64(0) >> left))
+
+  // The bits from `first` up to `beyond` are now set, and those are the span's pixels.
   prove every n: Int {
     is_set(@bits, n) == (is_set(old @bits, n) or first <= n < beyond)
   }
@@ -200,14 +184,6 @@ pub fn Sheet.row(self, row: Int) -> [u8] {
   }
 
   @bits[@offset(row)..@offset(row) + @row_bytes]
-}
-
-proof fn numbers_differ(sheet: Sheet, a: Dot, b: Dot) {
-  claim if sheet.holds(a) {
-    0 <= sheet.number(a) < (sheet.end - sheet.start) * sheet.row_bytes * 8
-  }
-
-  claim if sheet.holds(a) and sheet.holds(b) and sheet.number(a) == sheet.number(b) { a == b }
 }
 
 test "a sheet has ink just where it was put" (places: List<(u8, u8)>) {

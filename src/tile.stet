@@ -73,12 +73,6 @@ inline fn addresses_of(pixels: Pixels, sheet: Sheet) -> [u32; lanes] {
 
   var addresses = [u32(0); lanes]
   for lane in 0..lanes {
-    invariant every k in 0..lane {
-      every dot: Dot {
-        sheet.is_at(dot, addresses[k]) == (sheet.holds(dot) and pixels.marks(k, dot))
-      }
-    }
-
     addresses[lane] =
       sheet.address(u16(pixels.columns[lane]), u16(pixels.rows[lane]), pixels.is_marked(lane))
   }
@@ -114,7 +108,6 @@ pub inline fn Tile.ink_close(edit self, sets: [Pixels], window: Window, edit she
 
   stamp(edit @bytes, @spots[..sets.size])
   spec stamped = @bytes
-  prove every at in frame.height * side..area { stamped[at] == 0 }
   prove every dot: Dot { has_dot(sets, dot) == frame.shows(stamped, dot) }
   frame.empty(edit @bytes, edit sheet)
 }
@@ -173,11 +166,7 @@ inline fn stamp(edit bytes: [u8; area + 1], sets: [[Spot; lanes]]) {
     bytes[at] == if has_spot(sets, at) { 0xff } else { (old bytes)[at] }
   }
 
-  for i, spots in sets {
-    invariant every at in 0..area {
-      bytes[at] == if has_spot(sets[..i], at) { 0xff } else { (old bytes)[at] }
-    }
-
+  for spots in sets {
     spec before = bytes
     for lane in 0..lanes {
       invariant every at in 0..area {
@@ -212,7 +201,6 @@ inline fn Frame.empty(self, edit bytes: [u8; area + 1], edit sheet: Sheet) {
       bytes[at] == if at < down * side { 0 } else { (old bytes)[at] }
     }
 
-    invariant sheet.is_like(old sheet)
     invariant every dot: Dot {
       sheet.has_ink(dot)
         == ((old sheet).has_ink(dot)

@@ -72,7 +72,5 @@ proof fn inks_by_block(
     block = row / block_side * block_side + column / block_side
     lane = row % block_side * block_side + column % block_side
     prove column_of(block, lane) == column and row_of(block, lane) == row
-    prove has_bit(in_ink[block], lane)
-    prove block_inks(patch, block, in_ink[block], view, dot)
   }
 }
