@@ -80,10 +80,20 @@ fn Inker.ink_traced(edit self, patch: Patch, marks: Span, is_counted: Bool, edit
   proved require patch.is_traced(@lattice, @view)
   proved require sheet.grid == @view.grid
   claim sheet.adds_inside(old sheet)
+  claim every dot: Dot {
+    sheet.has_ink(dot)
+      == ((old sheet).has_ink(dot)
+        or sheet.holds(dot) and patch.inks(dot, @marks[marks.start..marks.end], @view))
+  }
 
   areas = patch.find_dots(@lattice, @marks[marks.start..marks.end], @view, edit @dots)
   @tally.add(if is_counted { areas } else { Tally { is_clipped: areas.is_clipped } })
-  for dot in @dots {
+  for i, dot in @dots {
+    invariant every other: Dot {
+      sheet.has_ink(other)
+        == ((old sheet).has_ink(other) or sheet.holds(other) and @dots[..i].has(other))
+    }
+
     if sheet.start <= dot.row < sheet.end { sheet.ink(dot) }
   }
 }
