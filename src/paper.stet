@@ -96,11 +96,12 @@ pub inline fn Grid.holds(self, place: Vec2<F32>) -> Bool {
 }
 
 // The same for a pixel.
-pub inline fn Grid.holds_pixel(self, column: u16, row: u16) -> Bool {
-  (column >= @margin)
-    & (i32(column) < i32(@columns) - @margin)
-    & (row >= @margin)
-    & (i32(row) < i32(@rows) - @margin)
+pub inline fn Grid.holds_pixel(self, column: i32, row: i32) -> Bool {
+  margin = i32(@margin)
+  (column >= margin)
+    & (column < i32(@columns) - margin)
+    & (row >= margin)
+    & (row < i32(@rows) - margin)
 }
 
 pub spec fn Grid.is_inside(self, dot: Dot) -> Bool {

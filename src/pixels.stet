@@ -47,7 +47,7 @@ pub inline fn Pixels.of(landings: Landings, in_ink: u16, grid: Grid) -> Pixels {
 
   pixels.marked = in_ink & masks.bitmask_x16(lane => {
     (landings.landed[lane] != 0)
-      & grid.holds_pixel(u16(pixels.columns[lane]), u16(pixels.rows[lane]))
+      & grid.holds_pixel(i32(pixels.columns[lane]), i32(pixels.rows[lane]))
   })
 
   pixels
