@@ -1,4 +1,7 @@
+import vectors { vec3 }
 import ./drawing { Sample }
+import /test/model
+import ./png_reader
 
 test "a picture keeps off a cone's tip if the tip's ring runs over the paper's edge" {
   (source, base_radius, height, distance, eye_height, width) = each(
@@ -15,4 +18,36 @@ test "a picture keeps off a cone's tip if the tip's ring runs over the paper's e
   })
 
   expect made.tally.lost_share() is none
+}
+
+// Mirror card that's rolled into a tube, on A4.
+fn tube(height: F64, eye: Eye) -> Design {
+  mirror = Mirror { base_radius: 33.0, top_radius: 33.0, height }
+  Design { mirror, eye, paper: paper.a4, dpi: 150, size: none }
+}
+
+// Whether the model sees ink when it looks down, and then to the right, by angles in milliradians.
+fn sees_ink(image: png_reader.Image, design: Design, down: Int, right: Int) -> Bool {
+  (dip, turn) = (F64(down) / 1000.0, F64(right) / 1000.0)
+  direction = vec3(turn.sin(), turn.cos() * dip.cos(), -turn.cos() * dip.sin())
+  place = model.seen_along(design.mirror, design.eye, direction) else return false
+  if place.x.abs() > 136.0 or place.y.abs() > 93.0 or place.length() < 33.2 { return false }
+  offset = place.scale(F64(image.dots_per_metre) / 1000.0)
+  column = (F64(image.columns) / 2.0 + offset.x).to_int() else panic("it's on the paper")
+  row = (F64(image.rows.size) / 2.0 - offset.y).to_int() else panic("it's on the paper")
+  image.is_black(column, row)
+}
+
+test "a round spot looks round in a tall tube" {
+  set_time_limit(120s)
+  (distance, height) = each((150.0, 150.0), (200.0, 250.0), (300.0, 350.0))
+  design = tube(297.0, Eye { distance, height })
+  var file = List<u8>()
+  make(drawing.parse("dot 0 0 1"), design).image.write(piece => file.extend(piece))
+  image = png_reader.read(file)
+
+  dips = List.filled_by(1500, down => down).filter(down => sees_ink(image, design, down, 0))
+  middle = dips[dips.size / 2]
+  width = List.filled_by(400, i => i - 200).count(right => sees_ink(image, design, middle, right))
+  expect width > 70 and (dips.size - width).abs() <= 2
 }

@@ -49,14 +49,23 @@ fn first_contact(mirror: Mirror, from: Vec3<F64>, direction: Vec3<F64>) -> Vec3<
   from + direction.scale(inside)
 }
 
-// Returns the place on the table that the eye sees in the mirror, behind (u, v) in the picture.
-pub fn seen_at(mirror: Mirror, eye: Eye, u: F64, v: F64) -> Vec2<F64>? {
-  from = vec3(0.0, -eye.distance, eye.height)
-  middle = vec3(0.0, 0.0, mirror.height / 2.0)
-  right = vec3(1.0, 0.0, 0.0)
-  up = try right.cross(middle - from).normalize()
-  direction = try (middle + right.scale(u) + up.scale(v) - from).normalize()
+fn place_of(eye: Eye) -> Vec3<F64> { vec3(0.0, -eye.distance, eye.height) }
 
+// The way from the eye to (u, v), on the plane that faces it squarely at `middle`.
+pub fn sight_line(eye: Eye, middle: Vec3<F64>, u: F64, v: F64) -> Vec3<F64> {
+  (ahead, right) = (middle - place_of(eye), vec3(1.0, 0.0, 0.0))
+  up = right.cross(ahead).normalize() else panic("the eye isn't on the plane")
+  (ahead + right.scale(u) + up.scale(v)).normalize() else panic("the eye isn't on the plane")
+}
+
+// What the eye sees behind (u, v), on the plane that faces it at the mirror's middle.
+pub fn seen_at(mirror: Mirror, eye: Eye, u: F64, v: F64) -> Vec2<F64>? {
+  seen_along(mirror, eye, sight_line(eye, vec3(0.0, 0.0, mirror.height / 2.0), u, v))
+}
+
+// Returns the place on the table that the eye sees in the mirror. `direction` has a length of 1.
+pub fn seen_along(mirror: Mirror, eye: Eye, direction: Vec3<F64>) -> Vec2<F64>? {
+  from = place_of(eye)
   hit = try first_contact(mirror, from, direction)
   if beyond_side(mirror, hit) < -1e-7 { return none }  // It went in through the top.
 
