@@ -1,11 +1,11 @@
 // Inks mats at random, for any measurements that the options allow, and looks at each in the
-// model's mirror. It should show the drawing, solid and the right way round, with nothing else. If
-// it can't show some of the drawing, there should be a warning.
+// model's mirror. It should show the drawing, solid, in proportion and the right way round, with
+// nothing else. If it can't show some of the drawing, there should be a warning.
 //
 // It takes the first seed and how many to try. slow/more_mats.sh tries more.
 import parallel
 import random { Rng }
-import vectors { Vec2, vec2 }
+import vectors { Vec2, Vec3, vec2, vec3 }
 import /src/drawing { Stroke }
 import /src/inking
 import /src/mat { Design }
@@ -42,10 +42,23 @@ fn Table.depth(self, point: Vec2<F64>) -> F64 {
   depths.max() else panic("a drawing has strokes")
 }
 
+// The way that the eye looks to see a point of the picture.
+fn Table.sight_line(self, point: Vec2<F64>) -> Vec3<F64> {
+  (size, lift) = (F64(@view.placement.size), F64(@view.placement.lift))
+  middle = vec3(0.0, 0.0, @design.mirror.height / 2.0)
+  model.sight_line(@design.eye, middle, point.x * size, point.y * size + lift)
+}
+
+// Whether a small square at the picture's middle looks as high as it's wide, to within 1%.
+fn Table.is_in_proportion(self) -> Bool {
+  width = @sight_line(vec2(0.001, 0.0)) - @sight_line(vec2(-0.001, 0.0))
+  height = @sight_line(vec2(0.0, 0.001)) - @sight_line(vec2(0.0, -0.001))
+  (height.length() / width.length()).is_near(1.0, 0.01)
+}
+
 // The place inside the margins that's seen at a point of the picture, in pixels.
 fn Table.seen_at(self, point: Vec2<F64>) -> Vec2<F64>? {
-  (size, lift) = (F64(@view.placement.size), F64(@view.placement.lift))
-  place = try model.seen_at(@design.mirror, @design.eye, point.x * size, point.y * size + lift)
+  place = try model.seen_along(@design.mirror, @design.eye, @sight_line(point))
   grid = @view.grid
   half = vec2(F64(grid.columns), F64(grid.rows)).scale(0.5)
   offset = place.scale(F64(grid.dots_per_metre) / 1000.0)
@@ -109,6 +122,10 @@ fn try_mat(seed: Int) -> (List<Int>, Text?) {
   design = generate.design(edit rng, [150, 300, 600, 1200][seed % 4], 600.0)
   source = generate.drawing(edit rng)
   table = Table.lay(source, design) catch mat.Refusal(_) { return (counts, none) }
+  if not table.is_in_proportion() {
+    return (counts, "Seed {seed}: out of proportion, {(source, design)}")
+  }
+
   for _ in 0..400 {
     point = table.any_point(edit rng)
     sight = table.look_at(point)
