@@ -11,7 +11,8 @@
   so as not to fall further. If the number doesn't matter, `least_work` in src/inking.stet can go.
 
 ## Rules that must always hold
-1. With the cup on its circle and my eye where I said, I see my drawing, the right way round.
+1. With the cup on its circle and my eye where I said, I see my drawing, in proportion and the
+   right way round.
 2. The SIMD code lands every sight line exactly where the plain version lands it.
 3. A sight line that misses the mirror, or never reaches the paper, leaves no mark.
 4. A stroke has no holes or breaks where the mirror stretches it, short of the limit below.
@@ -32,6 +33,8 @@
   within 0.001 mm of a cone's tip don't count. The warning never says less than 1%.
 - The circle's line is just inside the base's radius, so a well-placed cup hides it.
 - The picture is centred from left to right, and the program chooses how high it sits.
+- At its middle, the picture's height looks right for its width to within 1%. Its size is measured
+  as if it were as far from the eye as the mirror's middle.
 - Without `--size`, the picture is at most 85% as wide as the mirror's base. If it only fits at under
   about a tenth of that, the mat is refused.
 - Without `--size`, a picture moves off a cone's tip, and shrinks, if the tip's ring would leave the

@@ -4,7 +4,7 @@ import math { tau }
 import parallel
 import vectors { Vec2, vec2 }
 import ./floats { Row, each_lane, zeros }
-import ./optics { Hits, Landings, Mirror, Scene, lanes }
+import ./optics { Eye, Hits, Landings, Mirror, Scene, lanes }
 import ./paper { Grid }
 import ./picture { Picture, cell_side }
 
@@ -59,8 +59,48 @@ const lifts_each_way = 128
 // Only the corners of cells are traced, and the ink between them can land a little further out.
 const landing_allowance: F32 = 1.03
 
+// A picture looks squashed by 1% if its lift is this share of the plane's distance from the eye.
+const most_slant: F32 = 0.14
+
+// Places a picture, as large as fits if there's no `size`. If that's where the plane is seen at a
+// slant, as at the foot of a tall mirror, it's placed again on a plane that's turned to face it.
+pub fn place(
+  size: F64?,
+  picture: Picture,
+  mirror: Mirror,
+  eye: Eye,
+  grid: Grid,
+) -> (Scene, Placement)? {
+  scene = Scene(mirror, eye)
+  first = try place_on(scene, size, picture, mirror, grid, F64.infinity())
+  most_lift = most_slant * scene.range()
+  if first.lift.abs() <= most_lift { return (scene, first) }
+  turned = scene.turned_to(first.lift)
+  (turned, try place_on(turned, size, picture, mirror, grid, most_lift))
+}
+
+fn place_on(
+  scene: Scene,
+  size: F64?,
+  picture: Picture,
+  mirror: Mirror,
+  grid: Grid,
+  most_lift: F64,
+) -> Placement? {
+  match size {
+    some(side) => at_size(F32(side), picture, mirror, scene, grid, most_lift)
+    none => largest(picture, mirror, scene, grid, most_lift)
+  }
+}
+
 // Returns the largest placement at which all of the ink lands on the paper, if there is one.
-pub fn largest(picture: Picture, mirror: Mirror, scene: Scene, grid: Grid) -> Placement? {
+pub fn largest(
+  picture: Picture,
+  mirror: Mirror,
+  scene: Scene,
+  grid: Grid,
+  most_lift: F64 = F64.infinity(),
+) -> Placement? {
   search = Search {
     probes: probes_of(picture),
     tip: tip_to_avoid(scene, grid),
@@ -69,7 +109,7 @@ pub fn largest(picture: Picture, mirror: Mirror, scene: Scene, grid: Grid) -> Pl
     grid,
   }
 
-  heights = lifts(mirror)
+  heights = lifts(min(reach(mirror), most_lift))
   widest = 2.0 * mirror.base_radius * widest_share_of_base
   var size = F32(min(widest / picture.width, 2.0 * reach(mirror) / picture.height))
   var culprits = List<Vec2<F32>>()
@@ -143,9 +183,16 @@ fn Search.find_failing(self, placement: Placement) -> Vec2<F32>? {
 }
 
 // Returns the placement of this size at which the most ink lands on the paper.
-pub fn at_size(size: F32, picture: Picture, mirror: Mirror, scene: Scene, grid: Grid) -> Placement {
+pub fn at_size(
+  size: F32,
+  picture: Picture,
+  mirror: Mirror,
+  scene: Scene,
+  grid: Grid,
+  most_lift: F64 = F64.infinity(),
+) -> Placement {
   probes = probes_of(picture)
-  heights = lifts(mirror)
+  heights = lifts(min(reach(mirror), most_lift))
   counts =
     parallel.map(heights, lift => count_on_paper(probes, Placement { size, lift }, scene, grid))
   var best = List<F32>(), most = 0
@@ -195,8 +242,8 @@ fn reach(mirror: Mirror) -> F64 {
   max(mirror.base_radius, mirror.top_radius).hypot(mirror.height / 2.0)
 }
 
-fn lifts(mirror: Mirror) -> List<F32> {
-  step = reach(mirror) / F64(lifts_each_way)
+fn lifts(furthest: F64) -> List<F32> {
+  step = furthest / F64(lifts_each_way)
   List.filled_by(2 * lifts_each_way + 1, i => F32(F64(i - lifts_each_way) * step))
 }
 

@@ -321,3 +321,22 @@ test "a sliver of ink that's left off is noticed, and ink that's just clear of a
   (_, tally) = inked("dot 0 0 1", example, Placement { size: 10.0, lift: F32(lift) })
   expect (tally.lost_share() is not none) == (beyond > 0.0)
 }
+
+test "a picture on a turned plane has just the ink of the plain version" {
+  set_time_limit(120s)
+  (mirror, eye) = each(
+    (
+      Mirror { base_radius: 33.0, top_radius: 33.0, height: 297.0 },
+      Eye { distance: 150.0, height: 300.0 },
+    ),
+    (
+      Mirror { base_radius: 45.0, top_radius: 0.0, height: 100.0 },
+      Eye { distance: 40.0, height: 130.0 },
+    ),
+  )
+  fine = Grid(paper.a4, 300)
+  (scene, placement) =
+    fit.place(none, Picture(drawing.parse(letter_f)), mirror, eye, fine) else panic("it should fit")
+  expect scene.middle.y != 0.0
+  _ = expect_same_as_plain(letter_f, View { scene, placement, grid: fine })
+}

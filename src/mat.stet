@@ -4,7 +4,7 @@ import ./drawing { Drawing }
 import ./fit
 import ./guides { Guides }
 import ./inking
-import ./optics { Eye, Mirror, Scene }
+import ./optics { Eye, Mirror }
 import ./paper { Dpi, Grid, Paper, margin_mm }
 import ./patches { Tally, View }
 import ./picture { Picture }
@@ -15,7 +15,7 @@ import ./sheet { Sheet }
 // `size` is the picture's longer side in mm, or none for the largest that fits.
 pub data Design { mirror: Mirror, eye: Eye, paper: Paper, dpi: Dpi, size: F64? }
 
-// `width` and `height` are the picture's, in mm, as it appears at the middle of the mirror.
+// `width` and `height` are the picture's, in mm, as if it were as far off as the mirror's middle.
 pub data Mat { image: png.Image, width: F64, height: F64, tally: Tally }
 
 pub table Refusal | message: Str {
@@ -33,13 +33,8 @@ pub fn Design.view(self, picture: Picture) -> View {
     fail Refusal.mirror_too_wide
   }
 
-  scene = Scene(mirror, eye)
   grid = Grid(paper, dpi)
-  placement = match size {
-    some(side) => fit.at_size(F32(side), picture, mirror, scene, grid)
-    none => fit.largest(picture, mirror, scene, grid) else fail Refusal.no_fit
-  }
-
+  (scene, placement) = fit.place(size, picture, mirror, eye, grid) else fail Refusal.no_fit
   View { scene, placement, grid }
 }
 

@@ -23,11 +23,19 @@ pub fn Mirror.encloses(self, eye: Eye) -> Bool {
 
 // The mirror and the eye, in the form that tracing needs.
 //
-// A sight line is named by the point (u, v) where it crosses the picture plane. That plane goes
-// through the middle of the mirror and faces the eye squarely, so what's drawn on it is seen
-// undistorted. u runs to the viewer's right, and v runs up.
-pub type Scene { base_radius: F32, flare: F32, height: F32, eye: Vec3<F32>, up: Vec3<F32> }
+// A sight line is named by the point (u, v) where it crosses the picture plane. That plane faces
+// the eye squarely at `middle`, so what's drawn near there is seen undistorted. From `middle`, u
+// runs to the viewer's right, and v runs up.
+pub type Scene {
+  base_radius: F32,
+  flare: F32,
+  height: F32,
+  eye: Vec3<F32>,
+  pub readonly middle: Vec3<F32>,
+  up: Vec3<F32>,
+}
 
+// Its plane goes through the middle of the mirror.
 pub fn Scene.new(mirror: Mirror, eye: Eye) -> Scene {
   require not mirror.encloses(eye)
 
@@ -38,22 +46,38 @@ pub fn Scene.new(mirror: Mirror, eye: Eye) -> Scene {
     flare: F32(mirror.flare()),
     height: F32(mirror.height),
     eye: vec3(0.0, -eye.distance, eye.height).to_f32(),
+    middle: vec3(0.0, 0.0, mirror.height / 2.0).to_f32(),
     up: vec3(0.0, rise / range, eye.distance / range).to_f32(),
+  }
+}
+
+// How far the plane is from the eye.
+pub fn Scene.range(self) -> F32 { (@eye.y - @middle.y).hypot(@eye.z - @middle.z) }
+
+// Swings the plane about the eye, until its middle is on the sight line that was (0, v).
+pub fn Scene.turned_to(self, v: F32) -> Scene {
+  eye = @eye.to_f64()
+  toward = @middle.to_f64() + @up.to_f64().scale(F64(v)) - eye
+  ahead = toward.normalize() else panic("the eye isn't on the plane")
+  Scene {
+    ..self,
+    middle: (eye + ahead.scale(F64(@range()))).to_f32(),
+    up: vec3(0.0, -ahead.z, ahead.y).to_f32(),
   }
 }
 
 // The v at which the middle of the mirror's top is seen, or none if that's behind the eye.
 pub fn Scene.top(self) -> F32? {
-  half = @height * 0.5
-  range = @eye.y.hypot(@eye.z - half)
-  depth = range - half * @up.y
-  if depth > 0.0 { half * @up.z * range / depth } else { none }
+  (y, z) = (-@middle.y, @height - @middle.z)
+  range = @range()
+  depth = range + y * @up.z - z * @up.y
+  if depth > 0.0 { (y * @up.y + z * @up.z) * range / depth } else { none }
 }
 
 // How far apart rounding may set two lines near (u, v) as they leave the picture plane, in units of
 // an F32's precision. Where the plane is level, as over a cone, v has no part in their height.
 pub fn Scene.slip(self, u: F32, v: F32) -> Vec2<F32> {
-  vec2(u.abs(), 2.0 * v.abs() + @height * @up.z)
+  vec2(u.abs(), 2.0 * (v.abs() + @middle.abs().dot(@up.abs())))
 }
 
 // The plain version. Returns where one sight line meets the table after it has bounced, or none if
@@ -61,7 +85,7 @@ pub fn Scene.slip(self, u: F32, v: F32) -> Vec2<F32> {
 pub fn Scene.trace_one(self, u: F32, v: F32) -> Vec2<F32>? {
   // The line is p + t d, with the eye at t = -1. Starting from the picture, which is close to the
   // mirror, keeps more digits than starting from the eye.
-  p = vec3(u, v * @up.y, v * @up.z + @height * 0.5)
+  p = vec3(u, v * @up.y + @middle.y, v * @up.z + @middle.z)
   d = vec3(p.x, p.y - @eye.y, p.z - @eye.z)
 
   // It's on the mirror's surface where a t² + 2 b t + c = 0.
@@ -148,8 +172,8 @@ pub inline fn Scene.strike(self, us: [F32; lanes], vs: [F32; lanes]) -> Hits {
   var hits = Hits {}
   for lane in 0..lanes {
     px = us[lane]
-    py = vs[lane] * @up.y
-    pz = vs[lane] * @up.z + @height * 0.5
+    py = vs[lane] * @up.y + @middle.y
+    pz = vs[lane] * @up.z + @middle.z
     (dx, dy, dz) = (px, py - @eye.y, pz - @eye.z)
 
     radius = @base_radius + @flare * pz

@@ -139,11 +139,12 @@ test "a line through a cone's tip, or with no direction, doesn't land or disturb
   }
 }
 
-test "a cone's side ends where its top is seen" {
-  scene = Scene(
+test "a cone's side ends where its top is seen, however the plane is turned" {
+  facing = Scene(
     Mirror { base_radius: 30.0, top_radius: 0.0, height: 90.0 },
     Eye { distance: 200.0, height: 400.0 },
   )
+  scene = each(facing, facing.turned_to(-90.0), facing.turned_to(70.0))
   top = scene.top() else panic("it's in front of the eye")
   expect scene.trace_one(0.0, top - 0.01) is not none and scene.trace_one(0.0, top + 0.01) is none
 }

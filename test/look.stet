@@ -5,7 +5,7 @@
 // It takes the first seed and how many to try. slow/more_mats.sh tries more.
 import parallel
 import random { Rng }
-import vectors { Vec2, Vec3, vec2, vec3 }
+import vectors { Vec2, Vec3, vec2 }
 import /src/drawing { Stroke }
 import /src/inking
 import /src/mat { Design }
@@ -45,7 +45,7 @@ fn Table.depth(self, point: Vec2<F64>) -> F64 {
 // The way that the eye looks to see a point of the picture.
 fn Table.sight_line(self, point: Vec2<F64>) -> Vec3<F64> {
   (size, lift) = (F64(@view.placement.size), F64(@view.placement.lift))
-  middle = vec3(0.0, 0.0, @design.mirror.height / 2.0)
+  middle = @view.scene.middle.to_f64()
   model.sight_line(@design.eye, middle, point.x * size, point.y * size + lift)
 }
 
