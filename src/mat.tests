@@ -51,3 +51,9 @@ test "a round spot looks round in a tall tube" {
   width = List.filled_by(400, i => i - 200).count(right => sees_ink(image, design, middle, right))
   expect width > 70 and (dips.size - width).abs() <= 2
 }
+
+test "a tube that rises above the eye gets a mat" {
+  (tube_height, distance, height) = each((297.0, 150.0, 100.0), (800.0, 300.0, 350.0))
+  made = make(Sample.cat.drawing(), tube(tube_height, Eye { distance, height }))
+  expect made.width > 20.0 and made.tally.lost_share() is none
+}
