@@ -1,5 +1,7 @@
+import random
 import vectors { vec3 }
 import ./drawing { Sample }
+import /test/generate { between }
 import /test/model
 import ./png_reader
 
@@ -56,4 +58,24 @@ test "a tube that rises above the eye gets a mat" {
   (tube_height, distance, height) = each((297.0, 150.0, 100.0), (800.0, 300.0, 350.0))
   made = make(Sample.cat.drawing(), tube(tube_height, Eye { distance, height }))
   expect made.width > 20.0 and made.tally.lost_share() is none
+}
+
+// The angle that a picture's longer side takes up at the eye, or 0 if it's refused.
+fn angle_of(picture: Picture, mirror: Mirror, eye: Eye) -> F32 {
+  design = Design { mirror, eye, paper: paper.a4, dpi: 150, size: none }
+  view = design.view(picture) catch _ { return 0.0 }
+  view.placement.size / view.scene.range()
+}
+
+test "a taller mirror shows all that a short one does, so it isn't refused or given a tiny picture" {
+  set_time_limit(120s)
+  var rng = random.new(each(0..40))
+  picture = Picture(drawing.parse(generate.drawing(edit rng)))
+  (base_radius, height) = (between(edit rng, 25.0, 45.0), between(edit rng, 200.0, 5000.0))
+  flare =
+    [0.0, between(edit rng, -base_radius / height, 0.0), between(edit rng, 0.0, 0.1)][rng.below(3)]
+  eye = Eye { distance: between(edit rng, 150.0, 500.0), height: between(edit rng, 150.0, 600.0) }
+  short = Mirror { base_radius, top_radius: base_radius + flare * 100.0, height: 100.0 }
+  tall = Mirror { base_radius, top_radius: base_radius + flare * height, height }
+  expect angle_of(picture, tall, eye) > 0.8 * angle_of(picture, short, eye) > 0.0
 }
