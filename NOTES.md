@@ -34,7 +34,8 @@
 - The circle's line is just inside the base's radius, so a well-placed cup hides it.
 - The picture is centred from left to right, and the program chooses how high it sits.
 - At its middle, the picture's height looks right for its width to within 1%. Its size is measured
-  as if it were as far from the eye as the mirror's middle.
+  as if it were as far from the eye as the mirror's middle, leaving out any part of the mirror
+  that's too far above the eye to show the table.
 - Without `--size`, the picture is at most 85% as wide as the mirror's base. If it only fits at under
   about a tenth of that, the mat is refused.
 - Without `--size`, a picture moves off a cone's tip, and shrinks, if the tip's ring would leave the

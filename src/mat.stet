@@ -27,7 +27,8 @@ pub table Refusal | message: Str {
 
 // Chooses where the picture goes.
 pub fn Design.view(self, picture: Picture) -> View {
-  Design { mirror, eye, paper, dpi, size } = self
+  Design { eye, paper, dpi, size, .. } = self
+  mirror = @mirror.useful_part(eye)
   if mirror.encloses(eye) { fail Refusal.eye_in_mirror }
   if 2.0 * (mirror.base_radius + margin_mm) >= min(paper.width, paper.height) {
     fail Refusal.mirror_too_wide

@@ -21,6 +21,16 @@ pub fn Mirror.encloses(self, eye: Eye) -> Bool {
   eye.height <= @height + eye_clearance and eye.distance <= radius + eye_clearance
 }
 
+// The mirror without any part that's too high to show the table. A line that rises from the eye
+// only comes down again if the side leans out, which turns it by at most twice the lean.
+pub fn Mirror.useful_part(self, eye: Eye) -> Mirror {
+  lean = max(@flare(), 0.0)
+  if lean >= 1.0 { return self }
+  height = eye.height + (eye.distance + @top_radius) * (2.0 * lean.atan()).tan()
+  if height >= @height { return self }
+  Mirror { ..self, top_radius: @base_radius + @flare() * height, height }
+}
+
 // The mirror and the eye, in the form that tracing needs.
 //
 // A sight line is named by the point (u, v) where it crosses the picture plane. That plane faces

@@ -148,3 +148,16 @@ test "a cone's side ends where its top is seen, however the plane is turned" {
   top = scene.top() else panic("it's in front of the eye")
   expect scene.trace_one(0.0, top - 0.01) is not none and scene.trace_one(0.0, top + 0.01) is none
 }
+
+test "the useful part of a mirror shows all of the table that the whole one does" (seed: u32) {
+  var rng = random.new(seed)
+  (mirror, eye) = generate.mirror_and_eye(edit rng)
+  for _ in 0..20 {
+    z = mirror.height * rng.float()
+    x = (mirror.base_radius + mirror.flare() * z) * rng.float()
+    direction = vec3(x, eye.distance, z - eye.height).normalize_or_zero()
+    if model.seen_along(mirror, eye, direction) is not none {
+      expect model.seen_along(mirror.useful_part(eye), eye, direction) is not none
+    }
+  }
+}
