@@ -83,3 +83,7 @@ test "a byte-order mark is ignored" { expect strokes("\u{feff}dot 0 0 1").size =
 test "any text is read or refused" (text: Text) { _ = complaint(text) }
 
 test "every sample can be read" { expect strokes(each(Sample.all).source).size > 100 }
+
+test "a comment ends at a lone carriage return" {
+  expect strokes("dot 0 0 1 # an eye\rdot 5 0 1\r").size == 2
+}
