@@ -87,3 +87,20 @@ test "every sample can be read" { expect strokes(each(Sample.all).source).size >
 test "a comment ends at a lone carriage return" {
   expect strokes("dot 0 0 1 # an eye\rdot 5 0 1\r").size == 2
 }
+
+table Ending | letters: Str {
+  unix       | "\n"
+  windows    | "\r\n"
+  macintosh  | "\r"
+}
+
+test "every line is drawn and counted, however the lines end" (lines: List<(Ending, Bool)>) {
+  var text = "dot 0 0 1\n"
+  for (ending, has_comment) in lines {
+    text.add("dot 1 2 3" + if has_comment { " # a spot" } else { "" })
+    text.add(ending.letters)
+  }
+
+  expect strokes(text).size == lines.size + 1
+  expect complaint(text + "pen") == "line {lines.size + 2}: pen takes a width"
+}
