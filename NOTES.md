@@ -42,6 +42,7 @@
   paper.
 - With `--size`, the mat is refused if none of the drawing lands.
 - A pen that's thinner than 1/400 of the picture is widened to that.
+- A drawing is UTF-8 text, whose lines end in LF, CR LF or CR.
 - A drawing's numbers are within a billion of 0, and a width or a radius is at least a millionth.
 - The mirror's base and height, the eye's height and `--size` are each at least 5 mm.
 - An eye that's within 1 mm of the mirror, across or above, counts as inside it, and is refused.

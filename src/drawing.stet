@@ -51,7 +51,8 @@ const strokes_per_circle = 128
 
 pub fn parse(text: Str) -> Drawing {
   var pen = Pen {}
-  for index, line in text.trim_prefix("\u{feff}").lines() {
+  lines = text.trim_prefix("\u{feff}").lines().flat_map(line => line.split('\r').list())
+  for index, line in lines {
     (command, _) = line.cut('#')
     pen.obey(command.words().list()) catch problem { fail Mistake.at_line(index + 1, problem) }
   }
