@@ -102,6 +102,11 @@ fn run(options: Options) {
   claim before io.save_or_print(_, _) { read_drawing returned _ and mat.make returned _ }
   claim never uses files except [files.read, io.save_or_print]
 
+  // It saves to the file that was asked for and no other, and only succeeds if that worked.
+  claim io.save_or_print.calls.size <= 1
+  claim if io.save_or_print called { io.save_or_print(options.out.path(), _) called }
+  claim if succeeds { io.save_or_print returned _ }
+
   // A mat that's saved with part of the drawing left off gets a warning, and no other does.
   claim every mat.make returned made {
     if succeeds { (warn called) == made.tally.is_clipped }
