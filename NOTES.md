@@ -9,6 +9,13 @@
   is made of as many lines as it needs, but those deep inside a stroke aren't traced, which leaves
   1.3 to 2.3 million for a sample on A4. Small mats also trace the blank parts of their edge patches,
   so as not to fall further. If the number doesn't matter, `least_work` in src/inking.stet can go.
+- Should a curve through unevenly spaced points be kept from overshooting? Today
+  `curve 0 0  5 3  100 0` starts with a backward hook, and close points between far ones make a small
+  loop. A centripetal spline wouldn't, but would change nearly every curve that's been drawn.
+- Is the fit too wary of a cone's tip? Where the tip's ring leaves the paper, `--size` can sometimes
+  fit a picture that's 30% larger than the program's own choice, with less room for the eye to move.
+- Do the pinholes around a cone's tip matter (see "Other rules")? They're left, since they're far
+  too small to see in the mirror. Closing them would take ink where no sight line landed.
 
 ## Rules that must always hold
 1. With the cup on its circle and my eye where I said, I see my drawing, in proportion and the
@@ -38,8 +45,9 @@
   that's too far above the eye to show the table.
 - Without `--size`, the picture is at most 85% as wide as the mirror's base. If it only fits at under
   about a tenth of that, the mat is refused.
-- Without `--size`, a picture moves off a cone's tip, and shrinks, if the tip's ring would leave the
-  paper.
+- Without `--size`, a picture moves about a sixteenth of its size off a cone's tip, and shrinks, if
+  the tip's ring would leave the paper. A flat top under about 0.04 mm across isn't avoided, and ink
+  on it gets the warning.
 - With `--size`, the mat is refused if none of the drawing lands.
 - A pen that's thinner than 1/400 of the picture is widened to that.
 - A drawing is UTF-8 text, whose lines end in LF, CR LF or CR.
