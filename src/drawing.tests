@@ -104,3 +104,9 @@ test "every line is drawn and counted, however the lines end" (lines: List<(Endi
   expect strokes(text).size == lines.size + 1
   expect complaint(text + "pen") == "line {lines.size + 2}: pen takes a width"
 }
+
+test "a point that's written twice makes no spur" {
+  for stroke in strokes("curve 0 0  0 0  50 0  50 0  100 0") {
+    expect 0.0 <= stroke.from.x < stroke.to.x <= 100.0 and stroke.to.y == 0.0
+  }
+}
