@@ -110,3 +110,22 @@ test "a point that's written twice makes no spur" {
     expect 0.0 <= stroke.from.x < stroke.to.x <= 100.0 and stroke.to.y == 0.0
   }
 }
+
+fn written(word: Str, points: [Point]) -> Text {
+  "{word} {points.map(point => "{point.x} {point.y}").join("  ")}"
+}
+
+// There are few places, so that a path often comes back to one.
+type Place = Int where -2 <= it <= 2
+type Times = Int where 1 <= it <= 3
+
+test "repeating points never changes a curve or a shape" (visits: List<(Place, Place, Times)>) {
+  (word, fewest) = each(("curve", 2), ("shape", 3))
+  if visits.size < fewest { return }
+  once = visits.map(((x, y, _)) => vec2(F64(x), F64(y)))
+  repeated = visits.flat_map(((x, y, times)) => List.filled(times, vec2(F64(x), F64(y))))
+  expect parse(written(word, repeated)) == parse(written(word, once))
+  if word == "shape" {
+    expect parse(written(word, repeated + [once[0]])) == parse(written(word, once))
+  }
+}
