@@ -27,6 +27,7 @@
 6. If part of my drawing is left off the mat, I'm told.
 7. A mistake in my drawing or my measurements gets a message, and never costs me a file.
 8. A mat has just the pixels that it would have if every one of its sight lines were traced.
+9. Writing a point of a curve or a shape twice in a row never changes my mat.
 
 ## Other rules
 - Gaps are closed until sight lines are about a millionth of the picture apart. Pinholes can remain
@@ -50,6 +51,7 @@
   on it gets the warning.
 - With `--size`, the mat is refused if none of the drawing lands.
 - A pen that's thinner than 1/400 of the picture is widened to that.
+- The two points that a curve needs, and a shape's three, are counted as written, repeats and all.
 - A drawing is UTF-8 text, whose lines end in LF, CR LF or CR.
 - A drawing's numbers are within a billion of 0, and a width or a radius is at least a millionth.
 - The mirror's base and height, the eye's height and `--size` are each at least 5 mm.

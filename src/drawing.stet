@@ -115,9 +115,18 @@ fn around(center: Point, radius: F64) -> List<Point> {
   })
 }
 
-// Draws the spline that goes through `points`.
-fn Pen.smooth(edit self, points: [Point], is_closed: Bool) {
-  require points.size >= 2
+// A point that's repeated straight away counts once. A closed path's first point follows its last.
+fn without_repeats(written: [Point], is_closed: Bool) -> List<Point> {
+  var points = written.list()
+  points.dedup()
+  if is_closed and points.size > 1 and points.last() == points.first() { _ = points.pop() }
+  points
+}
+
+// Draws the spline that goes through the points.
+fn Pen.smooth(edit self, written: [Point], is_closed: Bool) {
+  points = without_repeats(written, is_closed)
+  if points.size == 1 { return @join([points[0], points[0]]) }
 
   count = if is_closed { points.size } else { points.size - 1 }
   for bend in 0..count {

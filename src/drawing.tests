@@ -111,7 +111,7 @@ test "a point that's written twice makes no spur" {
   }
 }
 
-fn written(word: Str, points: [Point]) -> Text {
+fn command(word: Str, points: [Point]) -> Text {
   "{word} {points.map(point => "{point.x} {point.y}").join("  ")}"
 }
 
@@ -124,8 +124,17 @@ test "repeating points never changes a curve or a shape" (visits: List<(Place, P
   if visits.size < fewest { return }
   once = visits.map(((x, y, _)) => vec2(F64(x), F64(y)))
   repeated = visits.flat_map(((x, y, times)) => List.filled(times, vec2(F64(x), F64(y))))
-  expect parse(written(word, repeated)) == parse(written(word, once))
+  expect parse(command(word, repeated)) == parse(command(word, once))
   if word == "shape" {
-    expect parse(written(word, repeated + [once[0]])) == parse(written(word, once))
+    expect parse(command(word, repeated + [once[0]])) == parse(command(word, once))
   }
+}
+
+test "a point is repeated however its numbers are spelt" {
+  expect parse("curve 0 1  -0 1.0  5 5  9 0") == parse("curve 0 1  5 5  9 0")
+}
+
+test "a curve or a shape that stays at one point is a spot as wide as the pen" {
+  expect strokes("pen 3\n{each("curve", "curve 5 6", "shape 5 6")}  5 6  5 6")
+    == [Stroke { from: vec2(5.0, 6.0), to: vec2(5.0, 6.0), radius: 1.5 }]
 }
