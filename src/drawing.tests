@@ -138,3 +138,21 @@ test "a curve or a shape that stays at one point is a spot as wide as the pen" {
   expect strokes("pen 3\n{each("curve", "curve 5 6", "shape 5 6")}  5 6  5 6")
     == [Stroke { from: vec2(5.0, 6.0), to: vec2(5.0, 6.0), radius: 1.5 }]
 }
+
+fn straddles(a: Stroke, b: Stroke) -> Bool {
+  (a.to - a.from).cross(b.from - a.from) * (a.to - a.from).cross(b.to - a.from) < 0.0
+}
+
+test "close points between far ones make no loop" {
+  drawing = strokes(
+    each("shape 0 2  2 0  98 0  100 2  100 48  98 50  2 50  0 48", "curve 0 0  48 60  52 60  100 0")
+  )
+  expect not drawing.any(a => drawing.any(b => straddles(a, b) and straddles(b, a)))
+  expect drawing.all(stroke => stroke.to.y <= 60.0 + 4.0 / 3.0)
+}
+
+test "a short first or last stretch makes no hook" {
+  for stroke in strokes("curve 0 0  {each("5 0", "5 3", "95 0", "95 3")}  100 0") {
+    expect 0.0 <= stroke.from.x < stroke.to.x <= 100.0
+  }
+}

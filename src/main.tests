@@ -40,6 +40,30 @@ test "each sample fits each usual mirror whole" with scenarios {
   })
 }
 
+test "a curve is no larger than its points say" with scenarios {
+  (source, size) = each(
+    ("shape 0 2  2 0  98 0  100 2  100 48  98 50  2 50  0 48", "50 x"),
+    ("curve 0 0  48 60  52 60  100 0\nline 0 63  100 63", "50 x 32 mm"),
+    ("curve 0 0  5 0  100 0\nline 0 0  0 100", "50 x 50 mm"),
+    ("curve 0 0  95 0  100 0\nline 0 0  0 100", "50 x 50 mm"),
+    ("curve 0 0  0 0  50 0  50 0  100 0\nline 0 0  0 100", "50 x 50 mm"),
+    ("shape 0 0  100 0  0 0\nline 0 0  0 100", "50 x 50 mm"),
+    ("curve 5 5  5 5  5 5", "50 x 50 mm"),
+  )
+  with_tool(() => {
+    write_file("d.txt", source)
+    result = run_command("d.txt --size 50 --paper a3 --dpi 150 -o mat.png")
+    expect result.exit_code == 0 and result.stderr.contains("will look {size}")
+  })
+}
+
+test "a shape that's written with two points is refused" with scenarios {
+  with_tool(() => {
+    write_file("d.txt", "shape 0 0  100 0")
+    expect refusal("d.txt --size 50 --paper a3").contains("three")
+  })
+}
+
 test "a picture that's too large gets a mat and a warning" with scenarios {
   with_tool(() => {
     result = run_command("tick.txt -o mat.png --dpi 150 --size 120")
