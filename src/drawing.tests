@@ -156,3 +156,101 @@ test "a short first or last stretch makes no hook" {
     expect 0.0 <= stroke.from.x < stroke.to.x <= 100.0
   }
 }
+
+// A stretch of a path may be a million times as long as the next.
+type Magnitude = Int where -3 <= it <= 3
+
+fn scaled(number: i8, magnitude: Magnitude) -> F64 { F64(number) * 10.0.powi(magnitude) }
+
+// Returns the points that a path visits, and the strokes from each to the next. A shape ends where
+// it began.
+fn stretches_of(word: Str, written: [Point]) -> (List<Point>, List<List<Stroke>>) {
+  var points = written.list()
+  if word == "shape" { points.push(written[0]) }
+  points.dedup()
+  drawn = strokes(command(word, written))
+  (points, drawn.chunks(strokes_per_bend).map(stretch => stretch.list()))
+}
+
+fn expect_no_overshoot(from: Point, to: Point, stretch: [Stroke]) {
+  expect stretch[0].from == from and stretch[stretch.size - 1].to == to and is_unbroken(stretch)
+  chord = to - from
+  for stroke in stretch {
+    expect (stroke.to - stroke.from).dot(chord) > 0.0
+    expect (stroke.to - from).cross(chord).abs() <= chord.length_squared() / 3.0
+  }
+}
+
+// The way that a stretch leaves the first of these four points. It's exact for any cubic.
+fn heading(a: Point, b: Point, c: Point, d: Point) -> Point {
+  ((b - a).scale(18.0) - (c - a).scale(9.0) + (d - a).scale(2.0)).normalize_or_zero()
+}
+
+fn expect_no_corner(before: [Stroke], after: [Stroke]) {
+  (last, point) = (before.size - 1, after[0].from)
+  way_in = (point - before[0].from).normalize_or_zero()
+  way_out = (after[after.size - 1].to - point).normalize_or_zero()
+  if (way_in + way_out).length() < 1e-6 { return }  // The points turn straight back.
+
+  back = heading(point, before[last].from, before[last - 1].from, before[last - 2].from)
+  expect back.dot(heading(point, after[0].to, after[1].to, after[2].to)) < -0.9999
+
+  // Up to a right angle, the turn is also wide enough for the short strokes to follow it.
+  if way_in.dot(way_out) >= 0.0 {
+    arriving = (point - before[last].from).normalize_or_zero()
+    expect arriving.dot((after[0].to - point).normalize_or_zero()) > 30.0.to_radians().cos()
+  }
+}
+
+fn expect_well_drawn(word: Str, written: [Point]) {
+  (points, stretches) = stretches_of(word, written)
+  if points.size == 1 { return }
+  expect stretches.size == points.size - 1
+  for i, stretch in stretches {
+    expect_no_overshoot(points[i], points[i + 1], stretch)
+    if i > 0 { expect_no_corner(stretches[i - 1], stretch) }
+  }
+
+  if word == "shape" {
+    expect_no_corner(stretches[stretches.size - 1], stretches[0])
+  }
+}
+
+test "a curve or a shape is smooth and never overshoots, however its points are spaced" (
+  steps: List<(i8, i8, Magnitude)>,
+) {
+  (word, fewest) = each(("curve", 2), ("shape", 3))
+  var points = [vec2(0.0, 0.0)].list()
+  for (x, y, magnitude) in steps {
+    points.push(points[points.size - 1] + vec2(scaled(x, magnitude), scaled(y, magnitude)))
+  }
+
+  if points.size >= fewest { expect_well_drawn(word, points) }
+}
+
+test "a curve or a shape is smooth and never overshoots, however sharply it turns" {
+  (word, length) = (each("curve", "shape"), each(0.01, 0.3, 0.6, 1.0, 2.0, 100.0))
+  for degrees in 0..180 {
+    angle = F64(degrees).to_radians()
+    expect_well_drawn(word, [
+      vec2(-1.0, 0.0),
+      vec2(0.0, 0.0),
+      vec2(angle.cos(), angle.sin()).scale(length),
+    ])
+  }
+}
+
+test "points in a row give a straight line that goes no further than they do" (
+  way: (Place, Place),
+  places: List<(i8, Magnitude)>,
+) {
+  (word, fewest) = each(("curve", 2), ("shape", 3))
+  if places.size < fewest { return }
+  along = vec2(F64(way.0), F64(way.1))
+  points = places.map(((place, magnitude)) => along.scale(scaled(place, magnitude)))
+  for stroke in strokes(command(word, points)) {
+    expect stroke.to.cross(along).is_near(0.0, 1e-9)
+    expect points.any(point => point.dot(along) <= stroke.to.dot(along))
+    expect points.any(point => point.dot(along) >= stroke.to.dot(along))
+  }
+}
