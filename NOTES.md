@@ -9,9 +9,13 @@
   is made of as many lines as it needs, but those deep inside a stroke aren't traced, which leaves
   1.3 to 2.3 million for a sample on A4. Small mats also trace the blank parts of their edge patches,
   so as not to fall further. If the number doesn't matter, `least_work` in src/inking.stet can go.
-- Should a curve through unevenly spaced points be kept from overshooting? Today
-  `curve 0 0  5 3  100 0` starts with a backward hook, and close points between far ones make a small
-  loop. A centripetal spline wouldn't, but would change nearly every curve that's been drawn.
+- Should two stretches of a curve be kept from crossing each other? Each is only held to a third of
+  its own length, so the sides of a narrow spike such as `curve 0 0  48 0  50 30  52 0  100 0` still
+  cross, and look like a loop. Parting them would all but put a corner at each foot. Another point
+  at each foot parts them: `curve 0 0  46 0  48 2  50 30  52 2  54 0  100 0`.
+- Does "writing a point twice never changes my mat" cover `line`? It's taken not to, since a drawing
+  with no curve or shape has to keep its mat. A `line`'s repeated point can change a pixel at the
+  stroke's edge, by rounding, as it did in 2 of 400 random mats.
 - Is the fit too wary of a cone's tip? Where the tip's ring leaves the paper, `--size` can sometimes
   fit a picture that's 30% larger than the program's own choice, with less room for the eye to move.
 - Do the pinholes around a cone's tip matter (see "Other rules")? They're left, since they're far
@@ -28,6 +32,7 @@
 7. A mistake in my drawing or my measurements gets a message, and never costs me a file.
 8. A mat has just the pixels that it would have if every one of its sight lines were traced.
 9. Writing a point of a curve or a shape twice in a row never changes my mat.
+10. A curve goes through my points in order, with no loop, hook or spur between one and the next.
 
 ## Other rules
 - Gaps are closed until sight lines are about a millionth of the picture apart. Pinholes can remain
@@ -51,6 +56,9 @@
   on it gets the warning.
 - With `--size`, the mat is refused if none of the drawing lands.
 - A pen that's thinner than 1/400 of the picture is widened to that.
+- The closer that a curve's points come to turning straight back, the tighter it turns, so a very
+  sharp turn can look pointed.
+- Points in a row that are only part of a curve may bow at the row's ends, to meet the rest smoothly.
 - The two points that a curve needs, and a shape's three, are counted as written, repeats and all.
 - A drawing is UTF-8 text, whose lines end in LF, CR LF or CR.
 - A drawing's numbers are within a billion of 0, and a width or a radius is at least a millionth.

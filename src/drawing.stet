@@ -8,8 +8,15 @@ type Point = Vec2<F64>
 // A straight stroke of a round pen: every point within `radius` of the line between its ends.
 pub data Stroke { from: Vec2<F64>, to: Vec2<F64>, radius: F64 }
 
-// The part of a Catmull-Rom spline from `start` to `end`. It's drawn as short straight strokes.
-pub data Bend { before: Vec2<F64>, start: Vec2<F64>, end: Vec2<F64>, after: Vec2<F64>, radius: F64 }
+// A cubic from one point of a curve to the next. `leaving` and `arriving` are its tangents there.
+// It's drawn as short straight strokes.
+pub data Bend {
+  start: Vec2<F64>,
+  end: Vec2<F64>,
+  leaving: Vec2<F64>,
+  arriving: Vec2<F64>,
+  radius: F64,
+}
 
 // It's in its own units, with y running up.
 pub data Drawing { strokes: List<Stroke>, bends: List<Bend> } where strokes.size + bends.size > 0
@@ -129,22 +136,55 @@ fn Pen.smooth(edit self, written: [Point], is_closed: Bool) {
   if points.size == 1 { return @join([points[0], points[0]]) }
 
   count = if is_closed { points.size } else { points.size - 1 }
-  for bend in 0..count {
+  for i in 0..count {
+    (start, end) = (points[i], points[(i + 1) % points.size])
+    chord = end - start
+    leaving = neighbour(points, i - 1, is_closed).map(before => tangent(chord, start - before))
+    arriving = neighbour(points, i + 2, is_closed).map(after => tangent(chord, after - end))
     @bends.push(Bend {
-      before: neighbour(points, bend - 1, is_closed),
-      start: points[bend],
-      end: neighbour(points, bend + 1, is_closed),
-      after: neighbour(points, bend + 2, is_closed),
+      start,
+      end,
+      leaving: leaving else free_tangent(chord, arriving),
+      arriving: arriving else free_tangent(chord, leaving),
       radius: @width / 2.0,
     })
   }
 }
 
+// Beyond its ends, a closed path starts again, and an open one has nothing.
+fn neighbour(points: [Point], index: Int, is_closed: Bool) -> Point? {
+  if is_closed { points[index.floor_mod(points.size)] } else { points.get(index) }
+}
+
+// As a multiple of its bend's chord. With two such tangents, or one and a free end, a bend strays
+// from its chord by up to a quarter of this, and a third is allowed.
+const longest_tangent = 1.25
+
+// A bend's tangent where it meets another, given their chords. It's a Catmull-Rom spline's, unless
+// that would overshoot. The other bend's points the same way, so there's no corner.
+fn tangent(chord: Point, other: Point) -> Point {
+  forward = not_against(not_against((chord + other).scale(0.5), chord), other)
+  (length, limit) = (forward.length(), longest_tangent * chord.length())
+  if length > limit { forward.scale(limit / length) } else { forward }
+}
+
+// Removes any part of a vector that goes backward along a chord.
+fn not_against(vector: Point, chord: Point) -> Point {
+  way = chord.normalize_or_zero()
+  vector - way.scale(min(vector.dot(way), 0.0))
+}
+
+// The tangent at a curve's first or last point. It makes the bend a parabola, or a straight line if
+// its other end is free too.
+fn free_tangent(chord: Point, at_other_end: Point?) -> Point {
+  chord.scale(2.0) - (at_other_end else chord)
+}
+
 // Where one of a bend's strokes starts.
 pub inline fn Bend.point(self, step: Int) -> Vec2<F64> {
   t = F64(step) / F64(strokes_per_bend)
-  leaving = (@end - @before).scale(t * (1.0 - t) * (1.0 - t) / 2.0)
-  arriving = (@after - @start).scale(t * t * (1.0 - t) / 2.0)
+  leaving = @leaving.scale(t * (1.0 - t) * (1.0 - t))
+  arriving = @arriving.scale(t * t * (1.0 - t))
   @start.mix(@end, t * t * (3.0 - 2.0 * t)) + leaving - arriving
 }
 
@@ -153,18 +193,6 @@ pub inline fn Bend.stroke(self, step: Int) -> Stroke {
   is_last = step == strokes_per_bend - 1
   to = vec2(if is_last { @end.x } else { next.x }, if is_last { @end.y } else { next.y })
   Stroke { from: @point(step), to, radius: @radius }
-}
-
-// One step beyond its ends, a closed path starts again, and an open one keeps bending as it was.
-fn neighbour(points: [Point], index: Int, is_closed: Bool) -> Point {
-  require points.size >= 2
-
-  if 0 <= index < points.size { return points[index] }
-  if is_closed { return points[index.floor_mod(points.size)] }
-  (end, inward) = if index < 0 { (0, 1) } else { (points.size - 1, -1) }
-  last_step = points[end] - points[end + inward]
-  if points.size == 2 { return points[end] + last_step }
-  points[end + 2 * inward] + last_step.scale(3.0)
 }
 
 pub table Sample | source: Str {

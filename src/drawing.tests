@@ -254,3 +254,10 @@ test "points in a row give a straight line that goes no further than they do" (
     expect points.any(point => point.dot(along) >= stroke.to.dot(along))
   }
 }
+
+test "points that are too close to measure between still make a curve" {
+  gap = each("1e-160", "1e-200", "5e-324")
+  for stroke in strokes("curve -1e9 0  0 0  {gap} 0  {gap} {gap}  0 1e9") {
+    expect stroke.to.is_finite()
+  }
+}

@@ -18,13 +18,13 @@ MIRRORS = [
 ]
 PAPERS = ["--paper a4 --dpi 600", "--paper 450x300 --dpi 1200"]
 
-# Of each drawing's six mats, as the program made them when it traced every sight line.
+# Of each drawing's six mats, as they're made by test/plain_inking.stet, which traces every line.
 DIGESTS = {
     "--sample cat": "db868554c3cce62657abed0fdc7b5855",
     "--sample fish": "8fb29418c0fdbeaeb54bf47686b6deb9",
     "--sample flower": "bb4387b91c72688faae84a36bb89e1b3",
-    "200.txt": "9deaffdd3cfb715cfa11db31f5127fda",
-    "500.txt": "3e756419e80ffb53178937ed794c37a1",
+    "200.txt": "7090974fa42db9f9642ed30c78c6024c",
+    "500.txt": "9f07a0b548e6281416adbd452abb24a4",
 }
 
 

@@ -17,12 +17,12 @@ pub fn strokes_of(drawing: Drawing) -> List<Stroke> {
 }
 
 fn path_of(bend: Bend) -> List<Vec2<F64>> {
-  Bend { before, start, end, after, .. } = bend
+  Bend { start, end, .. } = bend
   var path = List<Vec2<F64>>()
   for step in 0..16 {
     t = F64(step) / 16.0
-    leaving = (end - before).scale(t * (1.0 - t) * (1.0 - t) / 2.0)
-    arriving = (after - start).scale(t * t * (1.0 - t) / 2.0)
+    leaving = bend.leaving.scale(t * (1.0 - t) * (1.0 - t))
+    arriving = bend.arriving.scale(t * t * (1.0 - t))
     path.push(start.mix(end, t * t * (3.0 - 2.0 * t)) + leaving - arriving)
   }
 
