@@ -5,10 +5,6 @@
   flat top, narrower or wider than its base.
 - Is the cup always in the middle of the mat? It's taken to be, although a cylinder's ink lies
   mostly on the viewer's side, and a cup set further back would leave room for a taller picture.
-- Is "several million sight lines per mat" a least number to trace? It's taken as a rough one. A mat
-  is made of as many lines as it needs, but those deep inside a stroke aren't traced, which leaves
-  1.3 to 2.3 million for a sample on A4. Small mats also trace the blank parts of their edge patches,
-  so as not to fall further. If the number doesn't matter, `least_work` in src/inking.stet can go.
 - Should two stretches of a curve be kept from crossing each other? Each is only held to a third of
   its own length, so the sides of a narrow spike such as `curve 0 0  48 0  50 30  52 0  100 0` still
   cross, and look like a loop. Parting them would all but put a corner at each foot. Another point
@@ -39,6 +35,8 @@
   where that's not enough: in the outer rim of the ring from a cone's tip (a quarter of a millimetre
   of it, for the usual cone at 1200 dpi, and more for a larger mat), and where `--size` pushes the
   picture to the mirror's very edge.
+- "Several million sight lines" is a rough size, and not a least number. No blank line is traced
+  just to keep the count up.
 - Only the mirror's side reflects. A line into a cup's mouth is a miss.
 - The picture stays 12 mm from the paper's edges. Ink that would land in a margin counts as left off.
 - Ink counts as left off if it's within about 1/700 of the picture of a sight line that misses the

@@ -46,9 +46,8 @@ fn block_middles() -> [Row; 2] {
   table
 }
 
-// `skips_blank` says whether blocks with no ink go untraced. The rest is only scratch space.
+// It's only scratch space.
 pub type Tracer {
-  skips_blank: Bool,
   tile: Tile = Tile(),
   in_ink: [u16; blocks] = [0; blocks],
   order: [Block; blocks] = [0; blocks],
@@ -56,7 +55,7 @@ pub type Tracer {
   pixels: [Pixels; blocks] = [Pixels {}; blocks],
 }
 
-pub fn Tracer.new(skips_blank: Bool) -> Tracer { Tracer { skips_blank } }
+pub fn Tracer.new() -> Tracer { Tracer {} }
 
 // How many of a patch's lines were traced, how many of those were in ink, and how many of those
 // missed the mirror or the paper.
@@ -128,8 +127,7 @@ pub simd fn Tracer.ink_close(
   claim has_gained(sheet, old sheet, patch, marks, view)
   claim if sheet.grid == view.grid { sheet.adds_inside(old sheet) }
 
-  with_ink = @find_ink(patch, marks)
-  chosen = if @skips_blank or with_ink == 0 { with_ink } else { 0xffff }
+  chosen = @find_ink(patch, marks)
   counts = @trace(patch, chosen, view)
   proof inks_by_block(patch, marks, view, @in_ink, chosen)
   if counts.traced == 0 { return counts }

@@ -8,7 +8,7 @@ const grid = Grid { columns: 297, rows: 210, margin: 12, dots_per_metre: 1000 }
 
 // Inks a band by both of the tracer's ways, and compares them with tracing the patch in full. The
 // window is around the patch's first dot, whether or not the others are in it.
-fn expect_same_as_traced(patch: Patch, marks: [Mark], view: View, skips_blank: Bool) -> Counts {
+fn expect_same_as_traced(patch: Patch, marks: [Mark], view: View) -> Counts {
   var lattice = [Landings.none_landed(); lanes], dots = List<Dot>()
   patch.trace(view, edit lattice)
   _ = patch.find_dots(lattice, marks, view, edit dots)
@@ -21,7 +21,7 @@ fn expect_same_as_traced(patch: Patch, marks: [Mark], view: View, skips_blank: B
     rows: Rows { first: near.row - 12, last: near.row + 12 },
   }
 
-  var tracer = Tracer(skips_blank)
+  var tracer = Tracer()
   counts = tracer.ink_close(patch, window, marks, view, edit close)
   again = tracer.ink_scattered(patch, marks, view, edit scattered)
   expect counts.inked - counts.lost == dots.size
@@ -52,7 +52,6 @@ test "an edge patch has the dots of one that's traced in full, wherever it is" (
   place: (i8, i8),
   side: u8,
   width: u8,
-  skips_blank: Bool,
 ) {
   patch = Patch {
     corner: vec2(F32(place.0), F32(place.1)).scale(1.0 / 256.0),
@@ -60,13 +59,21 @@ test "an edge patch has the dots of one that's traced in full, wherever it is" (
   }
 
   marks = [mark_across(patch, F64(width) / 256.0 + 0.01)]
-  _ = expect_same_as_traced(patch, marks, view_of(example), skips_blank)
+  _ = expect_same_as_traced(patch, marks, view_of(example))
 }
 
 test "an edge patch's lines leave no mark if they miss the mirror or the paper" {
   // These cross the mirror's foot, the paper's edge and the mirror's side.
   (x, y) = each((0.0, -0.65), (0.0, -0.3), (0.33, -0.35))
   patch = Patch { corner: vec2(x, y).to_f32(), size: vec2(0.1, 0.1) }
-  counts = expect_same_as_traced(patch, [mark_across(patch, 2.0)], view_of(:mug), true)
+  counts = expect_same_as_traced(patch, [mark_across(patch, 2.0)], view_of(:mug))
   expect counts.inked == lanes * lanes and 0 < counts.lost < counts.inked
+}
+
+test "an edge patch's blank blocks aren't traced" {
+  // The spot is on the patch's first line, and reaches no other.
+  patch = Patch { corner: vec2(0.0, -0.4), size: vec2(0.01, 0.01) }
+  spot = Stroke { from: patch.corner.to_f64(), to: patch.corner.to_f64(), radius: 0.0001 }
+  counts = expect_same_as_traced(patch, [Mark.of(spot)], view_of(:mug))
+  expect (counts.traced, counts.inked) == (lanes, 1)
 }

@@ -17,10 +17,6 @@ import ./plan { Job, Plan }
 import ./sheet { Sheet }
 import ./smoothness { Smoothness }
 
-// SPEC.md asks for several million sight lines a mat. One with less work than this would fall short
-// of that if the blank blocks of its edge patches were skipped too.
-const least_work = 14_000
-
 // A patch can reach into several bands. Its areas are in the tally of the one where its first line
 // lands.
 pub fn ink(edit sheet: Sheet, plan: Plan, picture: Picture, view: View) -> Tally {
@@ -29,7 +25,7 @@ pub fn ink(edit sheet: Sheet, plan: Plan, picture: Picture, view: View) -> Tally
   // Whatever the estimates say, no ink is lost from the sheet, and none goes in a margin.
   claim sheet.adds_inside(old sheet)
 
-  var inker = Inker { view, tracer: Tracer(skips_blank: plan.work > least_work) }
+  var inker = Inker { view }
   for dots in plan.dots { dots.ink(edit sheet) }
   for jobs in plan.jobs {
     for job in jobs {
@@ -53,7 +49,7 @@ type Inker {
   touches: List<u16> = [],
   lattice: Lattice = [Landings.none_landed(); lanes],
   dots: List<Dot> = [],
-  tracer: Tracer,
+  tracer: Tracer = Tracer(),
 }
 
 fn Inker.work(edit self, job: Job, picture: Picture, edit sheet: Sheet) {

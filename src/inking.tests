@@ -230,24 +230,6 @@ test "a spot over a cone's tip has just the plain version's ink, pinholes and al
   })
 }
 
-test "skipping blank blocks changes nothing but the count of lines" {
-  set_time_limit(120s)
-  (mug, fine) = (Example.mug, Grid(paper.a4, 300))
-  picture = Picture(drawing.Sample.cat.drawing())
-  view = View {
-    scene: Scene(mug.mirror, mug.eye),
-    placement: Placement { size: 35.0, lift: -18.0 },
-    grid: fine,
-  }
-
-  plan = Plan(picture, view)
-  var whole = Sheet.blank(fine), skipping = Sheet.blank(fine)
-  more = ink(edit whole, Plan { ..plan, work: 0 }, picture, view)
-  fewer = ink(edit skipping, Plan { ..plan, work: least_work + 1 }, picture, view)
-  expect fewer.lines < more.lines and fewer.ink_area == more.ink_area
-  for row in 0..fine.rows { expect skipping.row(row) == whole.row(row) }
-}
-
 test "a job that was wrongly taken to be smooth leaves no mark for the lines that miss" {
   // These cells are cut, and cross the mirror's foot and the paper's edge.
   corner = vec2(0.0, each(-0.171875, 0.21875)).to_f32()
@@ -281,7 +263,7 @@ test "a job that was wrongly taken to be smooth leaves no mark for the lines tha
   }
 
   var sheet = Sheet.blank(view.grid), plain_sheet = Sheet.blank(view.grid)
-  tally = ink(edit sheet, Plan { jobs: [[job]], dots: [], work: 0, tally: Tally {} }, picture, view)
+  tally = ink(edit sheet, Plan { jobs: [[job]], dots: [], tally: Tally {} }, picture, view)
 
   one_cell = plain_picture.Picture {
     cells: [plain_picture.Cell { corner, marks: copy everywhere[..] }],

@@ -15,7 +15,7 @@ pub data Job { rows: Rows, cell: u16, patch: Patch, cut: Cut, smoothness: Smooth
 
 // The jobs and the dots are in several lists just because that's how the cores made them. The
 // tally is of the patches that made the dots.
-pub data Plan { jobs: List<List<Job>>, dots: List<Dots>, work: Int, tally: Tally }
+pub data Plan { jobs: List<List<Job>>, dots: List<Dots>, tally: Tally }
 
 pub spec fn Plan.keeps_inside(self, grid: Grid) -> Bool {
   every dots in @dots { are_inside(dots.by_row, grid) }
@@ -55,7 +55,7 @@ const patches_per_batch = 64
 pub fn Plan.new(picture: Picture, view: View) -> Plan {
   claim result.keeps_inside(view.grid)
 
-  var plan = Plan { jobs: [], dots: [], work: 0, tally: Tally {} }
+  var plan = Plan { jobs: [], dots: [], tally: Tally {} }
   var pending = List.filled_by(picture.cells.size, cell => {
     (u16(cell), Patch { corner: picture.cells[cell].corner, size: vec2(cell_side, cell_side) })
   })
@@ -69,7 +69,6 @@ pub fn Plan.new(picture: Picture, view: View) -> Plan {
     for found in take surveys {
       pending.extend(found.pieces)
       plan.tally.add(found.tally)
-      plan.work += found.jobs.sum(job => job.work())
       if not found.jobs.is_empty() { plan.jobs.push(found.jobs) }
       if not found.dots.by_row.is_empty() { plan.dots.push(found.dots) }
     }

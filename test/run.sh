@@ -4,9 +4,9 @@ set -eu
 
 "$PROGRAM" --help | grep -q usage
 
-# A mat takes several million sight lines.
+# A mat takes millions of sight lines, as a rough size.
 "$PROGRAM" -o cat.png 2> summary
-grep -Eq 'Traced [2-9],[0-9]{3},[0-9]{3} sight lines' summary
+grep -Eq 'Traced [1-9],[0-9]{3},[0-9]{3} sight lines' summary
 
 # It's the same on every run, whichever core does what, and it can go down a pipe.
 "$PROGRAM" --sample cat -o /dev/stdout 2> /dev/null | cmp - cat.png
