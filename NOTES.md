@@ -1,10 +1,6 @@
 # Notes
 
 ## Open questions about the spec
-- Does "cone" include a tapered cup? Most café cups are one, so it's taken to: a cone may have a
-  flat top, narrower or wider than its base.
-- Is the cup always in the middle of the mat? It's taken to be, although a cylinder's ink lies
-  mostly on the viewer's side, and a cup set further back would leave room for a taller picture.
 - Should two stretches of a curve be kept from crossing each other? Each is only held to a third of
   its own length, so the sides of a narrow spike such as `curve 0 0  48 0  50 30  52 0  100 0` still
   cross, and look like a loop. Parting them would all but put a corner at each foot. Another point
@@ -12,17 +8,13 @@
 - Does "writing a point twice never changes my mat" cover `line`? It's taken not to, since a drawing
   with no curve or shape has to keep its mat. A `line`'s repeated point can change a pixel at the
   stroke's edge, by rounding, as it did in 2 of 400 random mats.
-- Is the fit too wary of a cone's tip? Where the tip's ring leaves the paper, `--size` can sometimes
-  fit a picture that's 30% larger than the program's own choice, with less room for the eye to move.
-- Do the pinholes around a cone's tip matter (see "Other rules")? They're left, since they're far
-  too small to see in the mirror. Closing them would take ink where no sight line landed.
 
 ## Rules that must always hold
 1. With the cup on its circle and my eye where I said, I see my drawing, in proportion and the
    right way round.
 2. The SIMD code lands every sight line exactly where the plain version lands it.
 3. A sight line that misses the mirror, or never reaches the paper, leaves no mark.
-4. A stroke has no holes or breaks where the mirror stretches it, short of the limit below.
+4. A stroke has no holes or breaks where the mirror stretches it, short of README.md's limit.
 5. Printed at the size that it states, the mat's circle is as wide as my cup's base.
 6. If part of my drawing is left off the mat, I'm told.
 7. A mistake in my drawing or my measurements gets a message, and never costs me a file.
@@ -31,12 +23,10 @@
 10. A curve goes through my points in order, with no loop, hook or spur between one and the next.
 
 ## Other rules
-- Gaps are closed until sight lines are about a millionth of the picture apart. Pinholes can remain
-  where that's not enough: in the outer rim of the ring from a cone's tip (a quarter of a millimetre
-  of it, for the usual cone at 1200 dpi, and more for a larger mat), and where `--size` pushes the
-  picture to the mirror's very edge.
 - "Several million sight lines" is a rough size, and not a least number. No blank line is traced
   just to keep the count up.
+- A tapered cup counts as a cone: its flat top may be narrower or wider than its base.
+- The cup stands in the middle of the mat.
 - Only the mirror's side reflects. A line into a cup's mouth is a miss.
 - The picture stays 12 mm from the paper's edges. Ink that would land in a margin counts as left off.
 - Ink counts as left off if it's within about 1/700 of the picture of a sight line that misses the
