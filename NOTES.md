@@ -1,13 +1,12 @@
 # Notes
 
 ## Open questions about the spec
-- Should two stretches of a curve be kept from crossing each other? Each is only held to a third of
-  its own length, so the sides of a narrow spike such as `curve 0 0  48 0  50 30  52 0  100 0` still
-  cross, and look like a loop. Parting them would all but put a corner at each foot. Another point
-  at each foot parts them: `curve 0 0  46 0  48 2  50 30  52 2  54 0  100 0`.
-- Does "writing a point twice never changes my mat" cover `line`? It's taken not to, since a drawing
-  with no curve or shape has to keep its mat. A `line`'s repeated point can change a pixel at the
-  stroke's edge, by rounding, as it did in 2 of 400 random mats.
+- Should a very thin light gap in an SVG be widened, as a dark sliver is? A light stroke is, like any
+  pen. A gap between dark fills, or a sliver of light fill, isn't, since that would open the seams
+  between dark shapes that are meant to meet. So one that's under about 1/1000 of the picture can
+  close up with no message. That's taken to be within the 1/400 that an edge may be out by.
+- Is `currentColor` still black where the SVG sets `color` to a light colour? A browser would show it
+  light, so it's refused.
 
 ## Rules that must always hold
 1. With the cup on its circle and my eye where I said, I see my drawing, in proportion and the
@@ -21,6 +20,10 @@
 8. A mat has just the pixels that it would have if every one of its sight lines were traced.
 9. Writing a point of a curve or a shape twice in a row never changes my mat.
 10. A curve goes through my points in order, with no loop, hook or spur between one and the next.
+11. In the mirror, my SVG is solid ink wherever its topmost paint is dark, short of README.md's limit
+    on pinholes, and bare paper everywhere else. An edge may be out by 1/400 of the picture.
+12. Nothing that I can see in my SVG is dropped without my being told.
+13. No file or address that an SVG names is ever opened.
 
 ## Other rules
 - "Several million sight lines" is a rough size, and not a least number. No blank line is traced
@@ -48,9 +51,23 @@
   sharp turn can look pointed.
 - Points in a row that are only part of a curve may bow at the row's ends, to meet the rest smoothly.
 - The two points that a curve needs, and a shape's three, are counted as written, repeats and all.
-- A drawing is UTF-8 text, whose lines end in LF, CR LF or CR.
-- A drawing's numbers are within a billion of 0, and a width or a radius is at least a millionth.
+- A repeated point in a `line` is kept, and can change a pixel at the stroke's edge.
+- A drawing is UTF-8 text, whose lines end in LF, CR LF or CR. That goes for an SVG too.
+- A typed drawing's numbers are within a billion of 0, and a width or a radius is at least a millionth.
 - The mirror's base and height, the eye's height and `--size` are each at least 5 mm.
 - An eye that's within 1 mm of the mirror, across or above, counts as inside it, and is refused.
 - A named paper size lies with its long edge toward the viewer. For the other way, give `210x297`.
 - The mat replaces a file of the same name, unless that's the drawing. Messages go to standard error.
+
+### SVG
+- A fill with no area, such as a straight path's, isn't paint, and doesn't count toward the size.
+- Light paint covers 1/50,000 of the picture beyond a curved outline, so the same curve drawn two
+  ways leaves no dark rim.
+- Something that isn't supported is only refused if it reaches a shape that's painted, so dashes on
+  a shape with no stroke are fine. A script, or a rule with another kind of selector that could
+  affect a shape, is refused wherever it is.
+- A refusal names the line on which the attribute or the declaration is written, even if it's inherited.
+- `transform` is read as an attribute, and refused in a style. A link (`a`) counts as a group.
+- `rgb(…)` is rounded to whole numbers from 0 to 255 before it's judged, so 50% grey is paper.
+- A doctype's own entities are expanded if they're plain text, as Illustrator's are. They're refused
+  if they hold markup or each other, or make the file over a hundred times as long.
