@@ -12,8 +12,9 @@ pub fn Box.around(points: [Point], margin: F64) -> Box {
   Box { low: low - vec2(margin, margin), high: high + vec2(margin, margin) }
 }
 
-pub fn Box.join(self, other: Box) -> Box {
-  Box { low: @low.min(other.low), high: @high.max(other.high) }
+pub fn Box.of_all(boxes: [Box]) -> Box? {
+  if boxes.is_empty() { return none }
+  Box.around(boxes.flat_map(box => [box.low, box.high]), 0.0)
 }
 
 pub fn Box.middle(self) -> Point { @low.mix(@high, 0.5) }

@@ -1,9 +1,5 @@
-import random { Rng }
-import /test/generate { between }
-
-fn any_point(edit rng: Rng) -> Point {
-  vec2(between(edit rng, -50.0, 50.0), between(edit rng, -50.0, 50.0))
-}
+import random
+import /test/generate
 
 fn is_at(point: Point, x: F64, y: F64) -> Bool { (point - vec2(x, y)).length() < 1e-6 }
 
@@ -30,21 +26,11 @@ test "an arc's ellipse is turned, and grows if it's too small" {
   expect is_at(curve.point(0.5), 4.0, -12.0)
 }
 
-fn any_curve(edit rng: Rng) -> Curve {
-  (from, to, other) = (any_point(edit rng), any_point(edit rng), any_point(edit rng))
-  if rng.chance(0.5) {
-    return Curve { from, to, course: :cubic(other, any_point(edit rng)) }
-  }
-
-  radii = other.abs() + vec2(5.0, 5.0)
-  arc(from, to, radii, between(edit rng, -400.0, 400.0), rng.chance(0.5), rng.chance(0.5))
-}
-
 test "a curve reaches its end, and moves with a transform" (seed: u32) {
   var rng = random.new(seed)
-  curve = any_curve(edit rng)
+  curve = generate.curve(edit rng, generate.point(edit rng))
   expect is_at(curve.point(1.0 - 1e-12), curve.to.x, curve.to.y)
-  by = Transform { x: any_point(edit rng), y: any_point(edit rng), shift: any_point(edit rng) }
+  by = Transform { x: generate.point(edit rng), y: generate.point(edit rng), shift: generate.point(edit rng) }
   t = rng.float()
   expect (curve.moved(by).point(t) - by.apply(curve.point(t))).length() < 1e-6
 }
@@ -61,7 +47,7 @@ fn distance_from(points: [Point], point: Point) -> F64 {
 
 test "a curve is followed to within the tolerance" (seed: u32) {
   var rng = random.new(seed)
-  curve = any_curve(edit rng)
+  curve = generate.curve(edit rng, generate.point(edit rng))
   points =
     follow([curve], Care { tolerance: 0.01, radius: 0.0, view: Box.around(samples([curve]), 0.0) })
   for _ in 0..20 {

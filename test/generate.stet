@@ -1,7 +1,10 @@
 // Draws measurements and drawings at random, for tests.
 import random { Rng }
+import vectors { vec2 }
 import /src/mat { Design }
 import /src/optics { Eye, Mirror }
+import /src/outlines { Curve, Outline, Point, arc_between }
+import /src/painting { Brush, Coat }
 import /src/paper { Dpi, Paper }
 
 pub fn between(edit rng: Rng, low: F64, high: F64) -> F64 { low + (high - low) * rng.float() }
@@ -73,4 +76,36 @@ pub fn drawing(edit rng: Rng) -> Text {
 
 fn points(edit rng: Rng, count: Int) -> Text {
   List.filled_by(2 * count, _ => "{rng.between(0, 100)}").join(" ")
+}
+
+// Fills and strokes of any kind, over each other. The first is dark.
+pub fn coats(edit rng: Rng) -> List<Coat> {
+  List.filled_by(1 + rng.below(4), i => {
+    brushes: [Brush; 3] = [:fill(:nonzero), :fill(:evenodd), :pen(spread(edit rng, 0.001, 10.0))]
+    Coat {
+      outlines: List.filled_by(1 + rng.below(2), _ => outline(edit rng)),
+      brush: brushes[rng.below(3)],
+      is_dark: i == 0 or rng.chance(0.5),
+    }
+  })
+}
+
+fn outline(edit rng: Rng) -> Outline {
+  var curves: List<Curve> = [curve(edit rng, point(edit rng))]
+  for i in 0..=rng.below(3) { curves.push(curve(edit rng, curves[i].to)) }
+  curves
+}
+
+pub fn curve(edit rng: Rng, from: Point) -> Curve {
+  (to, other) = (point(edit rng), point(edit rng))
+  (radii, degrees) = (other.abs() + vec2(20.0, 20.0), between(edit rng, -400.0, 400.0))
+  match rng.below(3) {
+    0 => Curve { from, to, course: :straight }
+    1 => Curve { from, to, course: :cubic(other, point(edit rng)) }
+    else => Curve { from, to, course: arc_between(from, to, radii, degrees, rng.chance(0.5), rng.chance(0.5)) }
+  }
+}
+
+pub fn point(edit rng: Rng) -> Point {
+  vec2(between(edit rng, -50.0, 50.0), between(edit rng, -50.0, 50.0))
 }
