@@ -30,7 +30,12 @@ test "a curve reaches its end, and moves with a transform" (seed: u32) {
   var rng = random.new(seed)
   curve = generate.curve(edit rng, generate.point(edit rng))
   expect is_at(curve.point(1.0 - 1e-12), curve.to.x, curve.to.y)
-  by = Transform { x: generate.point(edit rng), y: generate.point(edit rng), shift: generate.point(edit rng) }
+  by = Transform {
+    x: generate.point(edit rng),
+    y: generate.point(edit rng),
+    shift: generate.point(edit rng),
+  }
+
   t = rng.float()
   expect (curve.moved(by).point(t) - by.apply(curve.point(t))).length() < 1e-6
 }

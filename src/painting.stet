@@ -112,6 +112,29 @@ pub fn Painting.transposed(self) -> Painting {
 
 pub fn transpose(point: Point) -> Point { vec2(point.y, point.x) }
 
+// Returns none if no light pen is thinner than this radius.
+pub fn Painting.with_light_pens_widened(self, radius: F64) -> Painting? {
+  if not @layers.any(layer => layer.is_light_pen_under(radius)) { return none }
+  var layers = @layers
+  for edit layer in layers {
+    if layer.is_light_pen_under(radius) { layer.radius = radius }
+  }
+
+  Painting { box: @box, layers }
+}
+
+fn Layer.is_light_pen_under(self, radius: F64) -> Bool {
+  not @is_dark and @rule is none and @radius < radius
+}
+
+// The boxes around the outlines whose paint is smaller than this each way.
+pub fn Painting.boxes_under(self, side: F64) -> List<Box> {
+  @layers.flat_map(layer => {
+    boxes = layer.paths.map(path => Box.around([path.box.low, path.box.high], layer.radius))
+    boxes.filter(box => box.longer_side() < side)
+  })
+}
+
 // A run's ends are whole numbers, with this many to the picture's longer side.
 pub const places_across = 1e14
 

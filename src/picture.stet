@@ -33,10 +33,11 @@ pub type Picture {
 const bundles_per_batch = 128
 
 pub fn Picture.new(take drawing: Drawing) -> Picture {
-  (low, high) = bounds(drawing)
+  (low, high) = if drawing.box is some(box) { (box.low, box.high) } else { bounds(drawing) }
   extent = high - low
   scale = (1.0 - 2.0 * F64(thinnest_radius)) / max(extent.x, extent.y)
-  frame = Frame { middle: low.mix(high, 0.5), scale }
+  least_radius = if drawing.box is none { F64(thinnest_radius) } else { 0.0 }
+  frame = Frame { middle: low.mix(high, 0.5), scale, least_radius }
   count = drawing.bends.size + drawing.strokes.size.ceil_div(lanes)
   bundles = parallel.filled_by(count, index => make_bundle(drawing, index, frame))
   found = parallel.filled_by(count.ceil_div(bundles_per_batch), batch => {
@@ -82,13 +83,13 @@ inline fn widen(edit low: F64, edit high: F64, place: F64, radius: F64) {
 }
 
 // How the drawing's units become the picture's.
-data Frame { middle: Vec2<F64>, scale: F64 }
+data Frame { middle: Vec2<F64>, scale: F64, least_radius: F64 }
 
 inline fn Frame.place(self, stroke: Stroke) -> Stroke {
   Stroke {
     from: (stroke.from - @middle).scale(@scale),
     to: (stroke.to - @middle).scale(@scale),
-    radius: max(stroke.radius * @scale, F64(thinnest_radius)),
+    radius: max(stroke.radius * @scale, @least_radius),
   }
 }
 

@@ -6,6 +6,7 @@ pub data Run { start: Int, end: Int } where start < end
 pub spec fn Run.has(self, place: Int) -> Bool { @start <= place < @end }
 
 pub fn Run.length(self) -> Int { @end - @start }
+pub fn Run.middle(self) -> Int { @start + @length() / 2 }
 
 // They're in order, and no two touch.
 pub type Runs { pub readonly dark: List<Run> = [] }

@@ -102,7 +102,11 @@ pub fn curve(edit rng: Rng, from: Point) -> Curve {
   match rng.below(3) {
     0 => Curve { from, to, course: :straight }
     1 => Curve { from, to, course: :cubic(other, point(edit rng)) }
-    else => Curve { from, to, course: arc_between(from, to, radii, degrees, rng.chance(0.5), rng.chance(0.5)) }
+    else => Curve {
+      from,
+      to,
+      course: arc_between(from, to, radii, degrees, rng.chance(0.5), rng.chance(0.5)),
+    }
   }
 }
 

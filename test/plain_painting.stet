@@ -49,7 +49,11 @@ fn paths_of(coat: Coat) -> List<List<Point>> {
 pub fn Painting.depth(self, point: Point) -> F64 {
   var depth = -F64.infinity()
   for layer in @layers {
-    depth = if layer.is_dark { max(depth, layer.depth(point)) } else { min(depth, -layer.depth(point)) }
+    depth = if layer.is_dark {
+      max(depth, layer.depth(point))
+    } else {
+      min(depth, -layer.depth(point))
+    }
   }
 
   depth

@@ -46,14 +46,17 @@ pub fn Picture.new(drawing: Drawing) -> Picture {
 // Returns a drawing's strokes in the picture's units, and its width and height.
 pub fn fit_to_square(drawing: Drawing) -> (List<Stroke>, Vec2<F64>) {
   strokes = strokes_of(drawing)
-  (low, high) = bounds(strokes)
+  (low, high) = drawing.box.map(box => (box.low, box.high)) else bounds(strokes)
   extent = high - low
   scale = (1.0 - 2.0 * F64(thinnest_radius)) / max(extent.x, extent.y)
   middle = low.mix(high, 0.5)
   placed = strokes.map(stroke => Stroke {
     from: (stroke.from - middle).scale(scale),
     to: (stroke.to - middle).scale(scale),
-    radius: max(stroke.radius * scale, F64(thinnest_radius)),
+    radius: max(
+      stroke.radius * scale,
+      if drawing.box is none { F64(thinnest_radius) } else { 0.0 },
+    ),
   })
 
   (placed, extent.scale(scale))
