@@ -49,7 +49,7 @@ Mistake is Shown {
 }
 
 // Between these, squaring and scaling a drawing's numbers can't overflow or lose a stroke.
-const max_number = 1_000_000_000
+pub const max_number = 1_000_000_000
 const min_size = 0.000001
 
 const default_pen_width = 1.0

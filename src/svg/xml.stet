@@ -18,6 +18,10 @@ pub data Element {
 // `name` keeps its prefix.
 pub data Attribute { name: Text, value: Text, line: Int }
 
+pub fn Attribute.refused(self, why: Str = "isn't supported") -> Refusal {
+  Refusal { line: @line, reason: "{excerpt(@name)} '{excerpt(@value)}' {why}" }
+}
+
 pub fn Element.attribute(self, name: Str) -> read Attribute? {
   @attributes.first_where(attribute => attribute.name == name)
 }
