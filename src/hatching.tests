@@ -30,7 +30,7 @@ fn rectangle(left: F64, bottom: F64, right: F64, top: F64) -> Outline {
 }
 
 fn turned(outline: Outline, degrees: F64) -> Outline {
-  outline.map(curve => curve.moved(Transform.turn(degrees)))
+  outlines.moved(outline, Transform.turn(degrees))
 }
 
 fn half_disc(radius: F64, degrees: F64) -> Outline {

@@ -76,7 +76,7 @@ pub fn arc_between(
   })
 }
 
-pub fn Curve.moved(self, by: Transform) -> Curve {
+fn Curve.moved(self, by: Transform) -> Curve {
   course: Course = match @course {
     :straight => :straight
     :cubic(first, second) => :cubic(by.apply(first), by.apply(second))
@@ -117,6 +117,8 @@ fn Curve.bulge(self) -> F64 {
 
 // Each curve starts where the last one ended.
 pub type Outline = List<Curve> where it.size > 0
+
+pub fn moved(outline: Outline, by: Transform) -> Outline { outline.map(curve => curve.moved(by)) }
 
 // Enough of an outline's points to tell roughly how large it is, and whether it's all on one line.
 pub fn samples(outline: Outline) -> List<Point> {

@@ -1,0 +1,193 @@
+// Reads an SVG into coats of paint, and refuses whatever would look different in a browser.
+import vectors { vec2 }
+import /src/drawing { max_number }
+import /src/outlines { Curve, Outline, Point, Transform }
+import /src/painting { Brush, Coat }
+import ./colours { Tone }
+import ./css { Rules }
+import ./numbers
+import ./refusal { Refusal, excerpt, unsupported }
+import ./shapes { Shape }
+import ./style { Style }
+import ./xml { Element }
+
+// The coats are in order, with y running up. `has_light_colours` doesn't count white.
+pub data Artwork { coats: List<Coat> = [], has_light_colours: Bool = false }
+
+pub fn is_svg(text: Str) -> Bool { text.trim_prefix("\u{feff}").trim_start().starts_with("<") }
+
+// It uses no port, so it can't open anything that the SVG names.
+pub fn parse(text: Str) -> Artwork uses nothing {
+  document = Document.of(xml.parse(text))
+  page = Scope {
+    end: document.elements.size,
+    kind: :group,
+    style: Style(),
+    transform: Transform { y: vec2(0.0, -1.0) },
+  }
+
+  var artwork = Artwork {}, scopes: List<Scope> = [page], index = 0
+  while document.elements.get(index) is some(element) {
+    while scopes[scopes.size - 1].end <= index { _ = scopes.pop() }
+    if document.enter(element, scopes[scopes.size - 1], is_root: index == 0) is some(scope) {
+      artwork.add(element, scope, document)
+      scopes.push(scope)
+      index += 1
+    } else {
+      index = element.end
+    }
+  }
+
+  artwork
+}
+
+// `ids` gives the index of the first element with each.
+type Document { elements: List<Element>, rules: Rules = Rules(), ids: Map<Text, Int> = Map() }
+
+const svg_namespace = "http://www.w3.org/2000/svg"
+const html_namespace = "http://www.w3.org/1999/xhtml"
+
+// These can change any part of the picture, even from a part that's hidden.
+const active = "script animate animateColor animateMotion animateTransform set discard"
+
+fn Document.of(take elements: List<Element>) -> Document {
+  root = elements[0]
+  if root.name != "svg" or not [svg_namespace, "", "svg"].has(root.namespace) {
+    fail Refusal { line: root.line, reason: "<{excerpt(root.name)}> isn't SVG's <svg>" }
+  }
+
+  var document = Document { elements }
+  for index, element in document.elements {
+    is_html = element.namespace == html_namespace and element.name is "script" | "style" | "link"
+    if is_html or document.is_own(element) and active.words().has(element.name) {
+      fail unsupported(element.line, "<{element.name}>")
+    }
+
+    if not document.is_own(element) { continue }
+    if element.attribute("onload") is some(script) { fail script.refused() }
+    if element.attribute("id") is some(id) { _ = document.ids.get_or_insert(id.value, index) }
+    if element.name == "style" { document.rules.add(element) }
+  }
+
+  document
+}
+
+// Any other element is an editor's own. SVG's namespace, or its usual prefix, may be undeclared.
+fn Document.is_own(self, element: Element) -> Bool {
+  element.namespace == svg_namespace
+    or element.namespace == "svg"
+    or element.namespace == @elements[0].namespace
+}
+
+// None of these is seen unless something that's refused refers to it.
+const unseen = """
+  title desc metadata defs style symbol linearGradient radialGradient meshgradient pattern hatch
+  solidColor clipPath mask marker filter font font-face color-profile cursor view
+  """
+
+type Kind = group | shape(Shape) | text | other
+
+// An element that's been entered, and what its children inherit.
+data Scope { end: Int, kind: Kind, style: Style, transform: Transform }
+
+// Returns none if nothing in the element can be seen.
+fn Document.enter(self, element: Element, parent: Scope, is_root: Bool) -> Scope? {
+  if not @is_own(element) or unseen.words().has(element.name) { return none }
+  kind: Kind = match parent.kind {
+    :text => :text
+    :shape(_) | :other => :other
+    :group if is_root or element.name is "g" | "a" => :group
+    :group if element.name is "text" | "flowRoot" => :text
+    :group => if Shape.from_name(element.name) is some(shape) { :shape(shape) } else { :other }
+  }
+
+  style = try parent.style.inside(element, @rules, is_root)
+  own = if element.attribute("transform") is some(list) {
+    numbers.transform(list)
+  } else {
+    Transform {}
+  }
+
+  Scope { end: element.end, kind, style, transform: parent.transform.after(own) }
+}
+
+// Whether a <use> that's invisible may refer to something that makes itself visible.
+fn Document.may_show_through(self, element: Element) -> Bool {
+  element.name == "use" and element.attributes.any(link => {
+    link.name.ends_with("href")
+      and @ids.get(link.value.trim_prefix("#")) is some(index)
+      and @elements[index..@elements[index].end].any(inner => {
+        inner.name == "use" or style.overrides_hiding(inner, @rules)
+      })
+  })
+}
+
+fn Artwork.add(edit self, element: Element, scope: Scope, document: Document) {
+  if not scope.style.is_visible() and not document.may_show_through(element) { return }
+  scope.style.refuse_filter()
+  match scope.kind {
+    :group => {}
+    :shape(shape) => @add_shape(shape, element, scope)
+    :text => if scope.style.has(:fill) or scope.style.has(:stroke) {
+      fail Refusal { line: element.line, reason: "text isn't supported: convert it to paths" }
+    }
+    :other => {
+      tag = "<{excerpt(element.name)}>"
+      fail unsupported(element.line, if element.name == "svg" { "a nested {tag}" } else { tag })
+    }
+  }
+}
+
+fn Artwork.add_shape(edit self, shape: Shape, element: Element, scope: Scope) {
+  Scope { style, transform, .. } = scope
+  if shape.can_have_markers { style.refuse_markers() }
+  placed = shape.outlines(element).map(outline => outlines.moved(outline, transform))
+  if not placed.all(outline => outline.all(curve => is_in_range(curve))) { fail too_large(element) }
+
+  // A browser draws nothing that's been squashed flat.
+  if placed.is_empty() or transform.scale() == 0.0 { return }
+
+  var fill: Tone? = none
+  filled = placed.filter(outline => outlines.has_area(outline))
+  if style.has(:fill) and not filled.is_empty() {
+    tone = style.tone(:fill)
+    @paint(filled, :fill(style.fill_rule()), tone)
+    fill = tone
+  }
+
+  if style.has(:stroke) and style.stroke_width() > 0.0 {
+    (tone, width) = (style.tone(:stroke), style.stroke_width() * transform.scale())
+    if not is_allowed(vec2(width, 0.0)) { fail too_large(element) }
+    if fill is some(under) and (under == :dark) != (tone == :dark) {
+      style.refuse_fill_over_stroke()
+    }
+
+    @paint(placed, :pen(width / 2.0), tone)
+  }
+}
+
+fn Artwork.paint(edit self, take outlines: List<Outline>, brush: Brush, tone: Tone) {
+  @coats.push(Coat { outlines, brush, is_dark: tone == :dark })
+  if tone == :light { @has_light_colours = true }
+}
+
+fn is_in_range(curve: Curve) -> Bool {
+  is_allowed(curve.from) and is_allowed(curve.to) and match curve.course {
+    :straight => true
+    :cubic(first, second) => is_allowed(first) and is_allowed(second)
+    :arc(arc) => [arc.outward, arc.onward, curve.point(0.5)].all(point => is_allowed(point))
+  }
+}
+
+// It allows for rounding, and is false of a NaN.
+fn is_allowed(point: Point) -> Bool {
+  limit = F64(max_number) + 0.001
+  point.x.abs() <= limit and point.y.abs() <= limit
+}
+
+fn too_large(element: Element) -> Refusal {
+  Refusal {
+    line: element.line,
+    reason: "<{element.name}> has a number that comes to beyond a billion",
+  }
+}
