@@ -3,14 +3,16 @@ import cli
 import io
 import system
 import ./drawing { Drawing, Sample }
+import ./hatching
 import ./mat { Design, Mat }
 import ./optics { Eye, Mirror }
 import ./paper { Dpi, Paper }
+import ./svg/document as svg
 
 // Warps a line drawing into a placemat, whose picture comes together in a shiny cylinder or cone.
 // Lengths are in millimetres.
 data Options {
-  drawing: cli.File?,          // a line drawing. With none, it draws a sample
+  drawing: cli.File?,          // typed, or SVG. With none, it draws a sample
   out: cli.File,               // where to save the mat, as a PNG
   sample: Sample?,             // which sample to draw, if not the cat
   mirror: Shape = :cylinder,   // the mirror's shape
@@ -78,13 +80,24 @@ fn Options.design(self) -> Design {
 // Each case holds the message for the user.
 type Failure = bad_input(Text) | not_saved(Text)
 
-fn read_drawing(options: Options) -> Drawing {
+data Source { drawing: Drawing, has_light_colours: Bool = false }
+
+fn parse(text: Str) -> Source {
+  if not svg.is_svg(text) { return Source { drawing: drawing.parse(text) } }
+  artwork = svg.parse(text)
+  Source {
+    drawing: hatching.hatch(artwork.coats) else fail drawing.Mistake.nothing_drawn,
+    has_light_colours: artwork.has_light_colours,
+  }
+}
+
+fn read_drawing(options: Options) -> Source {
   // A drawing is only accepted once it's known not to be the file that the mat will replace.
   claim if succeeds and options.drawing is some(file) {
     io.is_same_file(file.path(), options.out.path()) returned false
   }
 
-  file = options.drawing else return (options.sample else Sample.cat).drawing()
+  file = options.drawing else return Source { drawing: (options.sample else Sample.cat).drawing() }
   text = io.read_text(file.path()) catch e { fail Failure.bad_input("{e}") }
   is_output = io.is_same_file(file.path(), options.out.path()) catch e {
     fail Failure.not_saved("{e}")
@@ -94,7 +107,7 @@ fn read_drawing(options: Options) -> Drawing {
     fail Failure.bad_input("the mat would overwrite the drawing")
   }
 
-  drawing.parse(text) catch mistake { fail Failure.bad_input("{file.text()}: {mistake}") }
+  parse(text) catch mistake { fail Failure.bad_input("{file.text()}: {mistake}") }
 }
 
 fn run(options: Options) {
@@ -113,7 +126,7 @@ fn run(options: Options) {
   }
 
   design = options.design()
-  strokes = read_drawing(options)
+  Source { drawing: strokes, has_light_colours } = read_drawing(options)
   made = mat.make(strokes, design) catch refusal { fail Failure.bad_input(refusal.message) }
   io.save_or_print(options.out.path(), add => made.image.write(add)) catch e {
     fail Failure.not_saved("{e}")
@@ -121,8 +134,11 @@ fn run(options: Options) {
 
   // These go to standard error, because the mat may be going down a pipe.
   io.print_error(summary(design, made))
+  if has_light_colours { note_light_colours() }
   if made.tally.lost_share() is some(share) { warn(share) }
 }
+
+fn note_light_colours() { io.print_error("Note: light colours were left as paper.") }
 
 fn warn(lost_share: F64) {
   claim io.print_error called

@@ -148,3 +148,110 @@ test "a tapered cup has a cup's defaults, and a pointed cone has its own" with s
     expect read_file_bytes("a.png") == read_file_bytes("b.png")
   })
 }
+
+const sign_svg = """
+  <?xml version="1.0" encoding="UTF-8"?>
+  <!-- A sign -->
+  <svg xmlns="http://www.w3.org/2000/svg" xmlns:sodipodi="http://sodipodi.sourceforge.net/DTD/sodipodi-0.dtd" width="210mm" height="297mm" viewBox="0 0 210 297">
+  <title>Tea &amp; cake</title>
+  <sodipodi:namedview pagecolor="#ffffff"/>
+  <defs><linearGradient id="unused"/></defs>
+  <rect width="210" height="297" fill="white"/>
+  <rect x="20" y="30" width="100" height="40" rx="8"/>
+  <circle cx="70" cy="50" r="12" style="fill:#fff;fill-opacity:1"/>
+  </svg>
+  """
+
+const corner_svg = """
+  <svg xmlns="http://www.w3.org/2000/svg">
+  <g transform="translate(60 10) rotate(90)" stroke="navy" fill="none">
+  <g transform="scale(2)" stroke-width="5"><path d="M0 0h45v15"/></g>
+  </g>
+  </svg>
+  """
+
+const arch_svg = """
+  <svg xmlns="http://www.w3.org/2000/svg">
+  <path d="M0 0a50 50 0 01100 0z"/>
+  <polygon points="0,0 100,0 100,10 0,10"/>
+  </svg>
+  """
+
+const smile_svg = """
+  <svg xmlns="http://www.w3.org/2000/svg">
+  <defs><style>.a, .b \{ fill: none; stroke: #231f20; stroke-width: 10px }</style></defs>
+  <path class="b" stroke-width="40" d="M0,0C0,40 90,40 90,0"/>
+  <g style="display:none"><text>Draft</text><rect width="500" height="500"/></g>
+  </svg>
+  """
+
+const frame_svg = """
+  <svg xmlns="http://www.w3.org/2000/svg">
+  <circle r="80" fill="#ffd700"/>
+  <path fill-rule="evenodd" d="M-50-30H50V30H-50ZM-20-10H20V10H-20Z"/>
+  </svg>
+  """
+
+const covered_svg = """
+  <svg xmlns="http://www.w3.org/2000/svg">
+  <circle cx="50" cy="50" r="20"/>
+  <rect width="100" height="100" fill="#fff"/>
+  </svg>
+  """
+
+const lettered_svg = """
+  <svg xmlns="http://www.w3.org/2000/svg">
+  <circle cx="50" cy="50" r="20"/>
+  <text x="10" y="95">Open daily</text>
+  </svg>
+  """
+
+const broken_svg = """
+  <svg xmlns="http://www.w3.org/2000/svg">
+  <path d="M0 0L100 0 100 40C50 60 20"/>
+  </svg>
+  """
+
+test "an SVG becomes a mat of its dark paint's size, whatever it's called" with scenarios {
+  set_time_limit(120s)
+  (name, source, size, is_noted) = each(
+    ("logo.svg", sign_svg, "50 x 20 mm", false),
+    ("corner.txt", corner_svg, "20 x 50 mm", false),
+    ("logo.svg", arch_svg, "50 x 30 mm", false),
+    ("logo.svg", smile_svg, "50 x 20 mm", false),
+    ("logo.svg", frame_svg, "50 x 30 mm", true),
+  )
+  with_tool(() => {
+    write_file(name, source)
+    result = run_command("{name} --size 50 --paper a3 --dpi 150 -o mat.png")
+    expect result.exit_code == 0 and result.stdout == "" and result.stderr.contains(size)
+    expect result.stderr.contains("\nNote: light colours were left as paper.\n") == is_noted
+  })
+}
+
+test "an SVG that can't be used is refused" with scenarios {
+  (source, message) = each(
+    (covered_svg, "nothing is drawn"),
+    ("<svg><circle r='1' fill='yellow'/><path d='M0 0L9 9'/></svg>", "nothing is drawn"),
+    (lettered_svg, "line 3: text isn't supported: convert it to paths"),
+    (broken_svg, "line 2: broken path data, at its end"),
+  )
+  with_tool(() => {
+    write_file("logo.svg", source)
+    expect refusal("logo.svg --size 50 --paper a3") == "mirror-mat: logo.svg: {message}\n"
+  })
+}
+
+test "filled ink that's left off gets the warning, and covered ink doesn't" with scenarios {
+  set_time_limit(120s)
+  (cover, is_warned) = each(("none", true), ("white", false))
+  with_tool(() => {
+    write_file(
+      "bar.svg",
+      "<svg><path d='M0 0H99V4H0'/><path d='M0 0H45V4H0M55 0H99V4H55' fill='{cover}'/></svg>",
+    )
+    result = run_command("bar.svg --size 120 --dpi 150 -o mat.png")
+    expect result.exit_code == 0 and result.stderr.contains("will look 120 x 5 mm")
+    expect result.stderr.contains("Warning") == is_warned
+  })
+}
