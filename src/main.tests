@@ -255,3 +255,15 @@ test "filled ink that's left off gets the warning, and covered ink doesn't" with
     expect result.stderr.contains("Warning") == is_warned
   })
 }
+
+const sample_logo: Str = embed "../samples/logo.svg"
+
+test "the sample logo fits a cup whole" with scenarios {
+  set_time_limit(120s)
+  mirror = each("cylinder", "cone --top-diameter 80")
+  with_tool(() => {
+    write_file("logo.svg", sample_logo)
+    result = run_command("logo.svg --mirror {mirror} --dpi 150 -o mat.png")
+    expect result.exit_code == 0 and result.stderr.ends_with(" sight lines.\n")
+  })
+}

@@ -2,11 +2,13 @@
 // version makes by tracing every sight line onto one whole sheet. It's a script because a mat
 // like this has too many lines for a test.
 //
-// It takes the first seed and how many to try. slow/more_mats.sh tries more.
+// It takes the first seed and how many to try, and hatches an eighth as many paintings too.
+// slow/more_mats.sh tries more.
 import parallel
 import random
-import /src/drawing
+import /src/drawing { Drawing }
 import /src/guides { Guides }
+import /src/hatching
 import /src/mat { Design }
 import /src/patches { Tally }
 import /src/picture { Picture }
@@ -22,19 +24,19 @@ fn file_of(image: png.Image) -> List<u8> {
   file
 }
 
-fn plain_mat(source: Str, design: Design) -> (png.Image, Tally) {
-  view = design.view(Picture(drawing.parse(source)))
+fn plain_mat(source: Drawing, design: Design) -> (png.Image, Tally) {
+  view = design.view(Picture(source))
   var sheet = Sheet.blank(view.grid)
-  tally = plain_inking.ink(edit sheet, plain_picture.Picture(drawing.parse(source)), view)
+  tally = plain_inking.ink(edit sheet, plain_picture.Picture(source), view)
   Guides(design.mirror, design.eye, design.paper, view.grid).draw(edit sheet)
   (png.Image.join(view.grid, [png.compress(sheet)]), tally)
 }
 
 type Outcome = refused | same | different
 
-fn compare(source: Str, design: Design) -> Outcome {
+fn compare(source: Drawing, design: Design) -> Outcome {
   (image, plain) = plain_mat(source, design) catch mat.Refusal(_) { return :refused }
-  made = mat.make(drawing.parse(source), design) catch mat.Refusal(_) {
+  made = mat.make(source, design) catch mat.Refusal(_) {
     return if plain.lost_area >= plain.ink_area { :refused } else { :different }
   }
 
@@ -50,12 +52,24 @@ fn case_of(seed: Int) -> (Text, Design) {
   (generate.drawing(edit rng), design)
 }
 
+// Many random measurements are refused, so it tries others until a mat is made.
+fn is_painting_same(seed: Int) -> Bool {
+  var rng = random.new(seed)
+  for _ in 0..30 {
+    source = hatching.hatch(generate.coats(edit rng)) else continue
+    outcome = compare(source, generate.design(edit rng, 600, 450.0))
+    if outcome is not :refused { return outcome is :same }
+  }
+
+  false
+}
+
 fn main() -> u8 {
   numbers = Env.args().filter_map(argument => argument.to_int())
   (first, count) = (numbers.get(0) else 0, numbers.get(1) else 16)
   outcomes = parallel.filled_by(count, i => {
     (source, design) = case_of(first + i)
-    compare(source, design)
+    compare(drawing.parse(source), design)
   })
 
   for i, outcome in outcomes {
@@ -66,5 +80,11 @@ fn main() -> u8 {
 
   same = outcomes.count(outcome => outcome is :same)
   Console.print("Of {count} tries, {same} made the plain version's mat.")
-  if outcomes.has(:different) or same < count / 2 { 1 } else { 0 }
+
+  painted = parallel.filled_by(count / 8, i => is_painting_same(first + i))
+  for i, is_same in painted {
+    if not is_same { Console.print("The painting of seed {first + i} differs.") }
+  }
+
+  if outcomes.has(:different) or same < count / 2 or painted.has(false) { 1 } else { 0 }
 }

@@ -1,5 +1,5 @@
 #!/bin/sh
-# Runs the built program, $PROGRAM, on the largest sheet, a very long drawing and the slowest view.
+# Runs the built program, $PROGRAM, on the largest sheet, very long drawings and the slowest view.
 set -eu
 
 "$PROGRAM" -o huge.png --paper 1000x1000 --dpi 1200 --diameter 400 --height 600 \
@@ -16,6 +16,19 @@ awk 'BEGIN {
   print ""
 }' > spiral.txt
 "$PROGRAM" spiral.txt -o spiral.png --mirror cone 2> summary
+[ "$(grep -c Warning summary)" = 0 ]
+
+# A traced logo of 20,000 curve segments, as black and white blobs with outlines.
+awk 'BEGIN {
+  print "<svg>"
+  for (i = 0; i < 5000; i++) {
+    printf "<path fill=\"%s\" stroke=\"red\" stroke-width=\".1\" ", i % 3 ? "#000" : "#fff"
+    printf "d=\"M%.3f %.3f", sqrt(i) * cos(i * 2.4), sqrt(i) * sin(i * 2.4)
+    print "c1 0 2 1 2 2s-1 1-2 2-2-1-1-2 0-2 1-2\"/>"
+  }
+  print "</svg>"
+}' > traced.svg
+timeout 30 "$PROGRAM" traced.svg -o traced.png 2> summary
 [ "$(grep -c Warning summary)" = 0 ]
 
 # From the side, a cone's tip stretches the ink all the way to the margins. The sum is of the mat

@@ -2,11 +2,13 @@
 // model's mirror. It should show the drawing, solid, in proportion and the right way round, with
 // nothing else. If it can't show some of the drawing, there should be a warning.
 //
-// It takes the first seed and how many to try. slow/more_mats.sh tries more.
+// It takes the first seed and how many to try, and hatches a quarter as many paintings too.
+// slow/more_mats.sh tries more.
 import parallel
 import random { Rng }
 import vectors { Vec2, Vec3, vec2 }
-import /src/drawing { Stroke }
+import /src/drawing { Drawing, Stroke }
+import /src/hatching
 import /src/inking
 import /src/mat { Design }
 import /src/paper { Dot }
@@ -16,23 +18,39 @@ import /src/plan { Plan }
 import /src/sheet { Sheet }
 import ./generate { between }
 import ./model
+import ./plain_painting { Painting }
 import ./plain_picture
 
-// `strokes` are in the picture's units, in which its longer side is 1.
-data Table { design: Design, view: View, sheet: Sheet, is_warned: Bool, strokes: List<Stroke> }
+// `strokes` are in the picture's units, in which its longer side is 1. If they were hatched from a
+// painting, it's the painting that should be seen.
+data Table {
+  design: Design,
+  view: View,
+  sheet: Sheet,
+  is_warned: Bool,
+  strokes: List<Stroke>,
+  painting: Painting?,
+}
 
-fn Table.lay(source: Str, design: Design) -> Table {
-  picture = Picture(drawing.parse(source))
+fn Table.lay(source: Drawing, take painting: Painting?, design: Design) -> Table {
+  picture = Picture(source)
   view = design.view(picture)
   plan = Plan(picture, view)
   var sheet = Sheet.blank(view.grid), tally = copy plan.tally
   tally.add(inking.ink(edit sheet, plan, picture, view))
-  (strokes, _) = plain_picture.fit_to_square(drawing.parse(source))
-  Table { design, view, sheet, is_warned: tally.lost_share() is not none, strokes }
+  (strokes, _) = plain_picture.fit_to_square(source)
+  Table { design, view, sheet, is_warned: tally.lost_share() is not none, strokes, painting }
 }
 
 // How far a point of the picture is inside the ink. It's negative outside.
 fn Table.depth(self, point: Vec2<F64>) -> F64 {
+  if @painting is some(painting) {
+    // It's 399/400 of the picture's square. Ink may go 1/400 beyond it, and a light pen may be
+    // widened by half of that.
+    depth = painting.depth(point.scale(400.0 / 399.0))
+    return if depth > 0.0 { max(depth - 1.0 / 800.0, 0.0) } else { min(depth + 1.0 / 400.0, 0.0) }
+  }
+
   depths = @strokes.map(stroke => {
     along = stroke.to - stroke.from
     share = (point - stroke.from).dot(along) / max(along.length_squared(), 1e-30)
@@ -109,7 +127,8 @@ fn whole(pixels: F64) -> u16 { u16(pixels.to_int() else panic("it's on the paper
 // Most points are in or beside a stroke.
 fn Table.any_point(self, edit rng: Rng) -> Vec2<F64> {
   stroke = @strokes[rng.below(@strokes.size)]
-  reach = if rng.chance(0.75) { 1.2 * stroke.radius } else { 0.2 }
+  near = if @painting is none { 1.2 * stroke.radius } else { 0.01 }
+  reach = if rng.chance(0.75) { near } else { 0.2 }
   stroke.from.mix(stroke.to, rng.float())
     + vec2(between(edit rng, -reach, reach), between(edit rng, -reach, reach))
 }
@@ -117,11 +136,20 @@ fn Table.any_point(self, edit rng: Rng) -> Vec2<F64> {
 const faults = [Sight.hole, :stray_ink, :no_warning]
 
 // Returns how many there were of each sight, and a report of the first fault.
-fn try_mat(seed: Int) -> (List<Int>, Text?) {
+fn try_mat(seed: Int, is_painted: Bool) -> (List<Int>, Text?) {
   var rng = random.new(seed), counts = List.filled(Sight.all.size, 0)
   design = generate.design(edit rng, [150, 300, 600, 1200][seed % 4], 600.0)
-  source = generate.drawing(edit rng)
-  table = Table.lay(source, design) catch mat.Refusal(_) { return (counts, none) }
+  var source = "a painting", painting: Painting? = none
+  drawn = if is_painted {
+    coats = generate.coats(edit rng)
+    painting = Painting(coats)
+    hatching.hatch(coats) else return (counts, none)
+  } else {
+    source = generate.drawing(edit rng)
+    drawing.parse(source)
+  }
+
+  table = Table.lay(drawn, painting, design) catch mat.Refusal(_) { return (counts, none) }
   if not table.is_in_proportion() {
     return (counts, "Seed {seed}: out of proportion, {(source, design)}")
   }
@@ -141,13 +169,20 @@ fn try_mat(seed: Int) -> (List<Int>, Text?) {
 fn main() -> u8 {
   numbers = Env.args().filter_map(argument => argument.to_int())
   (first, count) = (numbers.get(0) else 0, numbers.get(1) else 100)
-  results =
-    parallel.filled_by(count, i => try_mat(first + i) catch _ { panic("the drawing is valid") })
+  results = [passes(first, count, is_painted: false), passes(first, count / 4, is_painted: true)]
+  if results.has(false) { 1 } else { 0 }
+}
+
+fn passes(first: Int, count: Int, is_painted: Bool) -> Bool {
+  results = parallel.filled_by(count, i => try_mat(first + i, is_painted) catch _ {
+    panic("the drawing is valid")
+  })
+
   reports = results.filter_map(result => result.1)
   for report in reports { Console.print(report) }
 
   totals = Sight.all.map(sight => (sight, results.sum(result => result.0[Int(sight)])))
   Console.print("In {count} tries: {totals}")
   has_enough = [Sight.ink, :blank, :left_off].all(sight => totals[Int(sight)].1 >= 5 * count)
-  if reports.is_empty() and has_enough { 0 } else { 1 }
+  reports.is_empty() and has_enough
 }

@@ -72,11 +72,21 @@ def distance_from_f(x, y):
     )
 
 
-def check(shape, base, top, height, back, up):
+# The same letter as SVG, whose y runs down. Its top is what shows through a hole in white paint, its
+# stem is a turned fill, and its bar is a scaled stroke.
+F_SVG = """<svg xmlns="http://www.w3.org/2000/svg" viewBox="0 0 5 5">
+<rect width="80" height="100" rx="7"/>
+<path fill="#fff" fill-rule="evenodd" d="M-9-9H99V109H-9zM7 0H73a7 7 0 010 14H7A7 7 0 017 0"/>
+<rect y="-14" width="100" height="14" ry="7" transform="rotate(90)"/>
+<g transform="translate(7 50) scale(2)"><line x2="25" stroke="navy" stroke-width="7"/></g>
+</svg>"""
+
+
+def check(drawing, shape, base, top, height, back, up):
     options = f"--mirror {shape} --diameter {base} --height {height} --paper a3 --dpi 200"
     options += f" --eye-distance {back} --eye-height {up} --size 30"
     options += f" --top-diameter {top}" if shape == "cone" else ""
-    subprocess.run([os.environ["PROGRAM"], "f.txt", "-o", "mat.png", *options.split()], check=True)
+    subprocess.run([os.environ["PROGRAM"], drawing, "-o", "mat.png", *options.split()], check=True)
     mat = Mat("mat.png")
     assert math.dist(mat.size, (420, 297)) < 0.1, mat.size
     for degrees in range(360):
@@ -101,6 +111,9 @@ def check(shape, base, top, height, back, up):
 if __name__ == "__main__":
     with open("f.txt", "w") as file:
         file.write("pen 14\nline 7 7  7 93  73 93\nline 7 50  57 50\n")
-    check("cylinder", 75, 75, 110, 320, 400)
-    check("cone", 70, 0, 70, 0, 300)
-    check("cone", 56, 80, 90, 350, 250)
+    with open("f.svg", "w") as file:
+        file.write(F_SVG)
+    for drawing in ["f.txt", "f.svg"]:
+        check(drawing, "cylinder", 75, 75, 110, 320, 400)
+        check(drawing, "cone", 70, 0, 70, 0, 300)
+        check(drawing, "cone", 56, 80, 90, 350, 250)
