@@ -82,7 +82,8 @@ type Failure = bad_input(Text) | not_saved(Text)
 
 data Source { drawing: Drawing, has_light_colours: Bool = false }
 
-fn parse(text: Str) -> Source {
+// It uses no port, so it can't open anything that an SVG names.
+fn parse(text: Str) -> Source uses nothing {
   if not svg.is_svg(text) { return Source { drawing: drawing.parse(text) } }
   artwork = svg.parse(text)
   Source {
@@ -123,6 +124,11 @@ fn run(options: Options) {
   // A mat that's saved with part of the drawing left off gets a warning, and no other does.
   claim every mat.make returned made {
     if succeeds { (warn called) == made.tally.is_clipped }
+  }
+
+  // Likewise, it gets the note just when its drawing was found to have light colours.
+  claim every read_drawing returned source {
+    if succeeds { (note_light_colours called) == source.has_light_colours }
   }
 
   design = options.design()

@@ -10,6 +10,13 @@ pub fn Run.middle(self) -> Int { @start + @length() / 2 }
 
 // They're in order, and no two touch.
 pub type Runs { pub readonly dark: List<Run> = [] }
+  claim are_apart(@dark)
+
+spec fn are_apart(runs: [Run]) -> Bool {
+  every i in 0..runs.size {
+    every j in i + 1..runs.size { runs[i].end < runs[j].start }
+  }
+}
 
 pub fn Runs.new() -> Runs { Runs {} }
 
@@ -18,6 +25,11 @@ pub spec fn Runs.is_dark(self, place: Int) -> Bool {
 }
 
 pub fn Runs.paint(edit self, run: Run, is_dark: Bool) {
+  // The paint covers whatever was under it, and changes nothing else.
+  claim every place: Int {
+    @is_dark(place) == if run.has(place) { is_dark } else { (old self).is_dark(place) }
+  }
+
   // The runs from `first` up to `end` are the ones that the paint touches.
   first = @dark.partition_point(other => other.end < run.start)
   end = @dark.partition_point(other => other.start <= run.end)

@@ -40,6 +40,9 @@ pub fn tone_of(written: Str) -> Tone? {
 
 // It's worked out in thousandths, since in floats the grey 128 comes to a little under 128.
 fn Rgb.tone(self) -> Tone {
+  claim (result == :dark) == (299 * @red + 587 * @green + 114 * @blue < 128 * 1000)
+  claim (result == :white) == (@red + @green + @blue == 3 * 255)
+
   if 299 * Int(@red) + 587 * Int(@green) + 114 * Int(@blue) < 128_000 { return :dark }
   if @red == 255 and @green == 255 and @blue == 255 { :white } else { :light }
 }

@@ -16,8 +16,7 @@ pub data Artwork { coats: List<Coat> = [], has_light_colours: Bool = false }
 
 pub fn is_svg(text: Str) -> Bool { text.trim_prefix("\u{feff}").trim_start().starts_with("<") }
 
-// It uses no port, so it can't open anything that the SVG names.
-pub fn parse(text: Str) -> Artwork uses nothing {
+pub fn parse(text: Str) -> Artwork {
   document = Document.of(xml.parse(text))
   page = Scope {
     end: document.elements.size,
