@@ -24,6 +24,8 @@ test "an arc's flags choose among the four ways between its ends" {
 test "an arc's ellipse is turned, and grows if it's too small" {
   curve = arc(vec2(0.0, 0.0), vec2(8.0, 0.0), vec2(3.0, 1.0), 90.0, false, true)
   expect is_at(curve.point(0.5), 4.0, -12.0)
+  slanted = arc(vec2(0.0, 0.0), vec2(8.0, 8.0), vec2(2.0, 1.0), 45.0, false, true)
+  expect is_at(slanted.point(0.5), 6.0, 2.0)
 }
 
 test "a curve reaches its end, and moves with a transform" (seed: u32) {
