@@ -60,12 +60,16 @@
 - The mat replaces a file of the same name, unless that's the drawing. Messages go to standard error.
 
 ### SVG
-- A fill with no area, such as a straight path's, isn't paint, and doesn't count toward the size.
+- An outline that's all on one line has no fill, so only its stroke counts toward the size.
+- Where two light hairlines run within 1/400 of the picture, the dark sliver between them wins.
+- Each dark speck is a spot 1/400 of the picture wide. But one that's under 1/4096 each way, and is
+  only what's left between several light edges, can be missed.
+- `preserveAspectRatio` is ignored, with the `viewBox`. A `background` that isn't white is refused.
 - Light paint covers 1/50,000 of the picture beyond a curved outline, so the same curve drawn two
   ways leaves no dark rim.
 - Something that isn't supported is only refused if it reaches a shape that's painted, so dashes on
-  a shape with no stroke are fine. A script, or a rule with another kind of selector that could
-  affect a shape, is refused wherever it is.
+  a shape with no stroke are fine. A script, an animation, or a rule with another kind of selector
+  that could affect a shape, is refused wherever it is.
 - A refusal names the line on which the attribute or the declaration is written, even if it's inherited.
 - `transform` is read as an attribute, and refused in a style. A link (`a`) counts as a group.
 - `rgb(…)` is rounded to whole numbers from 0 to 255 before it's judged, so 50% grey is paper.
