@@ -267,3 +267,57 @@ test "the sample logo fits a cup whole" with scenarios {
     expect result.exit_code == 0 and result.stderr.ends_with(" sight lines.\n")
   })
 }
+
+const light_note = "Note: light colours were left as paper.\n"
+const dark_note = "Note: dark colours all became black, so any edge between them is lost.\n"
+
+// Returns what's printed after the summary, for an SVG that has to make a mat.
+fn remarks_on(body: Str, options: Str) -> Text {
+  write_file("logo.svg", "<svg xmlns='http://www.w3.org/2000/svg'>\n{body}\n</svg>\n")
+  result = run_command("logo.svg {options} --dpi 150 -o mat.png")
+  expect result.exit_code == 0 and result.stdout == ""
+  result.stderr.cut_text(" sight lines.\n").1 else panic("a mat has a summary")
+}
+
+const red_f_on_disc = """
+  <circle cx="50" cy="50" r="50" fill="#1b1b1b"/>
+  <path d="M30 25h40v10H42v10h22v10H42v20H30z" fill="#e63946"/>
+  """
+
+const green_around_black = """
+  <g stroke="green" stroke-width="8"><rect width="80" height="40"/></g>
+  """
+
+const spots_on_navy = """
+  <style>.a \{ fill: navy }</style>
+  <circle cx="50" cy="50" r="50" class="a"/>
+  <circle cx="30" cy="50" r="10" fill="#fc0"/>
+  <circle cx="70" cy="50" r="10" fill="maroon"/>
+  """
+
+const only_black_is_painted = """
+  <circle cx="50" cy="50" r="50"/>
+  <rect width="20" height="20" fill="rgb(0, 0, 0)" stroke="red" stroke-width="0"/>
+  <path d="M90 10L50 50" fill="blue" stroke="currentColor"/>
+  <circle cx="50" cy="50" r="9" fill="red" display="none"/>
+  """
+
+test "two dark colours get a note, after the one on light colours" with scenarios {
+  set_time_limit(120s)
+  (body, notes) = each(
+    (red_f_on_disc, dark_note),
+    (green_around_black, dark_note),
+    (spots_on_navy, light_note + dark_note),
+    (only_black_is_painted, ""),
+    ("<circle r='9'/><circle r='4' fill='currentColor' color='red'/>", dark_note),
+  )
+  with_tool(() => { expect remarks_on(body, "--size 50 --paper a3") == notes })
+}
+
+test "the notes on colours come before a warning" with scenarios {
+  set_time_limit(120s)
+  with_tool(() => {
+    body = "<path d='M0 0H99V4H0' stroke='red'/><circle r='1' fill='yellow'/>"
+    expect remarks_on(body, "--size 120").starts_with("{light_note}{dark_note}Warning: ")
+  })
+}
