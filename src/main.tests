@@ -1,5 +1,7 @@
 // These tests run the real main on a simulated machine.
+import random
 import server/scenarios { CommandResult, read_file, read_file_bytes, run_command, write_file }
+import /test/logos
 import ./png_reader
 
 fn with_tool(scene: fn()) {
@@ -319,5 +321,19 @@ test "the notes on colours come before a warning" with scenarios {
   with_tool(() => {
     body = "<path d='M0 0H99V4H0' stroke='red'/><circle r='1' fill='yellow'/>"
     expect remarks_on(body, "--size 120").starts_with("{light_note}{dark_note}Warning: ")
+  })
+}
+
+test "no colour is lost in silence, and the note on dark ones needs two" with scenarios {
+  set_time_limit(120s)
+  var rng = random.new(each(0..120))
+  logo = logos.logo(edit rng)
+  if not logo.shows_dark { return }
+  has_light = logo.painted.any(colour => not colour.is_dark and colour != :white)
+  dark_count = logo.painted.count(colour => colour.is_dark)
+  with_tool(() => {
+    remarks = remarks_on(logo.body, "--size 5")
+    expect remarks.contains(dark_note) == (dark_count >= 2)
+    expect remarks.contains(light_note) or not has_light
   })
 }
