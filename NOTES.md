@@ -1,12 +1,9 @@
 # Notes
 
 ## Open questions about the spec
-- Should a very thin light gap in an SVG be widened, as a dark sliver is? A light stroke is, like any
-  pen. A gap between dark fills, or a sliver of light fill, isn't, since that would open the seams
-  between dark shapes that are meant to meet. So one that's under about 1/1000 of the picture can
-  close up with no message. That's taken to be within the 1/400 that an edge may be out by.
-- Is `currentColor` still black where the SVG sets `color` to a light colour? A browser would show it
-  light, so it's refused.
+- Is `currentColor` the same colour as black where the SVG sets `color` to another dark one? A browser
+  shows that colour, so a red letter that's written this way would vanish from a black disc with no
+  note, against rule 14. So it counts as that colour, and as black only where `color` isn't set.
 
 ## Rules that must always hold
 1. With the cup on its circle and my eye where I said, I see my drawing, in proportion and the
@@ -24,6 +21,7 @@
     on pinholes, and bare paper everywhere else. An edge may be out by 1/400 of the picture.
 12. Nothing that I can see in my SVG is dropped without my being told.
 13. No file or address that an SVG names is ever opened.
+14. If a part of my SVG that I can see is lost because of its colour, I'm told.
 
 ## Other rules
 - "Several million sight lines" is a rough size, and not a least number. No blank line is traced
@@ -62,8 +60,9 @@
 ### SVG
 - An outline that's all on one line has no fill, so only its stroke counts toward the size.
 - Where two light hairlines run within 1/400 of the picture, the dark sliver between them wins.
-- Each dark speck is a spot 1/400 of the picture wide. But one that's under 1/4096 each way, and is
-  only what's left between several light edges, can be missed.
+- A fill whose outlines only go back over each other paints nothing, so it isn't one of the dark
+  colours. It still gets the note on light colours, if it's light.
+- An SVG is taken to be seen on a white page, so white paint beside the dark gets no note.
 - `preserveAspectRatio` is ignored, with the `viewBox`. A `background` that isn't white is refused.
 - Light paint covers 1/50,000 of the picture beyond a curved outline, so the same curve drawn two
   ways leaves no dark rim.

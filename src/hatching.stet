@@ -37,6 +37,18 @@ pub fn hatch(coats: [Coat]) -> Drawing? {
   Drawing { strokes, bends: [], box: painted.box }
 }
 
+// Whether a coat would leave any ink if it were dark and alone. A fill doesn't if its outlines only
+// go back over each other.
+pub fn paints_anything(coat: Coat) -> Bool {
+  if coat.brush is :pen(_) { return true }
+  alone = [Coat { ..coat, is_dark: true }]
+  painted = Painting.of(alone) else return false
+
+  // A few of the rows are nearly always enough.
+  few = List.filled_by(rows_per_batch, i => height_of(i * row_count / rows_per_batch))
+  painted.rows(few).any(row => not row.dark.is_empty()) or hatch(alone) is not none
+}
+
 fn height_of(row: Int) -> F64 { (F64(row) + offset) * pitch - 0.5 }
 fn x_of(place: Int) -> F64 { F64(place) / places_across }
 

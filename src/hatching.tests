@@ -137,3 +137,17 @@ test "a fill that goes out and back along itself leaves no line" {
   points = [vec2(-0.5, -0.5), vec2(0.5, 0.5), vec2(0.1, 0.1), vec2(-0.3, -0.3), vec2(-0.3, -0.5)]
   expect depth(hatched([dark(through(points))]), vec2(0.2, 0.2)) < -0.1
 }
+
+test "a fill paints something, however thin or small, unless it only retraces itself" {
+  degrees = each(0.0, 33.3, 90.0)
+  retraced = through([vec2(-0.5, -0.5), vec2(0.5, -0.5), vec2(0.5, 0.5), vec2(0.5, -0.5)])
+  (outlines, is_painted) = each(
+    ([retraced].list(), false),
+    ([square, square].list(), false),
+    ([retraced, rectangle(0.1, 0.2, 0.100_001, 0.200_001)].list(), true),
+    ([rectangle(-0.5, 0.0, 0.5, 1e-6)].list(), true),
+  )
+  placed = outlines.map(outline => turned(outline, degrees))
+  coat = Coat { outlines: placed, brush: :fill(:evenodd), is_dark: each(true, false) }
+  expect paints_anything(coat) == is_painted
+}

@@ -80,7 +80,11 @@ fn Options.design(self) -> Design {
 // Each case holds the message for the user.
 type Failure = bad_input(Text) | not_saved(Text)
 
-data Source { drawing: Drawing, has_light_colours: Bool = false }
+data Source {
+  drawing: Drawing,
+  has_light_colours: Bool = false,
+  has_two_dark_colours: Bool = false,
+}
 
 // It uses no port, so it can't open anything that an SVG names.
 fn parse(text: Str) -> Source uses nothing {
@@ -88,7 +92,8 @@ fn parse(text: Str) -> Source uses nothing {
   artwork = svg.parse(text)
   Source {
     drawing: hatching.hatch(artwork.coats) else fail drawing.Mistake.nothing_drawn,
-    has_light_colours: artwork.has_light_colours,
+    has_light_colours: artwork.has_light_colours(),
+    has_two_dark_colours: artwork.has_two_dark_colours(),
   }
 }
 
@@ -126,13 +131,17 @@ fn run(options: Options) {
     if succeeds { (warn called) == made.tally.is_clipped }
   }
 
-  // Likewise, it gets the note just when its drawing was found to have light colours.
+  // Likewise, it gets each note just when its drawing was found to have such colours.
   claim every read_drawing returned source {
     if succeeds { (note_light_colours called) == source.has_light_colours }
   }
 
+  claim every read_drawing returned source {
+    if succeeds { (note_dark_colours called) == source.has_two_dark_colours }
+  }
+
   design = options.design()
-  Source { drawing: strokes, has_light_colours } = read_drawing(options)
+  Source { drawing: strokes, has_light_colours, has_two_dark_colours } = read_drawing(options)
   made = mat.make(strokes, design) catch refusal { fail Failure.bad_input(refusal.message) }
   io.save_or_print(options.out.path(), add => made.image.write(add)) catch e {
     fail Failure.not_saved("{e}")
@@ -141,10 +150,15 @@ fn run(options: Options) {
   // These go to standard error, because the mat may be going down a pipe.
   io.print_error(summary(design, made))
   if has_light_colours { note_light_colours() }
+  if has_two_dark_colours { note_dark_colours() }
   if made.tally.lost_share() is some(share) { warn(share) }
 }
 
 fn note_light_colours() { io.print_error("Note: light colours were left as paper.") }
+
+fn note_dark_colours() {
+  io.print_error("Note: dark colours all became black, so any edge between them is lost.")
+}
 
 fn warn(lost_share: F64) {
   claim io.print_error called

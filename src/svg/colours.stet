@@ -1,9 +1,9 @@
-// Tells ink from paper by a colour.
+// Reads colours, and tells ink from paper by them.
 
 // White is light too, but it's no surprise that it's left as paper.
 pub type Tone = dark | light | white
 
-data Rgb { red: u8, green: u8, blue: u8 }
+pub data Rgb { red: u8, green: u8, blue: u8 }
 
 table Basic | rgb: u32 {
   black     | 0x000000
@@ -25,21 +25,21 @@ table Basic | rgb: u32 {
 }
 
 // Returns none for a colour that's written in any other way.
-pub fn tone_of(written: Str) -> Tone? {
+pub fn parse(written: Str) -> Rgb? {
   text = written.trim().lower_ascii()
-  rgb = if text.strip_prefix("#") is some(digits) {
+  if text.strip_prefix("#") is some(digits) {
     from_hex(digits)
   } else if text.strip_prefix("rgb(") is some(rest) {
     from_channels(try rest.strip_suffix(")"))
   } else {
     Basic.from_name(text).map(basic => unpack(basic.rgb))
   }
-
-  (try rgb).tone()
 }
 
+pub fn tone_of(written: Str) -> Tone? { parse(written)?.tone() }
+
 // It's worked out in thousandths, since in floats the grey 128 comes to a little under 128.
-fn Rgb.tone(self) -> Tone {
+pub fn Rgb.tone(self) -> Tone {
   claim (result == :dark) == (299 * @red + 587 * @green + 114 * @blue < 128 * 1000)
   claim (result == :white) == (@red + @green + @blue == 3 * 255)
 

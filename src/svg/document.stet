@@ -1,9 +1,10 @@
 // Reads an SVG into coats of paint, and refuses whatever would look different in a browser.
 import vectors { vec2 }
 import /src/drawing { max_number }
+import /src/hatching
 import /src/outlines { Curve, Outline, Point, Transform }
 import /src/painting { Brush, Coat }
-import ./colours { Tone }
+import ./colours { Rgb, Tone }
 import ./css { Rules }
 import ./numbers
 import ./refusal { Refusal, excerpt, unsupported }
@@ -11,8 +12,21 @@ import ./shapes { Shape }
 import ./style { Style }
 import ./xml { Element }
 
-// The coats are in order, with y running up. `has_light_colours` doesn't count white.
-pub data Artwork { coats: List<Coat> = [], has_light_colours: Bool = false }
+// The coats are in order, with y running up, and `colours` has each one's.
+pub data Artwork { coats: List<Coat> = [], colours: List<Rgb> = [] }
+
+// It doesn't count white.
+pub fn Artwork.has_light_colours(self) -> Bool { @colours.any(colour => colour.tone() == :light) }
+
+// Whether two or more were painted, covered or not.
+pub fn Artwork.has_two_dark_colours(self) -> Bool {
+  dark = List.filled_by(@coats.size, i => i).filter(i => @colours[i].tone() == :dark)
+
+  // It takes time to tell whether a coat paints anything, so that's asked last.
+  if dark.all(i => @colours[i] == @colours[dark[0]]) { return false }
+  first = dark.first_where(i => hatching.paints_anything(@coats[i])) else return false
+  dark.any(i => @colours[i] != @colours[first] and hatching.paints_anything(@coats[i]))
+}
 
 pub fn is_svg(text: Str) -> Bool { text.trim_prefix("\u{feff}").trim_start().starts_with("<") }
 
@@ -149,25 +163,25 @@ fn Artwork.add_shape(edit self, shape: Shape, element: Element, scope: Scope) {
   var fill: Tone? = none
   filled = placed.filter(outline => outlines.has_area(outline))
   if style.has(:fill) and not filled.is_empty() {
-    tone = style.tone(:fill)
-    @paint(filled, :fill(style.fill_rule()), tone)
-    fill = tone
+    colour = style.colour(:fill)
+    @paint(filled, :fill(style.fill_rule()), colour)
+    fill = colour.tone()
   }
 
   if style.has(:stroke) and style.stroke_width() > 0.0 {
-    (tone, width) = (style.tone(:stroke), style.stroke_width() * transform.scale())
+    (colour, width) = (style.colour(:stroke), style.stroke_width() * transform.scale())
     if not is_allowed(vec2(width, 0.0)) { fail too_large(element) }
-    if fill is some(under) and (under == :dark) != (tone == :dark) {
+    if fill is some(under) and (under == :dark) != (colour.tone() == :dark) {
       style.refuse_fill_over_stroke()
     }
 
-    @paint(placed, :pen(width / 2.0), tone)
+    @paint(placed, :pen(width / 2.0), colour)
   }
 }
 
-fn Artwork.paint(edit self, take outlines: List<Outline>, brush: Brush, tone: Tone) {
-  @coats.push(Coat { outlines, brush, is_dark: tone == :dark })
-  if tone == :light { @has_light_colours = true }
+fn Artwork.paint(edit self, take outlines: List<Outline>, brush: Brush, colour: Rgb) {
+  @coats.push(Coat { outlines, brush, is_dark: colour.tone() == :dark })
+  @colours.push(colour)
 }
 
 fn is_in_range(curve: Curve) -> Bool {

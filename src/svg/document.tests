@@ -47,7 +47,7 @@ test "only a light colour that's painted, and isn't white, is noted" {
     ("<circle r='1' fill='#FFF' stroke='yellow' stroke-width='0'/>", false),
     ("<line x2='1' fill='yellow'/><circle r='1' fill='yellow' opacity='0'/>", false),
   )
-  expect parse(in_svg(body)).has_light_colours == is_noted
+  expect parse(in_svg(body)).has_light_colours() == is_noted
 }
 
 test "what can't be seen is skipped in silence" {

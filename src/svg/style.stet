@@ -1,6 +1,6 @@
 // What an element is painted with, once it has inherited from its parent.
 import /src/painting { FillRule }
-import ./colours { Tone }
+import ./colours { Rgb }
 import ./css { Rules }
 import ./numbers
 import ./refusal { Refusal }
@@ -149,8 +149,9 @@ pub fn Style.has(self, paint: Paint) -> Bool {
   @word(paint.colour) != "none" and @opacity(paint.opacity) != 0.0
 }
 
-// The tone of a fill or a stroke that's to be painted. It fails if anything would change its look.
-pub fn Style.tone(self, paint: Paint) -> Tone {
+// The colour of a fill or a stroke that's to be painted. It fails if anything would change its
+// look.
+pub fn Style.colour(self, paint: Paint) -> Rgb {
   if @obstacle is some(refusal) { fail refusal }
   if @partial_opacity(paint.opacity) is some(setting) { fail setting.refused() }
   if paint == :stroke {
@@ -162,7 +163,8 @@ pub fn Style.tone(self, paint: Paint) -> Tone {
 
   colour = @word(paint.colour)
   if colour == "currentcolor" {
-    if colours.tone_of(@word(:color)) == :dark or @word(:color) == colour { return :dark }
+    if @word(:color) == colour { return Rgb { red: 0, green: 0, blue: 0 } }
+    if colours.parse(@word(:color)) is some(current) and current.tone() == :dark { return current }
     fail @refused(:color, "isn't supported with currentColor, which is black")
   }
 
@@ -170,7 +172,7 @@ pub fn Style.tone(self, paint: Paint) -> Tone {
     fail @refused(paint.colour, "is a gradient or a pattern, which isn't supported")
   }
 
-  colours.tone_of(colour)
+  colours.parse(colour)
     else fail @refused(paint.colour, "isn't a supported colour: write it as #rrggbb")
 }
 

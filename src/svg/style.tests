@@ -14,7 +14,9 @@ fn paint_of(outer: Str, inner: Str) -> Text {
   {
     style = style_of([outer, inner]) else return "hidden"
     if not style.is_visible() { return "hidden" }
-    Paint.all.map(paint => if style.has(paint) { style.tone(paint).name } else { "none" }).join(" ")
+    Paint.all
+      .map(paint => if style.has(paint) { style.colour(paint).tone().name } else { "none" })
+      .join(" ")
   } catch refusal {
     "{refusal}"
   }
