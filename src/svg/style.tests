@@ -76,3 +76,8 @@ test "what changes nothing isn't refused" {
   expect paint_of("", "style='width:5px'") == "line 2: width '5px' isn't supported"
   expect paint_of("vector-effect='a'", "stroke='red' stroke-dasharray='0, 0'") == "dark dark"
 }
+
+test "currentColor is refused inside a light color, even where color is currentColor" {
+  expect paint_of("color='white'", "color='currentColor' fill='currentColor'")
+    == "line 1: color 'white' isn't supported with currentColor, which is black"
+}
