@@ -81,3 +81,22 @@ test "currentColor is refused inside a light color, even where color is currentC
   expect paint_of("color='white'", "color='currentColor' fill='currentColor'")
     == "line 1: color 'white' isn't supported with currentColor, which is black"
 }
+
+test "currentColor is the nearest color that names one, and is refused if that's light" {
+  values = ["", "inherit", "CurrentColor", "black", "red", "white"]
+  written = [each(values), each(values), each(values)]
+  is_in_style = each(false, true)
+  nested = written.map(value => {
+    if is_in_style { "color='teal' style='color:{value}'" } else { "color='{value}'" }
+  })
+
+  // An empty declaration leaves the attribute in force.
+  seen = written.map(value => if is_in_style and value == "" { "teal" } else { value })
+  nearest = seen.last_where(value => value is "black" | "red" | "white" | "teal") else "black"
+  style = style_of(nested.map(text => text[..]) + ["fill='currentColor'"]) else panic("it's shown")
+  if nearest == "white" {
+    expect style.colour(:fill) fails Refusal { .. }
+  } else {
+    expect style.colour(:fill) == colours.parse(nearest)
+  }
+}
