@@ -4,6 +4,8 @@
 - Is `currentColor` the same colour as black where the SVG sets `color` to another dark one? A browser
   shows that colour, so a red letter that's written this way would vanish from a black disc with no
   note, against rule 14. So it counts as that colour, and as black only where `color` isn't set.
+- Should `color="currentColor"` inside a light `color` be refused? A browser shows the light colour,
+  so it is, like any `currentColor` where `color` is light. Inking it would lose a white letter.
 
 ## Rules that must always hold
 1. With the cup on its circle and my eye where I said, I see my drawing, in proportion and the

@@ -74,9 +74,10 @@ pub fn Style.inside(self, element: Element, rules: Rules, is_root: Bool) -> Styl
 
 fn Style.set(edit self, property: Property, setting: Attribute, parent: Style) {
   word = setting.value.trim().lower_ascii()
-  if word == "inherit" and parent.settings.get(property) is some(inherited) {
+  inherits = word == "inherit" or property == :color and word == "currentcolor"
+  if inherits and parent.settings.get(property) is some(inherited) {
     @settings[property] = inherited
-  } else if word == "inherit" or word == property.initial {
+  } else if inherits or word == property.initial {
     _ = @settings.swap_remove(property)
   } else if not word.is_empty() {
     @settings[property] = setting
@@ -163,7 +164,6 @@ pub fn Style.colour(self, paint: Paint) -> Rgb {
 
   colour = @word(paint.colour)
   if colour == "currentcolor" {
-    if @word(:color) == colour { return Rgb { red: 0, green: 0, blue: 0 } }
     if colours.parse(@word(:color)) is some(current) and current.tone() == :dark { return current }
     fail @refused(:color, "isn't supported with currentColor, which is black")
   }
