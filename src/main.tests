@@ -231,10 +231,15 @@ test "an SVG becomes a mat of its dark paint's size, whatever it's called" with 
   })
 }
 
+const advice = "nothing is drawn: light colours are left as paper, so use a darker one"
+
 test "an SVG that can't be used is refused" with scenarios {
   (source, message) = each(
-    (covered_svg, "nothing is drawn"),
-    ("<svg><circle r='1' fill='yellow'/><path d='M0 0L9 9'/></svg>", "nothing is drawn"),
+    ("<svg><circle cx='50' cy='50' r='50' fill='#d4af37'/></svg>", advice),
+    ("<svg><path d='M0 0h40v10H12v40H0z' fill='#fff'/></svg>", advice),
+    (covered_svg, advice),
+    ("<svg><circle r='1' fill='yellow'/><path d='M0 0L9 9'/></svg>", advice),
+    ("<svg><circle cx='50' cy='50' r='50' fill='none'/></svg>", "nothing is drawn"),
     (lettered_svg, "line 3: text isn't supported: convert it to paths"),
     (broken_svg, "line 2: broken path data, at its end"),
   )
