@@ -342,3 +342,15 @@ test "no colour is lost in silence, and the note on dark ones needs two" with sc
     expect remarks.contains(light_note) or not has_light
   })
 }
+
+test "a logo that leaves no ink gets advice just when it has light paint" with scenarios {
+  set_time_limit(120s)
+  var rng = random.new(each(0..300))
+  logo = logos.logo(edit rng)
+  if logo.shows_dark { return }
+  message = if logo.painted.any(colour => not colour.is_dark) { advice } else { "nothing is drawn" }
+  with_tool(() => {
+    write_file("logo.svg", "<svg>{logo.body}</svg>")
+    expect refusal("logo.svg") == "mirror-mat: logo.svg: {message}\n"
+  })
+}
