@@ -63,7 +63,7 @@
 - An outline that's all on one line has no fill, so only its stroke counts toward the size.
 - Where two light hairlines run within 1/400 of the picture, the dark sliver between them wins.
 - A fill whose outlines only go back over each other paints nothing, so it isn't one of the dark
-  colours. It still gets the note on light colours, if it's light.
+  colours, and earns no advice to use a darker one. A light one still gets the note on light colours.
 - An SVG is taken to be seen on a white page, so white paint beside the dark gets no note.
 - `preserveAspectRatio` is ignored, with the `viewBox`. A `background` that isn't white is refused.
 - Light paint covers 1/50,000 of the picture beyond a curved outline, so the same curve drawn two

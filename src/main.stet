@@ -90,8 +90,13 @@ data Source {
 fn parse(text: Str) -> Source uses nothing {
   if not svg.is_svg(text) { return Source { drawing: drawing.parse(text) } }
   artwork = svg.parse(text)
+  hatched = hatching.hatch(artwork.coats) else {
+    if artwork.has_light_or_white_paint() { fail drawing.Mistake.left_as_paper }
+    fail drawing.Mistake.nothing_drawn
+  }
+
   Source {
-    drawing: hatching.hatch(artwork.coats) else fail drawing.Mistake.nothing_drawn,
+    drawing: hatched,
     has_light_colours: artwork.has_light_colours(),
     has_two_dark_colours: artwork.has_two_dark_colours(),
   }

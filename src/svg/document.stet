@@ -18,6 +18,10 @@ pub data Artwork { coats: List<Coat> = [], colours: List<Rgb> = [] }
 // It doesn't count white.
 pub fn Artwork.has_light_colours(self) -> Bool { @colours.any(colour => colour.tone() == :light) }
 
+pub fn Artwork.has_light_or_white_paint(self) -> Bool {
+  @coats.any(coat => not coat.is_dark and hatching.paints_anything(coat))
+}
+
 // Whether two or more were painted, covered or not.
 pub fn Artwork.has_two_dark_colours(self) -> Bool {
   dark = List.filled_by(@coats.size, i => i).filter(i => @colours[i].tone() == :dark)
