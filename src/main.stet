@@ -88,6 +88,13 @@ data Source {
 
 // It uses no port, so it can't open anything that an SVG names.
 fn parse(text: Str) -> Source uses nothing {
+  claim every svg.parse returned artwork {
+    if succeeds {
+      result.has_light_colours == artwork.has_light_colours()
+        and result.has_two_dark_colours == artwork.has_two_dark_colours()
+    }
+  }
+
   if not svg.is_svg(text) { return Source { drawing: drawing.parse(text) } }
   artwork = svg.parse(text)
   hatched = hatching.hatch(artwork.coats) else {
@@ -159,9 +166,15 @@ fn run(options: Options) {
   if made.tally.lost_share() is some(share) { warn(share) }
 }
 
-fn note_light_colours() { io.print_error("Note: light colours were left as paper.") }
+fn note_light_colours() {
+  claim io.print_error called
+
+  io.print_error("Note: light colours were left as paper.")
+}
 
 fn note_dark_colours() {
+  claim io.print_error called
+
   io.print_error("Note: dark colours all became black, so any edge between them is lost.")
 }
 

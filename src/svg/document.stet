@@ -13,7 +13,9 @@ import ./style { Style }
 import ./xml { Element }
 
 // The coats are in order, with y running up, and `colours` has each one's.
-pub data Artwork { coats: List<Coat> = [], colours: List<Rgb> = [] }
+pub type Artwork { pub readonly coats: List<Coat> = [], colours: List<Rgb> = [] }
+  claim @colours.size == @coats.size
+  claim every i in 0..@coats.size { @coats[i].is_dark == (@colours[i].tone() == :dark) }
 
 // It doesn't count white.
 pub fn Artwork.has_light_colours(self) -> Bool { @colours.any(colour => colour.tone() == :light) }
@@ -24,13 +26,34 @@ pub fn Artwork.has_light_or_white_paint(self) -> Bool {
 
 // Whether two or more were painted, covered or not.
 pub fn Artwork.has_two_dark_colours(self) -> Bool {
-  dark = List.filled_by(@coats.size, i => i).filter(i => @colours[i].tone() == :dark)
+  claim result == any i in 0..@coats.size {
+    any j in 0..@coats.size {
+      @paints_dark(i) and @paints_dark(j) and @colours[i] != @colours[j]
+    }
+  }
+
+  // With neither note, no two colours look alike on the mat: one is ink, and the other is white.
+  claim if not result and not @has_light_colours() {
+    every i in 0..@coats.size {
+      every j in 0..@coats.size {
+        if @paints(i) and @paints(j) and @colours[i] != @colours[j] {
+          @coats[i].is_dark != @coats[j].is_dark
+            and (@coats[i].is_dark or @colours[i].tone() == :white)
+        }
+      }
+    }
+  }
+
+  dark = List.filled_by(@coats.size, i => i).filter(i => @coats[i].is_dark)
 
   // It takes time to tell whether a coat paints anything, so that's asked last.
   if dark.all(i => @colours[i] == @colours[dark[0]]) { return false }
   first = dark.first_where(i => hatching.paints_anything(@coats[i])) else return false
   dark.any(i => @colours[i] != @colours[first] and hatching.paints_anything(@coats[i]))
 }
+
+spec fn Artwork.paints(self, i: Int) -> Bool { hatching.paints_anything(@coats[i]) }
+spec fn Artwork.paints_dark(self, i: Int) -> Bool { @coats[i].is_dark and @paints(i) }
 
 pub fn is_svg(text: Str) -> Bool { text.trim_prefix("\u{feff}").trim_start().starts_with("<") }
 
