@@ -1,11 +1,12 @@
 # Notes
 
 ## Open questions about the spec
-- Is `currentColor` the same colour as black where the SVG sets `color` to another dark one? A browser
-  shows that colour, so a red letter that's written this way would vanish from a black disc with no
-  note, against rule 14. So it counts as that colour, and as black only where `color` isn't set.
-- Should `color="currentColor"` inside a light `color` be refused? A browser shows the light colour,
-  so it is, like any `currentColor` where `color` is light. Inking it would lose a white letter.
+- What should happen when the title's corner isn't free? A wide cone, small paper or a large `--size`
+  can put the picture there. Then the picture's ink could swallow letters, against rule 15, and the
+  title would show in the picture, against rules 1 and 11. Nothing else on the mat may move, so it's
+  refused, though the ticket says that the messages stay. So is a title that the cup would stand on.
+- Is it all right that a cup hides part of a long title from my seat? The usual cup hides about 90 mm
+  in the middle of the far edge until I lean. The ticket's third case is like that, so it's allowed.
 
 ## Rules that must always hold
 1. With the cup on its circle and my eye where I said, I see my drawing, in proportion and the
@@ -24,6 +25,8 @@
 12. Nothing that I can see in my SVG is dropped without my being told.
 13. No file or address that an SVG names is ever opened.
 14. If a part of my SVG that I can see is lost because of its colour, I'm told.
+15. A saved mat has my whole title, with no character dropped or cut off.
+16. Without a title, every mat has the pixels that it had before there were titles.
 
 ## Other rules
 - "Several million sight lines" is a rough size, and not a least number. No blank line is traced
@@ -59,11 +62,23 @@
 - A named paper size lies with its long edge toward the viewer. For the other way, give `210x297`.
 - The mat replaces a file of the same name, unless that's the drawing. Messages go to standard error.
 
+### Titles
+- A title's lengths are measured to the edges of its ink, so a narrow first letter starts at 15 mm too.
+- A letter and an accent that's typed after it count as one character, so `é` can be written either way.
+- Only plain spaces are dropped from a title's ends. A tab or a no-break space can't be printed.
+- Whatever follows `--title` is the title, even if it starts with a dash.
+- A title shows in the picture if its ink is reflected within about 1/800 of the box around the
+  drawing, even where that's blank. It may be reflected in the rest of the mirror, as the captions are.
+- A mistake in a title is reported before any in the drawing. A title that has no room is only
+  reported if the mat could be made without it.
+
 ### SVG
 - An outline that's all on one line has no fill, so only its stroke counts toward the size.
 - Where two light hairlines run within 1/400 of the picture, the dark sliver between them wins.
 - A fill whose outlines only go back over each other paints nothing, so it isn't one of the dark
   colours, and earns no advice to use a darker one. A light one still gets the note on light colours.
+- `currentColor` counts as the dark colour that `color` gives, and `color="currentColor"` keeps the
+  parent's, so inside a light `color` it's refused.
 - An SVG is taken to be seen on a white page, so white paint beside the dark gets no note.
 - `preserveAspectRatio` is ignored, with the `viewBox`. A `background` that isn't white is refused.
 - Light paint covers 1/50,000 of the picture beyond a curved outline, so the same curve drawn two
