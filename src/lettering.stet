@@ -3,13 +3,14 @@ import vectors { Vec2, vec2 }
 import ./drawing { Stroke }
 
 // A glyph is drawn on a grid that's 4 wide and 6 high. Each word is a line, and each pair of digits
-// in it is a point's x and y.
-table glyph(letter: u8) -> Str? {
+// in it is a point's x and y. Only an accent goes above the grid.
+table glyph(letter: Char) -> Str? {
   'A'  => "002640 1232"
   'B'  => "00063645443303 3342413000"
   'C'  => "4536160501103041"
   'D'  => "00062644422000"
   'E'  => "46060040 0333"
+  'É'  => "46060040 0333 2738"
   'F'  => "460600 0333"
   'G'  => "45361605011030414323"
   'H'  => "0006 4046 0343"
@@ -45,6 +46,10 @@ table glyph(letter: u8) -> Str? {
   ','  => "2110"
   ':'  => "2121 2424"
   '%'  => "0046 0516 3041"
+  '\'' => "2624"
+  '&'  => "4014152635340201102042"
+  '-'  => "1333"
+  '!'  => "2622 2020"
   ' '  => ""
   else => none
 }
@@ -54,8 +59,13 @@ const glyph_width = 4.0
 const advance = 5.6
 const pen_radius = 0.33
 
+// Unicode's own rule would also make an I of a dotless ı, and an S of a long ſ.
+fn capital(letter: Char) -> Char {
+  if letter == 'é' { 'É' } else { letter.upper_ascii() }
+}
+
 pub fn width(text: Str, height: F64) -> F64 {
-  (F64(text.size - 1) * advance + glyph_width) * height / glyph_height
+  (F64(text.char_count() - 1) * advance + glyph_width) * height / glyph_height
 }
 
 // Returns the strokes of `text`, in capitals, centred on `middle`.
@@ -63,9 +73,9 @@ pub fn write(text: Str, middle: Vec2<F64>, height: F64) -> List<Stroke> {
   unit = height / glyph_height
   start = middle - vec2(width(text, height), height).scale(0.5)
   var strokes = List<Stroke>()
-  for index, letter in text.upper_ascii().bytes {
+  for index, letter in text.char_list() {
     corner = start + vec2(F64(index) * advance * unit, 0.0)
-    lines = glyph(letter) else panic("captions use only the font's letters")
+    lines = glyph(capital(letter)) else panic("the font has every letter that's written")
     for line in lines.words() {
       points = line.bytes.chunks(2).map(pair => {
         corner + vec2(F64(pair[0] - '0'), F64(pair[1] - '0')).scale(unit)
@@ -81,7 +91,7 @@ pub fn write(text: Str, middle: Vec2<F64>, height: F64) -> List<Stroke> {
 }
 
 test "every glyph stays within the room that's given to it" {
-  text = "The quick brown fox jumps over the lazy dog: 0123456789%,."
+  text = "The quick brown fox jumps over the lazy dog: 0123456789%,.'&-!"
   for letter in text.chars {
     strokes = write("{letter}", vec2(0.0, 0.0), 6.0)
     expect strokes.is_empty() == (letter == ' ')
@@ -89,6 +99,14 @@ test "every glyph stays within the room that's given to it" {
       expect [stroke.from, stroke.to].all(end => end.x.abs() <= 2.0 and end.y.abs() <= 3.0)
     }
   }
+}
+
+test "an É is an E with an accent clear above it, and takes one place" {
+  (plain, accented) =
+    (write("HE", vec2(0.0, 0.0), 6.0), write(each("hé", "HÉ"), vec2(0.0, 0.0), 6.0))
+  expect accented.size == plain.size + 1 and accented[..plain.size] == plain
+  accent = accented[plain.size]
+  expect 3.0 + 2.0 * accent.radius < accent.from.y < accent.to.y and accent.from.x < accent.to.x
 }
 
 test "a line of text is centred" {
