@@ -64,6 +64,8 @@ fn capital(letter: Char) -> Char {
   if letter == 'é' { 'É' } else { letter.upper_ascii() }
 }
 
+pub fn can_write(letter: Char) -> Bool { glyph(capital(letter)) is not none }
+
 pub fn width(text: Str, height: F64) -> F64 {
   (F64(text.char_count() - 1) * advance + glyph_width) * height / glyph_height
 }
