@@ -92,6 +92,21 @@ pub fn write(text: Str, middle: Vec2<F64>, height: F64) -> List<Stroke> {
   strokes
 }
 
+// Returns the strokes of `text`, as large as fits in `room`, whose top left is `corner`. It's the ink
+// that's measured, since a narrow glyph doesn't fill its place. An accent goes above the room.
+pub fn write_within(text: Str, corner: Vec2<F64>, room: Vec2<F64>) -> List<Stroke> {
+  strokes = write(text, vec2(0.0, 0.0), glyph_height)
+  xs = strokes.flat_map(stroke => [stroke.from.x, stroke.to.x])
+  (some(left), some(right)) = (xs.min(), xs.max()) else panic("the text isn't blank")
+  start = vec2(left - pen_radius, glyph_height / 2.0 + pen_radius)
+  unit = min(room.x / (right - left + 2.0 * pen_radius), room.y / (glyph_height + 2.0 * pen_radius))
+  strokes.map(stroke => Stroke {
+    from: corner + (stroke.from - start).scale(unit),
+    to: corner + (stroke.to - start).scale(unit),
+    radius: stroke.radius * unit,
+  })
+}
+
 test "every glyph stays within the room that's given to it" {
   text = "The quick brown fox jumps over the lazy dog: 0123456789%,.'&-!"
   for letter in text.chars {

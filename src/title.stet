@@ -1,8 +1,15 @@
 // The name that's printed on a mat.
 import unicode
+import vectors { vec2 }
+import ./drawing { Stroke }
 import ./lettering
+import ./paper { Paper }
 
 const most_characters = 30
+
+// In millimetres. The inset is from the left, right and far edges.
+const inset = 15.0
+const letter_height = 8.0
 
 // Its text is as it was typed, without the spaces at its ends.
 pub type Title { text: Text }
@@ -28,4 +35,10 @@ pub fn parse(typed: Str) -> Title {
   }
 
   Title { text }
+}
+
+// Where its ink goes on the table.
+pub fn Title.strokes(self, paper: Paper) -> List<Stroke> {
+  corner = vec2(inset - paper.width / 2.0, paper.height / 2.0 - inset)
+  lettering.write_within(@text, corner, vec2(paper.width - 2.0 * inset, letter_height))
 }
