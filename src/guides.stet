@@ -17,7 +17,7 @@ const ruler_length = 50.0
 const caption_inset = 8.5
 
 // The circle's line lies between the two radii, which are squared. `arcs` are boxes that cover it.
-pub type Guides { inner: F32, outer: F32, arcs: List<Area>, strokes: List<(Area, Mark)> }
+pub type Guides { inner: F32, outer: F32, arcs: List<Area>, writing: Writing }
 
 // A rectangle of pixels, which includes both of these corners.
 data Area { first: Dot, last: Dot }
@@ -29,7 +29,7 @@ pub fn Guides.new(mirror: Mirror, eye: Eye, paper: Paper, grid: Grid) -> Guides 
     inner: F32(inner.powi(2)),
     outer: F32(outer * outer),
     arcs: cover_ring(inner, outer, grid),
-    strokes: writing(mirror, eye, paper).map(stroke => place_stroke(stroke, grid)),
+    writing: Writing(writing(mirror, eye, paper), grid),
   }
 }
 
@@ -38,6 +38,17 @@ pub simd fn Guides.draw(self, edit sheet: Sheet) {
     fill(edit sheet, area, (x, y) => (@inner <= x * x + y * y) & (x * x + y * y <= @outer))
   }
 
+  @writing.draw(edit sheet)
+}
+
+// Strokes that are drawn straight on the paper.
+pub type Writing { strokes: List<(Area, Mark)> }
+
+pub fn Writing.new(strokes: [Stroke], grid: Grid) -> Writing {
+  Writing { strokes: strokes.map(stroke => place_stroke(stroke, grid)) }
+}
+
+pub simd fn Writing.draw(self, edit sheet: Sheet) {
   for (area, mark) in @strokes { fill(edit sheet, area, (x, y) => mark.covers(x, y)) }
 }
 

@@ -92,8 +92,8 @@ pub fn write(text: Str, middle: Vec2<F64>, height: F64) -> List<Stroke> {
   strokes
 }
 
-// Returns the strokes of `text`, as large as fits in `room`, whose top left is `corner`. It's the ink
-// that's measured, since a narrow glyph doesn't fill its place. An accent goes above the room.
+// Returns the strokes of `text`, as large as fits in `room`, whose top left is `corner`. It's the
+// ink that's measured, since a narrow glyph doesn't fill its place. An accent goes above the room.
 pub fn write_within(text: Str, corner: Vec2<F64>, room: Vec2<F64>) -> List<Stroke> {
   strokes = write(text, vec2(0.0, 0.0), glyph_height)
   xs = strokes.flat_map(stroke => [stroke.from.x, stroke.to.x])

@@ -8,6 +8,7 @@ import ./mat { Design, Mat }
 import ./optics { Eye, Mirror }
 import ./paper { Dpi, Paper }
 import ./svg/document as svg
+import ./title { Title }
 
 // Warps a line drawing into a placemat, whose picture comes together in a shiny cylinder or cone.
 // Lengths are in millimetres.
@@ -24,6 +25,7 @@ data Options {
   paper: Paper = paper.a4,     // a4, a3, letter, tabloid, or WIDTHxHEIGHT
   dpi: Dpi = 600,              // pixels to the inch
   size: Length?,               // of the picture's longer side (the largest that fits, by default)
+  title: cli.AnyText?,         // a name to print in the far left corner, of up to 30 characters
 }
   where drawing is none or sample is none, "give a drawing or --sample, but not both",
     top_diameter is none or mirror == :cone, "--top-diameter needs --mirror cone"
@@ -40,6 +42,7 @@ Options is cli.Cli {
   eye_height as "--eye-height MM"
   paper as "--paper SIZE"
   size as "--size MM"
+  title as "--title TEXT"
 }
 
 // The ranges are far wider than a table needs. They catch a length that's given in metres, and keep
@@ -74,7 +77,13 @@ fn Options.design(self) -> Design {
     paper: @paper,
     dpi: @dpi,
     size: @size,
+    title: @read_title(),
   }
+}
+
+fn Options.read_title(self) -> Title? {
+  typed = try @title
+  title.parse(typed.text()) catch mistake { fail Failure.bad_input("--title: {mistake}") }
 }
 
 // Each case holds the message for the user.

@@ -2,7 +2,7 @@
 import parallel
 import ./drawing { Drawing }
 import ./fit
-import ./guides { Guides }
+import ./guides { Guides, Writing }
 import ./inking
 import ./optics { Eye, Mirror }
 import ./paper { Dpi, Grid, Paper, margin_mm }
@@ -11,9 +11,17 @@ import ./picture { Picture }
 import ./plan { Plan }
 import ./png
 import ./sheet { Sheet }
+import ./title { Title }
 
 // `size` is the picture's longer side in mm, or none for the largest that fits.
-pub data Design { mirror: Mirror, eye: Eye, paper: Paper, dpi: Dpi, size: F64? }
+pub data Design {
+  mirror: Mirror,
+  eye: Eye,
+  paper: Paper,
+  dpi: Dpi,
+  size: F64?,
+  title: Title? = none,
+}
 
 // `width` and `height` are the picture's, in mm, as if it were as far off as the mirror's middle.
 pub data Mat { image: png.Image, width: F64, height: F64, tally: Tally }
@@ -50,6 +58,7 @@ pub fn make(take drawing: Drawing, design: Design) -> Mat {
   plan = Plan(picture, view)
   if plan.jobs.is_empty() and plan.dots.is_empty() { fail Refusal.nothing_lands }
   guides = Guides(design.mirror, design.eye, design.paper, grid)
+  heading = Writing(design.title?.strokes(design.paper) else [], grid)
 
   // There's never a whole sheet. Each core inks a band, and compresses it while it's in its cache.
   // The slowest bands go first, so that no core is left working alone at the end.
@@ -58,6 +67,7 @@ pub fn make(take drawing: Drawing, design: Design) -> Mat {
     var sheet = Sheet.band(grid, band.start, band.end)
     inked = inking.ink(edit sheet, plan, picture, view)
     guides.draw(edit sheet)
+    heading.draw(edit sheet)
     (png.compress(sheet), inked)
   })
 

@@ -1,6 +1,8 @@
 import random
-import vectors { vec3 }
+import vectors { vec2, vec3 }
 import ./drawing { Sample }
+import ./lettering
+import ./marks { Mark }
 import /test/generate { between }
 import /test/model
 import ./png_reader
@@ -78,4 +80,46 @@ test "a taller mirror shows all that a short one does, so it isn't refused or gi
   short = Mirror { base_radius, top_radius: base_radius + flare * 100.0, height: 100.0 }
   tall = Mirror { base_radius, top_radius: base_radius + flare * height, height }
   expect angle_of(picture, tall, eye) > 0.8 * angle_of(picture, short, eye) > 0.0
+}
+
+// Checks each pixel in one place of a title against the letter that belongs there. The places are
+// 5.6 of the font's units apart, from a first letter that fills its own. A unit is `unit` mm.
+fn expect_letter(image: png_reader.Image, letter: Char, place: Int, unit: F64) {
+  marks = lettering.write("{letter}", vec2(0.0, 0.0), 6.0).map(stroke => Mark.of(stroke))
+  per_mm = F64(image.dots_per_metre) / 1000.0
+  middle = vec2(15.0 + (F64(place) * 5.6 + 2.33) * unit, 15.0 + 3.33 * unit).scale(per_mm)
+  pixels = unit * per_mm
+  for row in whole(middle.y - 5.5 * pixels)..whole(middle.y + 4.0 * pixels) {
+    for column in whole(middle.x - 2.8 * pixels)..whole(middle.x + 2.8 * pixels) {
+      (x, y) = ((F64(column) + 0.5 - middle.x) / pixels, (middle.y - F64(row) - 0.5) / pixels)
+      nearest = marks.map(mark => mark.distance_squared(F32(x), F32(y))).min() else 99.0
+      beyond = (F64(nearest).sqrt() - 0.33) * pixels
+
+      // The paper is rounded to whole pixels, which moves its middle by up to a quarter of one.
+      if beyond.abs() > 0.36 { expect image.is_black(column, row) == (beyond < 0.0) }
+    }
+  }
+}
+
+fn whole(pixels: F64) -> Int { pixels.to_int() else panic("it's on the paper") }
+
+test "a mat has every character of its title, whole and in its place" {
+  set_time_limit(120s)
+  (typed, width, unit, expected) = each(
+    ("Café Rosa", 297.0, 8.0 / 6.66, "CAFÉ ROSA"),
+    ("Tom & Jo's Tea-Room!", 420.0, 8.0 / 6.66, "TOM & JO'S TEA-ROOM!"),
+    ("  Le Petit Café du MarchÉ, 10:30 ", 210.0, 180.0 / 167.06, "LE PETIT CAFÉ DU MARCHÉ, 10:30"),
+    ("bgknqvwxyz 2456789%. BGKNQVWXZ", 148.0, 118.0 / 167.06, "BGKNQVWXYZ 2456789%. BGKNQVWXZ"),
+  )
+  design = Design {
+    ..tube(100.0, Eye { distance: 300.0, height: 350.0 }),
+    paper: Paper { width, height: 210.0 },
+    dpi: each(150, 300),  // At 300, the title is split between two bands.
+    title: title.parse(typed),
+  }
+
+  var file = List<u8>()
+  make(drawing.parse("line 0 0 1 9"), design).image.write(piece => file.extend(piece))
+  image = png_reader.read(file)
+  for place, letter in expected.char_list() { expect_letter(image, letter, place, unit) }
 }

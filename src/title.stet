@@ -14,6 +14,10 @@ const letter_height = 8.0
 // Its text is as it was typed, without the spaces at its ends.
 pub type Title { text: Text }
 
+pub Title is Shown {
+  fn text(self) -> Text { @text }
+}
+
 pub type Mistake = wrong_length | cannot_print(Char)
 
 pub Mistake is Shown {

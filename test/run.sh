@@ -3,6 +3,7 @@
 set -eu
 
 "$PROGRAM" --help | grep -q usage
+"$PROGRAM" --help | grep -q -e '--title TEXT'
 
 # A mat takes millions of sight lines, as a rough size.
 "$PROGRAM" -o cat.png 2> summary
