@@ -48,6 +48,18 @@ pub fn Writing.new(strokes: [Stroke], grid: Grid) -> Writing {
   Writing { strokes: strokes.map(stroke => place_stroke(stroke, grid)) }
 }
 
+// A blank band of just the rows that it's drawn on.
+pub fn Writing.band(self, grid: Grid) -> Sheet {
+  top = @strokes.map(((area, _)) => area.first.row).min() else panic("there are strokes")
+  foot = @strokes.map(((area, _)) => area.last.row).max() else panic("there are strokes")
+  Sheet.band(grid, top, foot + 1)
+}
+
+// Whether it has ink within `radius` of the mat's middle.
+pub fn Writing.comes_within(self, radius: F64) -> Bool {
+  @strokes.any(((_, mark)) => mark.distance_squared(0.0, 0.0).sqrt() - mark.radius <= radius)
+}
+
 pub simd fn Writing.draw(self, edit sheet: Sheet) {
   for (area, mark) in @strokes { fill(edit sheet, area, (x, y) => mark.covers(x, y)) }
 }

@@ -426,3 +426,36 @@ test "a title is added in the far left corner, and nothing else changes" with sc
     expect added.top.is_near(top, 0.25) and added.foot.is_near(foot, 0.25)
   })
 }
+
+const in_picture =
+  "it would show in the picture. Try a shorter title, larger paper, or a smaller --size"
+
+const under_mirror = "the mirror would stand on it. Try a shorter title, or larger paper"
+
+test "a title with no room is refused, and a shorter one is printed" with scenarios {
+  set_time_limit(120s)
+
+  // The spot's ink would swallow letters, and they'd be seen in the blank middle of the ring.
+  (options, message) = each(
+    ("spot.txt --mirror cone --diameter 68 --height 70", in_picture),
+    ("logo.svg --mirror cone --diameter 68 --height 70", in_picture),
+    ("tick.txt --diameter 170 --size 10", under_mirror),
+  )
+  with_tool(() => {
+    write_file("spot.txt", "dot 0 0 1")
+    write_file("logo.svg", ring_svg)
+    expect refusal("{options} --title 'The Old Harbour Tea Room'")
+      == "mirror-mat: --title: {message}\n"
+    expect added_by("Jo", options).left.is_near(15.0, 0.25)
+  })
+}
+
+test "the longest title has room beside each usual mirror" with scenarios {
+  set_time_limit(120s)
+  sample = each(Sample.all)
+  mirror = each("cylinder", "cone", "cone --top-diameter 80")
+  with_tool(() => {
+    options = "--sample {sample.name} --mirror {mirror} --title {"W".repeat(30)}"
+    expect run_command("{options} --dpi 150 -o mat.png").exit_code == 0
+  })
+}

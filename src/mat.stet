@@ -26,11 +26,13 @@ pub data Design {
 // `width` and `height` are the picture's, in mm, as if it were as far off as the mirror's middle.
 pub data Mat { image: png.Image, width: F64, height: F64, tally: Tally }
 
-pub table Refusal | message: Str {
-  eye_in_mirror   | "the eye is inside the mirror"
-  mirror_too_wide | "the mirror's base doesn't fit inside the paper's margins"
-  no_fit          | "the mirror doesn't show enough of the paper from there. Try larger paper, another place for the eye, or a steeper cone"
-  nothing_lands   | "none of the drawing lands on the paper. Try another --size, or leave it out"
+pub table Refusal    | message: Str {
+  eye_in_mirror      | "the eye is inside the mirror"
+  mirror_too_wide    | "the mirror's base doesn't fit inside the paper's margins"
+  no_fit             | "the mirror doesn't show enough of the paper from there. Try larger paper, another place for the eye, or a steeper cone"
+  nothing_lands      | "none of the drawing lands on the paper. Try another --size, or leave it out"
+  title_under_mirror | "--title: the mirror would stand on it. Try a shorter title, or larger paper"
+  title_in_picture   | "--title: it would show in the picture. Try a shorter title, larger paper, or a smaller --size"
 }
 
 // Chooses where the picture goes.
@@ -79,6 +81,11 @@ pub fn make(take drawing: Drawing, design: Design) -> Mat {
   }
 
   if tally.lost_area >= tally.ink_area { fail Refusal.nothing_lands }
+  if design.title is not none {
+    if heading.comes_within(design.mirror.base_radius) { fail Refusal.title_under_mirror }
+    if shows_in_picture(heading, picture, view) { fail Refusal.title_in_picture }
+  }
+
   side = F64(view.placement.size)
   Mat {
     image: png.Image.join(grid, stripes),
@@ -89,3 +96,13 @@ pub fn make(take drawing: Drawing, design: Design) -> Mat {
 }
 
 const rows_per_band = 192
+
+// Whether some writing is reflected anywhere in the picture's box, be it blank there or inked.
+// That's so if it's on a pixel that a solid picture would ink.
+fn shows_in_picture(writing: Writing, picture: Picture, view: View) -> Bool {
+  solid = picture.solid()
+  var written = writing.band(view.grid), reflected = copy written
+  writing.draw(edit written)
+  _ = inking.ink(edit reflected, Plan(solid, view), solid, view)
+  written.overlaps(reflected)
+}

@@ -1,6 +1,6 @@
 import random
 import vectors { vec2, vec3 }
-import ./drawing { Sample }
+import ./drawing { Sample, Stroke }
 import ./lettering
 import ./marks { Mark }
 import /test/generate { between }
@@ -122,4 +122,85 @@ test "a mat has every character of its title, whole and in its place" {
   make(drawing.parse("line 0 0 1 9"), design).image.write(piece => file.extend(piece))
   image = png_reader.read(file)
   for place, letter in expected.char_list() { expect_letter(image, letter, place, unit) }
+}
+
+// Its ink comes to 82 mm from the middle of an A4 mat.
+const long_title = "LLLLLLLLLLLLLLLLLLLLLLLLLLLLLL"
+
+fn refusal_of(source: Str, design: Design) -> Refusal? {
+  _ = make(drawing.parse(source), design) catch Refusal(refusal) { return refusal }
+  none
+}
+
+test "a title is refused just when a cone's tip reflects it, even in a blank part of the picture" {
+  set_time_limit(120s)
+  (reach, expected) = each((81.7, none), (82.3, some(Refusal.title_in_picture)))
+
+  // From straight above, the tip turns a line by twice the side's lean.
+  base_radius = 70.0 * ((reach / 70.0).atan() / 2.0).tan()
+  design = Design {
+    ..tube(70.0, Eye { distance: 0.0, height: 350.0 }),
+    mirror: Mirror { base_radius, top_radius: 0.0, height: 70.0 },
+    title: title.parse(long_title),
+  }
+
+  expect refusal_of(each("dot 0 0 1", "circle 0 0 50"), design) == expected
+}
+
+test "a title is refused just when it reaches the circle" {
+  (base_radius, expected) = each((81.9, none), (82.1, some(Refusal.title_under_mirror)))
+  design = Design {
+    ..tube(30.0, Eye { distance: 300.0, height: 350.0 }),
+    mirror: Mirror { base_radius, top_radius: base_radius, height: 30.0 },
+    size: 10.0,
+    title: title.parse(long_title),
+  }
+
+  expect refusal_of("line 0 0 9 1", design) == expected
+}
+
+// Whether the model sees a title at any of a lattice of points across the picture's box.
+fn sees_title(picture: Picture, design: Design, strokes: [Stroke]) -> Bool {
+  View { scene, placement, .. } = design.view(picture)
+  marks = strokes.map(stroke => Mark.of(stroke))
+  for i in 0..41 * 41 {
+    u = (F64(i % 41) / 40.0 - 0.5) * picture.width * F64(placement.size)
+    v = (F64(i / 41) / 40.0 - 0.5) * picture.height * F64(placement.size) + F64(placement.lift)
+    direction = model.sight_line(design.eye, scene.middle.to_f64(), u, v)
+    place = model.seen_along(design.mirror, design.eye, direction) else continue
+    if marks.any(mark => mark.covers(F32(place.x), F32(place.y))) { return true }
+  }
+
+  false
+}
+
+test "a title may be reflected above the picture, but not in it" {
+  set_time_limit(120s)
+  (source, expected) =
+    each(("line 0 0 99 0", none), ("line 0 0 99 99", some(Refusal.title_in_picture)))
+  name = title.parse(long_title)
+  design = Design {
+    ..tube(100.0, Eye { distance: 300.0, height: 350.0 }),
+    size: 120.0,
+    title: name,
+  }
+
+  expect refusal_of(source, design) == expected
+}
+
+test "a title that's printed has none of the mat's other ink on it, and isn't seen in the picture" {
+  set_time_limit(120s)
+  var rng = random.new(each(0..100))
+  (design, source) = (generate.design(edit rng, 150, 250.0), generate.drawing(edit rng))
+  name = title.parse(long_title[..1 + rng.below(30)])
+  if refusal_of(source, Design { ..design, title: name }) is not none { return }
+  strokes = name.strokes(design.paper)
+  expect not sees_title(Picture(drawing.parse(source)), design, strokes)
+
+  var file = List<u8>(), alone = Sheet.blank(Grid(design.paper, 150))
+  make(drawing.parse(source), design).image.write(piece => file.extend(piece))
+  Writing(strokes, alone.grid).draw(edit alone)
+  for row, bytes in png_reader.read(file).rows {
+    for i, byte in alone.row(row) { expect (byte & bytes[i]) == 0 }
+  }
 }

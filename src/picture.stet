@@ -7,6 +7,7 @@ import ./drawing { Drawing, Stroke }
 import ./floats { each_lane, greater, greatest, least, lesser, zeros }
 import ./marks { Bundle, Mark }
 import ./optics { lanes }
+import ./outlines { Box }
 
 const cells_across = 64
 pub const cell_side: F32 = 1.0 / F32(cells_across)
@@ -47,6 +48,25 @@ pub fn Picture.new(take drawing: Drawing) -> Picture {
 
   (cells, entries) = sort_by_cell(found)
   Picture { cells, width: extent.x * scale, height: extent.y * scale, bundles, entries }
+}
+
+// A picture of the same size that's all ink, out to as far as a widened hairline can reach. It's
+// made of frames that get thicker inward, since the inside of a thick stroke is filled and not
+// traced.
+pub fn Picture.solid(self) -> Picture {
+  half = vec2(@width, @height).scale(0.5)
+  var strokes = List<Stroke>(), radius = F64(thinnest_radius), depth = 0.0
+  while depth <= min(half.x, half.y) {
+    Vec2 { x, y } = half - vec2(depth, depth)
+    corners = [vec2(x, y), vec2(-x, y), vec2(-x, -y), vec2(x, -y)]
+    for i, from in corners {
+      strokes.push(Stroke { from, to: corners[(i + 1) % 4], radius })
+    }
+
+    (depth, radius) = (depth + radius, 2.0 * radius)
+  }
+
+  Picture(Drawing { strokes, bends: [], box: Box { low: half.scale(-1.0), high: half } })
 }
 
 simd fn bounds(drawing: Drawing) -> (Vec2<F64>, Vec2<F64>) {

@@ -72,3 +72,18 @@ test "a sample has the plain version's cells and marks" {
 test "any drawing has the plain version's cells and marks" (ends: List<(i8, i8, i8, i8, u8)>) {
   expect_same_as_plain(any_drawing(ends))
 }
+
+test "a solid picture has ink all over the box, and none well beyond it" (
+  width: u8,
+  height: u8,
+  x: i8,
+  y: i8,
+) {
+  picture = Picture(drawing.parse("pen 0.01\nline 0 0  {width} {height}"))
+  solid = picture.solid()
+  (right, top) = (F32(picture.width / 2.0), F32(picture.height / 2.0))
+  (across, up) = (right * F32(x) / 128.0, top * F32(y) / 128.0)
+  expect solid.has_ink(across, up)
+  expect solid.has_ink(right + 0.001, up) and solid.has_ink(across, -top - 0.001)
+  expect not solid.has_ink(right + 0.0015, up) and not solid.has_ink(across, -top - 0.0015)
+}

@@ -177,6 +177,17 @@ pub fn Sheet.is_inked(self, dot: Dot) -> Bool {
   (@row(dot.row)[dot.column / 8] & (u8(128) >> (dot.column % 8))) != 0
 }
 
+// Whether a pixel is black on both sheets.
+pub fn Sheet.overlaps(self, other: Sheet) -> Bool {
+  require @grid == other.grid, @start == other.start, @end == other.end
+
+  for i, byte in @bits {
+    if (byte & other.bits[i]) != 0 { return true }
+  }
+
+  false
+}
+
 // A row as a PNG has it.
 pub fn Sheet.row(self, row: Int) -> [u8] {
   claim every dot: Dot {
