@@ -50,17 +50,38 @@ pub fn Design.view(self, picture: Picture) -> View {
 }
 
 pub fn make(take drawing: Drawing, design: Design) -> Mat {
-  claim every Plan.new returned plan {
-    if succeeds and plan.tally.is_clipped { result.tally.is_clipped }
+  // Only the drawing's own ink earns a warning, and not the solid picture that tests a title.
+  claim if succeeds { ink_mat returned _ }
+  claim every ink_mat returned inked {
+    if succeeds { result.tally.is_clipped == inked.tally.is_clipped }
+  }
+
+  // A mat with a title is only made once the title has been found to have room.
+  claim if succeeds and design.title is not none {
+    Writing.comes_within returned false and shows_in_picture returned false
   }
 
   picture = Picture(drawing)
   view = design.view(picture)
+  heading = Writing(design.title?.strokes(design.paper) else [], view.grid)
+  made = ink_mat(picture, view, design, heading)
+  if design.title is not none {
+    if heading.comes_within(design.mirror.base_radius) { fail Refusal.title_under_mirror }
+    if shows_in_picture(heading, picture, view) { fail Refusal.title_in_picture }
+  }
+
+  made
+}
+
+fn ink_mat(picture: Picture, view: View, design: Design, heading: Writing) -> Mat {
+  claim every Plan.new returned plan {
+    if succeeds and plan.tally.is_clipped { result.tally.is_clipped }
+  }
+
   grid = view.grid
   plan = Plan(picture, view)
   if plan.jobs.is_empty() and plan.dots.is_empty() { fail Refusal.nothing_lands }
   guides = Guides(design.mirror, design.eye, design.paper, grid)
-  heading = Writing(design.title?.strokes(design.paper) else [], grid)
 
   // There's never a whole sheet. Each core inks a band, and compresses it while it's in its cache.
   // The slowest bands go first, so that no core is left working alone at the end.
@@ -81,11 +102,6 @@ pub fn make(take drawing: Drawing, design: Design) -> Mat {
   }
 
   if tally.lost_area >= tally.ink_area { fail Refusal.nothing_lands }
-  if design.title is not none {
-    if heading.comes_within(design.mirror.base_radius) { fail Refusal.title_under_mirror }
-    if shows_in_picture(heading, picture, view) { fail Refusal.title_in_picture }
-  }
-
   side = F64(view.placement.size)
   Mat {
     image: png.Image.join(grid, stripes),

@@ -180,6 +180,7 @@ pub fn Sheet.is_inked(self, dot: Dot) -> Bool {
 // Whether a pixel is black on both sheets.
 pub fn Sheet.overlaps(self, other: Sheet) -> Bool {
   require @grid == other.grid, @start == other.start, @end == other.end
+  claim result or every dot: Dot { not (@has_ink(dot) and other.has_ink(dot)) }
 
   for i, byte in @bits {
     if (byte & other.bits[i]) != 0 { return true }

@@ -29,7 +29,24 @@ pub Mistake is Shown {
   }
 }
 
+// This is the owner's list, and not the font's.
+spec fn is_allowed(letter: Char) -> Bool {
+  letter is 'A'..='Z' | 'a'..='z' | 'é' | 'É' | '0'..='9' | ' '
+    or letter is '.' | ',' | ':' | '%' | '\'' | '&' | '-' | '!'
+}
+
 pub fn parse(typed: Str) -> Title {
+  // A title is accepted just when the rules allow it, and then it's kept whole.
+  spec wanted = unicode.nfc(typed.trim_chars(" ")).char_list()
+  claim succeeds == (1 <= wanted.size <= 30 and every letter in wanted { is_allowed(letter) })
+  claim if succeeds { result.text.char_list() == wanted }
+
+  // Its length is judged first, and then the first character that isn't allowed is named.
+  claim (fails :wrong_length) == not (1 <= wanted.size <= 30)
+  claim if fails :cannot_print(named) {
+    wanted.first_where(letter => not is_allowed(letter)) == named
+  }
+
   // Text that's pasted may have an é as an e and then an accent.
   text = unicode.nfc(typed.trim_chars(" "))
   letters = text.char_list()
