@@ -9,6 +9,12 @@ set -eu
 # The header says 47,244 pixels each way.
 [ "$(od -An -tx1 -j16 -N8 huge.png | tr -d ' ')" = 0000b88c0000b88c ]
 
+# The longest title fits on it too.
+"$PROGRAM" -o titled.png --paper 1000x1000 --dpi 1200 --diameter 400 --height 600 \
+  --eye-distance 1500 --eye-height 1800 --title "ÉÉÉÉÉÉÉÉÉÉ&&&&&&&&&&8888888888" 2> titled_summary
+cmp summary titled_summary
+[ "$(wc -c < titled.png)" -gt "$(wc -c < huge.png)" ]
+
 # A spiral of a million strokes.
 awk 'BEGIN {
   printf "line"
