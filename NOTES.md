@@ -5,7 +5,7 @@
   can put the picture there. Then the picture's ink could swallow letters, against rule 15, and the
   title would show in the picture, against rules 1 and 11. Nothing else on the mat may move, so it's
   refused, though the ticket says that the messages stay. So is a title that the cup would stand on.
-- Is it all right that a cup hides part of a long title from my seat? The usual cup hides about 90 mm
+- Is it all right that a cup hides part of a long title from my seat? The usual cup hides about 85 mm
   in the middle of the far edge until I lean. The ticket's third case is like that, so it's allowed.
 
 ## Rules that must always hold
