@@ -1,0 +1,78 @@
+# Reviews
+
+## 2027-01-07, at d9f1615
+
+### What was tried
+- About 13,000 random sets of measurements, from usual to the options' limits, with and without
+  `--size` and `--title`. None panicked or took over 8 s.
+- About 30 mats, looked at in a separately written model of the mirror. The pictures were whole, in
+  proportion and the right way round, and the warning's percentage matched the area that was lost.
+- About 60 odd SVGs, and 20 odd titles, such as control characters, accents, dashes and bad UTF-8.
+- 18 large drawings, such as 200,000 specks, 100,000 nested groups, and one drawing written out
+  2,000 times. The slowest took under 4 s.
+- Saving through links, onto the drawing, to a full disk and from four runs at once, a write that's
+  cut off, an SVG that's cut short, and piping a mat back in. No file was lost.
+
+### Bugs, worst first
+Each SVG below goes inside `<svg xmlns="http://www.w3.org/2000/svg">…</svg>`.
+
+**1. The caption, the ruler and the table can show inside the picture, with no warning.**
+
+    ring.svg:  <circle r="40" fill="none" stroke="#000" stroke-width="4"/>
+    mirror-mat ring.svg --mirror cone --diameter 80 -o mat.png
+
+    u.svg:     <path d="M0 0v100h60V0" fill="none" stroke="#000" stroke-width="4"/>
+    mirror-mat u.svg -o mat.png
+
+- Right answer: the inside of the ring, and of the U, is bare paper in the mirror. NOTES.md's rule 11
+  says so, and its rule on titles only lets the captions be reflected in "the rest of the mirror".
+- What happened: both exit with 0 and no warning. In the middle of the ring, the far caption is
+  reflected as a loop of lettering about 7 mm across, with two patches of the table beyond the
+  paper's edges. With the usual cup on A4, the U has the ruler just inside its right arm, and a
+  patch of table about 30 mm wide between its arms.
+
+**2. A `/*` in a style's unquoted `url(…)` drops the rules after it, with no message.** It's rare.
+
+    <style>@font-face{src:url(fonts/*.woff)}.a{fill:#fff}</style>
+    <circle r="40"/><circle class="a" r="20"/>
+
+- Right answer: a ring, or a refusal (rules 11 and 12). In CSS, no comment starts inside `url(…)`.
+  With `fonts/a.woff`, the program does draw a ring.
+- What happened: it exits with 0, and the mat is byte for byte that of a solid disc.
+
+**3. An SVG is refused for something that paints nothing.** Put either of these before
+`<circle cx="50" cy="50" r="40"/>`:
+
+    <rect width="100%" height="100%" fill="none"/>
+    <text x="1" y="1"><tspan x="1" y="1"></tspan></text>
+
+- Right answer: a mat of the disc. NOTES.md says that what isn't supported "is only refused if it
+  reaches a shape that's painted", and README.md that it's refused if it "would change what's seen".
+- What happened: both exit with 2. The first says `width '100%' isn't a plain number or px`. The
+  second says `text isn't supported: convert it to paths`, though there's no text to see or convert.
+
+**4. A title that has no room is told to try larger paper, where it's smaller paper that works.**
+
+    mirror-mat --mirror cone --diameter 80 --paper a3 --title "Le Petit Café du Marché, 10:30" -o mat.png
+
+- Right answer: advice that works. README.md says that "larger paper makes room".
+- What happened: it's refused with "Try a shorter title, larger paper, or a smaller --size". The same
+  command makes a mat on A4, and is refused on A3, tabloid and 450x300. It works again on 600x400.
+
+### For the owner to decide
+README.md or NOTES.md names each of these, so they aren't bugs, but each could hurt a user.
+
+- **Should a title that the ticket allows ever be refused?** It's NOTES.md's first open question, and
+  it doesn't take odd measurements. The flower on an 80 mm cone refuses the title above on A4, letter
+  and A3.
+- **Should there be a note when a stroke's flat ends are made round?** Flat is SVG's default. On
+  `<rect width="100" height="100"/>`, the white cross
+  `<path d="M20 50h60M50 20v60" stroke="#fff" stroke-width="40"/>` becomes a clover that cuts the
+  square into four corners, and nothing is said.
+- **Should there be one when a stroke is stretched unevenly?** With `stroke-width="2"` and
+  `transform="scale(1 10)"`, an L's foot should be ten times as thick as its stem. They come out alike.
+- **Should there be one for paint that's off the SVG's page?** With `viewBox="0 0 100 100"`, a
+  forgotten square at x = 900 is drawn, and shrinks an 80-unit disc from 40 mm to 5 mm. The only sign
+  is "The picture will look 56 x 6 mm".
+- **Should `<rect width="100%" height="100%" fill="white"/>` be accepted?** It's a usual way to write
+  a white background, which README.md says doesn't count, but it's refused for its units.
