@@ -76,3 +76,74 @@ README.md or NOTES.md names each of these, so they aren't bugs, but each could h
   is "The picture will look 56 x 6 mm".
 - **Should `<rect width="100%" height="100%" fill="white"/>` be accepted?** It's a usual way to write
   a white background, which README.md says doesn't count, but it's refused for its units.
+
+## 2027-01-07, at 94aad8e
+A second look at the same code, where the review above didn't look. Its findings aren't repeated.
+
+### What was tried
+- 1,152 random SVGs, with every path command, chained transforms and both fill rules, on random
+  mirrors, papers and dpi. Each PNG was decoded separately, and compared at 30,000 points with a
+  separately written SVG painter and mirror. None differed by more than 1/400 of the picture plus
+  2.5 pixels. Another 189 sat far from the mirror's middle, and weren't compared.
+- 3,000 everyday set-ups, changing just the paper or `--size`. Larger paper never lost a mat or made
+  its picture much smaller. In 400 more, the warning's percentage agreed to within 1 across three
+  dpi, typed or SVG.
+- 500 curves and shapes with points repeated, `-0`, a byte-order mark and CR LF. No mat changed.
+- About 90 odd SVGs, mostly styles and editors' habits, judged by the standard with no browser.
+- 11 large drawings, such as halftones, pixel art, and 2,000 lines that meet on a cone's tip. Apart
+  from bug 1, the slowest took 14 s, for 2,000 hidden `use`s of a group of 5,000 paths.
+- The drawing as the output through `/dev/stdin`, `/dev/stdout` and a hard link. It was never lost.
+
+### Bugs, worst first
+None of these makes a usual mat wrong. Each SVG goes inside `<svg>…</svg>`.
+
+**1. An SVG whose parts each bring their own `<style>` takes minutes.** A pattern that's made by
+pasting an exported icon many times is like that. This one is 2 MB:
+
+    style = '<style>.a{fill:#000;stroke:none;stroke-width:2}</style>'
+    icon = style + '<path class="a" d="M0 0h5v5z"/>' * 10
+    print('<svg>' + ''.join(f'<g transform="translate({i % 70 * 10} {i // 70 * 10})">{icon}</g>'
+                            for i in range(5000)) + '</svg>')
+
+- Right answer: a mat in a second or so. With the `<style>` written once, the very same mat takes 0.4 s.
+- What happened: it took 136 s, with nothing printed meanwhile. 2,000 icons took 24 s, and 1,000 took 6 s.
+
+**2. A fill that paints nothing still counts toward the picture's size.**
+
+    <circle r="40"/><path d="M400 0h60v60v-60z"/>
+
+- Right answer: the mat of the disc alone, which looks 40 x 40 mm. README.md says that the picture is
+  "the box around the dark paint", and NOTES.md that a fill whose outlines only go back over each
+  other "paints nothing". The program agrees elsewhere: that path alone gets "nothing is drawn".
+- What happened: it exits with 0, and the picture "will look 56 x 11 mm". The disc is under a third
+  of its size, and off to one side. With `M400 0h60z` for the path, the mat is right.
+
+**3. A solid stroke or fill is refused as dashed or see-through.**
+
+    <circle r="40"/><path d="M0 0h9" stroke="#000" stroke-dasharray="10 0"/>
+    <circle r="40"/><path d="M0 0h9" stroke="#000" stroke-dasharray="null"/>
+    <circle r="40" fill-opacity="null"/>
+
+- Right answer: a mat of the disc, since README.md only refuses what "would change what's seen".
+  Dashes with gaps of 0 are a solid line, and SVG ignores an invalid value such as `null`.
+- What happened: each exits with 2. The first two say that the value "makes dashes", which it doesn't.
+
+### For the owner to decide
+README.md or NOTES.md allows each of these, so they aren't bugs, but each could hurt a user.
+
+- **Should `-o` replace a file that isn't a PNG?** `mirror-mat -o logo.svg`, typed in the belief that
+  it makes a mat of the logo, replaces the logo with the cat's mat, and exits with 0.
+- **Should white paint beside the dark get a note?** A logo for a dark wall may have a dark mark and
+  white lettering beside it. `<circle r="40"/><path d="M50-20h60v40h-60z" fill="#fff"/>` gives the
+  disc's mat and no note, since the page is taken to be white. Rule 14 is about just this loss.
+- **Should a stray point be drawn?** In `<circle r="40"/><path d="M400 0z" stroke="#000"/>`, the path
+  can't be seen, since SVG's ends are flat. Here they're round, so it counts as a dot, and the disc
+  shrinks from 40 mm to 10 mm.
+- **Should a taller mirror refuse a narrow drawing that fits?** Take `pen 3` and
+  `line 0 0  0 100  15 100`, with `--diameter 100`. At `--height 250` it looks 5 x 27 mm. At 280 it's
+  refused, as "the mirror doesn't show enough of the paper", yet `--size 25` makes a whole mat. The
+  rule on "a tenth" goes by the picture's width alone, and the message doesn't mention `--size`.
+- **Should `preserveAspectRatio="none"` get a note?** With `width="300" height="100"` and
+  `viewBox="-50 -50 100 100"`, a circle is seen three times as wide as it's high. Its mat is round.
+- **Should an SVG that declares another encoding be read?** One with `encoding="iso-8859-1"` and
+  `<title>Café</title>` is refused as "it isn't UTF-8 text", with no line, though titles are skipped.
