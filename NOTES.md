@@ -1,12 +1,7 @@
 # Notes
 
 ## Open questions about the spec
-- What should happen when the title's corner isn't free? A wide cone, small paper or a large `--size`
-  can put the picture there. Then the picture's ink could swallow letters, against rule 15, and the
-  title would show in the picture, against rules 1 and 11. Nothing else on the mat may move, so it's
-  refused, though the ticket says that the messages stay. So is a title that the cup would stand on.
-- Is it all right that a cup hides part of a long title from my seat? The usual cup hides about 85 mm
-  in the middle of the far edge until I lean. The ticket's third case is like that, so it's allowed.
+None.
 
 ## Rules that must always hold
 1. With the cup on its circle and my eye where I said, I see my drawing, in proportion and the
