@@ -140,6 +140,19 @@ test "a mat that can't be saved is reported" with scenarios {
   })
 }
 
+test "a logo that's named as the output isn't replaced" with scenarios {
+  logo = "<svg xmlns=\"http://www.w3.org/2000/svg\">\n<circle r=\"40\"/>\n</svg>\n"
+  with_tool(() => {
+    write_file("logo.svg", logo)
+    expect run_command("--dpi 150 -o logo.svg") == CommandResult {
+      exit_code: 2,
+      stderr: "mirror-mat: logo.svg: it isn't a PNG, so it wasn't replaced\n",
+    }
+
+    expect read_file("logo.svg") == logo
+  })
+}
+
 test "a tapered cup has a cup's defaults, and a pointed cone has its own" with scenarios {
   (short, long) = each(
     ("--top-diameter 80", "--top-diameter 80 --diameter 66 --height 100 --eye-distance 300"),
