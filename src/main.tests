@@ -5,19 +5,22 @@ import server/scenarios { CommandResult, read_file, read_file_bytes, run_command
 import /test/logos
 import ./png_reader
 
+const png_start: [u8; 8] = [137, 80, 78, 71, 13, 10, 26, 10]
+const old_mat = concat([png_start, "old"])
+
 fn with_tool(scene: fn()) {
   files = [
-    ("tick.txt", "pen 0.1\nline 0 2  1 0  4 6\n"),
-    ("bad.txt", "pen 2\nline 0 0\n"),
-    ("old.png", "old"),
+    ("tick.txt", "pen 0.1\nline 0 2  1 0  4 6\n".bytes),
+    ("bad.txt", "pen 2\nline 0 0\n".bytes),
+    ("old.png", old_mat[..]),
   ]
-  scenarios.run(main, autostart: false, files: files.map(x => (x.0, x.1.bytes)), scene)
+  scenarios.run(main, autostart: false, files: files, scene)
 }
 
 // Returns the message of a run that has to be refused, and has to leave the old mat alone.
 fn refusal(arguments: Str) -> Text {
   result = run_command("-o old.png --dpi 150 {arguments}")
-  expect result.exit_code == 2 and result.stdout == "" and read_file("old.png") == "old"
+  expect result.exit_code == 2 and result.stdout == "" and read_file_bytes("old.png") == old_mat
   result.stderr
 }
 
@@ -99,7 +102,9 @@ test "a drawing that can't be used is refused" with scenarios {
     expect refusal("gone.txt") == "mirror-mat: \"gone.txt\": no such file or folder\n"
     expect refusal("bad.txt")
       == "mirror-mat: bad.txt: line 2: line takes two or more points, each an x and a y\n"
-    expect refusal("./old.png") == "mirror-mat: the mat would overwrite the drawing\n"
+    expect run_command("./tick.txt -o tick.txt")
+      == CommandResult { exit_code: 2, stderr: "mirror-mat: the mat would overwrite the drawing\n" }
+    expect read_file("tick.txt") == "pen 0.1\nline 0 2  1 0  4 6\n"
     expect refusal("tick.txt --sample cat").contains("not both")
   })
 }
@@ -151,6 +156,39 @@ test "a logo that's named as the output isn't replaced" with scenarios {
 
     expect read_file("logo.svg") == logo
   })
+}
+
+// Saves a mat over a file, which has to be replaced or else to be left alone with the message.
+fn is_replaced(name: Str, contents: [u8]) -> Bool {
+  write_file(name, contents)
+  result = run_command("tick.txt --size 5 --paper 148x148 --dpi 150 -o {name}")
+  if read_file_bytes(name) != contents {
+    expect result.exit_code == 0 and png_reader.read(read_file_bytes(name) else []).columns == 874
+    return true
+  }
+
+  message = "mirror-mat: {name}: it isn't a PNG, so it wasn't replaced\n"
+  expect result == CommandResult { exit_code: 2, stderr: message }
+  false
+}
+
+test "a file is replaced just if it's empty or begins as a PNG does, whatever its name"
+    with scenarios {
+  set_time_limit(120s)
+  var rng = random.new(each(0..4))
+  matching = each(0..=png_start.size)
+  rest = List.filled_by(rng.below(2) * rng.below(99), _ => u8(rng.below(256)))
+  contents = concat([png_start[..matching], rest])
+  name = ["mat.png", "logo.svg", "mat"][rng.below(3)]
+  with_tool(() => {
+    expect is_replaced(name, contents) == (contents.is_empty() or contents.starts_with(png_start))
+  })
+}
+
+test "a file that's one bit away from a PNG's start is left alone" with scenarios {
+  var contents = copy old_mat
+  contents[each(0..png_start.size)] ^= 1
+  with_tool(() => { expect not is_replaced("mat.png", contents) })
 }
 
 test "a tapered cup has a cup's defaults, and a pointed cone has its own" with scenarios {
