@@ -22,6 +22,7 @@ None.
 14. If a part of my SVG that I can see is lost because of its colour, I'm told.
 15. A saved mat has my whole title, with no character dropped or cut off.
 16. Without a title, every mat has the pixels that it had before there were titles.
+17. A file that has something other than a PNG in it is never replaced.
 
 ## Other rules
 - "Several million sight lines" is a rough size, and not a least number. No blank line is traced
@@ -55,7 +56,11 @@ None.
 - The mirror's base and height, the eye's height and `--size` are each at least 5 mm.
 - An eye that's within 1 mm of the mirror, across or above, counts as inside it, and is refused.
 - A named paper size lies with its long edge toward the viewer. For the other way, give `210x297`.
-- The mat replaces a file of the same name, unless that's the drawing. Messages go to standard error.
+- A file begins as a PNG does if it has all eight bytes of the signature. That's checked through any
+  link, just before the mat is saved, so what another program writes in that moment can be lost.
+- `/dev/stdout`, `/dev/stderr` and their names in `/dev/fd` and `/proc/self/fd` count as devices,
+  even if the shell has sent them to a file.
+- Messages go to standard error.
 
 ### Titles
 - A title's lengths are measured to the edges of its ink, so a narrow first letter starts at 15 mm too.

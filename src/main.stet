@@ -7,6 +7,7 @@ import ./hatching
 import ./mat { Design, Mat }
 import ./optics { Eye, Mirror }
 import ./paper { Dpi, Paper }
+import ./png
 import ./svg/document as svg
 import ./title { Title }
 
@@ -137,10 +138,54 @@ fn read_drawing(options: Options) -> Source {
   parse(text) catch mistake { fail Failure.bad_input("{file.text()}: {mistake}") }
 }
 
+// A mat is added to one of these, and replaces nothing, even if the shell has sent it to a file.
+const streams = "/dev/stdout /dev/stderr /dev/fd/1 /dev/fd/2 /proc/self/fd/1 /proc/self/fd/2"
+
+fn is_stream(out: cli.File) -> Bool { streams.words().has(out.text()) }
+
+// Whether it's new, empty or not an ordinary file, or begins as a PNG does.
+fn may_replace(path: Path) -> Bool {
+  claim never uses files except [files.read]
+  claim if succeeds { io.stat(path) returned _ }
+  claim every io.stat returned found {
+    every contents: List<u8> {
+      if succeeds and io.holds(path.display(), contents) {
+        result
+          == if found is some(stat) and stat.kind == :file and stat.size != 0 {
+            contents.starts_with([137, 80, 78, 71, 13, 10, 26, 10])
+          } else {
+            true
+          }
+      }
+    }
+  }
+
+  stat = io.stat(path) else return true
+  if stat.kind != :file or stat.size == 0 { return true }
+  io.open(path).read_exact(0, png.signature.size) is some(start) and start == png.signature
+}
+
+fn save(image: png.Image, out: cli.File) {
+  {
+    if not (is_stream(out) or may_replace(out.path())) {
+      fail Failure.bad_input("{out.text()}: it isn't a PNG, so it wasn't replaced")
+    }
+
+    io.save_or_print(out.path(), add => image.write(add))
+  } catch io.Error(e) {
+    fail Failure.not_saved("{e}")
+  }
+}
+
 fn run(options: Options) {
   // No file is touched unless the drawing and the measurements have made a mat.
   claim before io.save_or_print(_, _) { read_drawing returned _ and mat.make returned _ }
   claim never uses files except [files.read, io.save_or_print]
+
+  // Nor is one that has something other than a PNG in it.
+  claim before io.save_or_print(_, _) {
+    is_stream(options.out) or may_replace(options.out.path()) returned true
+  }
 
   // It saves to the file that was asked for and no other, and only succeeds if that worked.
   claim io.save_or_print.calls.size <= 1
@@ -164,9 +209,7 @@ fn run(options: Options) {
   design = options.design()
   Source { drawing: strokes, has_light_colours, has_two_dark_colours } = read_drawing(options)
   made = mat.make(strokes, design) catch refusal { fail Failure.bad_input(refusal.message) }
-  io.save_or_print(options.out.path(), add => made.image.write(add)) catch e {
-    fail Failure.not_saved("{e}")
-  }
+  save(made.image, options.out)
 
   // These go to standard error, because the mat may be going down a pipe.
   io.print_error(summary(design, made))

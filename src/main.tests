@@ -191,6 +191,41 @@ test "a file that's one bit away from a PNG's start is left alone" with scenario
   with_tool(() => { expect not is_replaced("mat.png", contents) })
 }
 
+test "a mat is saved over an earlier one" with scenarios {
+  set_time_limit(120s)
+  with_tool(() => {
+    write_file("logo.svg", "<svg><circle r='40'/></svg>")
+    expect run_command("logo.svg --dpi 150 -o mat").stderr.contains("will look 40 x 40 mm.")
+    disc = read_file_bytes("mat")
+    result = run_command("--sample fish --dpi 150 -o mat")
+    expect result.exit_code == 0 and result.stderr.contains("will look 50 x 36 mm.")
+    expect read_file_bytes("mat") != disc
+  })
+}
+
+test "a file that can't be read is left alone" with scenarios {
+  with_tool(() => {
+    scenarios.main_host().edit_disk(disk => { disk.denied = ["old.png"] })
+    expect run_command("--dpi 150 -o old.png")
+      == CommandResult { exit_code: 3, stderr: "mirror-mat: \"old.png\": access is denied\n" }
+    scenarios.main_host().edit_disk(disk => { disk.denied = [] })
+    expect read_file_bytes("old.png") == old_mat
+  })
+}
+
+test "any other mistake is reported before an output that isn't a PNG" with scenarios {
+  mistake = each(
+    "gone.txt",
+    "--title ''",
+    "--diameter 190",
+    "--diameter 170 --size 10 --title {"W".repeat(30)}",
+  )
+  with_tool(() => {
+    expect run_command("{mistake} --dpi 150 -o bad.txt")
+      == CommandResult { exit_code: 2, stderr: refusal(mistake) }
+  })
+}
+
 test "a tapered cup has a cup's defaults, and a pointed cone has its own" with scenarios {
   (short, long) = each(
     ("--top-diameter 80", "--top-diameter 80 --diameter 66 --height 100 --eye-distance 300"),

@@ -4,7 +4,7 @@ import ./paper { Grid }
 import ./sheet { Sheet }
 import ./zlib
 
-const signature: [u8; 8] = [0x89, 'P', 'N', 'G', '\r', '\n', 0x1a, '\n']
+pub const signature: [u8; 8] = [0x89, 'P', 'N', 'G', '\r', '\n', 0x1a, '\n']
 const one_bit_with_palette: [u8; 5] = [1, 3, 0, 0, 0]
 const white_then_black: [u8; 6] = [255, 255, 255, 0, 0, 0]
 const unit_is_metre: [u8; 1] = [1]

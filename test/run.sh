@@ -20,3 +20,25 @@ code=0
 [ "$code" = 2 ]
 grep -q 'would overwrite the drawing' error
 grep -q 'line 0 0 10 10' drawing.txt
+
+# Nor is any other file that isn't a PNG, by any name, even if it's standard output too.
+for name in drawing.txt link.png; do
+  code=0
+  "$PROGRAM" -o $name >> drawing.txt 2> error || code=$?
+  [ "$code" = 2 ]
+  [ "$(cat error)" = "mirror-mat: $name: it isn't a PNG, so it wasn't replaced" ]
+  [ "$(cat drawing.txt)" = 'line 0 0 10 10' ]
+done
+
+# Nothing is read from a named pipe or a device.
+mkfifo pipe
+timeout 20 cmp pipe cat.png &
+timeout 20 "$PROGRAM" -o pipe 2> summary
+wait $!
+"$PROGRAM" -o /dev/null 2> summary
+
+# A mat follows whatever standard output already has.
+for name in /dev/stdout /dev/fd/1; do
+  { echo first; "$PROGRAM" -o $name 2> summary; } > both
+  { echo first; cat cat.png; } | cmp - both
+done
