@@ -545,3 +545,23 @@ test "the longest title has room beside each usual mirror" with scenarios {
     expect run_command("{options} --dpi 150 -o mat.png").exit_code == 0
   })
 }
+
+const clutter_warning =
+  "Warning: the captions, the ruler or the table will show inside the picture.\n"
+
+const outlined_ring = "<svg><circle r='40' fill='none' stroke='#000' stroke-width='4'/></svg>"
+const outlined_u = "<svg><path d='M0 0v100h60V0' fill='none' stroke='#000' stroke-width='4'/></svg>"
+const typed_u = "pen 4\nline 0 100  0 0  60 0  60 100\n"
+
+test "a ring and a U are warned of clutter on A4, and not on A3" with scenarios {
+  set_time_limit(120s)
+  (source, mirror) =
+    each((outlined_ring, "--mirror cone --diameter 80"), (outlined_u, ""), (typed_u, ""))
+  (paper, ending) = each(("a4", clutter_warning), ("a3", ""))
+  with_tool(() => {
+    write_file("drawing", source)
+    result = run_command("drawing {mirror} --paper {paper} --dpi 150 -o mat.png")
+    expect result.exit_code == 0 and read_file_bytes("mat.png") is not none
+    expect result.stderr.ends_with(" sight lines.\n{ending}")
+  })
+}
