@@ -63,12 +63,16 @@ pub fn seen_at(mirror: Mirror, eye: Eye, u: F64, v: F64) -> Vec2<F64>? {
   seen_along(mirror, eye, sight_line(eye, vec3(0.0, 0.0, mirror.height / 2.0), u, v))
 }
 
-// Returns the place on the table that the eye sees in the mirror. `direction` has a length of 1.
-pub fn seen_along(mirror: Mirror, eye: Eye, direction: Vec3<F64>) -> Vec2<F64>? {
-  from = place_of(eye)
-  hit = try first_contact(mirror, from, direction)
+// Returns the place on the mirror's side that the eye looks at. `direction` has a length of 1.
+pub fn hit_along(mirror: Mirror, eye: Eye, direction: Vec3<F64>) -> Vec3<F64>? {
+  hit = try first_contact(mirror, place_of(eye), direction)
   if beyond_side(mirror, hit) < -1e-7 { return none }  // It went in through the top.
+  hit
+}
 
+// Returns the place on the table that the eye sees there.
+pub fn seen_along(mirror: Mirror, eye: Eye, direction: Vec3<F64>) -> Vec2<F64>? {
+  hit = try hit_along(mirror, eye, direction)
   outward = try hit.xy().normalize()
   around = vec3(-outward.y, outward.x, 0.0)
   slant =
