@@ -16,13 +16,15 @@ None.
 9. Writing a point of a curve or a shape twice in a row never changes my mat.
 10. A curve goes through my points in order, with no loop, hook or spur between one and the next.
 11. In the mirror, my SVG is solid ink wherever its topmost paint is dark, short of README.md's limit
-    on pinholes, and bare paper everywhere else. An edge may be out by 1/400 of the picture.
+    on pinholes, and bare paper everywhere else, unless I'm warned. An edge may be out by 1/400 of
+    the picture.
 12. Nothing that I can see in my SVG is dropped without my being told.
 13. No file or address that an SVG names is ever opened.
 14. If a part of my SVG that I can see is lost because of its colour, I'm told.
 15. A saved mat has my whole title, with no character dropped or cut off.
 16. Without a title, every mat has the pixels that it had before there were titles.
 17. A file that has something other than a PNG in it is never replaced.
+18. If the captions, the ruler or the table will show inside my picture, I'm warned.
 
 ## Other rules
 - "Several million sight lines" is a rough size, and not a least number. No blank line is traced
@@ -34,6 +36,8 @@ None.
 - Ink counts as left off if it's within about 1/700 of the picture of a sight line that misses the
   mirror or the paper, so there can be a warning for a stroke that only just clears an edge. Lines
   within 0.001 mm of a cone's tip don't count. The warning never says less than 1%.
+- Where the mirror reflects upward and shows the room, that's clutter too, with the same words. The
+  paper is taken to end at its stated size, and a cup's mouth is off the mirror.
 - The circle's line is just inside the base's radius, so a well-placed cup hides it.
 - The picture is centred from left to right, and the program chooses how high it sits.
 - At its middle, the picture's height looks right for its width to within 1%. Its size is measured

@@ -86,7 +86,7 @@ inline fn is_beside(mark: Mark, x: F32, y: F32, step: Vec2<F32>) -> Bool {
 // neighbours still ink the tip's ring, so nothing is lost.
 const tip_radius: F32 = 0.001
 
-inline fn is_at_tip(x: F32, y: F32, tip: F32?, placement: Placement) -> Bool {
+pub inline fn is_at_tip(x: F32, y: F32, tip: F32?, placement: Placement) -> Bool {
   Placement { size, lift } = placement
   ((x * size).abs() < tip_radius)
     & ((y * size + lift - (tip else F32.infinity())).abs() < tip_radius)

@@ -1,5 +1,5 @@
 // Draws what isn't the picture: the mirror's circle, the captions and a ruler. They're all under
-// the mirror or in the margins, where the picture never is. Lengths are in millimetres.
+// the mirror or in the margins, where the picture has no ink. Lengths are in millimetres.
 import masks
 import vectors { Vec2, vec2 }
 import ./drawing { Stroke }
@@ -60,6 +60,19 @@ pub fn Writing.comes_within(self, radius: F64) -> Bool {
   @strokes.any(((_, mark)) => mark.distance_squared(0.0, 0.0).sqrt() - mark.radius <= radius)
 }
 
+pub fn Writing.is_empty(self) -> Bool { @strokes.is_empty() }
+
+// Those of its strokes that may have ink in a box, whose corners are in pixels.
+pub fn Writing.near(self, low: Vec2<F32>, high: Vec2<F32>) -> Writing {
+  Writing { strokes: @strokes.filter(((area, _)) => area.overlaps(low, high)) }
+}
+
+// Whether it blackens the pixel under a place, which is in pixels.
+pub fn Writing.inks(self, place: Vec2<F32>, grid: Grid) -> Bool {
+  (x, y) = (grid.middle_x(place.x.floor()), grid.middle_y(place.y.floor()))
+  @strokes.any(((_, mark)) => mark.covers(x, y))
+}
+
 pub simd fn Writing.draw(self, edit sheet: Sheet) {
   for (area, mark) in @strokes { fill(edit sheet, area, (x, y) => mark.covers(x, y)) }
 }
@@ -85,7 +98,12 @@ fn cover_ring(inner: F64, outer: F64, grid: Grid) -> List<Area> {
 }
 
 fn writing(mirror: Mirror, eye: Eye, paper: Paper) -> List<Stroke> {
-  label(mirror) + far_margin(mirror, eye, paper) + near_margin(paper)
+  label(mirror) + in_margins(mirror, eye, paper)
+}
+
+// The captions and the ruler.
+pub fn in_margins(mirror: Mirror, eye: Eye, paper: Paper) -> List<Stroke> {
+  far_margin(mirror, eye, paper) + near_margin(paper)
 }
 
 fn label(mirror: Mirror) -> List<Stroke> {
@@ -157,6 +175,13 @@ fn Area.of(low: Vec2<F64>, high: Vec2<F64>, grid: Grid) -> Area {
     first: pixel_at(grid.locate(F32(low.x), F32(high.y))),
     last: pixel_at(grid.locate(F32(high.x), F32(low.y))),
   }
+}
+
+fn Area.overlaps(self, low: Vec2<F32>, high: Vec2<F32>) -> Bool {
+  low.x < F32(@last.column) + 1.0
+    and F32(@first.column) <= high.x
+    and low.y < F32(@last.row) + 1.0
+    and F32(@first.row) <= high.y
 }
 
 // Inks each pixel of an area whose middle `covers` accepts. It may try a few more on the right.

@@ -197,6 +197,13 @@ fn run(options: Options) {
     if succeeds { (warn called) == made.tally.is_clipped }
   }
 
+  // Any other gets the warning on clutter just when some was found in it.
+  claim every mat.make returned made {
+    if succeeds { (warn_of_clutter called) == (made.clutter is not none) }
+  }
+
+  claim not (warn called and warn_of_clutter called)
+
   // Likewise, it gets each note just when its drawing was found to have such colours.
   claim every read_drawing returned source {
     if succeeds { (note_light_colours called) == source.has_light_colours }
@@ -216,6 +223,7 @@ fn run(options: Options) {
   if has_light_colours { note_light_colours() }
   if has_two_dark_colours { note_dark_colours() }
   if made.tally.lost_share() is some(share) { warn(share) }
+  if made.clutter is not none { warn_of_clutter() }
 }
 
 fn note_light_colours() {
@@ -235,6 +243,12 @@ fn warn(lost_share: F64) {
 
   percent = max((lost_share * 100.0).ceil(), 1.0)
   io.print_error("Warning: up to {percent}% of the drawing misses the mirror or the paper.")
+}
+
+fn warn_of_clutter() {
+  claim io.print_error called
+
+  io.print_error("Warning: the captions, the ruler or the table will show inside the picture.")
 }
 
 fn summary(design: Design, made: Mat) -> Text {

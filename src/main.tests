@@ -565,3 +565,13 @@ test "a ring and a U are warned of clutter on A4, and not on A3" with scenarios 
     expect result.stderr.ends_with(" sight lines.\n{ending}")
   })
 }
+
+test "the warning on clutter comes last, and never with the other warning" with scenarios {
+  set_time_limit(120s)
+  body = "<path d='M0 0v100h60V0' fill='yellow' stroke='#000' stroke-width='4'/>"
+  with_tool(() => {
+    expect remarks_on(body, "") == light_note + clutter_warning
+    clipped = remarks_on(body, "--size 120")
+    expect clipped.contains("% of the drawing misses") and not clipped.contains(clutter_warning)
+  })
+}

@@ -1,5 +1,7 @@
 // Makes a whole mat from a drawing and the measurements.
 import parallel
+import vectors { Vec2 }
+import ./clutter
 import ./drawing { Drawing }
 import ./fit
 import ./guides { Guides, Writing }
@@ -24,7 +26,9 @@ pub data Design {
 }
 
 // `width` and `height` are the picture's, in mm, as if it were as far off as the mirror's middle.
-pub data Mat { image: png.Image, width: F64, height: F64, tally: Tally }
+// `clutter` is a point of it that shows a margin's ink, the table or the room. That's only looked
+// for if none of the drawing is left off.
+pub data Mat { image: png.Image, width: F64, height: F64, tally: Tally, clutter: Vec2<F32>? = none }
 
 pub table Refusal    | message: Str {
   eye_in_mirror      | "the eye is inside the mirror"
@@ -61,6 +65,13 @@ pub fn make(take drawing: Drawing, design: Design) -> Mat {
     Writing.comes_within returned false and shows_in_picture returned false
   }
 
+  // A mat is searched for clutter just when it has its whole drawing, and keeps what's found.
+  claim if succeeds and result.tally.is_clipped { result.clutter is none }
+  claim if succeeds and not result.tally.is_clipped { clutter.find returned _ }
+  claim every clutter.find returned found {
+    if succeeds { (result.clutter is none) == (found is none) }
+  }
+
   picture = Picture(drawing)
   view = design.view(picture)
   heading = Writing(design.title?.strokes(design.paper) else [], view.grid)
@@ -70,7 +81,9 @@ pub fn make(take drawing: Drawing, design: Design) -> Mat {
     if shows_in_picture(heading, picture, view) { fail Refusal.title_in_picture }
   }
 
-  made
+  if made.tally.is_clipped { return made }
+  margins = Writing(guides.in_margins(design.mirror, design.eye, design.paper), view.grid)
+  Mat { ..made, clutter: clutter.find(picture, view, design.mirror, margins) }
 }
 
 fn ink_mat(picture: Picture, view: View, design: Design, heading: Writing) -> Mat {
@@ -81,7 +94,7 @@ fn ink_mat(picture: Picture, view: View, design: Design, heading: Writing) -> Ma
   grid = view.grid
   plan = Plan(picture, view)
   if plan.jobs.is_empty() and plan.dots.is_empty() { fail Refusal.nothing_lands }
-  guides = Guides(design.mirror, design.eye, design.paper, grid)
+  printed = Guides(design.mirror, design.eye, design.paper, grid)
 
   // There's never a whole sheet. Each core inks a band, and compresses it while it's in its cache.
   // The slowest bands go first, so that no core is left working alone at the end.
@@ -89,7 +102,7 @@ fn ink_mat(picture: Picture, view: View, design: Design, heading: Writing) -> Ma
   var made = parallel.map(bands, band => {
     var sheet = Sheet.band(grid, band.start, band.end)
     inked = inking.ink(edit sheet, plan, picture, view)
-    guides.draw(edit sheet)
+    printed.draw(edit sheet)
     heading.draw(edit sheet)
     (png.compress(sheet), inked)
   })

@@ -3,6 +3,7 @@ import vectors { vec2, vec3 }
 import ./drawing { Sample, Stroke }
 import ./lettering
 import ./marks { Mark }
+import ./outlines { Box }
 import /test/generate { between }
 import /test/model
 import ./png_reader
@@ -203,4 +204,46 @@ test "a title that's printed has none of the mat's other ink on it, and isn't se
   for row, bytes in png_reader.read(file).rows {
     for i, byte in alone.row(row) { expect (byte & bytes[i]) == 0 }
   }
+}
+
+fn is_cluttered(take drawn: Drawing, design: Design) -> Bool {
+  made = make(drawn, design)
+  expect not made.tally.is_clipped
+  made.clutter is not none
+}
+
+test "a ring is cluttered just when a cone's tip reflects the caption or the table" {
+  set_time_limit(120s)
+
+  // The caption starts 95.2 mm out on A4. The other paper's sides have blank margins, 100 mm out.
+  (width, height, reach, expected) = each(
+    (297.0, 210.0, 95.0, false),
+    (297.0, 210.0, 95.7, true),
+    (200.0, 297.0, 99.8, false),
+    (200.0, 297.0, 100.2, true),
+  )
+  base_radius = 70.0 * ((reach / 70.0).atan() / 2.0).tan()
+  design = Design {
+    mirror: Mirror { base_radius, top_radius: 0.0, height: 70.0 },
+    eye: Eye { distance: 0.0, height: 350.0 },
+    paper: Paper { width, height },
+    dpi: each(150, 600),
+    size: 60.0,
+  }
+
+  expect is_cluttered(drawing.parse("circle 0 0 50"), design) == expected
+}
+
+test "the room is clutter, but what's seen beside the mirror or in its mouth isn't" {
+  set_time_limit(120s)
+
+  // This is a spot, in a box that's far larger than the mirror.
+  spot = Drawing {
+    ..drawing.parse("dot 0 0 1"),
+    box: Box { low: vec2(-50.0, -50.0), high: vec2(50.0, 50.0) },
+  }
+
+  (height, expected) = each((30.0, false), (400.0, true))
+  design = Design { ..tube(height, Eye { distance: 300.0, height: 350.0 }), size: 600.0 }
+  expect is_cluttered(spot, design) == expected
 }

@@ -166,6 +166,13 @@ pub type Hits {
 
 pub fn Hits.new() -> Hits { Hits {} }
 
+// Whether a lane's line meets the side of a mirror that's this high, wherever it goes next.
+pub inline fn Hits.is_on_side(self, lane: Int, height: F32) -> Bool {
+  require 0 <= lane < lanes
+
+  (@entered[lane] != 0) & (0.0 <= @z[lane]) & (@z[lane] <= height)
+}
+
 // Whether these hits, once they've bounced, land where the plain version lands these lines.
 pub spec fn Scene.leads_to(self, hits: Hits, us: [F32; lanes], vs: [F32; lanes]) -> Bool {
   every lane in 0..lanes {

@@ -86,6 +86,11 @@ pub inline fn Grid.middle_y(self, row: F32) -> F32 {
   (F32(@rows) * 0.5 - row - 0.5) / @dots_per_mm()
 }
 
+// Whether a place, in pixels, is anywhere on the paper.
+pub fn Grid.is_on_paper(self, place: Vec2<F32>) -> Bool {
+  0.0 <= place.x < F32(@columns) and 0.0 <= place.y < F32(@rows)
+}
+
 // Whether a place, in pixels, is on the paper and inside its margins.
 pub inline fn Grid.holds(self, place: Vec2<F32>) -> Bool {
   margin = F32(@margin)

@@ -1,5 +1,6 @@
 // Makes mats at random, and looks all over each picture's box in the model's mirror. If it shows
-// a margin's ink, the table or the room, there should be a warning.
+// a margin's ink, the table or the room, there should be a warning. If there's a warning, the model
+// should see clutter where the program says that it is.
 //
 // It takes the first seed and how many to try. slow/more_mats.sh tries more.
 import parallel
@@ -56,18 +57,18 @@ fn Table.look_at(self, point: Vec2<F64>) -> Sight {
 fn whole(pixels: F64) -> u16 { u16(pixels.to_int() else panic("it's on the paper")) }
 
 // Some points are on the box's edges. It lingers wherever it sees a margin, whose ink is thin.
-fn Table.find_clutter(self, edit rng: Rng) -> Sight? {
+fn Table.sees_clutter(self, edit rng: Rng) -> Bool {
   var middle = vec2(0.0, 0.0), reach = 1.1
   for _ in 0..3000 {
     step = vec2(between(edit rng, -reach, reach), between(edit rng, -reach, reach))
     point = (middle + step.times(@half)).max(@half.scale(-1.0)).min(@half)
     sight = @look_at(point)
-    if sight.is_clutter { return sight }
+    if sight.is_clutter { return true }
     if sight == :margin { (middle, reach) = (point, 0.05) }
     if rng.chance(0.1) { (middle, reach) = (vec2(0.0, 0.0), 1.1) }
   }
 
-  none
+  false
 }
 
 // Half of them have a box that's larger than their ink, as an SVG with covered paint has.
@@ -78,7 +79,17 @@ fn any_drawing(edit rng: Rng) -> Drawing {
   Drawing { ..drawn, box: Box { low: vec2(100.0, 100.0) - corner, high: corner } }
 }
 
-type Outcome = refused | clipped | clean | unwarned
+// Rounding may move what's seen by a little.
+fn Table.has_clutter_at(self, point: Vec2<F64>) -> Bool {
+  around = List.filled_by(9, i => point + vec2(F64(i % 3 - 1), F64(i / 3 - 1)).scale(1e-5))
+  point.x.abs() < @half.x + 1e-6
+    and point.y.abs() < @half.y + 1e-6
+    and around.any(near => @look_at(near).is_clutter)
+}
+
+type Outcome = refused | clipped | clean | warned | unwarned | false_alarm
+
+const faults = [Outcome.unwarned, :false_alarm]
 
 fn try_mat(seed: Int) -> Outcome {
   var rng = random.new(seed)
@@ -86,7 +97,10 @@ fn try_mat(seed: Int) -> Outcome {
   made = mat.make(drawn, design) catch _ { return :refused }
   if made.tally.is_clipped { return :clipped }
   table = Table.lay(Picture(drawn), design) catch _ { panic("it made a mat") }
-  if table.find_clutter(edit rng) is none { :clean } else { :unwarned }
+  match made.clutter {
+    some(point) => if table.has_clutter_at(point.to_f64()) { :warned } else { :false_alarm }
+    none => if table.sees_clutter(edit rng) { :unwarned } else { :clean }
+  }
 }
 
 fn main() -> u8 {
@@ -94,10 +108,11 @@ fn main() -> u8 {
   (first, count) = (numbers.get(0) else 0, numbers.get(1) else 300)
   outcomes = parallel.filled_by(count, i => try_mat(first + i))
   for i, outcome in outcomes {
-    if outcome == :unwarned { Console.print("Seed {first + i}: {outcome}") }
+    if faults.has(outcome) { Console.print("Seed {first + i}: {outcome}") }
   }
 
   totals = Outcome.all.map(kind => (kind, outcomes.count(outcome => outcome == kind)))
   Console.print("In {count} tries: {totals}")
-  if outcomes.has(:unwarned) or totals[Int(Outcome.clean)].1 < count / 10 { 1 } else { 0 }
+  has_enough = [Outcome.clean, :warned].all(kind => totals[Int(kind)].1 >= count / 20)
+  if has_enough and not outcomes.any(outcome => faults.has(outcome)) { 0 } else { 1 }
 }
