@@ -575,3 +575,28 @@ test "the warning on clutter comes last, and never with the other warning" with 
     expect clipped.contains("% of the drawing misses") and not clipped.contains(clutter_warning)
   })
 }
+
+// Returns the messages and the file, for an SVG that has to make a mat.
+fn mat_of(body: Str, options: Str) -> (Text, List<u8>?) {
+  write_file("logo.svg", "<svg xmlns='http://www.w3.org/2000/svg'>\n{body}\n</svg>\n")
+  result = run_command("logo.svg {options} --dpi 150 -o mat.png")
+  expect result.exit_code == 0
+  (result.stderr, read_file_bytes("mat.png"))
+}
+
+fn ring_with_font(address: Str, colour: Str) -> Text {
+  """
+    <style>@font-face\{src:url({address})}.a\{fill:{colour}}</style>
+    <circle r="40"/><circle class="a" r="20"/>
+    """
+}
+
+test "a /* in a font's address doesn't hide the rules after it" with scenarios {
+  set_time_limit(120s)
+  (colour, options) = each(("#fff", ""), ("#fc0", "--size 50 --paper a3"))
+  with_tool(() => {
+    ring = mat_of(ring_with_font("fonts/*.woff", colour), options)
+    expect ring == mat_of(ring_with_font("fonts/a.woff", colour), options)
+    expect ring.0.contains(light_note) == (colour == "#fc0")
+  })
+}
