@@ -40,3 +40,20 @@ test "any text is read or refused" (text: Text) {
   element = Element { name: "", namespace: "", attributes: [], line: 1, text: ".a\{{text}" }
   rules.add(element) catch _ {}
 }
+
+test "whatever an address holds, the declarations and rules after it are read, on their lines" {
+  marks = ["", "/*", "*/", "'", "\"", "(", "[", "]", "\{", "}", ";", "\\)", "\\\\", "é", "\n"]
+  address = "a{each(marks)}b{each(marks)}"
+  quoted = address.replace("'", "\\'").replace("\n", "\\\n")
+  url = each("url({address})", "URL( {address} )", "url( '{quoted})' )")
+  lines = url.count("\n")
+  sheet = "@font-face\{src:{url}}.a\{cursor:{url};x:1/*;x:0*/}.b\{y:2}"
+  style = "cursor:{url};z:3".replace("'", "&apos;")
+  expect settings_of(sheet, "class='a b' style='{style}'")
+    == "x=1@{1 + 2 * lines} y=2@{1 + 2 * lines} z=3@{1 + lines}"
+}
+
+test "a comment is still one inside any other brackets, and after an address" {
+  start = each("curl(", "my-url(", "url (", "url('a'", "f(url(a)")
+  expect settings_of(".a\{font:{start}/* );x:0;( */);y:2}", "class='a'") == "y=2@1"
+}
