@@ -91,6 +91,7 @@ None.
   a shape with no stroke are fine. A script, an animation, or a rule with another kind of selector
   that could affect a shape, is refused wherever it is.
 - A refusal names the line on which the attribute or the declaration is written, even if it's inherited.
+- In a style, an address that isn't in quotes runs to its first `)` that isn't escaped, as in a browser.
 - `transform` is read as an attribute, and refused in a style. A link (`a`) counts as a group.
 - `rgb(…)` is rounded to whole numbers from 0 to 255 before it's judged, so 50% grey is paper.
 - A doctype's own entities are expanded if they're plain text, as Illustrator's are. They're refused

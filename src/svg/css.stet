@@ -18,7 +18,7 @@ pub fn Rules.add(edit self, element: Element) {
     }
   }
 
-  text = without_comments(element.text)
+  text = cleaned(element.text)
   var input = Input { rest: text, line: element.text_line }
   while input.skip_blanks() {
     if input.rest.starts_with("@charset") {
@@ -64,7 +64,7 @@ pub fn Rules.settings(self, element: Element) -> List<Attribute> {
   }
 
   if element.attribute("style") is some(style) {
-    found.extend(declarations(without_comments(style.value), style.line, @count))
+    found.extend(declarations(cleaned(style.value), style.line, @count))
   }
 
   found.sort_by(declaration => (declaration.is_important, declaration.order))
@@ -132,19 +132,36 @@ fn Input.until(edit self, stop: AsciiSet) -> (Str, Bool) {
   (before, after is not none)
 }
 
-// Their line ends are kept.
-fn without_comments(css: Str) -> Text {
-  var kept = "", start = 0, at = 0
+// Drops the comments, but keeps their line ends. An address that isn't in quotes has no comments,
+// strings or brackets, so whatever looks like one is escaped.
+fn cleaned(css: Str) -> Text {
+  var kept = "", start = 0, at = 0, is_in_address = false
   while at < css.size {
-    if css.bytes[at..].starts_with("/*") {
+    if is_in_address {
+      if css[at] is '"' | '\'' | '(' | '[' | ']' | '{' | '}' {
+        kept.add("{css[start..at]}\\")
+        start = at
+      }
+
+      is_in_address = css[at] != ')'
+      at += if css[at] == '\\' { 2 } else { 1 }
+    } else if css.bytes[at..].starts_with("/*") {
       (comment, _) = css[at + 2..].cut_text("*/")
       kept.add("{css[start..at]} {"\n".repeat(comment.count("\n"))}")
       start = min(at + comment.size + 4, css.size)
       at = start
+    } else if starts_bare_address(css.bytes[at..]) {
+      (at, is_in_address) = (at + "url(".size, true)
     } else {
-      at = css_syntax.skip_token(css, at)
+      // A name is passed over whole, since it may only end in "url".
+      at = max(at + css_syntax.name_size(css.bytes[at..]), css_syntax.skip_token(css, at))
     }
   }
 
   kept + css[start..]
+}
+
+fn starts_bare_address(css: [u8]) -> Bool {
+  css.first_items(4).equals_no_case_ascii("url(")
+    and css[4..].trim_start().first() is not some('"' | '\'')
 }
