@@ -600,3 +600,13 @@ test "a /* in a font's address doesn't hide the rules after it" with scenarios {
     expect ring.0.contains(light_note) == (colour == "#fc0")
   })
 }
+
+test "a path that only goes back over itself doesn't shrink the picture" with scenarios {
+  set_time_limit(120s)
+  (options, size) = each(("", "40 x 40 mm."), ("--size 50 --paper a3", "50 x 50 mm."))
+  with_tool(() => {
+    made = mat_of("<circle r='40'/><path d='M400 0h60v60v-60z'/>", options)
+    expect made.0.contains("The picture will look {size}")
+    expect made == mat_of("<circle r='40'/>", options)
+  })
+}
