@@ -73,6 +73,30 @@ fn unseen(edit rng: Rng, colour: Colour) -> Text {
   painted(edit rng, shape, paint, colour)
 }
 
+// Path data that wanders from about `x` in lines and curves, and the data that goes back over it.
+pub data Trail { start: Text, out: Text, end: Text, back: Text }
+
+pub fn trail(edit rng: Rng, x: Int) -> Trail {
+  start = place(edit rng, x)
+  var at = copy start, out = "", back = ""
+  for _ in 0..2 + rng.below(3) {
+    (to, first, second) = (place(edit rng, x), place(edit rng, x), place(edit rng, x))
+    (onward, backward) = one_of(edit rng, [
+      ("L", "L"),
+      ("Q{first} ", "Q{first} "),
+      ("C{first} {second} ", "C{second} {first} "),
+      ("A70 50 20 0 1 ", "A70 50 20 0 0 "),
+    ])
+
+    (out, back) = ("{out}{onward}{to}", "{backward}{at}{back}")
+    at = to
+  }
+
+  Trail { start, out, end: at, back }
+}
+
+fn place(edit rng: Rng, x: Int) -> Text { "{x + rng.between(-30, 30)} {rng.between(-30, 30)}" }
+
 // Gives a shape's fill or its stroke a colour, in any of the ways that an SVG can.
 fn painted(edit rng: Rng, shape: Str, paint: Str, colour: Colour) -> Text {
   value = one_of(edit rng, [colour.hex, colour.spelling])
