@@ -1,7 +1,10 @@
 # Notes
 
 ## Open questions about the spec
-None.
+- Should a spur that paints nothing count toward the picture's size, when the rest of its outline does
+  paint? In `M0 0h9v9h400h-400H0z` it still does, and so do two outlines that cancel each other in a
+  path that has other paint. The ticket only frees a fill that paints nothing, and says that other
+  mats keep their pixels. I did count an outline that paints nothing by itself as such a fill.
 
 ## Rules that must always hold
 1. With the cup on its circle and my eye where I said, I see my drawing, in proportion and the
@@ -77,7 +80,8 @@ None.
   reported if the mat could be made without it.
 
 ### SVG
-- An outline that's all on one line has no fill, so only its stroke counts toward the size.
+- An outline that's all on one line, or only goes back over itself, has no fill, so only its stroke
+  counts toward the size. That's so even in a path whose other outlines paint.
 - Where two light hairlines run within 1/400 of the picture, the dark sliver between them wins.
 - A fill whose outlines only go back over each other paints nothing, so it isn't one of the dark
   colours, and earns no advice to use a darker one. A light one still gets the note on light colours.

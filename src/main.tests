@@ -653,3 +653,13 @@ test "outlines that cancel out leave no ink, even if only some of them stick out
   is_same = drawing_of("{ring}<path d='M0 0h90v9H0zM0 0v9h9V0zM9 0v9h81V0z'/>") == drawing_of(ring)
   expect is_same
 }
+
+test "rounding doesn't make paint of a path that goes back over itself" {
+  set_time_limit(120s)
+  path = each(
+    "M339.3 856.7h-.0465l-.0047.0405l.00235-.02025l.00235-.02025h.011625h.034875z",
+    "M247.5-765.1l7.93-.79a1.74 1.74 0 0 1 3.48 0h7.03a8.32 8.32 0 0 1 16.64 0a8.32 8.32 0 0 0-16.64 0h-1.7575h-5.2725a1.74 1.74 0 0 0-3.48 0z",
+  )
+  is_same = drawing_of("<circle r='40'/><path d='{path}'/>") == drawing_of("<circle r='40'/>")
+  expect is_same
+}

@@ -1,5 +1,5 @@
 // The curves that shapes are made of, and how to follow one in straight steps.
-import math { tau }
+import math { pi, tau }
 import vectors { Vec2, vec2 }
 
 pub type Point = Vec2<F64>
@@ -16,6 +16,9 @@ pub fn Box.of_all(boxes: [Box]) -> Box? {
   if boxes.is_empty() { return none }
   Box.around(boxes.flat_map(box => [box.low, box.high]), 0.0)
 }
+
+pub fn Box.widened(self, margin: F64) -> Box { Box.around([@low, @high], margin) }
+pub fn Box.holds(self, other: Box) -> Bool { Box.of_all([self, other]) == self }
 
 pub fn Box.middle(self) -> Point { @low.mix(@high, 0.5) }
 pub fn Box.longer_side(self) -> F64 { (@high - @low).max_abs_component() }
@@ -120,9 +123,30 @@ pub type Outline = List<Curve> where it.size > 0
 
 pub fn moved(outline: Outline, by: Transform) -> Outline { outline.map(curve => curve.moved(by)) }
 
+// The least rounding of a half turn's ends moves its middle by far more, so the same one can differ
+// on the way back. This makes any that's within a hair of a half turn just that.
+pub fn with_exact_half_turns(outline: Outline) -> Outline {
+  outline.map(curve => match curve.course {
+    :arc(arc) if arc.angle.is_near(pi, 1e-5) => {
+      onward =
+        arc.outward.scale((arc.angle / 2.0).cos()) + arc.onward.scale((arc.angle / 2.0).sin())
+      Curve {
+        ..curve,
+        course: :arc(Arc { outward: (curve.from - curve.to).scale(0.5), onward, angle: pi }),
+      }
+    }
+    else => curve
+  })
+}
+
 // Enough of an outline's points to tell roughly how large it is, and whether it's all on one line.
 pub fn samples(outline: Outline) -> List<Point> {
   outline.flat_map(curve => List.filled_by(5, i => curve.point(F64(i) / 4.0)))
+}
+
+// How far an outline can be from the lines between its samples.
+pub fn beyond_samples(outline: Outline) -> F64 {
+  (outline.map(curve => curve.bulge()).max() else 0.0) / 16.0
 }
 
 // It's false if the outline is all on one line, but for rounding.

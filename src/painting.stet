@@ -18,12 +18,18 @@ fn FillRule.is_inside(self, winding: Int) -> Bool {
   }
 }
 
-fn Coat.radius(self) -> F64 {
+pub fn Coat.radius(self) -> F64 {
   if @brush is :pen(radius) { radius } else { 0.0 }
 }
 
+// The same paint on just some of its outlines.
+pub fn Coat.only(self, indexes: [Int]) -> Coat {
+  Coat { outlines: indexes.map(i => @outlines[i]), brush: @brush, is_dark: @is_dark }
+}
+
 // `box` is around the dark paint, covered or not. Its middle is (0, 0), and its longer side is 1.
-pub type Painting { pub readonly box: Box, layers: List<Layer> }
+// A fill's runs that are shorter than `shortest` are taken for rounding.
+pub type Painting { pub readonly box: Box, layers: List<Layer>, shortest: Int }
 
 // A coat in straight steps. It paints the inside of its paths, if it has a rule, and everything
 // within `radius` of them.
@@ -48,8 +54,9 @@ const least_radius = 1e-9
 // Lengths can't be squared if they're much smaller than this.
 const least_size = 1e-100
 
-// Returns none if there's no dark paint.
-pub fn Painting.of(coats: [Coat]) -> Painting? {
+// Returns none if there's no dark paint. If the coats are only part of a picture, `whole_side` is
+// that picture's longer side.
+pub fn Painting.of(coats: [Coat], whole_side: F64 = 0.0) -> Painting? {
   dark = coats.filter(coat => coat.is_dark).flat_map(coat => {
     coat.outlines.map(outline => Box.around(outlines.samples(outline), coat.radius()))
   })
@@ -74,6 +81,7 @@ pub fn Painting.of(coats: [Coat]) -> Painting? {
   Painting {
     box: Box { low: (box.low - middle).scale(scale), high: (box.high - middle).scale(scale) },
     layers: parallel.filled_by(coats.size, i => Layer.of(coats[i], followed[i], middle, scale)),
+    shortest: (least_length * max(whole_side * scale, 1.0)).to_int_clamped(0, 1 << 48),
   }
 }
 
@@ -107,6 +115,7 @@ pub fn Painting.transposed(self) -> Painting {
       radius: layer.radius,
       is_dark: layer.is_dark,
     }),
+    shortest: @shortest,
   }
 }
 
@@ -120,7 +129,7 @@ pub fn Painting.with_light_pens_widened(self, radius: F64) -> Painting? {
     if layer.is_light_pen_under(radius) { layer.radius = radius }
   }
 
-  Painting { box: @box, layers }
+  Painting { box: @box, layers, shortest: @shortest }
 }
 
 fn Layer.is_light_pen_under(self, radius: F64) -> Bool {
@@ -142,7 +151,7 @@ pub const places_across = 1e14
 pub fn place_of(x: F64) -> Int { (x * places_across).to_int_clamped(-(1 << 47), 1 << 47) }
 
 // A fill that's narrower than this is an outline that goes out and back along itself.
-const least_length = 1000
+const least_length = 1000.0
 
 // Returns the dark runs of the rows at some heights, which are in order.
 pub fn Painting.rows(self, heights: [F64]) -> List<Runs> {
@@ -158,7 +167,7 @@ pub fn Painting.rows(self, heights: [F64]) -> List<Runs> {
     }
 
     if is_near and layer.rule is some(rule) {
-      for i, edit row in rows { fill(edit row, edit crossings[i], rule, layer.is_dark) }
+      for i, edit row in rows { @fill(edit row, edit crossings[i], rule, layer.is_dark) }
     }
   }
 
@@ -227,7 +236,13 @@ inline fn under_pen(from: Point, to: Point, side: Point, radius: F64, y: F64) ->
 }
 
 // Paints a row wherever its crossings put it inside, and uses them up.
-fn fill(edit row: Runs, edit crossings: List<Crossing>, rule: FillRule, is_dark: Bool) {
+fn Painting.fill(
+  self,
+  edit row: Runs,
+  edit crossings: List<Crossing>,
+  rule: FillRule,
+  is_dark: Bool,
+) {
   crossings.sort_by_int(crossing => crossing.place)
   var winding = 0, start = 0
   for crossing in crossings {
@@ -235,7 +250,7 @@ fn fill(edit row: Runs, edit crossings: List<Crossing>, rule: FillRule, is_dark:
     winding += crossing.winding
     if not was_inside {
       start = crossing.place
-    } else if not rule.is_inside(winding) and crossing.place - start >= least_length {
+    } else if not rule.is_inside(winding) and crossing.place - start >= @shortest {
       row.paint(Run { start, end: crossing.place }, is_dark)
     }
   }
