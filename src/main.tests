@@ -663,3 +663,18 @@ test "rounding doesn't make paint of a path that goes back over itself" {
   is_same = drawing_of("<circle r='40'/><path d='{path}'/>") == drawing_of("<circle r='40'/>")
   expect is_same
 }
+
+test "a shape with no paint and text with no words are skipped" with scenarios {
+  set_time_limit(120s)
+  rect = "<rect width='100%' height='100%' fill='none'/>"
+  before = each(
+    rect,
+    "<text x='1' y='1'><tspan x='1' y='1'></tspan></text>",
+    "{rect}\n<text x='1' y='1'><tspan x='1' y='1'> </tspan></text>",
+  )
+  (disc, options) = ("<circle cx='50' cy='50' r='40'/>", "--size 50 --paper a3")
+  with_tool(() => {
+    made = mat_of("{before}\n{disc}", options)
+    expect made.0.contains("The picture will look 50 x 50 mm.") and made == mat_of(disc, options)
+  })
+}
