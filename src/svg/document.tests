@@ -105,3 +105,90 @@ test "anything else that would change what's seen is refused, by its line and it
 test "a billion itself is allowed, and so is an order of paint that changes nothing" {
   expect coats_of("<circle r='1e9' stroke='red' paint-order='stroke'/>").count("dark") == 2
 }
+
+const units = ["%", "mm", "em", "PT"]
+
+test "a shape that paints nothing is skipped whatever its units, and one that paints isn't" {
+  unit = each(units)
+  shape = each(
+    "rect width='9{unit}' height='9'",
+    "rect y='9{unit}' width='9' height='9' rx='1{unit}'",
+    "circle r='9{unit}'",
+    "ellipse cx='9{unit}' rx='9'",
+    "line x2='9{unit}'",
+    "path d='M0 0H9V9' transform='translate(9{unit})'",
+  )
+  (paint, is_seen) = each(
+    ("fill='none'", false),
+    ("fill-opacity='0' stroke='red' stroke-opacity='0'", false),
+    ("fill='none' stroke='red' stroke-width='0{unit}'", false),
+    ("fill='Transparent' stroke='rgba(9, 9, 9, 0.0)'", false),
+    ("fill='#1230' stroke='rgb(9 9 9 / 0%)'", false),
+    ("fill='currentColor' color='#12345600'", false),
+    ("stroke='red' transform='scale(0)'", false),
+    ("", not shape.starts_with("line")),
+    ("fill='#fff'", not shape.starts_with("line")),
+    ("fill='none' stroke='red'", true),
+    ("fill='none' stroke='red' stroke-width='.1{unit}'", true),
+    ("fill='none' stroke='rgba(0,0,0,.1)'", true),
+    ("fill='none' stroke='rgb(9,9,0)'", true),
+    ("fill='none' stroke='#100'", true),
+    ("fill='none' filter='url(#a)'", true),
+    ("fill='none' marker-end='url(#a)'", shape.starts_with("line") or shape.starts_with("path")),
+  )
+  body = if paint.contains("filter") { "<{shape} {paint}/>" } else { "<g {paint}><{shape}/></g>" }
+  expect if is_seen { coats_of(body).starts_with("line 2: ") } else { coats_of(body) == "" }
+}
+
+test "a shape with no size is skipped whatever its units, unless a style may give it one" {
+  unit = each(units)
+  (shape, size) = each(
+    ("rect width='9{unit}'", "height"),
+    ("rect width='0{unit}' height='9{unit}'", "width"),
+    ("circle cx='9{unit}'", "r"),
+    ("circle r='0.0{unit}'", "r"),
+    ("ellipse rx='9{unit}' ry='0'", "ry"),
+    ("ellipse cx='9{unit}' rx='auto'", "rx"),
+  )
+  expect coats_of("<{shape} stroke='red'/>") == ""
+  expect coats_of("<{shape} style='{size}:9px'/>").starts_with("line 2: ")
+}
+
+test "a fill that only retraces itself is skipped, whatever it's filled with" {
+  paint = each("fill='url(#a)'", "fill='orange'", "opacity='.5'")
+  expect coats_of("<path d='M0 0h9v9v-9z' {paint}/>") == ""
+  expect coats_of("<path d='M0 0h9v9z' {paint}/>").starts_with("line 2: ")
+}
+
+test "text is refused just if it has something to read, however it's nested" {
+  pieces = [
+    "",
+    " \t",
+    "&#160;&#x2003;",
+    "<!-- a --><title>a</title>",
+    ".",
+    "&amp;",
+    "<![CDATA[a]]>",
+  ]
+  (outer, inner, after) = (each(0..pieces.size), each(0..pieces.size), each(0..pieces.size))
+  (start, end) = each(
+    ("<text x='1%' transform='rotate(9deg)'>", "</text>"),
+    ("<flowRoot><flowRegion>{square}</flowRegion>", "</flowRoot>"),
+  )
+  body = "{start}{pieces[outer]}\n<a><tspan>{pieces[inner]}</tspan></a>{pieces[after]}{end}"
+  has_words = max(outer, max(inner, after)) >= 4
+  expect coats_of(body)
+    == if has_words { "line 2: text isn't supported: convert it to paths" } else { "" }
+}
+
+test "text with no words of its own is refused if it can still be seen" {
+  (body, line) = each(
+    ("<text><tref href='#a'/></text>", 2),
+    ("<text text-decoration='underline'>&#160;</text>", 2),
+    ("<g style='text-decoration:Line-Through'><text><tspan>&#160;</tspan></text></g>", 2),
+    ("<style>text\{text-decoration:overline}</style><text xml:space='preserve'> </text>", 2),
+    ("<text fill='none'>\n<tspan fill='red'>\n<tspan>a</tspan></tspan></text>", 3),
+  )
+  expect coats_of(body) == "line {line}: text isn't supported: convert it to paths"
+  expect coats_of("<text text-decoration='underline'/><text text-decoration='none'> </text>") == ""
+}
