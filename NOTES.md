@@ -94,6 +94,11 @@
 - Something that isn't supported is only refused if it reaches a shape that's painted, so dashes on
   a shape with no stroke are fine. A script, an animation, or a rule with another kind of selector
   that could affect a shape, is refused wherever it is.
+- A shape paints nothing if its paint is `none` or wholly see-through, its stroke's width or its own
+  size is 0 in any unit, or it's a `line` with no stroke. Its path data and its own `transform` may
+  then be broken. Markers and filters can still paint, so they're refused.
+- White space is Unicode's, no-break spaces included. It's still refused if it may be underlined or
+  struck through, by a setting on it, around it or in any `<style>`, since the line can be seen (rule 12).
 - A refusal names the line on which the attribute or the declaration is written, even if it's inherited.
 - In a style, an address that isn't in quotes runs to its first `)` that isn't escaped, as in a browser.
 - `transform` is read as an attribute, and refused in a style. A link (`a`) counts as a group.

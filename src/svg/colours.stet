@@ -36,6 +36,21 @@ pub fn parse(written: Str) -> Rgb? {
   }
 }
 
+// Whether it's wholly see-through, and so paints nothing.
+pub fn is_clear(written: Str) -> Bool {
+  text = written.trim().lower_ascii()
+  if text.strip_prefix("#") is some(digits) {
+    return digits.parse_digits(16) is not none
+      and (digits.size == 4 and digits.ends_with("0")
+        or digits.size == 8 and digits.ends_with("00"))
+  }
+
+  ("rgb" | "rgba", some(rest)) = text.cut('(') else return text == "transparent"
+  (channels, alpha) = rest.cut_last(if rest.has('/') { '/' } else { ',' })
+  from_channels(channels) is not none
+    and alpha?.strip_suffix(")")?.trim().trim_suffix("%").to_float() == 0.0
+}
+
 pub fn tone_of(written: Str) -> Tone? { parse(written)?.tone() }
 
 // It's worked out in thousandths, since in floats the grey 128 comes to a little under 128.

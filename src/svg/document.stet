@@ -64,6 +64,9 @@ pub fn parse(text: Str) -> Artwork {
     kind: :group,
     style: Style(),
     transform: Transform { y: vec2(0.0, -1.0) },
+    may_be_underlined: document.elements.any(
+      sheet => sheet.name == "style" and names_line(sheet.text)
+    ),
   }
 
   var artwork = Artwork {}, scopes: List<Scope> = [page], index = 0
@@ -125,30 +128,71 @@ const unseen = """
   solidColor clipPath mask marker filter font font-face color-profile cursor view
   """
 
-type Kind = group | shape(Shape) | text | other
+// Text has the line on which it starts to be painted.
+type Kind = group | shape(Shape) | text(Int) | other
 
 // An element that's been entered, and what its children inherit.
-data Scope { end: Int, kind: Kind, style: Style, transform: Transform }
+data Scope { end: Int, kind: Kind, style: Style, transform: Transform, may_be_underlined: Bool }
 
 // Returns none if nothing in the element can be seen.
 fn Document.enter(self, element: Element, parent: Scope, is_root: Bool) -> Scope? {
   if not @is_own(element) or unseen.words().has(element.name) { return none }
   kind: Kind = match parent.kind {
-    :text => :text
+    :text(line) => :text(if parent.style.shows_text() { line } else { element.line })
     :shape(_) | :other => :other
     :group if is_root or element.name is "g" | "a" => :group
-    :group if element.name is "text" | "flowRoot" => :text
+    :group if element.name is "text" | "flowRoot" => :text(element.line)
     :group => if Shape.from_name(element.name) is some(shape) { :shape(shape) } else { :other }
   }
 
-  style = try parent.style.inside(element, @rules, is_root)
-  own = if element.attribute("transform") is some(list) {
-    numbers.transform(list)
-  } else {
+  var style = try parent.style.inside(element, @rules, is_root)
+  own = own_transform(element) catch refusal {
+    if kind is :group | :other { fail refusal }
+    style.bar_with(refusal)
     Transform {}
   }
 
-  Scope { end: element.end, kind, style, transform: parent.transform.after(own) }
+  Scope {
+    end: element.end,
+    kind,
+    style,
+    transform: parent.transform.after(own),
+    may_be_underlined: parent.may_be_underlined or kind is not :shape(_) and sets_line(element),
+  }
+}
+
+fn own_transform(element: Element) -> Transform {
+  numbers.transform(element.attribute("transform") else return Transform {})
+}
+
+// A line under, over or through text can be seen even where there are only spaces.
+fn sets_line(element: Element) -> Bool {
+  ["text-decoration", "style"].any(name => names_line(element.attribute(name)?.value else ""))
+}
+
+fn names_line(css: Str) -> Bool {
+  lower = css.lower_ascii()
+  ["underline", "overline", "line-through"].any(line => lower.contains(line))
+}
+
+// It's for one element of some text, without its children. These two show what's written elsewhere.
+fn is_blank(element: Element, scope: Scope) -> Bool {
+  if element.name is "tref" | "altGlyph" { return false }
+  if scope.may_be_underlined {
+    element.text.is_empty()
+  } else {
+    element.text.chars.all(c => c.is_space())
+  }
+}
+
+// Whether it's plain that a shape paints nothing, without reading lengths that may be in any unit.
+fn Document.is_bare(self, shape: Shape, element: Element, scope: Scope) -> Bool {
+  Scope { style, transform, .. } = scope
+  if not (style.has_pen() or style.has(:fill) and shape != :line) { return true }
+  (shape.is_empty(element) or transform.scale() == 0.0)
+    and not @rules.settings(element).any(setting => {
+      setting.name is "width" | "height" | "r" | "rx" | "ry" | "transform"
+    })
 }
 
 // Whether a <use> that's invisible may refer to something that makes itself visible.
@@ -167,9 +211,12 @@ fn Artwork.add(edit self, element: Element, scope: Scope, document: Document) {
   scope.style.refuse_filter()
   match scope.kind {
     :group => {}
-    :shape(shape) => @add_shape(shape, element, scope)
-    :text => if scope.style.has(:fill) or scope.style.has(:stroke) {
-      fail Refusal { line: element.line, reason: "text isn't supported: convert it to paths" }
+    :shape(shape) => {
+      if shape.can_have_markers { scope.style.refuse_markers() }
+      if not document.is_bare(shape, element, scope) { @add_shape(shape, element, scope) }
+    }
+    :text(line) => if scope.style.shows_text() and not is_blank(element, scope) {
+      fail Refusal { line, reason: "text isn't supported: convert it to paths" }
     }
     :other => {
       tag = "<{excerpt(element.name)}>"
@@ -180,23 +227,16 @@ fn Artwork.add(edit self, element: Element, scope: Scope, document: Document) {
 
 fn Artwork.add_shape(edit self, shape: Shape, element: Element, scope: Scope) {
   Scope { style, transform, .. } = scope
-  if shape.can_have_markers { style.refuse_markers() }
   placed = shape.outlines(element).map(outline => outlines.moved(outline, transform))
   if not placed.all(outline => outline.all(curve => is_in_range(curve))) { fail too_large(element) }
 
   // A browser draws nothing that's been squashed flat.
   if placed.is_empty() or transform.scale() == 0.0 { return }
 
-  var fill: Tone? = none
   filled = placed.filter(outline => outlines.has_area(outline))
-  if style.has(:fill) and not filled.is_empty() {
-    colour = style.colour(:fill)
-    @paint(filled, :fill(style.fill_rule()), colour)
-    fill = colour.tone()
-  }
-
-  if style.has(:stroke) and style.stroke_width() > 0.0 {
-    (colour, width) = (style.colour(:stroke), style.stroke_width() * transform.scale())
+  fill = if style.has(:fill) and not filled.is_empty() { @add_fill(filled, style) } else { none }
+  if style.has_pen() {
+    (width, colour) = (style.stroke_width() * transform.scale(), style.colour(:stroke))
     if not is_allowed(vec2(width, 0.0)) { fail too_large(element) }
     if fill is some(under) and (under == :dark) != (colour.tone() == :dark) {
       style.refuse_fill_over_stroke()
@@ -204,6 +244,18 @@ fn Artwork.add_shape(edit self, shape: Shape, element: Element, scope: Scope) {
 
     @paint(placed, :pen(width / 2.0), colour)
   }
+}
+
+// Returns its tone, or none if its paint isn't supported but is put nowhere.
+fn Artwork.add_fill(edit self, take outlines: List<Outline>, style: Style) -> Tone? {
+  colour = style.colour(:fill) catch refusal {
+    coat = Coat { outlines, brush: :fill(style.fill_rule()), is_dark: true }
+    if hatching.paints_anything(coat) { fail refusal }
+    return none
+  }
+
+  @paint(outlines, :fill(style.fill_rule()), colour)
+  colour.tone()
 }
 
 fn Artwork.paint(edit self, take outlines: List<Outline>, brush: Brush, colour: Rgb) {

@@ -68,7 +68,7 @@ test "anything else that would change what's seen is refused, by its line and it
   (body, thing) = each(
     ("<text>a</text>", "text isn't supported: convert it to paths"),
     ("<text visibility='hidden'><a visibility='visible'>a</a></text>", "convert it to paths"),
-    ("<flowRoot/>", "convert it to paths"),
+    ("<flowRoot><flowPara>a</flowPara></flowRoot>", "convert it to paths"),
     ("<image href='cat.png'/>", "<image>"),
     ("<use href='#a'/>", "<use>"),
     (
@@ -95,7 +95,7 @@ test "anything else that would change what's seen is refused, by its line and it
     ("<circle r='1e9' cx='1' fill='#fff'/>", "billion"),
     ("<path d='M0 0Q0 2 1 0' transform='scale(1e9)'/>", "billion"),
     ("<line stroke='red' stroke-width='2' transform='scale(1e9)'/>", "billion"),
-    ("<line transform='{"scale(1e9)".repeat(40)}'/>", "billion"),
+    ("<line stroke='red' transform='{"scale(1e9)".repeat(40)}'/>", "billion"),
   )
   refusal = coats_of(body)
   expect refusal.starts_with("line 2: ") and refusal.contains(thing)

@@ -88,6 +88,15 @@ pub fn in_unit(attribute: Attribute, unit: Str) -> F64? {
   if numbers.input.rest.equals_no_case_ascii(unit) { number } else { none }
 }
 
+const units = "px pt pc mm cm in q em rem ex ch vw vh vmin vmax %"
+
+// Whether it's 0 in any unit, supported or not.
+pub fn is_zero(attribute: Attribute) -> Bool {
+  var numbers = Numbers(attribute)
+  (numbers.bare_number() catch _ { none }) == 0.0
+    and (numbers.is_at_end() or units.words().has(numbers.input.rest.lower_ascii()))
+}
+
 pub fn length(attribute: Attribute) -> F64 {
   in_unit(attribute, "")
     else in_unit(attribute, "px")

@@ -14,6 +14,18 @@ pub table Shape | can_have_markers: Bool {
   ellipse       | false
 }
 
+// Whether a size that's 0 or left out leaves it with no outline, whatever its other lengths are.
+pub fn Shape.is_empty(self, element: Element) -> Bool {
+  match self {
+    :path | :line | :polyline | :polygon => false
+    :rect => ["width", "height"].any(name => is_zero(element, name) != false)
+    :circle => is_zero(element, "r") != false
+    :ellipse => (is_zero(element, "rx"), is_zero(element, "ry")) is (some(true), _)
+      | (_, some(true))
+      | (none, none)
+  }
+}
+
 pub fn Shape.outlines(self, element: Element) -> List<Outline> {
   var path = Path {}
   match self {
@@ -48,10 +60,13 @@ fn coordinate(element: Element, name: Str) -> F64 {
   numbers.length(element.attribute(name) else return 0.0)
 }
 
-fn size(element: Element, name: Str) -> F64? {
+fn given(element: Element, name: Str) -> read Attribute? {
   attribute = try element.attribute(name)
-  if attribute.value.trim() == "auto" { none } else { numbers.size(attribute) }
+  if attribute.value.trim() == "auto" { none } else { attribute }
 }
+
+fn size(element: Element, name: Str) -> F64? { numbers.size(try given(element, name)) }
+fn is_zero(element: Element, name: Str) -> Bool? { numbers.is_zero(try given(element, name)) }
 
 // One that's left out is the same as the other.
 fn radii(element: Element) -> Point {

@@ -92,9 +92,12 @@ fn Style.refused(self, property: Property, why: Str = "isn't supported") -> Refu
   (@settings.get(property) else panic("initial values are supported")).refused(why)
 }
 
-fn Style.bar(edit self, setting: Attribute) {
-  if @obstacle is none { @obstacle = setting.refused() }
+// It's refused if anything is painted here.
+pub fn Style.bar_with(edit self, take refusal: Refusal) {
+  if @obstacle is none { @obstacle = refusal }
 }
+
+fn Style.bar(edit self, setting: Attribute) { @bar_with(setting.refused()) }
 
 fn Style.bar_any(edit self, properties: [Property]) {
   for property in properties {
@@ -147,8 +150,18 @@ pub table Paint | colour: Property | opacity: Property {
 }
 
 pub fn Style.has(self, paint: Paint) -> Bool {
-  @word(paint.colour) != "none" and @opacity(paint.opacity) != 0.0
+  colour = @word(paint.colour)
+  colour != "none"
+    and @opacity(paint.opacity) != 0.0
+    and not colours.is_clear(if colour == "currentcolor" { @word(:color) } else { colour })
 }
+
+// Whether it has a stroke of any width, in any unit.
+pub fn Style.has_pen(self) -> Bool {
+  @has(:stroke) and not (@settings.get(:stroke_width) is some(width) and numbers.is_zero(width))
+}
+
+pub fn Style.shows_text(self) -> Bool { @is_visible() and (@has(:fill) or @has(:stroke)) }
 
 // The colour of a fill or a stroke that's to be painted. It fails if anything would change its
 // look.
