@@ -1,4 +1,6 @@
 # Reviews
+The owner has settled the questions in these first two. `-o` no longer replaces a file that isn't a
+PNG, and the rest stay as the program answers them.
 
 ## 2027-01-07, at d9f1615
 
