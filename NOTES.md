@@ -1,33 +1,30 @@
 # Notes
 
 ## Open questions about the spec
-- Should a spur that paints nothing count toward the picture's size, when the rest of its outline does
-  paint? In `M0 0h9v9h400h-400H0z` it still does, and so do two outlines that cancel each other in a
-  path that has other paint. The ticket only frees a fill that paints nothing, and says that other
-  mats keep their pixels. I did count an outline that paints nothing by itself as such a fill.
+None.
 
 ## Rules that must always hold
 1. With the cup on its circle and my eye where I said, I see my drawing, in proportion and the
    right way round.
-2. The SIMD code lands every sight line exactly where the plain version lands it.
+2. The SIMD code lands every sight line exactly where the plain version lands it, and a mat has just
+   the pixels that it would have if every one of its sight lines were traced.
 3. A sight line that misses the mirror, or never reaches the paper, leaves no mark.
-4. A stroke has no holes or breaks where the mirror stretches it, short of README.md's limit.
+4. A stroke has no holes or breaks where the mirror stretches it, short of README.md's limit on
+   pinholes.
 5. Printed at the size that it states, the mat's circle is as wide as my cup's base.
-6. If part of my drawing is left off the mat, I'm told.
-7. A mistake in my drawing or my measurements gets a message, and never costs me a file.
-8. A mat has just the pixels that it would have if every one of its sight lines were traced.
-9. Writing a point of a curve or a shape twice in a row never changes my mat.
-10. A curve goes through my points in order, with no loop, hook or spur between one and the next.
-11. In the mirror, my SVG is solid ink wherever its topmost paint is dark, short of README.md's limit
-    on pinholes, and bare paper everywhere else, unless I'm warned. An edge may be out by 1/400 of
-    the picture.
-12. Nothing that I can see in my SVG is dropped without my being told.
-13. No file or address that an SVG names is ever opened.
-14. If a part of my SVG that I can see is lost because of its colour, I'm told.
-15. A saved mat has my whole title, with no character dropped or cut off.
-16. Without a title, every mat has the pixels that it had before there were titles.
-17. A file that has something other than a PNG in it is never replaced.
-18. If the captions, the ruler or the table will show inside my picture, I'm warned.
+6. Nothing that I can see in my drawing is lost without my being told, whether it's left off the mat,
+   dropped from my SVG, or lost because of its colour.
+7. A mistake in my drawing or my measurements gets a message, and never costs me a file. A file that
+   has something other than a PNG in it is never replaced.
+8. Writing a point of a curve or a shape twice in a row never changes my mat.
+9. A curve goes through my points in order, with no loop, hook or spur between one and the next.
+10. If the captions, the ruler or the table will show inside my picture, I'm warned.
+11. In the mirror, my SVG is solid ink wherever its topmost paint is dark, short of the limit on
+    pinholes, and bare paper everywhere else. An edge may be out by 1/400 of the picture. Only the two
+    warnings excuse a mat from this: that some of the drawing misses the mirror or the paper, and
+    that the captions, the ruler or the table will show. The notes on colours don't.
+12. No file or address that an SVG names is ever opened.
+13. A saved mat has my whole title, with no character dropped or cut off.
 
 ## Other rules
 - "Several million sight lines" is a rough size, and not a least number. No blank line is traced
@@ -82,6 +79,8 @@
 ### SVG
 - An outline that's all on one line, or only goes back over itself, has no fill, so only its stroke
   counts toward the size. That's so even in a path whose other outlines paint.
+- A spur on an outline that paints still counts toward the size, as in `M0 0h9v9h400h-400H0z`. So do
+  two outlines that cancel each other, in a path that has other paint.
 - Where two light hairlines run within 1/400 of the picture, the dark sliver between them wins.
 - A fill whose outlines only go back over each other paints nothing, so it isn't one of the dark
   colours, and earns no advice to use a darker one. A light one still gets the note on light colours.
@@ -98,7 +97,7 @@
   size is 0 in any unit, or it's a `line` with no stroke. Its path data and its own `transform` may
   then be broken. Markers and filters can still paint, so they're refused.
 - White space is Unicode's, no-break spaces included. It's still refused if it may be underlined or
-  struck through, by a setting on it, around it or in any `<style>`, since the line can be seen (rule 12).
+  struck through, by a setting on it, around it or in any `<style>`, since the line can be seen (rule 6).
 - A refusal names the line on which the attribute or the declaration is written, even if it's inherited.
 - In a style, an address that isn't in quotes runs to its first `)` that isn't escaped, as in a browser.
 - `transform` is read as an attribute, and refused in a style. A link (`a`) counts as a group.
