@@ -37,6 +37,18 @@ test "a drawing becomes a PNG of the size that's stated" with scenarios {
   })
 }
 
+test "a tapered cup gets a mat of the paper, dpi and size that were asked for" with scenarios {
+  cup = "--mirror cone --diameter 58 --top-diameter 80"
+  with_tool(() => {
+    write_file("spot.txt", "dot 0 0 1\n")
+    result = run_command("spot.txt {cup} --paper 450x300 --dpi 300 --size 30 -o mat.png")
+    expect result.exit_code == 0 and result.stdout == ""
+    expect result.stderr.starts_with(
+      "Print at 100%, on 450 x 300 mm paper (300 dpi).\nThe picture will look 30 x 30 mm."
+    )
+  })
+}
+
 test "each sample fits each usual mirror whole" with scenarios {
   sample = each(Sample.all)
   mirror = each("cylinder", "cone", "cone --top-diameter 80")
@@ -78,6 +90,18 @@ test "a picture that's too large gets a mat and a warning" with scenarios {
   })
 }
 
+test "the warning says how much of the drawing is lost" with scenarios {
+  set_time_limit(120s)
+  with_tool(() => {
+    write_file("spot.txt", "dot 0 0 1\n")
+    result = run_command("spot.txt --mirror cone --size 120 -o mat.png")
+    expect result.exit_code == 0 and result.stdout == ""
+    expect result.stderr.ends_with(
+      "Warning: up to 80% of the drawing misses the mirror or the paper.\n"
+    )
+  })
+}
+
 test "ink that's lost in a cone's small flat top gets a warning, and at a point it doesn't"
     with scenarios {
   (top, is_lost) = each((0.02, true), (0.0, false))
@@ -102,7 +126,10 @@ test "a drawing that can't be used is refused" with scenarios {
     expect refusal("gone.txt") == "mirror-mat: \"gone.txt\": no such file or folder\n"
     expect refusal("bad.txt")
       == "mirror-mat: bad.txt: line 2: line takes two or more points, each an x and a y\n"
-    expect run_command("./tick.txt -o tick.txt")
+    write_file("face.txt", "# A face\npen 3\ncircle 50 50\n")
+    expect refusal("face.txt")
+      == "mirror-mat: face.txt: line 3: circle takes an x, a y and a radius\n"
+    expect run_command(each("./tick.txt -o tick.txt", "tick.txt -o ./tick.txt"))
       == CommandResult { exit_code: 2, stderr: "mirror-mat: the mat would overwrite the drawing\n" }
     expect read_file("tick.txt") == "pen 0.1\nline 0 2  1 0  4 6\n"
     expect refusal("tick.txt --sample cat").contains("not both")
@@ -118,6 +145,7 @@ test "measurements that can't work are refused" with scenarios {
     expect refusal("--paper a9").contains("WIDTHxHEIGHT")
     expect refusal("--top-diameter 80").contains("needs --mirror cone")
     expect refusal("--eye-distance 10 --eye-height 50").contains("the eye is inside the mirror")
+    expect refusal("--eye-distance 20 --eye-height 80").contains("the eye is inside the mirror")
     expect refusal("--diameter 190").contains("doesn't fit inside the paper's margins")
     expect refusal("--eye-distance 0").contains("doesn't show enough of the paper")
     expect refusal("--mirror cone --height 20").contains("doesn't show enough of the paper")
@@ -137,8 +165,9 @@ test "an eye that touches a cone's tip is refused" with scenarios {
 }
 
 test "a mat that can't be saved is reported" with scenarios {
+  source = each("tick.txt", "--sample flower")
   with_tool(() => {
-    expect run_command("tick.txt --dpi 150 -o nowhere/mat.png") == CommandResult {
+    expect run_command("{source} --dpi 150 -o nowhere/mat.png") == CommandResult {
       exit_code: 3,
       stderr: "mirror-mat: \"nowhere/mat.png\": no such file or folder\n",
     }
@@ -526,6 +555,7 @@ test "a title with no room is refused, and a shorter one is printed" with scenar
     ("spot.txt --mirror cone --diameter 68 --height 70", in_picture),
     ("logo.svg --mirror cone --diameter 68 --height 70", in_picture),
     ("tick.txt --diameter 170 --size 10", under_mirror),
+    ("--diameter 180 --size 10", under_mirror),
   )
   with_tool(() => {
     write_file("spot.txt", "dot 0 0 1")
@@ -608,6 +638,14 @@ test "a path that only goes back over itself doesn't shrink the picture" with sc
     made = mat_of("<circle r='40'/><path d='M400 0h60v60v-60z'/>", options)
     expect made.0.contains("The picture will look {size}")
     expect made == mat_of("<circle r='40'/>", options)
+  })
+}
+
+test "a spur on an outline that paints counts toward the picture's size" with scenarios {
+  set_time_limit(120s)
+  with_tool(() => {
+    made = mat_of("<path d='M0 0h50v20h50h-50H0z'/>", "--size 50 --paper a3")
+    expect made.0.contains("The picture will look 50 x 10 mm.")
   })
 }
 

@@ -154,6 +154,20 @@ test "a shape with no size is skipped whatever its units, unless a style may giv
   expect coats_of("<{shape} style='{size}:9px'/>").starts_with("line 2: ")
 }
 
+test "a flat shape paints nothing, but its lengths are read if a style may change its geometry" {
+  flat = "circle transform='scale(1 0)' stroke='red' style='{each("r:9px", "transform:none")}'"
+  expect coats_of("<{flat} r='9'/>") == ""
+  expect coats_of("<{flat} r='9%'/>").contains("r '9%'")
+  expect coats_of("<{flat} r='1e9' cx='1'/>").contains("billion")
+}
+
+test "a group's broken transform is always refused, and a shape's only if it paints" {
+  (start, is_refused) =
+    each(("g", true), ("circle r='9'", true), ("circle r='9' fill='none'", false))
+  expect coats_of("<{start} transform='rotate(9deg)'/>")
+    == if is_refused { "line 2: broken transform, at 'deg)'" } else { "" }
+}
+
 test "a fill that only retraces itself is skipped, whatever it's filled with" {
   paint = each("fill='url(#a)'", "fill='orange'", "opacity='.5'")
   expect coats_of("<path d='M0 0h9v9v-9z' {paint}/>") == ""
@@ -187,6 +201,7 @@ test "text with no words of its own is refused if it can still be seen" {
     ("<text text-decoration='underline'>&#160;</text>", 2),
     ("<g style='text-decoration:Line-Through'><text><tspan>&#160;</tspan></text></g>", 2),
     ("<style>text\{text-decoration:overline}</style><text xml:space='preserve'> </text>", 2),
+    ("<text> </text><e:style>underline</e:style>", 2),
     ("<text fill='none'>\n<tspan fill='red'>\n<tspan>a</tspan></tspan></text>", 3),
   )
   expect coats_of(body) == "line {line}: text isn't supported: convert it to paths"
