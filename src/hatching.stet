@@ -6,7 +6,6 @@
 import parallel
 import vectors { vec2 }
 import ./drawing { Drawing, Stroke }
-import ./outlines { Box }
 import ./painting { Coat, Painting, place_of, places_across, transpose }
 import ./picture
 import ./runs { Run, Runs }
@@ -26,9 +25,7 @@ const offset = 0.487_136_529
 const rows_per_batch = 32
 
 // Returns none if no dark paint is left showing.
-pub fn hatch(coats: [Coat]) -> Drawing? {
-  hatch_painting(try Painting.of(without_blank_fills(coats)))
-}
+pub fn hatch(coats: [Coat]) -> Drawing? { hatch_painting(try Painting.of(coats)) }
 
 fn hatch_painting(painted: Painting) -> Drawing? {
   var strokes = hatch_rows(painted)
@@ -41,68 +38,10 @@ fn hatch_painting(painted: Painting) -> Drawing? {
   Drawing { strokes, bends: [], box: painted.box }
 }
 
-// Whether a coat would leave any ink if it were dark and alone. A fill doesn't if its outlines only
-// go back over each other. `whole_side` is the picture's, against which rounding is judged.
-pub fn paints_anything(coat: Coat, whole_side: F64 = 0.0) -> Bool {
-  if coat.brush is :pen(_) { return true }
-  evened = coat.outlines.map(outline => outlines.with_exact_half_turns(outline))
-  alone = [Coat { outlines: evened, brush: coat.brush, is_dark: true }]
-  painted = Painting.of(alone, whole_side) else return false
-
-  // A few of the rows are nearly always enough.
+// Whether hatching it would make any stroke. A few of the rows are nearly always enough to tell.
+pub fn leaves_ink(painted: Painting) -> Bool {
   few = List.filled_by(rows_per_batch, i => height_of(i * row_count / rows_per_batch))
   painted.rows(few).any(row => not row.dark.is_empty()) or hatch_painting(painted) is not none
-}
-
-// One outline of a dark coat, and the box around its samples.
-data Part { coat: Int, index: Int, box: Box }
-
-fn dark_parts(coats: [Coat]) -> List<Part> {
-  var parts = List<Part>()
-  for i, coat in coats {
-    if not coat.is_dark { continue }
-    for index, outline in coat.outlines {
-      parts.push(Part { coat: i, index, box: Box.around(outlines.samples(outline), coat.radius()) })
-    }
-  }
-
-  parts
-}
-
-// Leaves out any dark fill, or outline of one, that paints nothing and would add to the picture's
-// size. That takes time to tell, so it's only asked of those that reach beyond the paint so far.
-fn without_blank_fills(coats: [Coat]) -> List<Coat> {
-  var parts = dark_parts(coats)
-  whole = Box.of_all(parts.map(part => part.box)) else return coats
-  (middle, side) = (whole.middle(), whole.longer_side())
-
-  // The outermost go first, so that few others reach beyond them.
-  parts.sort_by(part => -(part.box.high - middle).max(middle - part.box.low).max_abs_component())
-  var painted: Box? = none, coat_paints = Map<Int, Bool>(), blank = Set<(Int, Int)>()
-  for part in parts {
-    coat = coats[part.coat]
-    outline = coat.outlines[part.index]
-    if painted is some(box) and box.holds(part.box.widened(outlines.beyond_samples(outline))) {
-      continue
-    }
-
-    if not coat_paints.get_or_insert_by(part.coat, () => paints_anything(coat, side)) { continue }
-    if coat.outlines.size == 1 or paints_anything(coat.only([part.index]), side) {
-      painted = Box.of_all([part.box, painted else part.box])
-    } else {
-      blank.add((part.coat, part.index))
-    }
-  }
-
-  var kept = List<Coat>()
-  for i, coat in coats {
-    if coat_paints.get(i) == false { continue }
-    kept.push(
-      coat.only(List.filled_by(coat.outlines.size, k => k).filter(k => not blank.has((i, k))))
-    )
-  }
-
-  kept
 }
 
 fn height_of(row: Int) -> F64 { (F64(row) + offset) * pitch - 0.5 }

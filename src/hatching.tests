@@ -3,6 +3,7 @@ import /test/generate
 import ./outlines { Curve, Outline, Point, Transform, arc_between }
 import ./painting { Brush }
 import /test/plain_painting
+import ./svg/unpainted
 
 // How far a point is inside the strokes. It's negative outside.
 fn depth(drawing: Drawing, point: Point) -> F64 {
@@ -15,7 +16,10 @@ fn depth(drawing: Drawing, point: Point) -> F64 {
   deepest
 }
 
-fn hatched(coats: [Coat]) -> Drawing { hatch(coats) else panic("some dark paint shows") }
+// They're trimmed first, as an SVG's are, so these tests also show that trimming loses no paint.
+fn hatched(coats: [Coat]) -> Drawing {
+  hatch(unpainted.trim(coats)) else panic("some dark paint shows")
+}
 
 fn through(points: [Point]) -> Outline {
   List.filled_by(points.size - 1, i => Curve {
@@ -149,5 +153,5 @@ test "a fill paints something, however thin or small, unless it only retraces it
   )
   placed = outlines.map(outline => turned(outline, degrees))
   coat = Coat { outlines: placed, brush: :fill(:evenodd), is_dark: each(true, false) }
-  expect paints_anything(coat) == is_painted
+  expect unpainted.paints_anything(coat, :alone) == is_painted
 }

@@ -9,6 +9,7 @@ import ./optics { Eye, Mirror }
 import ./paper { Dpi, Paper }
 import ./png
 import ./svg/document as svg
+import ./svg/unpainted
 import ./title { Title }
 
 // Warps a line drawing into a placemat, whose picture comes together in a shiny cylinder or cone.
@@ -107,7 +108,7 @@ fn parse(text: Str) -> Source uses nothing {
 
   if not svg.is_svg(text) { return Source { drawing: drawing.parse(text) } }
   artwork = svg.parse(text)
-  hatched = hatching.hatch(artwork.coats) else {
+  hatched = hatching.hatch(unpainted.trim(artwork.coats)) else {
     if artwork.has_light_or_white_paint() { fail drawing.Mistake.left_as_paper }
     fail drawing.Mistake.nothing_drawn
   }

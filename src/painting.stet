@@ -54,9 +54,12 @@ const least_radius = 1e-9
 // Lengths can't be squared if they're much smaller than this.
 const least_size = 1e-100
 
-// Returns none if there's no dark paint. If the coats are only part of a picture, `whole_side` is
-// that picture's longer side.
-pub fn Painting.of(coats: [Coat], whole_side: F64 = 0.0) -> Painting? {
+// Rounding is judged against the size of the coats alone, or of a picture that they're only part
+// of, whose longer side is given.
+pub type Judged = alone | in_picture(F64)
+
+// Returns none if there's no dark paint.
+pub fn Painting.of(coats: [Coat], judged: Judged = :alone) -> Painting? {
   dark = coats.filter(coat => coat.is_dark).flat_map(coat => {
     coat.outlines.map(outline => Box.around(outlines.samples(outline), coat.radius()))
   })
@@ -78,10 +81,15 @@ pub fn Painting.of(coats: [Coat], whole_side: F64 = 0.0) -> Painting? {
 
   box = try Box.of_all(boxes)
   (middle, scale) = (box.middle(), 1.0 / box.longer_side())
+  picture_side = match judged {
+    :alone => 1.0
+    :in_picture(side) => max(side * scale, 1.0)
+  }
+
   Painting {
     box: Box { low: (box.low - middle).scale(scale), high: (box.high - middle).scale(scale) },
     layers: parallel.filled_by(coats.size, i => Layer.of(coats[i], followed[i], middle, scale)),
-    shortest: (least_length * max(whole_side * scale, 1.0)).to_int_clamped(0, 1 << 48),
+    shortest: (least_length * picture_side).to_int_clamped(0, 1 << 48),
   }
 }
 

@@ -14,6 +14,7 @@ import /src/patches { Tally }
 import /src/picture { Picture }
 import /src/png
 import /src/sheet { Sheet }
+import /src/svg/unpainted
 import ./generate
 import ./plain_inking
 import ./plain_picture
@@ -56,7 +57,7 @@ fn case_of(seed: Int) -> (Text, Design) {
 fn is_painting_same(seed: Int) -> Bool {
   var rng = random.new(seed)
   for _ in 0..30 {
-    source = hatching.hatch(generate.coats(edit rng)) else continue
+    source = hatching.hatch(unpainted.trim(generate.coats(edit rng))) else continue
     outcome = compare(source, generate.design(edit rng, 600, 450.0))
     if outcome is not :refused { return outcome is :same }
   }

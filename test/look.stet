@@ -16,6 +16,7 @@ import /src/patches { View }
 import /src/picture { Picture }
 import /src/plan { Plan }
 import /src/sheet { Sheet }
+import /src/svg/unpainted
 import ./generate { between }
 import ./model
 import ./plain_painting { Painting }
@@ -143,7 +144,7 @@ fn try_mat(seed: Int, is_painted: Bool) -> (List<Int>, Text?) {
   drawn = if is_painted {
     coats = generate.coats(edit rng)
     painting = Painting(coats)
-    hatching.hatch(coats) else return (counts, none)
+    hatching.hatch(unpainted.trim(coats)) else return (counts, none)
   } else {
     source = generate.drawing(edit rng)
     drawing.parse(source)

@@ -1,7 +1,6 @@
 // Reads an SVG into coats of paint, and refuses whatever would look different in a browser.
 import vectors { vec2 }
 import /src/drawing { max_number }
-import /src/hatching
 import /src/outlines { Curve, Outline, Point, Transform }
 import /src/painting { Brush, Coat }
 import ./colours { Rgb, Tone }
@@ -10,6 +9,7 @@ import ./numbers
 import ./refusal { Refusal, excerpt, unsupported }
 import ./shapes { Shape }
 import ./style { Style }
+import ./unpainted
 import ./xml { Element }
 
 // The coats are in order, with y running up, and `colours` has each one's.
@@ -21,7 +21,7 @@ pub type Artwork { pub readonly coats: List<Coat> = [], colours: List<Rgb> = [] 
 pub fn Artwork.has_light_colours(self) -> Bool { @colours.any(colour => colour.tone() == :light) }
 
 pub fn Artwork.has_light_or_white_paint(self) -> Bool {
-  @coats.any(coat => not coat.is_dark and hatching.paints_anything(coat))
+  @coats.any(coat => not coat.is_dark and unpainted.paints_anything(coat, :alone))
 }
 
 // Whether two or more were painted, covered or not.
@@ -48,11 +48,11 @@ pub fn Artwork.has_two_dark_colours(self) -> Bool {
 
   // It takes time to tell whether a coat paints anything, so that's asked last.
   if dark.all(i => @colours[i] == @colours[dark[0]]) { return false }
-  first = dark.first_where(i => hatching.paints_anything(@coats[i])) else return false
-  dark.any(i => @colours[i] != @colours[first] and hatching.paints_anything(@coats[i]))
+  first = dark.first_where(i => unpainted.paints_anything(@coats[i], :alone)) else return false
+  dark.any(i => @colours[i] != @colours[first] and unpainted.paints_anything(@coats[i], :alone))
 }
 
-spec fn Artwork.paints(self, i: Int) -> Bool { hatching.paints_anything(@coats[i]) }
+spec fn Artwork.paints(self, i: Int) -> Bool { unpainted.paints_anything(@coats[i], :alone) }
 spec fn Artwork.paints_dark(self, i: Int) -> Bool { @coats[i].is_dark and @paints(i) }
 
 pub fn is_svg(text: Str) -> Bool { text.trim_prefix("\u{feff}").trim_start().starts_with("<") }
@@ -250,7 +250,7 @@ fn Artwork.add_shape(edit self, shape: Shape, element: Element, scope: Scope) {
 fn Artwork.add_fill(edit self, take outlines: List<Outline>, style: Style) -> Tone? {
   colour = style.colour(:fill) catch refusal {
     coat = Coat { outlines, brush: :fill(style.fill_rule()), is_dark: true }
-    if hatching.paints_anything(coat) { fail refusal }
+    if unpainted.paints_anything(coat, :alone) { fail refusal }
     return none
   }
 
