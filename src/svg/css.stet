@@ -114,6 +114,13 @@ fn is_harmless(name: Str) -> Bool {
     or harmless_prefixes.words().any(prefix => name.starts_with(prefix))
 }
 
+// Whether some CSS names a line under, over or through text. It's searched as it's written, since
+// text's declarations are left out as harmless, whatever selects them.
+pub fn mentions_underline(css: Str) -> Bool {
+  lower = css.lower_ascii()
+  ["underline", "overline", "line-through"].any(line => lower.contains(line))
+}
+
 type Input { rest: Str, line: Int }
 
 // Returns whether anything is left.

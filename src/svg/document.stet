@@ -62,11 +62,8 @@ pub fn parse(text: Str) -> Artwork {
   page = Scope {
     end: document.elements.size,
     kind: :group,
-    style: Style(),
+    style: Style.of_page(document.elements),
     transform: Transform { y: vec2(0.0, -1.0) },
-    may_be_underlined: document.elements.any(
-      sheet => sheet.name == "style" and names_line(sheet.text)
-    ),
   }
 
   var artwork = Artwork {}, scopes: List<Scope> = [page], index = 0
@@ -132,7 +129,7 @@ const unseen = """
 type Kind = group | shape(Shape) | text(Int) | other
 
 // An element that's been entered, and what its children inherit.
-data Scope { end: Int, kind: Kind, style: Style, transform: Transform, may_be_underlined: Bool }
+data Scope { end: Int, kind: Kind, style: Style, transform: Transform }
 
 // Returns none if nothing in the element can be seen.
 fn Document.enter(self, element: Element, parent: Scope, is_root: Bool) -> Scope? {
@@ -146,39 +143,29 @@ fn Document.enter(self, element: Element, parent: Scope, is_root: Bool) -> Scope
   }
 
   var style = try parent.style.inside(element, @rules, is_root)
-  own = own_transform(element) catch refusal {
+
+  // Text is never inside a shape, and there may be very many shapes.
+  if kind is not :shape(_) { style.note_underline(element) }
+
+  own = own_transform(element, kind, edit style)
+  Scope { end: element.end, kind, style, transform: parent.transform.after(own) }
+}
+
+// A shape or some text may yet turn out to paint nothing, and is then skipped whatever its
+// transform. So the refusal of a broken one waits in its style, until a colour is asked for.
+fn own_transform(element: Element, kind: Kind, edit style: Style) -> Transform {
+  written = element.attribute("transform") else return Transform {}
+  numbers.transform(written) catch refusal {
     if kind is :group | :other { fail refusal }
     style.bar_with(refusal)
     Transform {}
   }
-
-  Scope {
-    end: element.end,
-    kind,
-    style,
-    transform: parent.transform.after(own),
-    may_be_underlined: parent.may_be_underlined or kind is not :shape(_) and sets_line(element),
-  }
-}
-
-fn own_transform(element: Element) -> Transform {
-  numbers.transform(element.attribute("transform") else return Transform {})
-}
-
-// A line under, over or through text can be seen even where there are only spaces.
-fn sets_line(element: Element) -> Bool {
-  ["text-decoration", "style"].any(name => names_line(element.attribute(name)?.value else ""))
-}
-
-fn names_line(css: Str) -> Bool {
-  lower = css.lower_ascii()
-  ["underline", "overline", "line-through"].any(line => lower.contains(line))
 }
 
 // It's for one element of some text, without its children. These two show what's written elsewhere.
 fn is_blank(element: Element, scope: Scope) -> Bool {
   if element.name is "tref" | "altGlyph" { return false }
-  if scope.may_be_underlined {
+  if scope.style.may_be_underlined {
     element.text.is_empty()
   } else {
     element.text.chars.all(c => c.is_space())

@@ -40,10 +40,22 @@ fn property_of(name: Str) -> Property? {
 }
 
 // `settings` leaves out those that have their initial values. `obstacle` is something unsupported,
-// on this element or around it, that would change whatever is painted here.
-pub type Style { settings: Map<Property, Attribute> = Map(), obstacle: Refusal? = none }
+// on this element or around it, that would change whatever is painted here. `may_be_underlined` is
+// of any text here, and covers a line over or through it too.
+pub type Style {
+  settings: Map<Property, Attribute> = Map(),
+  obstacle: Refusal? = none,
+  pub readonly may_be_underlined: Bool = false,
+}
 
-pub fn Style.new() -> Style { Style {} }
+// What the root inherits. An underline in any <style> is taken to reach all text.
+pub fn Style.of_page(elements: [Element]) -> Style {
+  Style {
+    may_be_underlined: elements.any(
+      sheet => sheet.name == "style" and css.mentions_underline(sheet.text)
+    ),
+  }
+}
 
 // Returns none if the element and all that's in it are hidden.
 pub fn Style.inside(self, element: Element, rules: Rules, is_root: Bool) -> Style? {
@@ -70,6 +82,13 @@ pub fn Style.inside(self, element: Element, rules: Rules, is_root: Bool) -> Styl
   }
 
   style
+}
+
+// An underline that's set on an element reaches all the text in it.
+pub fn Style.note_underline(edit self, element: Element) {
+  @may_be_underlined = @may_be_underlined or ["text-decoration", "style"].any(name => {
+    element.attribute(name) is some(attribute) and css.mentions_underline(attribute.value)
+  })
 }
 
 fn Style.set(edit self, property: Property, setting: Attribute, parent: Style) {

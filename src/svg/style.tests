@@ -1,6 +1,6 @@
 // The style of the last of some elements, each inside the one before.
 fn style_of(nested: [Str]) -> Style? {
-  var rules = Rules(), style = Style()
+  var rules = Rules(), style = Style {}
   rules.add(xml.parse(`<style>.white { fill: #fff } .bare { fill: none }</style>`)[0])
   for i, attributes in nested {
     style = try style.inside(xml.parse("\n".repeat(i) + "<g {attributes}/>")[0], rules, i == 0)
