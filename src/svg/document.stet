@@ -1,11 +1,11 @@
 // Reads an SVG into coats of paint, and refuses whatever would look different in a browser.
 import vectors { vec2 }
-import /src/drawing { max_number }
-import /src/outlines { Curve, Outline, Point, Transform }
+import /src/outlines { Outline, Transform }
 import /src/painting { Brush, Coat }
 import ./colours { Rgb, Tone }
 import ./css { Rules }
 import ./numbers
+import ./range
 import ./refusal { Refusal, excerpt, unsupported }
 import ./shapes { Shape }
 import ./style { Style }
@@ -214,8 +214,7 @@ fn Artwork.add(edit self, element: Element, scope: Scope, document: Document) {
 
 fn Artwork.add_shape(edit self, shape: Shape, element: Element, scope: Scope) {
   Scope { style, transform, .. } = scope
-  placed = shape.outlines(element).map(outline => outlines.moved(outline, transform))
-  if not placed.all(outline => outline.all(curve => is_in_range(curve))) { fail too_large(element) }
+  placed = shape.placed(element, transform)
 
   // A browser draws nothing that's been squashed flat.
   if placed.is_empty() or transform.scale() == 0.0 { return }
@@ -224,7 +223,7 @@ fn Artwork.add_shape(edit self, shape: Shape, element: Element, scope: Scope) {
   fill = if style.has(:fill) and not filled.is_empty() { @add_fill(filled, style) } else { none }
   if style.has_pen() {
     (width, colour) = (style.stroke_width() * transform.scale(), style.colour(:stroke))
-    if not is_allowed(vec2(width, 0.0)) { fail too_large(element) }
+    range.check_width(width, element)
     if fill is some(under) and (under == :dark) != (colour.tone() == :dark) {
       style.refuse_fill_over_stroke()
     }
@@ -248,25 +247,4 @@ fn Artwork.add_fill(edit self, take outlines: List<Outline>, style: Style) -> To
 fn Artwork.paint(edit self, take outlines: List<Outline>, brush: Brush, colour: Rgb) {
   @coats.push(Coat { outlines, brush, is_dark: colour.tone() == :dark })
   @colours.push(colour)
-}
-
-fn is_in_range(curve: Curve) -> Bool {
-  is_allowed(curve.from) and is_allowed(curve.to) and match curve.course {
-    :straight => true
-    :cubic(first, second) => is_allowed(first) and is_allowed(second)
-    :arc(arc) => [arc.outward, arc.onward, curve.point(0.5)].all(point => is_allowed(point))
-  }
-}
-
-// It allows for rounding, and is false of a NaN.
-fn is_allowed(point: Point) -> Bool {
-  limit = F64(max_number) + 0.001
-  point.x.abs() <= limit and point.y.abs() <= limit
-}
-
-fn too_large(element: Element) -> Refusal {
-  Refusal {
-    line: element.line,
-    reason: "<{element.name}> has a number that comes to beyond a billion",
-  }
 }

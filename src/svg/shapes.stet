@@ -1,7 +1,8 @@
-// The outlines of SVG's shapes, in their own units.
+// The outlines of SVG's shapes.
 import vectors { vec2 }
-import /src/outlines { Course, Curve, Outline, Point, arc_between }
+import /src/outlines { Course, Curve, Outline, Point, Transform, arc_between }
 import ./numbers { Numbers }
+import ./range
 import ./xml { Attribute, Element }
 
 pub table Shape | can_have_markers: Bool {
@@ -26,7 +27,15 @@ pub fn Shape.is_empty(self, element: Element) -> Bool {
   }
 }
 
-pub fn Shape.outlines(self, element: Element) -> List<Outline> {
+// Its outlines in the page's units.
+pub fn Shape.placed(self, element: Element, transform: Transform) -> List<Outline> {
+  placed = @outlines(element).map(outline => outlines.moved(outline, transform))
+  range.check_outlines(placed, element)
+  placed
+}
+
+// Its outlines in its own units.
+fn Shape.outlines(self, element: Element) -> List<Outline> {
   var path = Path {}
   match self {
     :path => if element.attribute("d") is some(data) { path.read_data(data) }
