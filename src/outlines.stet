@@ -149,14 +149,14 @@ pub fn beyond_samples(outline: Outline) -> F64 {
   (outline.map(curve => curve.bulge()).max() else 0.0) / 16.0
 }
 
-// It's false if the outline is all on one line, but for rounding.
-pub fn has_area(outline: Outline) -> Bool {
+// It allows for rounding.
+pub fn is_on_one_line(outline: Outline) -> Bool {
   points = samples(outline)
   first = points[0]
   furthest = points.max_by(point => (point - first).length_squared()) else first
   way = (furthest - first).normalize_or_zero()
   rounding = 1e-14 * max(first.max_abs_component(), furthest.max_abs_component())
-  points.any(point => way.cross(point - first).abs() > rounding)
+  not points.any(point => way.cross(point - first).abs() > rounding)
 }
 
 // How closely to follow an outline: to within `tolerance`, where the edge of a pen of this radius

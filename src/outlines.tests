@@ -69,13 +69,13 @@ test "a vast curve is only followed closely where it's in view" {
   expect points.size < 100 and distance_from(points, seen) <= 1e-5
 }
 
-test "an outline that's all on one line has no area, however it's turned" {
-  (y, expected) = each((0.0, false), (1e-6, true))
+test "an outline is found to be all on one line, however it's turned" {
+  (y, expected) = each((0.0, true), (1e-6, false))
   curve = Curve {
     from: vec2(1.0, 0.0),
     to: vec2(90.0, 0.0),
     course: :cubic(vec2(7.0, y), vec2(200.0, 0.0)),
   }
 
-  expect has_area([curve.moved(Transform.turn(F64(each(0..90))))]) == expected
+  expect is_on_one_line([curve.moved(Transform.turn(F64(each(0..90))))]) == expected
 }

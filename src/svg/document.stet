@@ -135,7 +135,7 @@ data Scope { end: Int, kind: Kind, style: Style, transform: Transform }
 fn Document.enter(self, element: Element, parent: Scope, is_root: Bool) -> Scope? {
   if not @is_own(element) or unseen.words().has(element.name) { return none }
   kind: Kind = match parent.kind {
-    :text(line) => :text(if parent.style.shows_text() { line } else { element.line })
+    :text(line) => :text(if parent.style.paints_text() { line } else { element.line })
     :shape(_) | :other => :other
     :group if is_root or element.name is "g" | "a" => :group
     :group if element.name is "text" | "flowRoot" => :text(element.line)
@@ -162,26 +162,6 @@ fn own_transform(element: Element, kind: Kind, edit style: Style) -> Transform {
   }
 }
 
-// It's for one element of some text, without its children. These two show what's written elsewhere.
-fn is_blank(element: Element, scope: Scope) -> Bool {
-  if element.name is "tref" | "altGlyph" { return false }
-  if scope.style.may_be_underlined {
-    element.text.is_empty()
-  } else {
-    element.text.chars.all(c => c.is_space())
-  }
-}
-
-// Whether it's plain that a shape paints nothing, without reading lengths that may be in any unit.
-fn Document.is_bare(self, shape: Shape, element: Element, scope: Scope) -> Bool {
-  Scope { style, transform, .. } = scope
-  if not (style.has_pen() or style.has(:fill) and shape != :line) { return true }
-  (shape.is_empty(element) or transform.scale() == 0.0)
-    and not @rules.settings(element).any(setting => {
-      setting.name is "width" | "height" | "r" | "rx" | "ry" | "transform"
-    })
-}
-
 // Whether a <use> that's invisible may refer to something that makes itself visible.
 fn Document.may_show_through(self, element: Element) -> Bool {
   element.name == "use" and element.attributes.any(link => {
@@ -200,9 +180,9 @@ fn Artwork.add(edit self, element: Element, scope: Scope, document: Document) {
     :group => {}
     :shape(shape) => {
       if shape.can_have_markers { scope.style.refuse_markers() }
-      if not document.is_bare(shape, element, scope) { @add_shape(shape, element, scope) }
+      @add_shape(shape, element, scope, document.rules)
     }
-    :text(line) => if scope.style.shows_text() and not is_blank(element, scope) {
+    :text(line) => if unpainted.text_shows(element, scope.style) {
       fail Refusal { line, reason: "text isn't supported: convert it to paths" }
     }
     :other => {
@@ -212,15 +192,13 @@ fn Artwork.add(edit self, element: Element, scope: Scope, document: Document) {
   }
 }
 
-fn Artwork.add_shape(edit self, shape: Shape, element: Element, scope: Scope) {
+fn Artwork.add_shape(edit self, shape: Shape, element: Element, scope: Scope, rules: Rules) {
   Scope { style, transform, .. } = scope
-  placed = shape.placed(element, transform)
+  placed = unpainted.outlines_to_paint(shape, element, style, transform, rules)
+  if placed.is_empty() { return }
 
-  // A browser draws nothing that's been squashed flat.
-  if placed.is_empty() or transform.scale() == 0.0 { return }
-
-  filled = placed.filter(outline => outlines.has_area(outline))
-  fill = if style.has(:fill) and not filled.is_empty() { @add_fill(filled, style) } else { none }
+  filled = unpainted.outlines_to_fill(placed, style)
+  fill = if filled.is_empty() { none } else { @add_fill(filled, style) }
   if style.has_pen() {
     (width, colour) = (style.stroke_width() * transform.scale(), style.colour(:stroke))
     range.check_width(width, element)

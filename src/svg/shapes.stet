@@ -16,7 +16,7 @@ pub table Shape | can_have_markers: Bool {
 }
 
 // Whether a size that's 0 or left out leaves it with no outline, whatever its other lengths are.
-pub fn Shape.is_empty(self, element: Element) -> Bool {
+pub fn Shape.has_no_size(self, element: Element) -> Bool {
   match self {
     :path | :line | :polyline | :polygon => false
     :rect => ["width", "height"].any(name => is_zero(element, name) != false)

@@ -180,7 +180,7 @@ pub fn Style.has_pen(self) -> Bool {
   @has(:stroke) and not (@settings.get(:stroke_width) is some(width) and numbers.is_zero(width))
 }
 
-pub fn Style.shows_text(self) -> Bool { @is_visible() and (@has(:fill) or @has(:stroke)) }
+pub fn Style.paints_text(self) -> Bool { @is_visible() and (@has(:fill) or @has(:stroke)) }
 
 // The colour of a fill or a stroke that's to be painted. It fails if anything would change its
 // look.

@@ -1,7 +1,65 @@
-// Tells which of an SVG's fills paint nothing.
+// Decides what paints nothing, in an SVG that isn't hidden. Such a thing is skipped, even if it
+// would otherwise be refused.
+//
+// Text has one check, `text_shows`. A shape goes through these in turn, from the quickest:
+// 1. `outlines_to_paint` catches one that has no fill or stroke, has no size, or is squashed flat.
+// 2. `outlines_to_fill` catches an outline that's all on one line. It may still be stroked.
+// 3. `paints_anything` catches a fill that only goes back over itself. It's slow, so such a fill
+//    becomes a coat like any other, and it's only asked where the answer matters: before a fill's
+//    paint is refused, before some remarks on colours, and by `trim`, for the picture's size.
 import /src/hatching
-import /src/outlines { Box, Point }
+import /src/outlines { Box, Outline, Point, Transform }
 import /src/painting { Coat, Judged, Painting }
+import ./css { Rules }
+import ./shapes { Shape }
+import ./style { Style }
+import ./xml { Element }
+
+// It's for one element of some text, without its children.
+pub fn text_shows(element: Element, style: Style) -> Bool {
+  if not style.paints_text() { return false }
+
+  // These two show what's written elsewhere.
+  if element.name is "tref" | "altGlyph" { return true }
+
+  // An underline can be seen even where there are only spaces.
+  element.text.chars.any(c => style.may_be_underlined or not c.is_space())
+}
+
+// Returns a shape's outlines on the page, which are none if it plainly paints nothing. That's told
+// before its lengths are read, since those may be in any unit.
+pub fn outlines_to_paint(
+  shape: Shape,
+  element: Element,
+  style: Style,
+  transform: Transform,
+  rules: Rules,
+) -> List<Outline> {
+  has_paint = style.has_pen() or style.has(:fill) and shape != :line
+  if not has_paint { return [] }
+
+  // A browser draws nothing that's been squashed flat.
+  is_collapsed = shape.has_no_size(element) or transform.scale() == 0.0
+  if not is_collapsed { return shape.placed(element, transform) }
+
+  // A style's geometry isn't applied, but a browser might draw the shape by it. So this one isn't
+  // let off the refusal of its lengths.
+  if rules.settings(element).any(setting => is_geometry(setting.name)) {
+    _ = shape.placed(element, transform)
+  }
+
+  []
+}
+
+fn is_geometry(property: Str) -> Bool {
+  property is "width" | "height" | "r" | "rx" | "ry" | "transform"
+}
+
+// Returns those of a shape's outlines that have an inside to fill, if it has a fill.
+pub fn outlines_to_fill(placed: [Outline], style: Style) -> List<Outline> {
+  if not style.has(:fill) { return [] }
+  placed.filter(outline => not outlines.is_on_one_line(outline))
+}
 
 // Whether a coat would leave any ink if it were dark and nothing covered it. A fill doesn't if its
 // outlines only go back over each other.
