@@ -1,59 +1,16 @@
-// Reads an SVG into coats of paint, and refuses whatever would look different in a browser.
+// Walks an SVG's tree, passes each shape that isn't hidden to the painter, and refuses any element
+// that would look different in a browser.
 import vectors { vec2 }
-import /src/outlines { Outline, Transform }
-import /src/painting { Brush, Coat }
-import ./colours { Rgb, Tone }
+import /src/outlines { Transform }
+import ./artwork { Artwork }
 import ./css { Rules }
 import ./numbers
-import ./range
+import ./painter
 import ./refusal { Refusal, excerpt, unsupported }
 import ./shapes { Shape }
 import ./style { Style }
 import ./unpainted
 import ./xml { Element }
-
-// The coats are in order, with y running up, and `colours` has each one's.
-pub type Artwork { pub readonly coats: List<Coat> = [], colours: List<Rgb> = [] }
-  claim @colours.size == @coats.size
-  claim every i in 0..@coats.size { @coats[i].is_dark == (@colours[i].tone() == :dark) }
-
-// It doesn't count white.
-pub fn Artwork.has_light_colours(self) -> Bool { @colours.any(colour => colour.tone() == :light) }
-
-pub fn Artwork.has_light_or_white_paint(self) -> Bool {
-  @coats.any(coat => not coat.is_dark and unpainted.paints_anything(coat, :alone))
-}
-
-// Whether two or more were painted, covered or not.
-pub fn Artwork.has_two_dark_colours(self) -> Bool {
-  claim result == any i in 0..@coats.size {
-    any j in 0..@coats.size {
-      @paints_dark(i) and @paints_dark(j) and @colours[i] != @colours[j]
-    }
-  }
-
-  // With neither note, no two colours look alike on the mat: one is ink, and the other is white.
-  claim if not result and not @has_light_colours() {
-    every i in 0..@coats.size {
-      every j in 0..@coats.size {
-        if @paints(i) and @paints(j) and @colours[i] != @colours[j] {
-          @coats[i].is_dark != @coats[j].is_dark
-            and (@coats[i].is_dark or @colours[i].tone() == :white)
-        }
-      }
-    }
-  }
-
-  dark = List.filled_by(@coats.size, i => i).filter(i => @coats[i].is_dark)
-
-  // It takes time to tell whether a coat paints anything, so that's asked last.
-  if dark.all(i => @colours[i] == @colours[dark[0]]) { return false }
-  first = dark.first_where(i => unpainted.paints_anything(@coats[i], :alone)) else return false
-  dark.any(i => @colours[i] != @colours[first] and unpainted.paints_anything(@coats[i], :alone))
-}
-
-spec fn Artwork.paints(self, i: Int) -> Bool { unpainted.paints_anything(@coats[i], :alone) }
-spec fn Artwork.paints_dark(self, i: Int) -> Bool { @coats[i].is_dark and @paints(i) }
 
 pub fn is_svg(text: Str) -> Bool { text.trim_prefix("\u{feff}").trim_start().starts_with("<") }
 
@@ -66,11 +23,11 @@ pub fn parse(text: Str) -> Artwork {
     transform: Transform { y: vec2(0.0, -1.0) },
   }
 
-  var artwork = Artwork {}, scopes: List<Scope> = [page], index = 0
+  var artwork = Artwork(), scopes: List<Scope> = [page], index = 0
   while document.elements.get(index) is some(element) {
     while scopes[scopes.size - 1].end <= index { _ = scopes.pop() }
     if document.enter(element, scopes[scopes.size - 1], is_root: index == 0) is some(scope) {
-      artwork.add(element, scope, document)
+      document.draw(element, scope, edit artwork)
       scopes.push(scope)
       index += 1
     } else {
@@ -173,16 +130,19 @@ fn Document.may_show_through(self, element: Element) -> Bool {
   })
 }
 
-fn Artwork.add(edit self, element: Element, scope: Scope, document: Document) {
-  if not scope.style.is_visible() and not document.may_show_through(element) { return }
-  scope.style.refuse_filter()
-  match scope.kind {
+// It's for one element, without its children.
+fn Document.draw(self, element: Element, scope: Scope, edit artwork: Artwork) {
+  Scope { kind, style, transform, .. } = scope
+  if not style.is_visible() and not @may_show_through(element) { return }
+  style.refuse_filter()
+  match kind {
     :group => {}
     :shape(shape) => {
-      if shape.can_have_markers { scope.style.refuse_markers() }
-      @add_shape(shape, element, scope, document.rules)
+      if shape.can_have_markers { style.refuse_markers() }
+      placed = unpainted.outlines_to_paint(shape, element, style, transform, @rules)
+      painter.paint(edit artwork, placed, element, style, transform)
     }
-    :text(line) => if unpainted.text_shows(element, scope.style) {
+    :text(line) => if unpainted.text_shows(element, style) {
       fail Refusal { line, reason: "text isn't supported: convert it to paths" }
     }
     :other => {
@@ -190,39 +150,4 @@ fn Artwork.add(edit self, element: Element, scope: Scope, document: Document) {
       fail unsupported(element.line, if element.name == "svg" { "a nested {tag}" } else { tag })
     }
   }
-}
-
-fn Artwork.add_shape(edit self, shape: Shape, element: Element, scope: Scope, rules: Rules) {
-  Scope { style, transform, .. } = scope
-  placed = unpainted.outlines_to_paint(shape, element, style, transform, rules)
-  if placed.is_empty() { return }
-
-  filled = unpainted.outlines_to_fill(placed, style)
-  fill = if filled.is_empty() { none } else { @add_fill(filled, style) }
-  if style.has_pen() {
-    (width, colour) = (style.stroke_width() * transform.scale(), style.colour(:stroke))
-    range.check_width(width, element)
-    if fill is some(under) and (under == :dark) != (colour.tone() == :dark) {
-      style.refuse_fill_over_stroke()
-    }
-
-    @paint(placed, :pen(width / 2.0), colour)
-  }
-}
-
-// Returns its tone, or none if its paint isn't supported but is put nowhere.
-fn Artwork.add_fill(edit self, take outlines: List<Outline>, style: Style) -> Tone? {
-  colour = style.colour(:fill) catch refusal {
-    coat = Coat { outlines, brush: :fill(style.fill_rule()), is_dark: true }
-    if unpainted.paints_anything(coat, :alone) { fail refusal }
-    return none
-  }
-
-  @paint(outlines, :fill(style.fill_rule()), colour)
-  colour.tone()
-}
-
-fn Artwork.paint(edit self, take outlines: List<Outline>, brush: Brush, colour: Rgb) {
-  @coats.push(Coat { outlines, brush, is_dark: colour.tone() == :dark })
-  @colours.push(colour)
 }
