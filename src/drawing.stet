@@ -23,7 +23,7 @@ pub data Bend {
 pub data Drawing { strokes: List<Stroke>, bends: List<Bend>, box: Box? = none }
   where strokes.size + bends.size > 0
 
-pub type Mistake = at_line(Int, Problem) | nothing_drawn | left_as_paper
+pub type Mistake = at_line(Int, Problem) | nothing_drawn
 
 pub type Problem = unknown_word | not_a_number | too_small | wrong_count(Word)
 
@@ -38,10 +38,6 @@ pub table Word | takes: Str {
 
 Mistake is Shown {
   fn text(self) -> Text {
-    if self is :left_as_paper {
-      return "nothing is drawn: light colours are left as paper, so use a darker one"
-    }
-
     :at_line(number, problem) = self else return "nothing is drawn"
     "line {number}: " + match problem {
       :unknown_word => "expected one of {Word.all.map(word => word.name).join(", ")}"

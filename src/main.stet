@@ -3,13 +3,11 @@ import cli
 import io
 import system
 import ./drawing { Drawing, Sample }
-import ./hatching
 import ./mat { Design, Mat }
 import ./optics { Eye, Mirror }
 import ./paper { Dpi, Paper }
 import ./png
 import ./svg/document as svg
-import ./svg/unpainted
 import ./title { Title }
 
 // Warps a line drawing into a placemat, whose picture comes together in a shiny cylinder or cone.
@@ -108,13 +106,8 @@ fn parse(text: Str) -> Source uses nothing {
 
   if not svg.is_svg(text) { return Source { drawing: drawing.parse(text) } }
   artwork = svg.parse(text)
-  hatched = hatching.hatch(unpainted.trim(artwork.coats)) else {
-    if artwork.has_light_or_white_paint() { fail drawing.Mistake.left_as_paper }
-    fail drawing.Mistake.nothing_drawn
-  }
-
   Source {
-    drawing: hatched,
+    drawing: artwork.hatch(),
     has_light_colours: artwork.has_light_colours(),
     has_two_dark_colours: artwork.has_two_dark_colours(),
   }

@@ -1,4 +1,6 @@
-// The paint that an SVG puts down, and the questions about its colours.
+// The paint that an SVG puts down, the ink that it leaves, and the questions about its colours.
+import /src/drawing { Drawing }
+import /src/hatching
 import /src/outlines { Outline }
 import /src/painting { Brush, Coat }
 import ./colours { Rgb }
@@ -16,12 +18,30 @@ pub fn Artwork.add(edit self, take outlines: List<Outline>, brush: Brush, colour
   @colours.push(colour)
 }
 
-// It doesn't count white.
-pub fn Artwork.has_light_colours(self) -> Bool { @colours.any(colour => colour.tone() == :light) }
+// Why an SVG leaves no ink.
+pub type NoInk = nothing_drawn | left_as_paper
 
-pub fn Artwork.has_light_or_white_paint(self) -> Bool {
+pub NoInk is Shown {
+  fn text(self) -> Text {
+    match self {
+      :nothing_drawn => "nothing is drawn"
+      :left_as_paper => "nothing is drawn: light colours are left as paper, so use a darker one"
+    }
+  }
+}
+
+// Turns the dark paint that shows into strokes.
+pub fn Artwork.hatch(self) -> Drawing {
+  hatching.hatch(unpainted.trim(@coats))
+    else fail if @has_light_or_white_paint() { NoInk.left_as_paper } else { NoInk.nothing_drawn }
+}
+
+fn Artwork.has_light_or_white_paint(self) -> Bool {
   @coats.any(coat => not coat.is_dark and unpainted.paints_anything(coat, :alone))
 }
+
+// It doesn't count white.
+pub fn Artwork.has_light_colours(self) -> Bool { @colours.any(colour => colour.tone() == :light) }
 
 // Whether two or more were painted, covered or not.
 pub fn Artwork.has_two_dark_colours(self) -> Bool {
