@@ -2,7 +2,7 @@
 import math { tau }
 import vectors { Vec2, vec2 }
 import ./optics { lanes }
-import ./outlines { Box, Point }
+import ./outlines { Point }
 
 // A straight stroke of a round pen: every point within `radius` of the line between its ends.
 pub data Stroke { from: Vec2<F64>, to: Vec2<F64>, radius: F64 }
@@ -17,11 +17,8 @@ pub data Bend {
   radius: F64,
 }
 
-// It's in its own units, with y running up. One that's hatched from a painting has that painting's
-// `box`, which takes the place of the box around its strokes. Those are too close together to need
-// widening.
-pub data Drawing { strokes: List<Stroke>, bends: List<Bend>, box: Box? = none }
-  where strokes.size + bends.size > 0
+// It's in its own units, with y running up.
+pub data Drawing { strokes: List<Stroke>, bends: List<Bend> } where strokes.size + bends.size > 0
 
 pub type Mistake = at_line(Int, Problem) | nothing_drawn
 

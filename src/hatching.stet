@@ -6,8 +6,9 @@
 import parallel
 import vectors { vec2 }
 import ./drawing { Drawing, Stroke }
+import ./outlines { Box }
 import ./painting { Coat, Painting, place_of, places_across, transpose }
-import ./picture
+import ./picture { Picture }
 import ./runs { Run, Runs }
 
 // Lengths are shares of the picture's longer side.
@@ -24,10 +25,15 @@ const offset = 0.487_136_529
 
 const rows_per_batch = 32
 
-// Returns none if no dark paint is left showing.
-pub fn hatch(coats: [Coat]) -> Drawing? { hatch_painting(try Painting.of(coats)) }
+// `box` is around the dark paint, covered or not, so the strokes needn't reach its edges.
+pub data Hatched { drawing: Drawing, box: Box }
 
-fn hatch_painting(painted: Painting) -> Drawing? {
+pub fn Hatched.into_picture(take self) -> Picture { Picture.in_box(take @drawing, @box) }
+
+// Returns none if no dark paint is left showing.
+pub fn hatch(coats: [Coat]) -> Hatched? { hatch_painting(try Painting.of(coats)) }
+
+fn hatch_painting(painted: Painting) -> Hatched? {
   var strokes = hatch_rows(painted)
   for stroke in hatch_rows(painted.transposed()) {
     strokes.push(Stroke { ..stroke, from: transpose(stroke.from), to: transpose(stroke.to) })
@@ -35,7 +41,7 @@ fn hatch_painting(painted: Painting) -> Drawing? {
 
   strokes.extend(spots_for_specks(painted))
   if strokes.is_empty() { return none }
-  Drawing { strokes, bends: [], box: painted.box }
+  Hatched { drawing: Drawing { strokes, bends: [] }, box: painted.box }
 }
 
 // Whether hatching it would make any stroke. A few of the rows are nearly always enough to tell.

@@ -18,7 +18,7 @@ fn depth(drawing: Drawing, point: Point) -> F64 {
 
 // They're trimmed first, as an SVG's are, so these tests also show that trimming loses no paint.
 fn hatched(coats: [Coat]) -> Drawing {
-  hatch(unpainted.trim(coats)) else panic("some dark paint shows")
+  hatch(unpainted.trim(coats))?.drawing else panic("some dark paint shows")
 }
 
 fn through(points: [Point]) -> Outline {

@@ -2,10 +2,11 @@
 import cli
 import io
 import system
-import ./drawing { Drawing, Sample }
+import ./drawing { Sample }
 import ./mat { Design, Mat }
 import ./optics { Eye, Mirror }
 import ./paper { Dpi, Paper }
+import ./picture { Picture }
 import ./png
 import ./svg/document as svg
 import ./title { Title }
@@ -90,7 +91,7 @@ fn Options.read_title(self) -> Title? {
 type Failure = bad_input(Text) | not_saved(Text)
 
 data Source {
-  drawing: Drawing,
+  picture: Picture,
   has_light_colours: Bool = false,
   has_two_dark_colours: Bool = false,
 }
@@ -104,10 +105,10 @@ fn parse(text: Str) -> Source uses nothing {
     }
   }
 
-  if not svg.is_svg(text) { return Source { drawing: drawing.parse(text) } }
+  if not svg.is_svg(text) { return Source { picture: Picture(drawing.parse(text)) } }
   artwork = svg.parse(text)
   Source {
-    drawing: artwork.hatch(),
+    picture: artwork.hatch().into_picture(),
     has_light_colours: artwork.has_light_colours(),
     has_two_dark_colours: artwork.has_two_dark_colours(),
   }
@@ -119,7 +120,8 @@ fn read_drawing(options: Options) -> Source {
     io.is_same_file(file.path(), options.out.path()) returned false
   }
 
-  file = options.drawing else return Source { drawing: (options.sample else Sample.cat).drawing() }
+  file = options.drawing
+    else return Source { picture: Picture((options.sample else Sample.cat).drawing()) }
   text = io.read_text(file.path()) catch e { fail Failure.bad_input("{e}") }
   is_output = io.is_same_file(file.path(), options.out.path()) catch e {
     fail Failure.not_saved("{e}")
@@ -208,8 +210,8 @@ fn run(options: Options) {
   }
 
   design = options.design()
-  Source { drawing: strokes, has_light_colours, has_two_dark_colours } = read_drawing(options)
-  made = mat.make(strokes, design) catch refusal { fail Failure.bad_input(refusal.message) }
+  Source { picture, has_light_colours, has_two_dark_colours } = read_drawing(options)
+  made = mat.make(picture, design) catch refusal { fail Failure.bad_input(refusal.message) }
   save(made.image, options.out)
 
   // These go to standard error, because the mat may be going down a pipe.

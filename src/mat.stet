@@ -1,8 +1,7 @@
-// Makes a whole mat from a drawing and the measurements.
+// Makes a whole mat from a picture and the measurements.
 import parallel
 import vectors { Vec2 }
 import ./clutter
-import ./drawing { Drawing }
 import ./fit
 import ./guides { Guides, Writing }
 import ./inking
@@ -53,7 +52,7 @@ pub fn Design.view(self, picture: Picture) -> View {
   View { scene, placement, grid }
 }
 
-pub fn make(take drawing: Drawing, design: Design) -> Mat {
+pub fn make(picture: Picture, design: Design) -> Mat {
   // Only the drawing's own ink earns a warning, and not the solid picture that tests a title.
   claim if succeeds { ink_mat returned _ }
   claim every ink_mat returned inked {
@@ -72,7 +71,6 @@ pub fn make(take drawing: Drawing, design: Design) -> Mat {
     if succeeds { (result.clutter is none) == (found is none) }
   }
 
-  picture = Picture(drawing)
   view = design.view(picture)
   heading = Writing(design.title?.strokes(design.paper) else [], view.grid)
   made = ink_mat(picture, view, design, heading)

@@ -8,13 +8,15 @@ import /test/generate { between }
 import /test/model
 import ./png_reader
 
+fn picture_of(source: Str) -> Picture { Picture(drawing.parse(source)) }
+
 test "a picture keeps off a cone's tip if the tip's ring runs over the paper's edge" {
   (source, base_radius, height, distance, eye_height, width) = each(
     (Sample.cat.source, 30.785, 69.77, 50.0, 339.91, 200.09),
     ("dot 0 0 1"[..], 28.37, 41.45, 0.0, 600.97, 234.07),
     ("pen 0.001\nline 0 -9 0 9"[..], 25.675, 56.38, 0.0, 158.6, 149.68),
   )
-  made = make(drawing.parse(source), Design {
+  made = make(picture_of(source), Design {
     mirror: Mirror { base_radius, top_radius: 0.0, height },
     eye: Eye { distance, height: eye_height },
     paper: Paper { width, height: 330.0 },
@@ -48,7 +50,7 @@ test "a round spot looks round in a tall tube" {
   (distance, height) = each((150.0, 150.0), (200.0, 250.0), (300.0, 350.0))
   design = tube(297.0, Eye { distance, height })
   var file = List<u8>()
-  make(drawing.parse("dot 0 0 1"), design).image.write(piece => file.extend(piece))
+  make(picture_of("dot 0 0 1"), design).image.write(piece => file.extend(piece))
   image = png_reader.read(file)
 
   dips = List.filled_by(1500, down => down).filter(down => sees_ink(image, design, down, 0))
@@ -59,7 +61,7 @@ test "a round spot looks round in a tall tube" {
 
 test "a tube that rises above the eye gets a mat" {
   (tube_height, distance, height) = each((297.0, 150.0, 100.0), (800.0, 300.0, 350.0))
-  made = make(Sample.cat.drawing(), tube(tube_height, Eye { distance, height }))
+  made = make(Picture(Sample.cat.drawing()), tube(tube_height, Eye { distance, height }))
   expect made.width > 20.0 and made.tally.lost_share() is none
 }
 
@@ -73,7 +75,7 @@ fn angle_of(picture: Picture, mirror: Mirror, eye: Eye) -> F32 {
 test "a taller mirror shows all that a short one does, so it isn't refused or given a tiny picture" {
   set_time_limit(120s)
   var rng = random.new(each(0..40))
-  picture = Picture(drawing.parse(generate.drawing(edit rng)))
+  picture = picture_of(generate.drawing(edit rng))
   (base_radius, height) = (between(edit rng, 25.0, 45.0), between(edit rng, 200.0, 5000.0))
   flare =
     [0.0, between(edit rng, -base_radius / height, 0.0), between(edit rng, 0.0, 0.1)][rng.below(3)]
@@ -120,7 +122,7 @@ test "a mat has every character of its title, whole and in its place" {
   }
 
   var file = List<u8>()
-  make(drawing.parse("line 0 0 1 9"), design).image.write(piece => file.extend(piece))
+  make(picture_of("line 0 0 1 9"), design).image.write(piece => file.extend(piece))
   image = png_reader.read(file)
   for place, letter in expected.char_list() { expect_letter(image, letter, place, unit) }
 }
@@ -129,7 +131,7 @@ test "a mat has every character of its title, whole and in its place" {
 const long_title = "LLLLLLLLLLLLLLLLLLLLLLLLLLLLLL"
 
 fn refusal_of(source: Str, design: Design) -> Refusal? {
-  _ = make(drawing.parse(source), design) catch Refusal(refusal) { return refusal }
+  _ = make(picture_of(source), design) catch Refusal(refusal) { return refusal }
   none
 }
 
@@ -196,18 +198,18 @@ test "a title that's printed has none of the mat's other ink on it, and isn't se
   name = title.parse(long_title[..1 + rng.below(30)])
   if refusal_of(source, Design { ..design, title: name }) is not none { return }
   strokes = name.strokes(design.paper)
-  expect not sees_title(Picture(drawing.parse(source)), design, strokes)
+  expect not sees_title(picture_of(source), design, strokes)
 
   var file = List<u8>(), alone = Sheet.blank(Grid(design.paper, 150))
-  make(drawing.parse(source), design).image.write(piece => file.extend(piece))
+  make(picture_of(source), design).image.write(piece => file.extend(piece))
   Writing(strokes, alone.grid).draw(edit alone)
   for row, bytes in png_reader.read(file).rows {
     for i, byte in alone.row(row) { expect (byte & bytes[i]) == 0 }
   }
 }
 
-fn is_cluttered(take drawn: Drawing, design: Design) -> Bool {
-  made = make(drawn, design)
+fn is_cluttered(picture: Picture, design: Design) -> Bool {
+  made = make(picture, design)
   expect not made.tally.is_clipped
   made.clutter is not none
 }
@@ -231,18 +233,15 @@ test "a ring is cluttered just when a cone's tip reflects the caption or the tab
     size: 60.0,
   }
 
-  expect is_cluttered(drawing.parse("circle 0 0 50"), design) == expected
+  expect is_cluttered(picture_of("circle 0 0 50"), design) == expected
 }
 
 test "the room is clutter, but what's seen beside the mirror or in its mouth isn't" {
   set_time_limit(120s)
 
   // This is a spot, in a box that's far larger than the mirror.
-  spot = Drawing {
-    ..drawing.parse("dot 0 0 1"),
-    box: Box { low: vec2(-50.0, -50.0), high: vec2(50.0, 50.0) },
-  }
-
+  box = Box { low: vec2(-50.0, -50.0), high: vec2(50.0, 50.0) }
+  spot = Picture.in_box(drawing.parse("dot 0 0 1"), box)
   (height, expected) = each((30.0, false), (400.0, true))
   design = Design { ..tube(height, Eye { distance: 300.0, height: 350.0 }), size: 600.0 }
   expect is_cluttered(spot, design) == expected

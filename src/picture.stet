@@ -33,12 +33,22 @@ pub type Picture {
 
 const bundles_per_batch = 128
 
+// It's as large as the drawing's ink, and any pen that's too thin is widened.
 pub fn Picture.new(take drawing: Drawing) -> Picture {
-  (low, high) = if drawing.box is some(box) { (box.low, box.high) } else { bounds(drawing) }
-  extent = high - low
+  (low, high) = bounds(drawing)
+  framed(drawing, Box { low, high }, least_radius: F64(thinnest_radius))
+}
+
+// It's as large as `box`, and no pen is widened. That suits strokes that overlap to make solid ink,
+// whose edges would swell.
+pub fn Picture.in_box(take drawing: Drawing, box: Box) -> Picture {
+  framed(drawing, box, least_radius: 0.0)
+}
+
+fn framed(take drawing: Drawing, box: Box, least_radius: F64) -> Picture {
+  extent = box.high - box.low
   scale = (1.0 - 2.0 * F64(thinnest_radius)) / max(extent.x, extent.y)
-  least_radius = if drawing.box is none { F64(thinnest_radius) } else { 0.0 }
-  frame = Frame { middle: low.mix(high, 0.5), scale, least_radius }
+  frame = Frame { middle: box.middle(), scale, least_radius }
   count = drawing.bends.size + drawing.strokes.size.ceil_div(lanes)
   bundles = parallel.filled_by(count, index => make_bundle(drawing, index, frame))
   found = parallel.filled_by(count.ceil_div(bundles_per_batch), batch => {
@@ -66,7 +76,7 @@ pub fn Picture.solid(self) -> Picture {
     (depth, radius) = (depth + radius, 2.0 * radius)
   }
 
-  Picture(Drawing { strokes, bends: [], box: Box { low: half.scale(-1.0), high: half } })
+  Picture.in_box(Drawing { strokes, bends: [] }, Box { low: half.scale(-1.0), high: half })
 }
 
 simd fn bounds(drawing: Drawing) -> (Vec2<F64>, Vec2<F64>) {

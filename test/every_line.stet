@@ -6,7 +6,7 @@
 // slow/more_mats.sh tries more.
 import parallel
 import random
-import /src/drawing { Drawing }
+import /src/drawing
 import /src/guides { Guides }
 import /src/hatching
 import /src/mat { Design }
@@ -17,7 +17,7 @@ import /src/sheet { Sheet }
 import /src/svg/unpainted
 import ./generate
 import ./plain_inking
-import ./plain_picture
+import ./plain_picture { Fitted }
 
 fn file_of(image: png.Image) -> List<u8> {
   var file = List<u8>()
@@ -25,19 +25,20 @@ fn file_of(image: png.Image) -> List<u8> {
   file
 }
 
-fn plain_mat(source: Drawing, design: Design) -> (png.Image, Tally) {
-  view = design.view(Picture(source))
+fn plain_mat(picture: Picture, fitted: Fitted, design: Design) -> (png.Image, Tally) {
+  view = design.view(picture)
   var sheet = Sheet.blank(view.grid)
-  tally = plain_inking.ink(edit sheet, plain_picture.Picture(source), view)
+  tally = plain_inking.ink(edit sheet, plain_picture.Picture.of(fitted), view)
   Guides(design.mirror, design.eye, design.paper, view.grid).draw(edit sheet)
   (png.Image.join(view.grid, [png.compress(sheet)]), tally)
 }
 
 type Outcome = refused | same | different
 
-fn compare(source: Drawing, design: Design) -> Outcome {
-  (image, plain) = plain_mat(source, design) catch mat.Refusal(_) { return :refused }
-  made = mat.make(source, design) catch mat.Refusal(_) {
+// `fitted` is the plain version of the picture.
+fn compare(picture: Picture, fitted: Fitted, design: Design) -> Outcome {
+  (image, plain) = plain_mat(picture, fitted, design) catch mat.Refusal(_) { return :refused }
+  made = mat.make(picture, design) catch mat.Refusal(_) {
     return if plain.lost_area >= plain.ink_area { :refused } else { :different }
   }
 
@@ -57,8 +58,9 @@ fn case_of(seed: Int) -> (Text, Design) {
 fn is_painting_same(seed: Int) -> Bool {
   var rng = random.new(seed)
   for _ in 0..30 {
-    source = hatching.hatch(unpainted.trim(generate.coats(edit rng))) else continue
-    outcome = compare(source, generate.design(edit rng, 600, 450.0))
+    hatched = hatching.hatch(unpainted.trim(generate.coats(edit rng))) else continue
+    fitted = Fitted.in_box(hatched.drawing, hatched.box)
+    outcome = compare(hatched.into_picture(), fitted, generate.design(edit rng, 600, 450.0))
     if outcome is not :refused { return outcome is :same }
   }
 
@@ -70,7 +72,8 @@ fn main() -> u8 {
   (first, count) = (numbers.get(0) else 0, numbers.get(1) else 16)
   outcomes = parallel.filled_by(count, i => {
     (source, design) = case_of(first + i)
-    compare(drawing.parse(source), design)
+    drawn = drawing.parse(source)
+    compare(Picture(drawn), Fitted.around_ink(drawn), design)
   })
 
   for i, outcome in outcomes {

@@ -7,7 +7,7 @@
 import parallel
 import random { Rng }
 import vectors { Vec2, Vec3, vec2 }
-import /src/drawing { Drawing, Stroke }
+import /src/drawing { Stroke }
 import /src/hatching
 import /src/inking
 import /src/mat { Design }
@@ -20,7 +20,7 @@ import /src/svg/unpainted
 import ./generate { between }
 import ./model
 import ./plain_painting { Painting }
-import ./plain_picture
+import ./plain_picture { Fitted }
 
 // `strokes` are in the picture's units, in which its longer side is 1. If they were hatched from a
 // painting, it's the painting that should be seen.
@@ -33,13 +33,16 @@ data Table {
   painting: Painting?,
 }
 
-fn Table.lay(source: Drawing, take painting: Painting?, design: Design) -> Table {
-  picture = Picture(source)
+fn Table.lay(
+  picture: Picture,
+  take strokes: List<Stroke>,
+  take painting: Painting?,
+  design: Design,
+) -> Table {
   view = design.view(picture)
   plan = Plan(picture, view)
   var sheet = Sheet.blank(view.grid), tally = copy plan.tally
   tally.add(inking.ink(edit sheet, plan, picture, view))
-  (strokes, _) = plain_picture.fit_to_square(source)
   Table { design, view, sheet, is_warned: tally.lost_share() is not none, strokes, painting }
 }
 
@@ -141,16 +144,22 @@ fn try_mat(seed: Int, is_painted: Bool) -> (List<Int>, Text?) {
   var rng = random.new(seed), counts = List.filled(Sight.all.size, 0)
   design = generate.design(edit rng, [150, 300, 600, 1200][seed % 4], 600.0)
   var source = "a painting", painting: Painting? = none
-  drawn = if is_painted {
+  (picture, fitted) = if is_painted {
     coats = generate.coats(edit rng)
     painting = Painting(coats)
-    hatching.hatch(unpainted.trim(coats)) else return (counts, none)
+    hatched = hatching.hatch(unpainted.trim(coats)) else return (counts, none)
+    in_box = Fitted.in_box(hatched.drawing, hatched.box)
+    (hatched.into_picture(), in_box)
   } else {
     source = generate.drawing(edit rng)
-    drawing.parse(source)
+    drawn = drawing.parse(source)
+    (Picture(drawn), Fitted.around_ink(drawn))
   }
 
-  table = Table.lay(drawn, painting, design) catch mat.Refusal(_) { return (counts, none) }
+  table = Table.lay(picture, fitted.strokes, painting, design) catch mat.Refusal(_) {
+    return (counts, none)
+  }
+
   if not table.is_in_proportion() {
     return (counts, "Seed {seed}: out of proportion, {(source, design)}")
   }

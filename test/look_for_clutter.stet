@@ -6,7 +6,7 @@
 import parallel
 import random { Rng }
 import vectors { Vec2, vec2 }
-import /src/drawing { Drawing }
+import /src/drawing
 import /src/guides { Guides }
 import /src/mat { Design }
 import /src/outlines { Box }
@@ -72,11 +72,11 @@ fn Table.sees_clutter(self, edit rng: Rng) -> Bool {
 }
 
 // Half of them have a box that's larger than their ink, as an SVG with covered paint has.
-fn any_drawing(edit rng: Rng) -> Drawing {
+fn any_picture(edit rng: Rng) -> Picture {
   drawn = drawing.parse(generate.drawing(edit rng)) catch _ { panic("the drawing is valid") }
-  if rng.chance(0.5) { return drawn }
+  if rng.chance(0.5) { return Picture(drawn) }
   corner = vec2(between(edit rng, 150.0, 250.0), between(edit rng, 150.0, 250.0))
-  Drawing { ..drawn, box: Box { low: vec2(100.0, 100.0) - corner, high: corner } }
+  Picture.in_box(drawn, Box { low: vec2(100.0, 100.0) - corner, high: corner })
 }
 
 // Rounding may move what's seen by a little.
@@ -93,10 +93,11 @@ const faults = [Outcome.unwarned, :false_alarm]
 
 fn try_mat(seed: Int) -> Outcome {
   var rng = random.new(seed)
-  (design, drawn) = (generate.design(edit rng, [150, 300][seed % 2], 350.0), any_drawing(edit rng))
-  made = mat.make(drawn, design) catch _ { return :refused }
+  design = generate.design(edit rng, [150, 300][seed % 2], 350.0)
+  picture = any_picture(edit rng)
+  made = mat.make(picture, design) catch _ { return :refused }
   if made.tally.is_clipped { return :clipped }
-  table = Table.lay(Picture(drawn), design) catch _ { panic("it made a mat") }
+  table = Table.lay(picture, design) catch _ { panic("it made a mat") }
   match made.clutter {
     some(point) => if table.has_clutter_at(point.to_f64()) { :warned } else { :false_alarm }
     none => if table.sees_clutter(edit rng) { :unwarned } else { :clean }

@@ -3,6 +3,7 @@
 import vectors { Vec2, vec2 }
 import /src/drawing { Bend, Drawing, Stroke }
 import /src/marks { Mark }
+import /src/outlines { Box }
 
 const cells_across = 64
 const cell_side: F32 = 1.0 / 64.0
@@ -36,30 +37,36 @@ pub data Cell { corner: Vec2<F32>, marks: List<Mark> }
 // It has only the cells with ink in or near them. The longer of `width` and `height` is about 1.
 pub data Picture { cells: List<Cell>, width: F64, height: F64 }
 
-pub fn Picture.new(drawing: Drawing) -> Picture {
-  (strokes, size) = fit_to_square(drawing)
-  marks = strokes.map(stroke => Mark.of(stroke))
+pub fn Picture.new(drawing: Drawing) -> Picture { Picture.of(Fitted.around_ink(drawing)) }
+
+pub fn Picture.of(fitted: Fitted) -> Picture {
+  marks = fitted.strokes.map(stroke => Mark.of(stroke))
   rows = List.filled_by(cells_across, row => cells_in_row(marks, row))
-  Picture { cells: rows.join([]), width: size.x, height: size.y }
+  Picture { cells: rows.join([]), width: fitted.size.x, height: fitted.size.y }
 }
 
-// Returns a drawing's strokes in the picture's units, and its width and height.
-pub fn fit_to_square(drawing: Drawing) -> (List<Stroke>, Vec2<F64>) {
-  strokes = strokes_of(drawing)
-  (low, high) = drawing.box.map(box => (box.low, box.high)) else bounds(strokes)
-  extent = high - low
+// A drawing's strokes in the picture's units, and the picture's width and height.
+pub data Fitted { strokes: List<Stroke>, size: Vec2<F64> }
+
+// Thin pens are widened.
+pub fn Fitted.around_ink(drawing: Drawing) -> Fitted {
+  (low, high) = bounds(strokes_of(drawing))
+  var fitted = Fitted.in_box(drawing, Box { low, high })
+  for edit stroke in fitted.strokes { stroke.radius = max(stroke.radius, F64(thinnest_radius)) }
+  fitted
+}
+
+pub fn Fitted.in_box(drawing: Drawing, box: Box) -> Fitted {
+  extent = box.high - box.low
   scale = (1.0 - 2.0 * F64(thinnest_radius)) / max(extent.x, extent.y)
-  middle = low.mix(high, 0.5)
-  placed = strokes.map(stroke => Stroke {
+  middle = box.low.mix(box.high, 0.5)
+  strokes = strokes_of(drawing).map(stroke => Stroke {
     from: (stroke.from - middle).scale(scale),
     to: (stroke.to - middle).scale(scale),
-    radius: max(
-      stroke.radius * scale,
-      if drawing.box is none { F64(thinnest_radius) } else { 0.0 },
-    ),
+    radius: stroke.radius * scale,
   })
 
-  (placed, extent.scale(scale))
+  Fitted { strokes, size: extent.scale(scale) }
 }
 
 fn bounds(strokes: [Stroke]) -> (Vec2<F64>, Vec2<F64>) {

@@ -1,6 +1,5 @@
 // The paint that an SVG puts down, the ink that it leaves, and the questions about its colours.
-import /src/drawing { Drawing }
-import /src/hatching
+import /src/hatching { Hatched }
 import /src/outlines { Outline }
 import /src/painting { Brush, Coat }
 import ./colours { Rgb }
@@ -31,7 +30,7 @@ pub NoInk is Shown {
 }
 
 // Turns the dark paint that shows into strokes.
-pub fn Artwork.hatch(self) -> Drawing {
+pub fn Artwork.hatch(self) -> Hatched {
   hatching.hatch(unpainted.trim(@coats))
     else fail if @has_light_or_white_paint() { NoInk.left_as_paper } else { NoInk.nothing_drawn }
 }

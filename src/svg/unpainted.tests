@@ -1,11 +1,11 @@
 // What's skipped or refused as an SVG is read is tested in document.tests. These tests go on to
 // hatch it.
 import random
-import /src/drawing { Drawing }
+import /src/hatching { Hatched }
 import /test/logos
 import ./document
 
-fn hatched(body: Str) -> Drawing { document.parse("<svg>{body}</svg>").hatch() }
+fn hatched(body: Str) -> Hatched { document.parse("<svg>{body}</svg>").hatch() }
 
 // A failed `expect` prints both sides of an ==, which here would be thousands of strokes.
 fn hatch_alike(body: Str, other: Str) -> Bool { hatched(body) == hatched(other) }
@@ -39,7 +39,7 @@ test "any paint at all counts toward the picture's size, covered or not" {
     "<path d='M400 0h60v9zM400 0h60v9z'/>",
     "<path d='M400 0h60v9z'/><path d='M400 0h60v9z' fill='#fff'/>",
   )
-  box = hatched("<circle r='60'/>{far}").box else panic("an SVG has a box")
+  box = hatched("<circle r='60'/>{far}").box
   expect (box.high.y - box.low.y).is_near(120.0 / 520.0, 1e-5)
 }
 
