@@ -3,6 +3,7 @@ import random
 import shlex
 import server/scenarios { CommandResult, read_file, read_file_bytes, run_command, write_file }
 import /test/logos
+import ./drawing { Sample }
 import ./png_reader
 
 const png_start: [u8; 8] = [137, 80, 78, 71, 13, 10, 26, 10]
