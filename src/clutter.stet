@@ -6,11 +6,11 @@ import masks
 import vectors { Vec2, vec2 }
 import ./clipping
 import ./floats { greater, greatest, least, lesser }
-import ./guides { Writing }
 import ./optics { Landings, Mirror, lanes }
 import ./paper { Grid }
 import ./patches { Lattice, Patch, View }
 import ./picture { Picture }
+import ./writing { Writing }
 
 // How far apart the lines look, at most, in mm. Clutter that's 1 mm across has to be found, but it
 // may be a sliver along the mirror's edge, or lettering whose strokes the mirror has made thin.

@@ -1,8 +1,8 @@
 // Inks a solid piece of a mat from the landings of its corners.
 import vectors { Vec2 }
+import ./area { Area }
 import ./floats { greater, lesser }
 import ./optics { lanes }
-import ./paper { Grid }
 import ./sheet { Sheet }
 
 // In pixels. Its sides are `across` and `down`.
@@ -24,25 +24,6 @@ pub simd fn fill(edit sheet: Sheet, shape: Parallelogram, spare: F32) {
 // Whether `fill` would change nothing.
 pub simd fn is_filled(sheet: Sheet, shape: Parallelogram, spare: F32) -> Bool {
   all_spans(shape, spare, Area.inside(sheet), (row, start, end) => sheet.has_span(row, start, end))
-}
-
-// The columns `left..right` of the rows `top..end`.
-data Area { left: u16, right: u16, top: u16, end: u16 } where left <= right
-
-inline fn Area.inside(sheet: Sheet) -> Area {
-  Grid { columns, rows, margin, .. } = sheet.grid
-  Area {
-    left: margin,
-    right: columns - margin,
-    top: max(sheet.start, margin),
-    end: min(sheet.end, rows - margin),
-  }
-}
-
-inline fn Area.column_at(self, x: F32) -> i32 {
-  claim @left <= result <= @right
-
-  max(min(i32(x.to_int_clamped(0, 65_535)), i32(@right)), i32(@left))
 }
 
 // Passes `visit` each row's run of those pixels in an area, until it returns false.

@@ -1,13 +1,13 @@
 // Draws what isn't the picture: the mirror's circle, the captions and a ruler. They're all under
 // the mirror or in the margins, where the picture has no ink. Lengths are in millimetres.
-import masks
 import vectors { Vec2, vec2 }
+import ./area { Area }
 import ./drawing { Stroke }
 import ./lettering
-import ./marks { Mark }
-import ./optics { Eye, Mirror, lanes }
-import ./paper { Dot, Grid, Paper }
+import ./optics { Eye, Mirror }
+import ./paper { Grid, Paper }
 import ./sheet { Sheet }
+import ./writing { Writing }
 
 const line_width = 0.4
 const letter_height = 2.4
@@ -19,9 +19,6 @@ const caption_inset = 8.5
 // The circle's line lies between the two radii, which are squared. `arcs` are boxes that cover it.
 pub type Guides { inner: F32, outer: F32, arcs: List<Area>, writing: Writing }
 
-// A rectangle of pixels, which includes both of these corners.
-data Area { first: Dot, last: Dot }
-
 pub fn Guides.new(mirror: Mirror, eye: Eye, paper: Paper, grid: Grid) -> Guides {
   // The line is inside the radius, so a well-placed mirror covers it and doesn't reflect it.
   (outer, inner) = (mirror.base_radius, mirror.base_radius - line_width)
@@ -29,52 +26,16 @@ pub fn Guides.new(mirror: Mirror, eye: Eye, paper: Paper, grid: Grid) -> Guides 
     inner: F32(inner.powi(2)),
     outer: F32(outer * outer),
     arcs: cover_ring(inner, outer, grid),
-    writing: Writing(writing(mirror, eye, paper), grid),
+    writing: Writing(all_strokes(mirror, eye, paper), grid),
   }
 }
 
 pub simd fn Guides.draw(self, edit sheet: Sheet) {
   for area in @arcs {
-    fill(edit sheet, area, (x, y) => (@inner <= x * x + y * y) & (x * x + y * y <= @outer))
+    area.ink_where(edit sheet, (x, y) => (@inner <= x * x + y * y) & (x * x + y * y <= @outer))
   }
 
   @writing.draw(edit sheet)
-}
-
-// Strokes that are drawn straight on the paper.
-pub type Writing { strokes: List<(Area, Mark)> }
-
-pub fn Writing.new(strokes: [Stroke], grid: Grid) -> Writing {
-  Writing { strokes: strokes.map(stroke => place_stroke(stroke, grid)) }
-}
-
-// A blank band of just the rows that it's drawn on.
-pub fn Writing.band(self, grid: Grid) -> Sheet {
-  top = @strokes.map(((area, _)) => area.first.row).min() else panic("there are strokes")
-  foot = @strokes.map(((area, _)) => area.last.row).max() else panic("there are strokes")
-  Sheet.band(grid, top, foot + 1)
-}
-
-// Whether it has ink within `radius` of the mat's middle.
-pub fn Writing.comes_within(self, radius: F64) -> Bool {
-  @strokes.any(((_, mark)) => mark.distance_squared(0.0, 0.0).sqrt() - mark.radius <= radius)
-}
-
-pub fn Writing.is_empty(self) -> Bool { @strokes.is_empty() }
-
-// Those of its strokes that may have ink in a box, whose corners are in pixels.
-pub fn Writing.near(self, low: Vec2<F32>, high: Vec2<F32>) -> Writing {
-  Writing { strokes: @strokes.filter(((area, _)) => area.overlaps(low, high)) }
-}
-
-// Whether it blackens the pixel under a place, which is in pixels.
-pub fn Writing.inks(self, place: Vec2<F32>, grid: Grid) -> Bool {
-  (x, y) = (grid.middle_x(place.x.floor()), grid.middle_y(place.y.floor()))
-  @strokes.any(((_, mark)) => mark.covers(x, y))
-}
-
-pub simd fn Writing.draw(self, edit sheet: Sheet) {
-  for (area, mark) in @strokes { fill(edit sheet, area, (x, y) => mark.covers(x, y)) }
 }
 
 const slices_per_half_ring = 64
@@ -89,15 +50,15 @@ fn cover_ring(inner: F64, outer: F64, grid: Grid) -> List<Area> {
     from = max(inner * inner - (far + pixel).powi(2), 0.0).sqrt()
     to = (outer * outer - max(near - pixel, 0.0).powi(2)).sqrt()
     for (left, right) in [(-to, -from), (from, to)] {
-      areas.push(Area.of(vec2(left, near), vec2(right, far), grid))
-      areas.push(Area.of(vec2(left, -far), vec2(right, -near), grid))
+      areas.push(Area.under(vec2(left, near), vec2(right, far), grid))
+      areas.push(Area.under(vec2(left, -far), vec2(right, -near), grid))
     }
   }
 
   areas
 }
 
-fn writing(mirror: Mirror, eye: Eye, paper: Paper) -> List<Stroke> {
+fn all_strokes(mirror: Mirror, eye: Eye, paper: Paper) -> List<Stroke> {
   label(mirror) + in_margins(mirror, eye, paper)
 }
 
@@ -159,54 +120,4 @@ fn ruler(start: Vec2<F64>) -> List<Stroke> {
   }
 
   strokes
-}
-
-fn place_stroke(stroke: Stroke, grid: Grid) -> (Area, Mark) {
-  // A stroke that's thinner than a pixel would break up.
-  radius = max(stroke.radius, 0.55 / F64(grid.dots_per_mm()))
-  low = vec2(min(stroke.from.x, stroke.to.x) - radius, min(stroke.from.y, stroke.to.y) - radius)
-  high = vec2(max(stroke.from.x, stroke.to.x) + radius, max(stroke.from.y, stroke.to.y) + radius)
-  (Area.of(low, high, grid), Mark.of(Stroke { ..stroke, radius }))
-}
-
-// The pixels under a rectangle on the table.
-fn Area.of(low: Vec2<F64>, high: Vec2<F64>, grid: Grid) -> Area {
-  Area {
-    first: pixel_at(grid.locate(F32(low.x), F32(high.y))),
-    last: pixel_at(grid.locate(F32(high.x), F32(low.y))),
-  }
-}
-
-fn Area.overlaps(self, low: Vec2<F32>, high: Vec2<F32>) -> Bool {
-  low.x < F32(@last.column) + 1.0
-    and F32(@first.column) <= high.x
-    and low.y < F32(@last.row) + 1.0
-    and F32(@first.row) <= high.y
-}
-
-// Inks each pixel of an area whose middle `covers` accepts. It may try a few more on the right.
-inline fn fill(edit sheet: Sheet, area: Area, covers: fn(F32, F32) -> Bool) {
-  grid = sheet.grid
-  (top, end) = (max(area.first.row, sheet.start), min(area.last.row + 1, sheet.end))
-  if top >= end { return }
-  for column in Int(area.first.column)..Int(area.last.column) + 1 by lanes {
-    // The lanes run from right to left, as a sheet's bits do.
-    var xs = [F32(0); lanes]
-    for lane in 0..lanes {
-      xs[lane] = grid.middle_x(F32(column) + F32(lanes - 1 - lane))
-    }
-
-    for row in top..end {
-      y = grid.middle_y(F32(row))
-      pixels = masks.bitmask_x16(lane => covers(xs[lane], y))
-      sheet.ink_pixels(row, u16(column), u32(pixels) << 16)
-    }
-  }
-}
-
-fn pixel_at(place: Vec2<F32>) -> Dot {
-  Dot {
-    column: u16(place.x.floor().to_int(0, 65_535) else panic("the guides are on the paper")),
-    row: u16(place.y.floor().to_int(0, 65_535) else panic("the guides are on the paper")),
-  }
 }

@@ -1,4 +1,4 @@
-import ./paper { Dpi }
+import ./paper { Dot, Dpi }
 import /test/model { Example }
 
 // Returns where the guides' ink is, in millimetres from the middle, by the density in the PNG.
@@ -97,17 +97,17 @@ test "the caption states the print size and the measurements" {
 fn plain_draw(edit sheet: Sheet, mirror: Mirror, eye: Eye, size: Paper) {
   radius = mirror.base_radius
   (outer, inner) = (F32(radius * radius), F32((radius - line_width).powi(2)))
-  square = Area.of(vec2(-radius, -radius), vec2(radius, radius), sheet.grid)
+  square = Area.under(vec2(-radius, -radius), vec2(radius, radius), sheet.grid)
   plain_fill(edit sheet, square, (x, y) => inner <= x * x + y * y <= outer)
-  for stroke in writing(mirror, eye, size) {
-    (area, mark) = place_stroke(stroke, sheet.grid)
+  for stroke in all_strokes(mirror, eye, size) {
+    (area, mark) = writing.place_stroke(stroke, sheet.grid)
     plain_fill(edit sheet, area, (x, y) => mark.covers(x, y))
   }
 }
 
 fn plain_fill(edit sheet: Sheet, area: Area, covers: fn(F32, F32) -> Bool) {
-  for row in area.first.row..=area.last.row {
-    for column in area.first.column..=area.last.column {
+  for row in area.top..area.end {
+    for column in area.left..area.right {
       if covers(sheet.grid.middle_x(F32(column)), sheet.grid.middle_y(F32(row))) {
         sheet.ink(Dot { column: u16(column), row: u16(row) })
       }

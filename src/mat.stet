@@ -3,7 +3,7 @@ import parallel
 import vectors { Vec2 }
 import ./clutter
 import ./fit
-import ./guides { Guides, Writing }
+import ./guides { Guides }
 import ./inking
 import ./optics { Eye, Mirror }
 import ./paper { Dpi, Grid, Paper, margin_mm }
@@ -13,6 +13,7 @@ import ./plan { Plan }
 import ./png
 import ./sheet { Sheet }
 import ./title { Title }
+import ./writing { Writing }
 
 // `size` is the picture's longer side in mm, or none for the largest that fits.
 pub data Design {
