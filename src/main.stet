@@ -32,7 +32,7 @@ fn run(options: Options) {
   // Any other gets the warning on clutter just when some was found in it.
   claim every mat.make returned made {
     if succeeds {
-      (messages.warn_of_clutter called) == (made.clutter is not none)
+      (messages.warn_of_clutter called) == (made.clutter is :found(_))
     }
   }
 
@@ -60,7 +60,7 @@ fn run(options: Options) {
   if source.has_light_colours { messages.note_light_colours() }
   if source.has_two_dark_colours { messages.note_dark_colours() }
   if made.tally.lost_share() is some(share) { messages.warn_of_lost_ink(share) }
-  if made.clutter is not none { messages.warn_of_clutter() }
+  if made.clutter is :found(_) { messages.warn_of_clutter() }
 }
 
 fn main() -> u8 {

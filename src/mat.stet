@@ -26,9 +26,11 @@ pub data Design {
 }
 
 // `width` and `height` are the picture's, in mm, as if it were as far off as the mirror's middle.
-// `clutter` is a point of it that shows a margin's ink, the table or the room. That's only looked
-// for if none of the drawing is left off.
-pub data Mat { image: png.Image, width: F64, height: F64, tally: Tally, clutter: Vec2<F32>? = none }
+pub data Mat { image: png.Image, width: F64, height: F64, tally: Tally, clutter: Clutter }
+
+// A mat is only searched if none of its drawing is left off. What's found is a point of the picture
+// that shows a margin's ink, the table or the room.
+pub type Clutter = not_searched | clean | found(Vec2<F32>)
 
 pub table Refusal    | message: Str {
   eye_in_mirror      | "the eye is inside the mirror"
@@ -66,26 +68,37 @@ pub fn make(picture: Picture, design: Design) -> Mat {
   }
 
   // A mat is searched for clutter just when it has its whole drawing, and keeps what's found.
-  claim if succeeds and result.tally.is_clipped { result.clutter is none }
+  claim if succeeds { (result.clutter is :not_searched) == result.tally.is_clipped }
   claim if succeeds and not result.tally.is_clipped { clutter.find returned _ }
-  claim every clutter.find returned found {
-    if succeeds { (result.clutter is none) == (found is none) }
+  claim every clutter.find returned point {
+    if succeeds { (result.clutter is :found(_)) == (point is not none) }
   }
 
   view = design.view(picture)
-  heading = Writing(design.title?.strokes(design.paper) else [], view.grid)
-  made = ink_mat(picture, view, design, heading)
-  if design.title is not none {
-    if heading.comes_within(design.mirror.base_radius) { fail Refusal.title_under_mirror }
-    if shows_in_picture(heading, picture, view) { fail Refusal.title_in_picture }
+  title_ink = design.title.map(name => Writing(name.strokes(design.paper), view.grid))
+  Inked { image, tally } = ink_mat(picture, view, design, title_ink)
+  if title_ink is some(written) {
+    if written.comes_within(design.mirror.base_radius) { fail Refusal.title_under_mirror }
+    if shows_in_picture(written, picture, view) { fail Refusal.title_in_picture }
   }
 
-  if made.tally.is_clipped { return made }
-  margins = Writing(guides.in_margins(design.mirror, design.eye, design.paper), view.grid)
-  Mat { ..made, clutter: clutter.find(picture, view, design.mirror, margins) }
+  side = F64(view.placement.size)
+  Mat {
+    image,
+    width: picture.width * side,
+    height: picture.height * side,
+    tally,
+    clutter: if tally.is_clipped {
+      :not_searched
+    } else {
+      search_for_clutter(picture, view, design)
+    },
+  }
 }
 
-fn ink_mat(picture: Picture, view: View, design: Design, heading: Writing) -> Mat {
+data Inked { image: png.Image, tally: Tally }
+
+fn ink_mat(picture: Picture, view: View, design: Design, title_ink: Writing?) -> Inked {
   claim every Plan.new returned plan {
     if succeeds and plan.tally.is_clipped { result.tally.is_clipped }
   }
@@ -102,7 +115,7 @@ fn ink_mat(picture: Picture, view: View, design: Design, heading: Writing) -> Ma
     var sheet = Sheet.band(grid, band.start, band.end)
     inked = inking.ink(edit sheet, plan, picture, view)
     printed.draw(edit sheet)
-    heading.draw(edit sheet)
+    if title_ink is some(written) { written.draw(edit sheet) }
     (png.compress(sheet), inked)
   })
 
@@ -114,13 +127,7 @@ fn ink_mat(picture: Picture, view: View, design: Design, heading: Writing) -> Ma
   }
 
   if tally.lost_area >= tally.ink_area { fail Refusal.nothing_lands }
-  side = F64(view.placement.size)
-  Mat {
-    image: png.Image.join(grid, stripes),
-    width: picture.width * side,
-    height: picture.height * side,
-    tally,
-  }
+  Inked { image: png.Image.join(grid, stripes), tally }
 }
 
 const rows_per_band = 192
@@ -128,9 +135,18 @@ const rows_per_band = 192
 // Whether some writing is reflected anywhere in the picture's box, be it blank there or inked.
 // That's so if it's on a pixel that a solid picture would ink.
 fn shows_in_picture(writing: Writing, picture: Picture, view: View) -> Bool {
+  var written = writing.band(view.grid) else return false
+  var reflected = copy written
   solid = picture.solid()
-  var written = writing.band(view.grid), reflected = copy written
   writing.draw(edit written)
   _ = inking.ink(edit reflected, Plan(solid, view), solid, view)
   written.overlaps(reflected)
+}
+
+fn search_for_clutter(picture: Picture, view: View, design: Design) -> Clutter {
+  margins = Writing(guides.in_margins(design.mirror, design.eye, design.paper), view.grid)
+  match clutter.find(picture, view, design.mirror, margins) {
+    some(point) => :found(point)
+    none => :clean
+  }
 }

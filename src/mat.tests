@@ -210,8 +210,8 @@ test "a title that's printed has none of the mat's other ink on it, and isn't se
 
 fn is_cluttered(picture: Picture, design: Design) -> Bool {
   made = make(picture, design)
-  expect not made.tally.is_clipped
-  made.clutter is not none
+  expect not made.tally.is_clipped and made.clutter is not :not_searched
+  made.clutter is :found(_)
 }
 
 test "a ring is cluttered just when a cone's tip reflects the caption or the table" {

@@ -14,10 +14,10 @@ pub fn Writing.new(strokes: [Stroke], grid: Grid) -> Writing {
   Writing { strokes: strokes.map(stroke => place_stroke(stroke, grid)) }
 }
 
-// A blank band of just the rows that it's drawn on.
-pub fn Writing.band(self, grid: Grid) -> Sheet {
-  top = @strokes.map(((area, _)) => area.top).min() else panic("there are strokes")
-  end = @strokes.map(((area, _)) => area.end).max() else panic("there are strokes")
+// A blank band of just the rows that it's drawn on, or none if it has no strokes.
+pub fn Writing.band(self, grid: Grid) -> Sheet? {
+  top = try @strokes.map(((area, _)) => area.top).min()
+  end = try @strokes.map(((area, _)) => area.end).max()
   Sheet.band(grid, top, end)
 }
 

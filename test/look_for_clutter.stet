@@ -99,8 +99,9 @@ fn try_mat(seed: Int) -> Outcome {
   if made.tally.is_clipped { return :clipped }
   table = Table.lay(picture, design) catch _ { panic("it made a mat") }
   match made.clutter {
-    some(point) => if table.has_clutter_at(point.to_f64()) { :warned } else { :false_alarm }
-    none => if table.sees_clutter(edit rng) { :unwarned } else { :clean }
+    :not_searched => panic("a mat with its whole drawing is searched")
+    :found(point) => if table.has_clutter_at(point.to_f64()) { :warned } else { :false_alarm }
+    :clean => if table.sees_clutter(edit rng) { :unwarned } else { :clean }
   }
 }
 
