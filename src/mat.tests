@@ -6,6 +6,7 @@ import ./marks { Mark }
 import ./outlines { Box }
 import /test/generate { between }
 import /test/model
+import /test/tabletop { Table, whole }
 import ./png_reader
 
 fn picture_of(source: Str) -> Picture { Picture(drawing.parse(source)) }
@@ -39,10 +40,8 @@ fn sees_ink(image: png_reader.Image, design: Design, down: Int, right: Int) -> B
   direction = vec3(turn.sin(), turn.cos() * dip.cos(), -turn.cos() * dip.sin())
   place = model.seen_along(design.mirror, design.eye, direction) else return false
   if place.x.abs() > 136.0 or place.y.abs() > 93.0 or place.length() < 33.2 { return false }
-  offset = place.scale(F64(image.dots_per_metre) / 1000.0)
-  column = (F64(image.columns) / 2.0 + offset.x).to_int() else panic("it's on the paper")
-  row = (F64(image.rows.size) / 2.0 - offset.y).to_int() else panic("it's on the paper")
-  image.is_black(column, row)
+  pixel = tabletop.in_pixels(place, image.columns, image.rows.size, image.dots_per_metre)
+  image.is_black(whole(pixel.x), whole(pixel.y))
 }
 
 test "a round spot looks round in a tall tube" {
@@ -104,8 +103,6 @@ fn expect_letter(image: png_reader.Image, letter: Char, place: Int, unit: F64) {
   }
 }
 
-fn whole(pixels: F64) -> Int { pixels.to_int() else panic("it's on the paper") }
-
 test "a mat has every character of its title, whole and in its place" {
   set_time_limit(120s)
   (typed, width, unit, expected) = each(
@@ -163,14 +160,11 @@ test "a title is refused just when it reaches the circle" {
 }
 
 // Whether the model sees a title at any of a lattice of points across the picture's box.
-fn sees_title(picture: Picture, design: Design, strokes: [Stroke]) -> Bool {
-  View { scene, placement, .. } = design.view(picture)
+fn sees_title(table: Table, strokes: [Stroke]) -> Bool {
   marks = strokes.map(stroke => Mark.of(stroke))
   for i in 0..41 * 41 {
-    u = (F64(i % 41) / 40.0 - 0.5) * picture.width * F64(placement.size)
-    v = (F64(i / 41) / 40.0 - 0.5) * picture.height * F64(placement.size) + F64(placement.lift)
-    direction = model.sight_line(design.eye, scene.middle.to_f64(), u, v)
-    place = model.seen_along(design.mirror, design.eye, direction) else continue
+    point = vec2(F64(i % 41) / 20.0 - 1.0, F64(i / 41) / 20.0 - 1.0).times(table.half)
+    place = table.place_seen_at(point) else continue
     if marks.any(mark => mark.covers(F32(place.x), F32(place.y))) { return true }
   }
 
@@ -198,13 +192,14 @@ test "a title that's printed has none of the mat's other ink on it, and isn't se
   name = title.parse(long_title[..1 + rng.below(30)])
   if refusal_of(source, Design { ..design, title: name }) is not none { return }
   strokes = name.strokes(design.paper)
-  expect not sees_title(picture_of(source), design, strokes)
+  var table = Table.lay(picture_of(source), design)
+  expect not sees_title(table, strokes)
 
-  var file = List<u8>(), alone = Sheet.blank(Grid(design.paper, 150))
+  var file = List<u8>()
   make(picture_of(source), design).image.write(piece => file.extend(piece))
-  Writing(strokes, alone.grid).draw(edit alone)
+  Writing(strokes, table.view.grid).draw(edit table.sheet)
   for row, bytes in png_reader.read(file).rows {
-    for i, byte in alone.row(row) { expect (byte & bytes[i]) == 0 }
+    for i, byte in table.sheet.row(row) { expect (byte & bytes[i]) == 0 }
   }
 }
 

@@ -6,48 +6,38 @@
 // slow/more_mats.sh tries more.
 import parallel
 import random { Rng }
-import vectors { Vec2, Vec3, vec2 }
+import vectors { Vec2, vec2 }
 import /src/drawing { Stroke }
 import /src/hatching
 import /src/inking
 import /src/mat { Design }
-import /src/paper { Dot }
-import /src/patches { View }
 import /src/picture { Picture }
 import /src/plan { Plan }
-import /src/sheet { Sheet }
 import /src/svg/unpainted
 import ./generate { between }
-import ./model
 import ./plain_painting { Painting }
 import ./plain_picture { Fitted }
+import ./tabletop { Table }
 
 // `strokes` are in the picture's units, in which its longer side is 1. If they were hatched from a
 // painting, it's the painting that should be seen.
-data Table {
-  design: Design,
-  view: View,
-  sheet: Sheet,
-  is_warned: Bool,
-  strokes: List<Stroke>,
-  painting: Painting?,
-}
+data Trial { table: Table, is_warned: Bool, strokes: List<Stroke>, painting: Painting? }
 
-fn Table.lay(
+fn Trial.new(
   picture: Picture,
   take strokes: List<Stroke>,
   take painting: Painting?,
   design: Design,
-) -> Table {
-  view = design.view(picture)
-  plan = Plan(picture, view)
-  var sheet = Sheet.blank(view.grid), tally = copy plan.tally
-  tally.add(inking.ink(edit sheet, plan, picture, view))
-  Table { design, view, sheet, is_warned: tally.lost_share() is not none, strokes, painting }
+) -> Trial {
+  var table = Table.lay(picture, design)
+  plan = Plan(picture, table.view)
+  var tally = copy plan.tally
+  tally.add(inking.ink(edit table.sheet, plan, picture, table.view))
+  Trial { table, is_warned: tally.lost_share() is not none, strokes, painting }
 }
 
 // How far a point of the picture is inside the ink. It's negative outside.
-fn Table.depth(self, point: Vec2<F64>) -> F64 {
+fn Trial.depth(self, point: Vec2<F64>) -> F64 {
   if @painting is some(painting) {
     // It's 399/400 of the picture's square. Ink may go 1/400 beyond it, and a light pen may be
     // widened by half of that.
@@ -64,28 +54,17 @@ fn Table.depth(self, point: Vec2<F64>) -> F64 {
   depths.max() else panic("a drawing has strokes")
 }
 
-// The way that the eye looks to see a point of the picture.
-fn Table.sight_line(self, point: Vec2<F64>) -> Vec3<F64> {
-  (size, lift) = (F64(@view.placement.size), F64(@view.placement.lift))
-  middle = @view.scene.middle.to_f64()
-  model.sight_line(@design.eye, middle, point.x * size, point.y * size + lift)
-}
-
 // Whether a small square at the picture's middle looks as high as it's wide, to within 1%.
-fn Table.is_in_proportion(self) -> Bool {
-  width = @sight_line(vec2(0.001, 0.0)) - @sight_line(vec2(-0.001, 0.0))
-  height = @sight_line(vec2(0.0, 0.001)) - @sight_line(vec2(0.0, -0.001))
+fn Trial.is_in_proportion(self) -> Bool {
+  width = @table.sight_line(vec2(0.001, 0.0)) - @table.sight_line(vec2(-0.001, 0.0))
+  height = @table.sight_line(vec2(0.0, 0.001)) - @table.sight_line(vec2(0.0, -0.001))
   (height.length() / width.length()).is_near(1.0, 0.01)
 }
 
 // The place inside the margins that's seen at a point of the picture, in pixels.
-fn Table.seen_at(self, point: Vec2<F64>) -> Vec2<F64>? {
-  place = try model.seen_along(@design.mirror, @design.eye, @sight_line(point))
-  grid = @view.grid
-  half = vec2(F64(grid.columns), F64(grid.rows)).scale(0.5)
-  offset = place.scale(F64(grid.dots_per_metre) / 1000.0)
-  if max(offset.x.abs() - half.x, offset.y.abs() - half.y) >= -F64(grid.margin) { return none }
-  vec2(half.x + offset.x, half.y - offset.y)
+fn Trial.seen_at(self, point: Vec2<F64>) -> Vec2<F64>? {
+  pixel = try @table.pixel_seen_at(point)
+  if @table.is_near_edge(pixel) { none } else { pixel }
 }
 
 type Sight = ink | blank | left_off | unclear | hole | stray_ink | no_warning
@@ -93,7 +72,7 @@ type Sight = ink | blank | left_off | unclear | hole | stray_ink | no_warning
 // A cell's sight lines are about this far apart.
 const line_spacing = 0.00105
 
-fn Table.look_at(self, point: Vec2<F64>) -> Sight {
+fn Trial.look_at(self, point: Vec2<F64>) -> Sight {
   depth = @depth(point)
   if @seen_around(point, 2e-5).is_empty() {
     return if depth < 1e-5 { :unclear } else if @is_warned { :left_off } else { :no_warning }
@@ -111,7 +90,7 @@ fn Table.look_at(self, point: Vec2<F64>) -> Sight {
   pixel = 2e-6 * ((b - a).length() + (d - c).length()) / (b - a).cross(d - c).abs()
   if depth.abs() < 2.0 * pixel + line_spacing { return :unclear }
 
-  is_black = @sheet.is_inked(Dot { column: whole(place.x), row: whole(place.y) })
+  is_black = @table.is_black(place)
   match (depth > 0.0, is_black) {
     (true, true) => :ink
     (true, false) => :hole
@@ -121,15 +100,13 @@ fn Table.look_at(self, point: Vec2<F64>) -> Sight {
 }
 
 // What's seen to the left of a point, to the right, below and above, if anything is.
-fn Table.seen_around(self, point: Vec2<F64>, apart: F64) -> List<Vec2<F64>> {
+fn Trial.seen_around(self, point: Vec2<F64>, apart: F64) -> List<Vec2<F64>> {
   ways = [vec2(-1.0, 0.0), vec2(1.0, 0.0), vec2(0.0, -1.0), vec2(0.0, 1.0)]
   ways.filter_map(way => @seen_at(point + way.scale(apart)))
 }
 
-fn whole(pixels: F64) -> u16 { u16(pixels.to_int() else panic("it's on the paper")) }
-
 // Most points are in or beside a stroke.
-fn Table.any_point(self, edit rng: Rng) -> Vec2<F64> {
+fn Trial.any_point(self, edit rng: Rng) -> Vec2<F64> {
   stroke = @strokes[rng.below(@strokes.size)]
   near = if @painting is none { 1.2 * stroke.radius } else { 0.01 }
   reach = if rng.chance(0.75) { near } else { 0.2 }
@@ -156,17 +133,17 @@ fn try_mat(seed: Int, is_painted: Bool) -> (List<Int>, Text?) {
     (Picture(drawn), Fitted.around_ink(drawn))
   }
 
-  table = Table.lay(picture, fitted.strokes, painting, design) catch mat.Refusal(_) {
+  trial = Trial(picture, fitted.strokes, painting, design) catch mat.Refusal(_) {
     return (counts, none)
   }
 
-  if not table.is_in_proportion() {
+  if not trial.is_in_proportion() {
     return (counts, "Seed {seed}: out of proportion, {(source, design)}")
   }
 
   for _ in 0..400 {
-    point = table.any_point(edit rng)
-    sight = table.look_at(point)
+    point = trial.any_point(edit rng)
+    sight = trial.look_at(point)
     counts[Int(sight)] += 1
     if faults.has(sight) {
       return (counts, "Seed {seed}: {sight} at {point} of {(source, design)}")

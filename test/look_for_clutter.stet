@@ -10,21 +10,16 @@ import /src/drawing
 import /src/guides { Guides }
 import /src/mat { Design }
 import /src/outlines { Box }
-import /src/paper { Dot }
-import /src/patches { View }
 import /src/picture { Picture }
-import /src/sheet { Sheet }
 import ./generate { between }
 import ./model
+import ./tabletop { Table }
 
-// The picture's box goes from minus `half` to `half`. The sheet has only the guides.
-data Table { design: Design, view: View, half: Vec2<F64>, sheet: Sheet }
-
-fn Table.lay(picture: Picture, design: Design) -> Table {
-  view = design.view(picture)
-  var sheet = Sheet.blank(view.grid)
-  Guides(design.mirror, design.eye, design.paper, view.grid).draw(edit sheet)
-  Table { design, view, half: vec2(picture.width, picture.height).scale(0.5), sheet }
+// Its sheet has only the guides.
+fn lay_guides(picture: Picture, design: Design) -> Table {
+  var table = Table.lay(picture, design)
+  Guides(design.mirror, design.eye, design.paper, table.view.grid).draw(edit table.sheet)
+  table
 }
 
 table Sight  | is_clutter: Bool {
@@ -36,33 +31,24 @@ table Sight  | is_clutter: Bool {
   room       | true
 }
 
-fn Table.look_at(self, point: Vec2<F64>) -> Sight {
-  Design { mirror, eye, .. } = @design
-  View { scene, placement, grid } = @view
-  on_plane = point.scale(F64(placement.size)) + vec2(0.0, F64(placement.lift))
-  direction = model.sight_line(eye, scene.middle.to_f64(), on_plane.x, on_plane.y)
-  place = model.seen_along(mirror, eye, direction) else {
-    return if model.hit_along(mirror, eye, direction) is none { :no_mirror } else { :room }
+fn look_at(table: Table, point: Vec2<F64>) -> Sight {
+  pixel = table.pixel_seen_at(point) else {
+    hit = model.hit_along(table.design.mirror, table.design.eye, table.sight_line(point))
+    return if hit is none { :no_mirror } else { :room }
   }
 
-  half = vec2(F64(grid.columns), F64(grid.rows)).scale(0.5)
-  offset = place.scale(F64(grid.dots_per_metre) / 1000.0)
-  from_edge = min(half.x - offset.x.abs(), half.y - offset.y.abs())
-  if from_edge <= 0.0 { return :bare_table }
-  if from_edge > F64(grid.margin) { return :paper }
-  dot = Dot { column: whole(half.x + offset.x), row: whole(half.y - offset.y) }
-  if @sheet.is_inked(dot) { :margin_ink } else { :margin }
+  if table.inside_edge(pixel) <= 0.0 { return :bare_table }
+  if not table.is_near_edge(pixel) { return :paper }
+  if table.is_black(pixel) { :margin_ink } else { :margin }
 }
 
-fn whole(pixels: F64) -> u16 { u16(pixels.to_int() else panic("it's on the paper")) }
-
 // Some points are on the box's edges. It lingers wherever it sees a margin, whose ink is thin.
-fn Table.sees_clutter(self, edit rng: Rng) -> Bool {
+fn sees_clutter(table: Table, edit rng: Rng) -> Bool {
   var middle = vec2(0.0, 0.0), reach = 1.1
   for _ in 0..3000 {
     step = vec2(between(edit rng, -reach, reach), between(edit rng, -reach, reach))
-    point = (middle + step.times(@half)).max(@half.scale(-1.0)).min(@half)
-    sight = @look_at(point)
+    point = (middle + step.times(table.half)).max(table.half.scale(-1.0)).min(table.half)
+    sight = look_at(table, point)
     if sight.is_clutter { return true }
     if sight == :margin { (middle, reach) = (point, 0.05) }
     if rng.chance(0.1) { (middle, reach) = (vec2(0.0, 0.0), 1.1) }
@@ -80,11 +66,11 @@ fn any_picture(edit rng: Rng) -> Picture {
 }
 
 // Rounding may move what's seen by a little.
-fn Table.has_clutter_at(self, point: Vec2<F64>) -> Bool {
+fn has_clutter_at(table: Table, point: Vec2<F64>) -> Bool {
   around = List.filled_by(9, i => point + vec2(F64(i % 3 - 1), F64(i / 3 - 1)).scale(1e-5))
-  point.x.abs() < @half.x + 1e-6
-    and point.y.abs() < @half.y + 1e-6
-    and around.any(near => @look_at(near).is_clutter)
+  point.x.abs() < table.half.x + 1e-6
+    and point.y.abs() < table.half.y + 1e-6
+    and around.any(near => look_at(table, near).is_clutter)
 }
 
 type Outcome = refused | clipped | clean | warned | unwarned | false_alarm
@@ -97,11 +83,11 @@ fn try_mat(seed: Int) -> Outcome {
   picture = any_picture(edit rng)
   made = mat.make(picture, design) catch _ { return :refused }
   if made.tally.is_clipped { return :clipped }
-  table = Table.lay(picture, design) catch _ { panic("it made a mat") }
+  table = lay_guides(picture, design) catch _ { panic("it made a mat") }
   match made.clutter {
     :not_searched => panic("a mat with its whole drawing is searched")
-    :found(point) => if table.has_clutter_at(point.to_f64()) { :warned } else { :false_alarm }
-    :clean => if table.sees_clutter(edit rng) { :unwarned } else { :clean }
+    :found(point) => if has_clutter_at(table, point.to_f64()) { :warned } else { :false_alarm }
+    :clean => if sees_clutter(table, edit rng) { :unwarned } else { :clean }
   }
 }
 
