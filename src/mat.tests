@@ -5,11 +5,17 @@ import ./lettering
 import ./marks { Mark }
 import ./outlines { Box }
 import /test/generate { between }
+import /test/images { file_of }
 import /test/model
 import /test/tabletop { Table, whole }
 import ./png_reader
 
 fn picture_of(source: Str) -> Picture { Picture(drawing.parse(source)) }
+
+// Makes a mat, and reads its PNG back.
+fn image_of(source: Str, design: Design) -> png_reader.Image {
+  png_reader.read(file_of(make(picture_of(source), design).image))
+}
 
 test "a picture keeps off a cone's tip if the tip's ring runs over the paper's edge" {
   (source, base_radius, height, distance, eye_height, width) = each(
@@ -48,9 +54,7 @@ test "a round spot looks round in a tall tube" {
   set_time_limit(120s)
   (distance, height) = each((150.0, 150.0), (200.0, 250.0), (300.0, 350.0))
   design = tube(297.0, Eye { distance, height })
-  var file = List<u8>()
-  make(picture_of("dot 0 0 1"), design).image.write(piece => file.extend(piece))
-  image = png_reader.read(file)
+  image = image_of("dot 0 0 1", design)
 
   dips = List.filled_by(1500, down => down).filter(down => sees_ink(image, design, down, 0))
   middle = dips[dips.size / 2]
@@ -118,9 +122,7 @@ test "a mat has every character of its title, whole and in its place" {
     title: title.parse(typed),
   }
 
-  var file = List<u8>()
-  make(picture_of("line 0 0 1 9"), design).image.write(piece => file.extend(piece))
-  image = png_reader.read(file)
+  image = image_of("line 0 0 1 9", design)
   for place, letter in expected.char_list() { expect_letter(image, letter, place, unit) }
 }
 
@@ -195,10 +197,8 @@ test "a title that's printed has none of the mat's other ink on it, and isn't se
   var table = Table.lay(picture_of(source), design)
   expect not sees_title(table, strokes)
 
-  var file = List<u8>()
-  make(picture_of(source), design).image.write(piece => file.extend(piece))
   Writing(strokes, table.view.grid).draw(edit table.sheet)
-  for row, bytes in png_reader.read(file).rows {
+  for row, bytes in image_of(source, design).rows {
     for i, byte in table.sheet.row(row) { expect (byte & bytes[i]) == 0 }
   }
 }

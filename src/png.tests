@@ -1,3 +1,4 @@
+import /test/images { file_of }
 import ./paper { Dot }
 import ./png_reader
 
@@ -11,9 +12,7 @@ test "a PNG holds the sheet's pixels and its print size" (width: u8, places: Lis
     compress(sheet)
   })
 
-  var file = List<u8>()
-  Image.join(grid, stripes).write(piece => file.extend(piece))
-  image = png_reader.read(file)
+  image = png_reader.read(file_of(Image.join(grid, stripes)))
   expect (image.columns, image.rows.size, image.dots_per_metre) == (Int(columns), 4, 11_811)
   for row in 0..4 {
     for column in 0..columns {

@@ -16,14 +16,9 @@ import /src/png
 import /src/sheet { Sheet }
 import /src/svg/unpainted
 import ./generate
+import ./images { file_of }
 import ./plain_inking
 import ./plain_picture { Fitted }
-
-fn file_of(image: png.Image) -> List<u8> {
-  var file = List<u8>()
-  image.write(piece => file.extend(piece))
-  file
-}
 
 fn plain_mat(picture: Picture, fitted: Fitted, design: Design) -> (png.Image, Tally) {
   view = design.view(picture)
