@@ -395,12 +395,16 @@ test "the sample logo fits a cup whole" with scenarios {
 const light_note = "Note: light colours were left as paper.\n"
 const dark_note = "Note: dark colours all became black, so any edge between them is lost.\n"
 
-// Returns what's printed after the summary, for an SVG that has to make a mat.
-fn remarks_on(body: Str, options: Str) -> Text {
+// `remarks` is the part of `stderr` that follows the summary.
+data Made { stderr: Text, remarks: Text, file: List<u8>? }
+
+// Runs the command on an SVG that has to make a mat.
+fn mat_of(body: Str, options: Str) -> Made {
   write_file("logo.svg", "<svg xmlns='http://www.w3.org/2000/svg'>\n{body}\n</svg>\n")
   result = run_command("logo.svg {options} --dpi 150 -o mat.png")
   expect result.exit_code == 0 and result.stdout == ""
-  result.stderr.cut_text(" sight lines.\n").1 else panic("a mat has a summary")
+  remarks = result.stderr.cut_text(" sight lines.\n").1 else panic("a mat has a summary")
+  Made { stderr: result.stderr, remarks, file: read_file_bytes("mat.png") }
 }
 
 const red_f_on_disc = """
@@ -435,14 +439,14 @@ test "two dark colours get a note, after the one on light colours" with scenario
     (only_black_is_painted, ""),
     ("<circle r='9'/><circle r='4' fill='currentColor' color='red'/>", dark_note),
   )
-  with_tool(() => { expect remarks_on(body, "--size 50 --paper a3") == notes })
+  with_tool(() => { expect mat_of(body, "--size 50 --paper a3").remarks == notes })
 }
 
 test "the notes on colours come before a warning" with scenarios {
   set_time_limit(120s)
   with_tool(() => {
     body = "<path d='M0 0H99V4H0' stroke='red'/><circle r='1' fill='yellow'/>"
-    expect remarks_on(body, "--size 120").starts_with("{light_note}{dark_note}Warning: ")
+    expect mat_of(body, "--size 120").remarks.starts_with("{light_note}{dark_note}Warning: ")
   })
 }
 
@@ -454,7 +458,7 @@ test "no colour is lost in silence, and the note on dark ones needs two" with sc
   has_light = logo.painted.any(colour => not colour.is_dark and colour != :white)
   dark_count = logo.painted.count(colour => colour.is_dark)
   with_tool(() => {
-    remarks = remarks_on(logo.body, "--size 5")
+    remarks = mat_of(logo.body, "--size 5").remarks
     expect remarks.contains(dark_note) == (dark_count >= 2)
     expect remarks.contains(light_note) or not has_light
   })
@@ -601,18 +605,10 @@ test "the warning on clutter comes last, and never with the other warning" with 
   set_time_limit(120s)
   body = "<path d='M0 0v100h60V0' fill='yellow' stroke='#000' stroke-width='4'/>"
   with_tool(() => {
-    expect remarks_on(body, "") == light_note + clutter_warning
-    clipped = remarks_on(body, "--size 120")
+    expect mat_of(body, "").remarks == light_note + clutter_warning
+    clipped = mat_of(body, "--size 120").remarks
     expect clipped.contains("% of the drawing misses") and not clipped.contains(clutter_warning)
   })
-}
-
-// Returns the messages and the file, for an SVG that has to make a mat.
-fn mat_of(body: Str, options: Str) -> (Text, List<u8>?) {
-  write_file("logo.svg", "<svg xmlns='http://www.w3.org/2000/svg'>\n{body}\n</svg>\n")
-  result = run_command("logo.svg {options} --dpi 150 -o mat.png")
-  expect result.exit_code == 0
-  (result.stderr, read_file_bytes("mat.png"))
 }
 
 fn ring_with_font(address: Str, colour: Str) -> Text {
@@ -628,7 +624,7 @@ test "a /* in a font's address doesn't hide the rules after it" with scenarios {
   with_tool(() => {
     ring = mat_of(ring_with_font("fonts/*.woff", colour), options)
     expect ring == mat_of(ring_with_font("fonts/a.woff", colour), options)
-    expect ring.0.contains(light_note) == (colour == "#fc0")
+    expect ring.stderr.contains(light_note) == (colour == "#fc0")
   })
 }
 
@@ -637,7 +633,7 @@ test "a path that only goes back over itself doesn't shrink the picture" with sc
   (options, size) = each(("", "40 x 40 mm."), ("--size 50 --paper a3", "50 x 50 mm."))
   with_tool(() => {
     made = mat_of("<circle r='40'/><path d='M400 0h60v60v-60z'/>", options)
-    expect made.0.contains("The picture will look {size}")
+    expect made.stderr.contains("The picture will look {size}")
     expect made == mat_of("<circle r='40'/>", options)
   })
 }
@@ -646,7 +642,7 @@ test "a spur on an outline that paints counts toward the picture's size" with sc
   set_time_limit(120s)
   with_tool(() => {
     made = mat_of("<path d='M0 0h50v20h50h-50H0z'/>", "--size 50 --paper a3")
-    expect made.0.contains("The picture will look 50 x 10 mm.")
+    expect made.stderr.contains("The picture will look 50 x 10 mm.")
   })
 }
 
@@ -661,6 +657,7 @@ test "a shape with no paint and text with no words are skipped" with scenarios {
   (disc, options) = ("<circle cx='50' cy='50' r='40'/>", "--size 50 --paper a3")
   with_tool(() => {
     made = mat_of("{before}\n{disc}", options)
-    expect made.0.contains("The picture will look 50 x 50 mm.") and made == mat_of(disc, options)
+    expect made.stderr.contains("The picture will look 50 x 50 mm.")
+      and made == mat_of(disc, options)
   })
 }

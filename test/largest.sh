@@ -9,13 +9,6 @@ set -eu
 [ "$(grep Warning summary)" = \
   'Warning: the captions, the ruler or the table will show inside the picture.' ]
 
-# The largest box is searched for clutter from end to end. Only a spot is left of this square.
-square='rect x="-50" y="-50" width="100" height="100"'
-echo "<svg><$square/><$square fill='#fff'/><circle r='.1'/></svg>" > covered.svg
-timeout 30 "$PROGRAM" covered.svg -o covered.png --size 5000 --paper 1000x1000 --dpi 1200 \
-  --diameter 400 --height 300 --eye-distance 1500 --eye-height 3000 2> covered_summary
-[ "$(grep -c Warning covered_summary)" = 0 ]
-
 # The header says 47,244 pixels each way.
 [ "$(od -An -tx1 -j16 -N8 huge.png | tr -d ' ')" = 0000b88c0000b88c ]
 
@@ -24,6 +17,13 @@ timeout 30 "$PROGRAM" covered.svg -o covered.png --size 5000 --paper 1000x1000 -
   --eye-distance 1500 --eye-height 1800 --title "ÉÉÉÉÉÉÉÉÉÉ&&&&&&&&&&8888888888" 2> titled_summary
 cmp summary titled_summary
 [ "$(wc -c < titled.png)" -gt "$(wc -c < huge.png)" ]
+
+# The largest box is searched for clutter from end to end. Only a spot is left of this square.
+square='rect x="-50" y="-50" width="100" height="100"'
+echo "<svg><$square/><$square fill='#fff'/><circle r='.1'/></svg>" > covered.svg
+timeout 30 "$PROGRAM" covered.svg -o covered.png --size 5000 --paper 1000x1000 --dpi 1200 \
+  --diameter 400 --height 300 --eye-distance 1500 --eye-height 3000 2> summary
+[ "$(grep -c Warning summary)" = 0 ]
 
 # A spiral of a million strokes.
 awk 'BEGIN {
