@@ -1,15 +1,14 @@
 // These tests run the real main on a simulated machine.
 import random
-import shlex
 import server/scenarios { CommandResult, read_file, read_file_bytes, run_command, write_file }
 import /test/logos
 import ./drawing { Sample }
 import ./png_reader
 
-const png_start: [u8; 8] = [137, 80, 78, 71, 13, 10, 26, 10]
-const old_mat = concat([png_start, "old"])
+pub const png_start: [u8; 8] = [137, 80, 78, 71, 13, 10, 26, 10]
+pub const old_mat = concat([png_start, "old"])
 
-fn with_tool(scene: fn()) {
+pub fn with_tool(scene: fn()) {
   files = [
     ("tick.txt", "pen 0.1\nline 0 2  1 0  4 6\n".bytes),
     ("bad.txt", "pen 2\nline 0 0\n".bytes),
@@ -19,7 +18,7 @@ fn with_tool(scene: fn()) {
 }
 
 // Returns the message of a run that has to be refused, and has to leave the old mat alone.
-fn refusal(arguments: Str) -> Text {
+pub fn refusal(arguments: Str) -> Text {
   result = run_command("-o old.png --dpi 150 {arguments}")
   expect result.exit_code == 2 and result.stdout == "" and read_file_bytes("old.png") == old_mat
   result.stderr
@@ -35,18 +34,6 @@ test "a drawing becomes a PNG of the size that's stated" with scenarios {
     expect not result.stderr.contains("Warning")
     image = png_reader.read(read_file_bytes("old.png") else [])
     expect (image.columns, image.rows.size, image.dots_per_metre) == (1500, 1200, 5906)
-  })
-}
-
-test "a tapered cup gets a mat of the paper, dpi and size that were asked for" with scenarios {
-  cup = "--mirror cone --diameter 58 --top-diameter 80"
-  with_tool(() => {
-    write_file("spot.txt", "dot 0 0 1\n")
-    result = run_command("spot.txt {cup} --paper 450x300 --dpi 300 --size 30 -o mat.png")
-    expect result.exit_code == 0 and result.stdout == ""
-    expect result.stderr.starts_with(
-      "Print at 100%, on 450 x 300 mm paper (300 dpi).\nThe picture will look 30 x 30 mm."
-    )
   })
 }
 
@@ -134,137 +121,6 @@ test "a drawing that can't be used is refused" with scenarios {
       == CommandResult { exit_code: 2, stderr: "mirror-mat: the mat would overwrite the drawing\n" }
     expect read_file("tick.txt") == "pen 0.1\nline 0 2  1 0  4 6\n"
     expect refusal("tick.txt --sample cat").contains("not both")
-  })
-}
-
-test "measurements that can't work are refused" with scenarios {
-  with_tool(() => {
-    expect refusal("--diameter 0.08").contains("has to be from 5 to 5000 mm")
-    expect refusal("--eye-distance -1").contains("has to be from 0 to 5000 mm")
-    expect refusal("--height nan").contains("--height")
-    expect refusal("--dpi 1201").contains("has to be from 150 to 1200")
-    expect refusal("--paper a9").contains("WIDTHxHEIGHT")
-    expect refusal("--top-diameter 80").contains("needs --mirror cone")
-    expect refusal("--eye-distance 10 --eye-height 50").contains("the eye is inside the mirror")
-    expect refusal("--eye-distance 20 --eye-height 80").contains("the eye is inside the mirror")
-    expect refusal("--diameter 190").contains("doesn't fit inside the paper's margins")
-    expect refusal("--eye-distance 0").contains("doesn't show enough of the paper")
-    expect refusal("--mirror cone --height 20").contains("doesn't show enough of the paper")
-    expect refusal("tick.txt --eye-distance 0 --size 30").contains("none of the drawing lands")
-  })
-}
-
-test "an eye that touches a cone's tip is refused" with scenarios {
-  options = each(
-    "--diameter 110.0826 --height 5000 --eye-height 5000",
-    "--diameter 105.8 --height 310.05 --eye-height 309.99 --eye-distance 0.011",
-    "--eye-height 65.001",
-  )
-  with_tool(() => {
-    expect refusal("--mirror cone {options}") == "mirror-mat: the eye is inside the mirror\n"
-  })
-}
-
-test "a mat that can't be saved is reported" with scenarios {
-  source = each("tick.txt", "--sample flower")
-  with_tool(() => {
-    expect run_command("{source} --dpi 150 -o nowhere/mat.png") == CommandResult {
-      exit_code: 3,
-      stderr: "mirror-mat: \"nowhere/mat.png\": no such file or folder\n",
-    }
-  })
-}
-
-test "a logo that's named as the output isn't replaced" with scenarios {
-  logo = "<svg xmlns=\"http://www.w3.org/2000/svg\">\n<circle r=\"40\"/>\n</svg>\n"
-  with_tool(() => {
-    write_file("logo.svg", logo)
-    expect run_command("--dpi 150 -o logo.svg") == CommandResult {
-      exit_code: 2,
-      stderr: "mirror-mat: logo.svg: it isn't a PNG, so it wasn't replaced\n",
-    }
-
-    expect read_file("logo.svg") == logo
-  })
-}
-
-// Saves a mat over a file, which has to be replaced or else to be left alone with the message.
-fn is_replaced(name: Str, contents: [u8]) -> Bool {
-  write_file(name, contents)
-  result = run_command("tick.txt --size 5 --paper 148x148 --dpi 150 -o {name}")
-  if read_file_bytes(name) != contents {
-    expect result.exit_code == 0 and png_reader.read(read_file_bytes(name) else []).columns == 874
-    return true
-  }
-
-  message = "mirror-mat: {name}: it isn't a PNG, so it wasn't replaced\n"
-  expect result == CommandResult { exit_code: 2, stderr: message }
-  false
-}
-
-test "a file is replaced just if it's empty or begins as a PNG does, whatever its name"
-    with scenarios {
-  set_time_limit(120s)
-  var rng = random.new(each(0..4))
-  matching = each(0..=png_start.size)
-  rest = List.filled_by(rng.below(2) * rng.below(99), _ => u8(rng.below(256)))
-  contents = concat([png_start[..matching], rest])
-  name = ["mat.png", "logo.svg", "mat"][rng.below(3)]
-  with_tool(() => {
-    expect is_replaced(name, contents) == (contents.is_empty() or contents.starts_with(png_start))
-  })
-}
-
-test "a file that's one bit away from a PNG's start is left alone" with scenarios {
-  var contents = copy old_mat
-  contents[each(0..png_start.size)] ^= 1
-  with_tool(() => { expect not is_replaced("mat.png", contents) })
-}
-
-test "a mat is saved over an earlier one" with scenarios {
-  set_time_limit(120s)
-  with_tool(() => {
-    write_file("logo.svg", "<svg><circle r='40'/></svg>")
-    expect run_command("logo.svg --dpi 150 -o mat").stderr.contains("will look 40 x 40 mm.")
-    disc = read_file_bytes("mat")
-    result = run_command("--sample fish --dpi 150 -o mat")
-    expect result.exit_code == 0 and result.stderr.contains("will look 50 x 36 mm.")
-    expect read_file_bytes("mat") != disc
-  })
-}
-
-test "a file that can't be read is left alone" with scenarios {
-  with_tool(() => {
-    scenarios.main_host().edit_disk(disk => { disk.denied = ["old.png"] })
-    expect run_command("--dpi 150 -o old.png")
-      == CommandResult { exit_code: 3, stderr: "mirror-mat: \"old.png\": access is denied\n" }
-    scenarios.main_host().edit_disk(disk => { disk.denied = [] })
-    expect read_file_bytes("old.png") == old_mat
-  })
-}
-
-test "any other mistake is reported before an output that isn't a PNG" with scenarios {
-  mistake = each(
-    "gone.txt",
-    "--title ''",
-    "--diameter 190",
-    "--diameter 170 --size 10 --title {"W".repeat(30)}",
-  )
-  with_tool(() => {
-    expect run_command("{mistake} --dpi 150 -o bad.txt")
-      == CommandResult { exit_code: 2, stderr: refusal(mistake) }
-  })
-}
-
-test "a tapered cup has a cup's defaults, and a pointed cone has its own" with scenarios {
-  (short, long) = each(
-    ("--top-diameter 80", "--top-diameter 80 --diameter 66 --height 100 --eye-distance 300"),
-    ("", "--top-diameter 0 --diameter 60 --height 65 --eye-distance 0"),
-  )
-  with_tool(() => {
-    expect run_command("tick.txt --dpi 150 --mirror cone -o a.png {short}").exit_code == 0
-    expect run_command("tick.txt --dpi 150 --mirror cone -o b.png {long}").exit_code == 0
-    expect read_file_bytes("a.png") == read_file_bytes("b.png")
   })
 }
 
@@ -392,7 +248,7 @@ test "the sample logo fits a cup whole" with scenarios {
   })
 }
 
-const light_note = "Note: light colours were left as paper.\n"
+pub const light_note = "Note: light colours were left as paper.\n"
 const dark_note = "Note: dark colours all became black, so any edge between them is lost.\n"
 
 // `remarks` is the part of `stderr` that follows the summary.
@@ -473,111 +329,6 @@ test "a logo that leaves no ink gets advice just when it has light paint" with s
   with_tool(() => {
     write_file("logo.svg", "<svg>{logo.body}</svg>")
     expect refusal("logo.svg") == "mirror-mat: logo.svg: {message}\n"
-  })
-}
-
-test "a title that can't be printed is refused" with scenarios {
-  (typed, message) = each(
-    ("The Little Tea Room on the Hill", "has to be from 1 to 30 characters"),
-    ("   ", "has to be from 1 to 30 characters"),
-    ("", "has to be from 1 to 30 characters"),
-    ("Café Niño?", "can't print \"ñ\""),
-    ("Café\nRosa", "can't print \"\\x0a\""),
-  )
-  with_tool(() => {
-    expect refusal(shlex.join(["--title", typed])) == "mirror-mat: --title: {message}\n"
-  })
-}
-
-// The ink that a title adds to a mat, in millimetres from the left and far edges.
-data Added { left: F64, right: F64, top: F64, foot: F64, stderr: Text }
-
-// Makes a mat with a title and without, and checks that no ink is lost and no message changes.
-fn added_by(typed: Str, options: Str) -> Added {
-  plain = run_command("{options} --dpi 150 -o plain.png")
-  titled = run_command("{options} --dpi 150 {shlex.join(["--title", typed])} -o mat.png")
-  expect titled == plain and titled.exit_code == 0 and titled.stdout == ""
-  before = png_reader.read(read_file_bytes("plain.png") else [])
-  after = png_reader.read(read_file_bytes("mat.png") else [])
-  pixel = 1000.0 / F64(after.dots_per_metre)
-  var added = Added { left: 9999.0, right: 0.0, top: 9999.0, foot: 0.0, stderr: titled.stderr }
-  for row, bytes in after.rows {
-    if bytes == before.rows[row] { continue }
-    for column in 0..after.columns {
-      if after.is_black(column, row) == before.is_black(column, row) { continue }
-      expect after.is_black(column, row)
-      (added.left, added.right) =
-        (min(added.left, F64(column) * pixel), max(added.right, F64(column + 1) * pixel))
-      (added.top, added.foot) =
-        (min(added.top, F64(row) * pixel), max(added.foot, F64(row + 1) * pixel))
-    }
-  }
-
-  added
-}
-
-const ring_svg = """
-  <svg xmlns="http://www.w3.org/2000/svg">
-  <circle cx="50" cy="50" r="50" fill="navy"/>
-  <circle cx="50" cy="50" r="20" fill="#fc0"/>
-  </svg>
-  """
-
-test "a title is added in the far left corner, and nothing else changes" with scenarios {
-  set_time_limit(120s)
-  (typed, options, message, top, right, foot) = each(
-    ("Café Rosa", "", "The picture will look 50 x 43 mm.", 12.6, 74.4, 23.0),
-    ("Tom & Jo's Tea-Room!", "logo.svg --size 40 --paper a3", light_note, 15.0, 146.0, 23.0),
-    (
-      "  Le Petit Café du MarchÉ, 10:30 ",
-      "--sample fish --paper 210x297",
-      "The picture will look 56 x 41 mm.",
-      12.8,
-      195.0,
-      22.2,
-    ),
-    ("-Jo-", "tick.txt --size 120", "Warning: ", 15.0, 38.4, 23.0),
-  )
-  with_tool(() => {
-    write_file("logo.svg", ring_svg)
-    added = added_by(typed, options)
-    expect added.stderr.contains(message)
-    expect added.left.is_near(15.0, 0.25) and added.right.is_near(right, 0.25)
-    expect added.top.is_near(top, 0.25) and added.foot.is_near(foot, 0.25)
-  })
-}
-
-const in_picture =
-  "it would show in the picture. Try a shorter title, larger paper, or a smaller --size"
-
-const under_mirror = "the mirror would stand on it. Try a shorter title, or larger paper"
-
-test "a title with no room is refused, and a shorter one is printed" with scenarios {
-  set_time_limit(120s)
-
-  // The spot's ink would swallow letters, and they'd be seen in the blank middle of the ring.
-  (options, message) = each(
-    ("spot.txt --mirror cone --diameter 68 --height 70", in_picture),
-    ("logo.svg --mirror cone --diameter 68 --height 70", in_picture),
-    ("tick.txt --diameter 170 --size 10", under_mirror),
-    ("--diameter 180 --size 10", under_mirror),
-  )
-  with_tool(() => {
-    write_file("spot.txt", "dot 0 0 1")
-    write_file("logo.svg", ring_svg)
-    expect refusal("{options} --title 'The Old Harbour Tea Room'")
-      == "mirror-mat: --title: {message}\n"
-    expect added_by("Jo", options).left.is_near(15.0, 0.25)
-  })
-}
-
-test "the longest title has room beside each usual mirror" with scenarios {
-  set_time_limit(120s)
-  sample = each(Sample.all)
-  mirror = each("cylinder", "cone", "cone --top-diameter 80")
-  with_tool(() => {
-    options = "--sample {sample.name} --mirror {mirror} --title {"W".repeat(30)}"
-    expect run_command("{options} --dpi 150 -o mat.png").exit_code == 0
   })
 }
 
