@@ -31,7 +31,11 @@ pub data Hatched { drawing: Drawing, box: Box }
 pub fn Hatched.into_picture(take self) -> Picture { Picture.in_box(take @drawing, @box) }
 
 // Returns none if no dark paint is left showing.
-pub fn hatch(coats: [Coat]) -> Hatched? { hatch_painting(try Painting.of(coats)) }
+pub fn hatch(take coats: List<Coat>) -> Hatched? {
+  painted = try Painting.of(coats)
+  drop(coats)  // They can be as large as the painting, and hatching needs memory of its own.
+  hatch_painting(painted)
+}
 
 fn hatch_painting(painted: Painting) -> Hatched? {
   var strokes = hatch_rows(painted)
