@@ -29,15 +29,14 @@ None.
 ## Other rules
 - "Several million sight lines" is a rough size, and not a least number. No blank line is traced
   just to keep the count up.
-- A tapered cup counts as a cone: its flat top may be narrower or wider than its base.
+- A cone's flat top may be narrower or wider than its base.
 - The cup stands in the middle of the mat.
 - Only the mirror's side reflects. A line into a cup's mouth is a miss.
 - The picture stays 12 mm from the paper's edges. Ink that would land in a margin counts as left off.
 - Ink counts as left off if it's within about 1/700 of the picture of a sight line that misses the
   mirror or the paper, so there can be a warning for a stroke that only just clears an edge. Lines
   within 0.001 mm of a cone's tip don't count. The warning never says less than 1%.
-- Where the mirror reflects upward and shows the room, that's clutter too, with the same words. The
-  paper is taken to end at its stated size, and a cup's mouth is off the mirror.
+- For clutter, the paper is taken to end at its stated size, and a cup's mouth is off the mirror.
 - The circle's line is just inside the base's radius, so a well-placed cup hides it.
 - The picture is centred from left to right, and the program chooses how high it sits.
 - At its middle, the picture's height looks right for its width to within 1%. Its size is measured
@@ -77,8 +76,8 @@ None.
   reported if the mat could be made without it.
 
 ### SVG
-- An outline that's all on one line, or only goes back over itself, has no fill, so only its stroke
-  counts toward the size. That's so even in a path whose other outlines paint.
+- An outline that's all on one line, or only goes back over itself, has no fill, even in a path whose
+  other outlines paint.
 - A spur on an outline that paints still counts toward the size, as in `M0 0h9v9h400h-400H0z`. So do
   two outlines that cancel each other, in a path that has other paint.
 - Where two light hairlines run within 1/400 of the picture, the dark sliver between them wins.
@@ -87,7 +86,7 @@ None.
 - `currentColor` counts as the dark colour that `color` gives, and `color="currentColor"` keeps the
   parent's, so inside a light `color` it's refused.
 - An SVG is taken to be seen on a white page, so white paint beside the dark gets no note.
-- `preserveAspectRatio` is ignored, with the `viewBox`. A `background` that isn't white is refused.
+- `preserveAspectRatio` is ignored. A `background` that isn't white is refused.
 - Light paint covers 1/50,000 of the picture beyond a curved outline, so the same curve drawn two
   ways leaves no dark rim.
 - Something that isn't supported is only refused if it reaches a shape that's painted, so dashes on
@@ -96,8 +95,8 @@ None.
 - A shape paints nothing if its paint is `none` or wholly see-through, its stroke's width or its own
   size is 0 in any unit, or it's a `line` with no stroke. Its path data and its own `transform` may
   then be broken. Markers and filters can still paint, so they're refused.
-- White space is Unicode's, no-break spaces included. It's still refused if it may be underlined or
-  struck through, by a setting on it, around it or in any `<style>`, since the line can be seen (rule 6).
+- White space is Unicode's, no-break spaces included. It counts as underlined if a line under, over or
+  through text is set on it, around it or in any `<style>`.
 - A refusal names the line on which the attribute or the declaration is written, even if it's inherited.
 - In a style, an address that isn't in quotes runs to its first `)` that isn't escaped, as in a browser.
 - `transform` is read as an attribute, and refused in a style. A link (`a`) counts as a group.

@@ -5,6 +5,13 @@ set -eu
 "$PROGRAM" --help | grep -q usage
 "$PROGRAM" --help | grep -q -e '--title TEXT'
 
+# README.md's first mat prints what it shows.
+"$PROGRAM" --diameter 80 --height 95 -o first.png 2> summary
+cmp - summary <<END
+Print at 100%, on 297 x 210 mm paper (600 dpi).
+The picture will look 47 x 41 mm. Traced 1,335,952 sight lines.
+END
+
 # A mat takes millions of sight lines, as a rough size.
 "$PROGRAM" -o cat.png 2> summary
 grep -Eq 'Traced [1-9],[0-9]{3},[0-9]{3} sight lines' summary
